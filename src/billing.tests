@@ -1,0 +1,31 @@
+import ./record { Misdated }
+import ./samples { collected, june, open_hire }
+
+fn totals(hire: Hire, as_of: Int) -> List<Money> {
+  bill(hire, june(as_of)).map(invoice => invoice.total)
+}
+
+test "the days of delivery and collection are both charged" {
+  expect totals(Hire { ..open_hire(), collection: collected(3) }, as_of: 30) == [300]
+  expect totals(Hire { ..open_hire(), collection: collected(1) }, as_of: 30) == [100]
+}
+
+test "each cycle has an invoice, and the last may be short" {
+  var hire = open_hire()
+  hire.terms.cycle_days = 2
+  expect totals(hire, as_of: 4) == [200, 200]
+  expect totals(hire, as_of: 5) == [200, 200, 100]
+  expect bill(hire, june(5)).map(invoice => invoice.number) == [1, 2, 3]
+
+  hire.terms.cycle_days = Int.max_value()
+  expect totals(hire, as_of: 5) == [500]
+}
+
+test "dates outside the hire are refused" {
+  expect bill(open_hire(), june(0)) fails Misdated { entry: :delivery, reason: :after_as_of, .. }
+  expect bill(Hire { ..open_hire(), collection: collected(0) }, june(9)) fails Misdated {
+    entry: :collection,
+    reason: :before_delivery,
+    ..,
+  }
+}

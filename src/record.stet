@@ -1,0 +1,77 @@
+// What the rental yard knows about one hire: its terms, and what has happened so far.
+import json { Json }
+import time { Date }
+
+pub type Money = Decimal(2)
+
+// With this limit, the total of a hire fits in Money even if it runs through the whole calendar.
+pub type Rate = Money where 0 <= it <= 1_000_000_000
+
+pub type DayCount = Int where it >= 1
+pub type Machine = Text where not it.is_blank(), "can't be blank"
+
+pub data Terms {
+  day_rate: Rate,
+  cycle_days: DayCount = 28,  // Billing cycles are counted from the day of delivery.
+}
+
+pub data Delivery { date: Date, machine: Machine }
+pub data Collection { date: Date }
+
+pub data Hire {
+  reference: Text,
+  customer: Text,
+  terms: Terms,
+  delivery: Delivery,
+  collection: Collection? = none,
+}
+
+pub Hire is Json
+
+// Reads a hire from JSON. An unknown field is refused, since a misspelled one would change the
+// bill.
+pub fn read(source: [u8]) -> Hire { json.decode_strict<Hire>(source) }
+
+// The kinds of dated entry in a record.
+pub table Entry | noun: Str {
+  delivery      | "delivery"
+  collection    | "collection"
+}
+
+fn Hire.entries(self) -> List<(Entry, Date)> {
+  var entries: List<(Entry, Date)> = [(:delivery, @delivery.date)]
+  if @collection is some(collection) { entries.push((:collection, collection.date)) }
+  entries
+}
+
+// Returns the date of the last thing that the record says has happened.
+pub fn Hire.latest_date(self) -> Date {
+  var latest = @delivery.date
+  for (_, date) in @entries() {
+    if date > latest { latest = date }
+  }
+
+  latest
+}
+
+// Returns the last day to bill, which is `as_of` while the machine is still out.
+pub fn Hire.last_day(self, as_of: Date) -> Date { @collection?.date else as_of }
+
+// An entry whose date doesn't fit the hire.
+pub data Misdated { entry: Entry, date: Date, reason: MisdatedReason }
+
+pub table MisdatedReason | phrase: Str {
+  before_delivery        | "before the delivery"
+  after_as_of            | "after the date of the bill"
+}
+
+pub Misdated is Shown {
+  fn text(self) -> Text { "the {@entry.noun} on {@date} is {@reason.phrase}" }
+}
+
+pub fn Hire.check_dates(self, as_of: Date) {
+  for (entry, date) in @entries() {
+    if date < @delivery.date { fail Misdated { entry, date, reason: :before_delivery } }
+    if date > as_of { fail Misdated { entry, date, reason: :after_as_of } }
+  }
+}

@@ -1,0 +1,19 @@
+import ./samples { open_hire }
+
+const shortest = """
+  \{"reference": "H-1", "customer": "Ann", "terms": \{"day_rate": 100},
+  "delivery": \{"date": "2026-06-01", "machine": "A"}}
+  """
+
+test "a record needs only its terms and a delivery" { expect read(shortest) == open_hire() }
+
+test "a bad value is refused, with its place" {
+  expect read(shortest.replace("100", "-1")) fails json.Error { path: "terms.day_rate", .. }
+  expect read(shortest.replace("100", "1.005")) fails json.Error { path: "terms.day_rate", .. }
+  expect read(shortest.replace("06-01", "06-31")) fails json.Error { path: "delivery.date", .. }
+  expect read(shortest.replace(`"A"`, `" "`)) fails json.Error { path: "delivery.machine", .. }
+}
+
+test "a misspelled field is refused" {
+  expect read(shortest.replace("100", `100, "cycle": 7`)) fails json.Error { .. }
+}
