@@ -1,0 +1,23 @@
+// Writes an invoice for people to read.
+import printf
+import time { Date }
+import unicode
+import zone
+import ./billing { Invoice }
+import ./record { Hire, Money }
+
+fn date_text(date: Date) -> Text { zone.format("%a %F", date.start_of_day()) }
+
+fn money_text(amount: Money) -> Text { amount.text().with_commas() }
+
+// Returns the invoice as text, with a line for each day.
+pub fn text(hire: Hire, invoice: Invoice) -> Text {
+  title = "Invoice {hire.reference}/{invoice.number} for {hire.customer}"
+  var rows: List<List<Text>> = [["Day", "Machine", "Charge"]]
+  for day in invoice.days {
+    rows.push([date_text(day.date), day.machine, money_text(hire.terms.day_rate)])
+  }
+
+  rows.push(["Total", "", money_text(invoice.total)])
+  "{printf.replace_control_chars(title)}\n{unicode.format_table(rows, [:left, :left, :right])}"
+}
