@@ -13,7 +13,7 @@ pub fn bill(hire: Hire, as_of: Date) -> List<Invoice> {
 
   var invoices = List<Invoice>()
   for cycle in days.chunks(hire.terms.cycle_days) {
-    total = hire.terms.day_rate * cycle.size
+    total = hire.terms.day_rate * cycle.count(day => day.is_charged())
     invoices.push(Invoice { number: invoices.size + 1, days: copy cycle, total })
   }
 

@@ -28,4 +28,13 @@ test "dates outside the hire are refused" {
     reason: :before_delivery,
     ..,
   }
+
+  expect bill(
+    Hire { ..open_hire(), rain_days: [june(4)], collection: collected(3) },
+    june(9),
+  ) fails Misdated { entry: :rain_day, reason: :after_collection, .. }
+}
+
+test "free days add nothing to the total" {
+  expect totals(Hire { ..open_hire(), rain_days: [june(2)] }, as_of: 8) == [500]
 }

@@ -1,10 +1,36 @@
-// Lays a hire out as a list of days.
+// Lays a hire out as a list of days, and finds those that the terms make free.
 import time { Date }
 import ./record { Hire, Machine }
 
-pub data Day { date: Date, machine: Machine }
+// A reason not to charge for a day.
+pub table Waiver | phrase: Str {
+  called_off     | "called off hire"
+  weekend        | "free weekend"
+  rain           | "rain day"
+}
+
+pub data Day { date: Date, machine: Machine, waiver: Waiver? }
+
+pub fn Day.is_charged(self) -> Bool { @waiver is none }
+
+// The hire ends with the return call, however long the yard takes to collect the machine.
+fn is_called_off(hire: Hire, date: Date) -> Bool {
+  call = hire.return_call else return false
+  date > call.date or (date == call.date and call.time <= hire.terms.return_cutoff)
+}
+
+fn waiver_on(hire: Hire, date: Date, has_rain: Bool) -> Waiver? {
+  if is_called_off(hire, date) { return :called_off }
+  if hire.terms.free_weekends and date.weekday() >= 6 { return :weekend }
+  if has_rain { :rain } else { none }
+}
 
 // Lists each day from the delivery to `last`.
 pub fn days_of(hire: Hire, last: Date) -> List<Day> {
-  hire.delivery.date.through(last).map(date => Day { date, machine: hire.delivery.machine })
+  rain_days = Set.of(hire.rain_days)
+  hire.delivery.date.through(last).map(date => Day {
+    date,
+    machine: hire.delivery.machine,
+    waiver: waiver_on(hire, date, rain_days.has(date)),
+  })
 }

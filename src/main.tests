@@ -13,14 +13,14 @@ fn with_tool(scene: fn()) {
 test "each cycle's invoice is printed" with scenarios {
   expected = """
     Invoice H-1/1 for Ann
-    Day             Machine    Charge
-    Mon 2026-06-01  A          600.00
-    Tue 2026-06-02  A          600.00
+    Day             Machine    Charge  Why
+    Mon 2026-06-01  A          600.00  on hire
+    Tue 2026-06-02  A          600.00  on hire
     Total                    1,200.00
 
     Invoice H-1/2 for Ann
-    Day             Machine  Charge
-    Wed 2026-06-03  A        600.00
+    Day             Machine  Charge  Why
+    Wed 2026-06-03  A        600.00  on hire
     Total                    600.00
 
     """

@@ -1,6 +1,6 @@
 // What the rental yard knows about one hire: its terms, and what has happened so far.
 import json { Json }
-import time { Date }
+import time { Date, TimeOfDay }
 
 pub type Money = Decimal(2)
 
@@ -13,9 +13,14 @@ pub type Machine = Text where not it.is_blank(), "can't be blank"
 pub data Terms {
   day_rate: Rate,
   cycle_days: DayCount = 28,  // Billing cycles are counted from the day of delivery.
+  free_weekends: Bool = false,
+
+  // A return call at or before this time makes its own day free.
+  return_cutoff: TimeOfDay = TimeOfDay { hour: 9, minute: 0, second: 0, ms: 0 },
 }
 
 pub data Delivery { date: Date, machine: Machine }
+pub data ReturnCall { date: Date, time: TimeOfDay }
 pub data Collection { date: Date }
 
 pub data Hire {
@@ -23,6 +28,8 @@ pub data Hire {
   customer: Text,
   terms: Terms,
   delivery: Delivery,
+  rain_days: List<Date> = [],
+  return_call: ReturnCall? = none,
   collection: Collection? = none,
 }
 
@@ -35,11 +42,15 @@ pub fn read(source: [u8]) -> Hire { json.decode_strict<Hire>(source) }
 // The kinds of dated entry in a record.
 pub table Entry | noun: Str {
   delivery      | "delivery"
+  rain_day      | "rain day"
+  return_call   | "return call"
   collection    | "collection"
 }
 
 fn Hire.entries(self) -> List<(Entry, Date)> {
   var entries: List<(Entry, Date)> = [(:delivery, @delivery.date)]
+  for date in @rain_days { entries.push((:rain_day, date)) }
+  if @return_call is some(call) { entries.push((:return_call, call.date)) }
   if @collection is some(collection) { entries.push((:collection, collection.date)) }
   entries
 }
@@ -62,6 +73,7 @@ pub data Misdated { entry: Entry, date: Date, reason: MisdatedReason }
 
 pub table MisdatedReason | phrase: Str {
   before_delivery        | "before the delivery"
+  after_collection       | "after the collection"
   after_as_of            | "after the date of the bill"
 }
 
@@ -70,8 +82,15 @@ pub Misdated is Shown {
 }
 
 pub fn Hire.check_dates(self, as_of: Date) {
-  for (entry, date) in @entries() {
+  entries = @entries()
+
+  // This comes first, so that a collection that's too early doesn't get the delivery blamed.
+  for (entry, date) in entries {
     if date < @delivery.date { fail Misdated { entry, date, reason: :before_delivery } }
+  }
+
+  for (entry, date) in entries {
     if date > as_of { fail Misdated { entry, date, reason: :after_as_of } }
+    if date > @last_day(as_of) { fail Misdated { entry, date, reason: :after_collection } }
   }
 }

@@ -5,7 +5,11 @@ const shortest = """
   "delivery": \{"date": "2026-06-01", "machine": "A"}}
   """
 
-test "a record needs only its terms and a delivery" { expect read(shortest) == open_hire() }
+test "a record needs only its terms and a delivery" {
+  var expected = open_hire()
+  expected.terms.free_weekends = false
+  expect read(shortest) == expected
+}
 
 test "a bad value is refused, with its place" {
   expect read(shortest.replace("100", "-1")) fails json.Error { path: "terms.day_rate", .. }

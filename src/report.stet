@@ -4,6 +4,7 @@ import time { Date }
 import unicode
 import zone
 import ./billing { Invoice }
+import ./explain
 import ./record { Hire, Money }
 
 fn date_text(date: Date) -> Text { zone.format("%a %F", date.start_of_day()) }
@@ -13,9 +14,10 @@ fn money_text(amount: Money) -> Text { amount.text().with_commas() }
 // Returns the invoice as text, with a line for each day.
 pub fn text(hire: Hire, invoice: Invoice) -> Text {
   title = "Invoice {hire.reference}/{invoice.number} for {hire.customer}"
-  var rows: List<List<Text>> = [["Day", "Machine", "Charge"]]
+  var rows: List<List<Text>> = [["Day", "Machine", "Charge", "Why"]]
   for day in invoice.days {
-    rows.push([date_text(day.date), day.machine, money_text(hire.terms.day_rate)])
+    charge: Money = if day.is_charged() { hire.terms.day_rate } else { 0 }
+    rows.push([date_text(day.date), day.machine, money_text(charge), explain.day(day)])
   }
 
   rows.push(["Total", "", money_text(invoice.total)])

@@ -1,6 +1,8 @@
 // Helpers for writing hires in tests.
-import time { Date }
-import ./record { Collection, Delivery, Hire, Terms }
+import time { Date, TimeOfDay }
+import ./billing
+import ./calendar { Day }
+import ./record { Collection, Delivery, Hire, ReturnCall, Terms }
 
 // Returns a day of June 2026, which begins on a Monday, so 6 and 7 are a weekend. Numbers outside
 // the month run on into its neighbors.
@@ -8,14 +10,28 @@ pub fn june(day: Int) -> Date {
   Date { year: 2026, month: 6, day: 1 }.plus_days(day - 1) else panic("tests use nearby dates")
 }
 
-// Returns a hire of machine A at 100.00 a day, delivered on Monday, June 1, and still out.
+// Returns a hire of machine A at 100.00 a day with free weekends, delivered on Monday, June 1, and
+// still out.
 pub fn open_hire() -> Hire {
   Hire {
     reference: "H-1",
     customer: "Ann",
-    terms: Terms { day_rate: 100 },
+    terms: Terms { day_rate: 100, free_weekends: true },
     delivery: Delivery { date: june(1), machine: "A" },
   }
 }
 
 pub fn collected(day: Int) -> Collection { Collection { date: june(day) } }
+
+pub fn called_off(day: Int, at: Str) -> ReturnCall {
+  ReturnCall { date: june(day), time: TimeOfDay.parse(at) else panic("tests use real times") }
+}
+
+pub fn billed_days(hire: Hire, as_of: Int) -> List<Day> {
+  billing.bill(hire, june(as_of)).flat_map(invoice => copy invoice.days)
+}
+
+// Returns a character for each day: $ if it's charged, and a dot if it's free.
+pub fn charges(hire: Hire, as_of: Int) -> Text {
+  billed_days(hire, as_of).map(day => if day.is_charged() { "$" } else { "." }).join("")
+}
