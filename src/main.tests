@@ -3,7 +3,7 @@ import server/scenarios { CommandResult, run_command, start_command }
 
 const short_hire = """
   \{"reference": "H-1", "customer": "Ann", "terms": \{"day_rate": 600, "cycle_days": 2},
-  "delivery": \{"date": "2026-06-01", "machine": "A"}}
+  "delivery": \{"date": "2026-06-01", "machine": "A", "meter": 0}}
   """
 
 fn with_tool(scene: fn()) {

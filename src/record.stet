@@ -7,6 +7,8 @@ pub type Money = Decimal(2)
 // With this limit, the total of a hire fits in Money even if it runs through the whole calendar.
 pub type Rate = Money where 0 <= it <= 1_000_000_000
 
+pub type Hours = Decimal(1)  // Hour meters count in tenths.
+pub type Meter = Hours where it >= 0
 pub type DayCount = Int where it >= 1
 pub type Machine = Text where not it.is_blank(), "can't be blank"
 
@@ -19,15 +21,20 @@ pub data Terms {
   return_cutoff: TimeOfDay = TimeOfDay { hour: 9, minute: 0, second: 0, ms: 0 },
 }
 
-pub data Delivery { date: Date, machine: Machine }
+pub data Delivery { date: Date, machine: Machine, meter: Meter }
 pub data ReturnCall { date: Date, time: TimeOfDay }
-pub data Collection { date: Date }
+pub data Collection { date: Date, meter: Meter }
+
+// A morning reading is taken before any of its day's work, and an evening one after all of it.
+pub type Taken = morning | evening
+pub data Reading { date: Date, machine: Machine, meter: Meter, taken: Taken = :evening }
 
 pub data Hire {
   reference: Text,
   customer: Text,
   terms: Terms,
   delivery: Delivery,
+  readings: List<Reading> = [],
   rain_days: List<Date> = [],
   return_call: ReturnCall? = none,
   collection: Collection? = none,
@@ -42,6 +49,7 @@ pub fn read(source: [u8]) -> Hire { json.decode_strict<Hire>(source) }
 // The kinds of dated entry in a record.
 pub table Entry | noun: Str {
   delivery      | "delivery"
+  reading       | "reading"
   rain_day      | "rain day"
   return_call   | "return call"
   collection    | "collection"
@@ -49,6 +57,7 @@ pub table Entry | noun: Str {
 
 fn Hire.entries(self) -> List<(Entry, Date)> {
   var entries: List<(Entry, Date)> = [(:delivery, @delivery.date)]
+  for reading in @readings { entries.push((:reading, reading.date)) }
   for date in @rain_days { entries.push((:rain_day, date)) }
   if @return_call is some(call) { entries.push((:return_call, call.date)) }
   if @collection is some(collection) { entries.push((:collection, collection.date)) }

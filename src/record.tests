@@ -2,7 +2,7 @@ import ./samples { open_hire }
 
 const shortest = """
   \{"reference": "H-1", "customer": "Ann", "terms": \{"day_rate": 100},
-  "delivery": \{"date": "2026-06-01", "machine": "A"}}
+  "delivery": \{"date": "2026-06-01", "machine": "A", "meter": 0}}
   """
 
 test "a record needs only its terms and a delivery" {

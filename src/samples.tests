@@ -2,7 +2,7 @@
 import time { Date, TimeOfDay }
 import ./billing
 import ./calendar { Day }
-import ./record { Collection, Delivery, Hire, ReturnCall, Terms }
+import ./record { Collection, Delivery, Hire, Machine, Meter, Reading, ReturnCall, Terms }
 
 // Returns a day of June 2026, which begins on a Monday, so 6 and 7 are a weekend. Numbers outside
 // the month run on into its neighbors.
@@ -17,11 +17,19 @@ pub fn open_hire() -> Hire {
     reference: "H-1",
     customer: "Ann",
     terms: Terms { day_rate: 100, free_weekends: true },
-    delivery: Delivery { date: june(1), machine: "A" },
+    delivery: Delivery { date: june(1), machine: "A", meter: 0 },
   }
 }
 
-pub fn collected(day: Int) -> Collection { Collection { date: june(day) } }
+pub fn collected(day: Int, meter: Meter = 0) -> Collection { Collection { date: june(day), meter } }
+
+pub fn morning(day: Int, meter: Meter, machine: Str = "A") -> Reading {
+  Reading { date: june(day), machine, meter, taken: :morning }
+}
+
+pub fn evening(day: Int, meter: Meter, machine: Str = "A") -> Reading {
+  Reading { date: june(day), machine, meter, taken: :evening }
+}
 
 pub fn called_off(day: Int, at: Str) -> ReturnCall {
   ReturnCall { date: june(day), time: TimeOfDay.parse(at) else panic("tests use real times") }

@@ -4,7 +4,7 @@ set -eu
 
 cat > hire.json <<'END'
 {"reference": "H-1", "customer": "Ann", "terms": {"day_rate": 100},
- "delivery": {"date": "2026-06-01", "machine": "A"}}
+ "delivery": {"date": "2026-06-01", "machine": "A", "meter": 0}}
 END
 
 "$PROGRAM" hire.json --as-of 2026-06-03 > out

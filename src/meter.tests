@@ -1,0 +1,32 @@
+import ./samples { collected, evening, june, morning, open_hire }
+
+fn runs_for(take readings: List<Reading>) -> List<Run> { runs_of(Hire { ..open_hire(), readings }) }
+
+fn run(first: Int, last: Int, hours: Hours) -> Run {
+  Run { machine: "A", first: june(first), last: june(last), hours }
+}
+
+test "a morning reading comes before its day's work, and an evening one after it" {
+  expect runs_for([evening(5, 40), morning(8, 46.5)]) == [run(1, 5, 40), run(6, 7, 6.5)]
+  expect runs_for([morning(5, 40), evening(8, 46.5)]) == [run(1, 4, 40), run(5, 8, 6.5)]
+}
+
+test "readings may be out of order, or repeated" {
+  expect runs_for([evening(2, 9), morning(2, 4), evening(1, 4), evening(2, 9), morning(1, 0)])
+    == [run(1, 1, 4), run(2, 2, 5)]
+}
+
+test "the collection closes the last run" {
+  expect runs_of(Hire { ..open_hire(), collection: collected(3, meter: 20) }) == [run(1, 3, 20)]
+}
+
+test "readings that no meter could give are refused" {
+  expect runs_for([evening(1, 5), evening(2, 4.9)]) fails BadReadings { fault: :backward, .. }
+  expect runs_for([evening(1, 5), morning(2, 6)]) fails BadReadings { fault: :no_day_between, .. }
+  expect runs_for([evening(2, 48.1)]) fails BadReadings { fault: :too_fast, .. }
+  expect runs_for([evening(2, 48)]) == [run(1, 2, 48)]
+}
+
+test "a reading from another machine is refused" {
+  expect runs_for([evening(1, 5, "B")]) fails NotOnHire { machine: "B", .. }
+}
