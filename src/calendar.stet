@@ -1,6 +1,7 @@
 // Lays a hire out as a list of days, and finds those that the terms make free.
 import time { Date }
-import ./record { Hire, Machine }
+import ./meter { Run }
+import ./record { Hire, Hours, Machine }
 
 // A reason not to charge for a day.
 pub table Waiver | phrase: Str {
@@ -9,9 +10,19 @@ pub table Waiver | phrase: Str {
   rain           | "rain day"
 }
 
-pub data Day { date: Date, machine: Machine, waiver: Waiver? }
+pub data Day {
+  date: Date,
+  machine: Machine,
+  waiver: Waiver?,
+  hours: Hours = 0,      // This day's share of its runs.
+  runs: List<Run> = [],  // The runs that cover it. There are none until the meter is next read.
+}
 
-pub fn Day.is_charged(self) -> Bool { @waiver is none }
+// Work cancels any waiver.
+pub fn Day.is_charged(self) -> Bool { @waiver is none or @hours > 0 }
+
+// Returns true if `hours` is a share of what the meter gained over several days.
+pub fn Day.is_estimated(self) -> Bool { @runs.any(run => run.hours > 0 and run.first != run.last) }
 
 // The hire ends with the return call, however long the yard takes to collect the machine.
 fn is_called_off(hire: Hire, date: Date) -> Bool {

@@ -3,7 +3,8 @@ import server/scenarios { CommandResult, run_command, start_command }
 
 const short_hire = """
   \{"reference": "H-1", "customer": "Ann", "terms": \{"day_rate": 600, "cycle_days": 2},
-  "delivery": \{"date": "2026-06-01", "machine": "A", "meter": 0}}
+  "delivery": \{"date": "2026-06-01", "machine": "A", "meter": 0},
+  "readings": [\{"date": "2026-06-01", "machine": "A", "meter": 7.5}]}
   """
 
 fn with_tool(scene: fn()) {
@@ -13,15 +14,15 @@ fn with_tool(scene: fn()) {
 test "each cycle's invoice is printed" with scenarios {
   expected = """
     Invoice H-1/1 for Ann
-    Day             Machine    Charge  Why
-    Mon 2026-06-01  A          600.00  on hire
-    Tue 2026-06-02  A          600.00  on hire
-    Total                    1,200.00
+    Day             Machine  Hours    Charge  Why
+    Mon 2026-06-01  A          7.5    600.00  on hire
+    Tue 2026-06-02  A            ?    600.00  on hire
+    Total                           1,200.00
 
     Invoice H-1/2 for Ann
-    Day             Machine  Charge  Why
-    Wed 2026-06-03  A        600.00  on hire
-    Total                    600.00
+    Day             Machine  Hours  Charge  Why
+    Wed 2026-06-03  A            ?  600.00  on hire
+    Total                           600.00
 
     """
   with_tool(() => {
@@ -51,6 +52,12 @@ test "a bad record exits with 1, and a bad command line with 2" with scenarios {
 
     expect run_command("", input: short_hire.replace(`"A"`, `""`))
       == CommandResult { exit_code: 1, stderr: "hire: \"delivery.machine\": can't be blank\n" }
+    expect run_command("", input: short_hire.replace("7.5", "75")) == CommandResult {
+      exit_code: 1,
+      stderr: "hire: A read 0.0 on 2026-06-01 and then 75.0 on 2026-06-01, "
+        + "but that's more than 24 hours a day\n",
+    }
+
     expect run_command("x")
       == CommandResult { exit_code: 2, stderr: "hire: \"x\": no such file or folder\n" }
     expect run_command("short.json --as-of soon").exit_code == 2

@@ -1,0 +1,18 @@
+import ./record { Hire }
+import ./samples { billed_days, evening, june, morning, open_hire }
+
+fn explained(hire: Hire, as_of: Int) -> List<Text> { billed_days(hire, as_of).map(day) }
+
+test "a free day that's charged cites the meter" {
+  readings = [evening(3, 20), evening(4, 22.5), evening(5, 30), morning(8, 36)]
+  expect explained(Hire { ..open_hire(), readings, rain_days: [june(2), june(4)] }, as_of: 8) == [
+    "on hire",
+    "rain day",
+    "on hire",
+    "rain day, but A ran 2.5 h that day",
+    "on hire",
+    "free weekend",
+    "free weekend, but A ran 6.0 h from 2026-06-06 to 2026-06-07",
+    "on hire",
+  ]
+}
