@@ -2,10 +2,20 @@
 import time { Date }
 import ./calendar { Day }
 import ./meter
-import ./record { Hire, Money }
+import ./pricing { Period }
+import ./record { Hire, Money, Terms }
 import ./usage
 
-pub data Invoice { number: Int, days: List<Day>, total: Money }
+pub data Invoice { number: Int, periods: List<Period>, total: Money }
+
+pub fn Invoice.days(self) -> List<Day> { @periods.flat_map(period => copy period.days) }
+
+fn invoice_for(terms: Terms, number: Int, cycle: [Day]) -> Invoice {
+  periods =
+    cycle.chunks(terms.period_days else terms.cycle_days).map(days => pricing.price(terms, days))
+  total = periods.sum(period => period.amount)
+  Invoice { number, periods, total }
+}
 
 // Returns an invoice for each billing cycle that has begun by `as_of`, in order. Fails if the
 // record contradicts itself, or has an entry that's later than `as_of`.
@@ -16,8 +26,7 @@ pub fn bill(hire: Hire, as_of: Date) -> List<Invoice> {
 
   var invoices = List<Invoice>()
   for cycle in days.chunks(hire.terms.cycle_days) {
-    total = hire.terms.day_rate * cycle.count(day => day.is_charged())
-    invoices.push(Invoice { number: invoices.size + 1, days: copy cycle, total })
+    invoices.push(invoice_for(hire.terms, invoices.size + 1, cycle))
   }
 
   invoices

@@ -1,6 +1,7 @@
-// Says in words why a day costs what it does.
+// Says in words why a day or a period costs what it does.
 import ./calendar { Day }
 import ./meter { Run }
+import ./pricing { Period }
 
 fn run_text(run: Run) -> Text {
   days = if run.first == run.last { "that day" } else { "from {run.first} to {run.last}" }
@@ -12,4 +13,12 @@ pub fn day(day: Day) -> Text {
   if not day.is_charged() { return waiver.phrase }
   evidence = day.runs.filter(run => run.hours > 0).map(run_text).join(" and ")
   "{waiver.phrase}, but {evidence}"
+}
+
+pub fn period(period: Period) -> Text {
+  days = "{period.charged_days.with_noun("day", "days")} at {period.rate.text().with_commas()}"
+  match period.shift {
+    :single => "{days}, within the {period.included_hours} h included"
+    :double => "{days} for double shift, over the {period.included_hours} h included"
+  }
 }

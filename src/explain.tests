@@ -1,3 +1,4 @@
+import ./billing
 import ./record { Hire }
 import ./samples { billed_days, evening, june, morning, open_hire }
 
@@ -15,4 +16,10 @@ test "a free day that's charged cites the meter" {
     "free weekend, but A ran 6.0 h from 2026-06-06 to 2026-06-07",
     "on hire",
   ]
+}
+
+test "a lifted period says what it went over" {
+  invoices = billing.bill(Hire { ..open_hire(), readings: [evening(2, 20)] }, june(2))
+  expect period(invoices[0].periods[0])
+    == "2 days at 150.00 for double shift, over the 16.0 h included"
 }

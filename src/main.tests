@@ -2,7 +2,8 @@
 import server/scenarios { CommandResult, run_command, start_command }
 
 const short_hire = """
-  \{"reference": "H-1", "customer": "Ann", "terms": \{"day_rate": 600, "cycle_days": 2},
+  \{"reference": "H-1", "customer": "Ann",
+  "terms": \{"day_rate": 600, "double_shift_rate": 900, "included_hours": 8, "cycle_days": 2},
   "delivery": \{"date": "2026-06-01", "machine": "A", "meter": 0},
   "readings": [\{"date": "2026-06-01", "machine": "A", "meter": 7.5}]}
   """
@@ -17,11 +18,13 @@ test "each cycle's invoice is printed" with scenarios {
     Day             Machine  Hours    Charge  Why
     Mon 2026-06-01  A          7.5    600.00  on hire
     Tue 2026-06-02  A            ?    600.00  on hire
+      Subtotal                 7.5  1,200.00  2 days at 600.00, within the 16.0 h included
     Total                           1,200.00
 
     Invoice H-1/2 for Ann
     Day             Machine  Hours  Charge  Why
     Wed 2026-06-03  A            ?  600.00  on hire
+      Subtotal                 0.0  600.00  1 day at 600.00, within the 8.0 h included
     Total                           600.00
 
     """

@@ -9,17 +9,21 @@ pub type Rate = Money where 0 <= it <= 1_000_000_000
 
 pub type Hours = Decimal(1)  // Hour meters count in tenths.
 pub type Meter = Hours where it >= 0
+pub type DailyHours = Hours where 0 <= it <= 24
 pub type DayCount = Int where it >= 1
 pub type Machine = Text where not it.is_blank(), "can't be blank"
 
 pub data Terms {
   day_rate: Rate,
-  cycle_days: DayCount = 28,  // Billing cycles are counted from the day of delivery.
+  double_shift_rate: Rate,  // This takes the place of the day rate in a period of heavy use.
+  included_hours: DailyHours,
+  cycle_days: DayCount = 28,      // Billing cycles are counted from the day of delivery.
+  period_days: DayCount? = none,  // How often use is judged within a cycle. By default, once.
   free_weekends: Bool = false,
 
   // A return call at or before this time makes its own day free.
   return_cutoff: TimeOfDay = TimeOfDay { hour: 9, minute: 0, second: 0, ms: 0 },
-}
+} where double_shift_rate >= day_rate, "the double-shift rate can't be below the day rate"
 
 pub data Delivery { date: Date, machine: Machine, meter: Meter }
 pub data ReturnCall { date: Date, time: TimeOfDay }

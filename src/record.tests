@@ -1,7 +1,8 @@
 import ./samples { open_hire }
 
 const shortest = """
-  \{"reference": "H-1", "customer": "Ann", "terms": \{"day_rate": 100},
+  \{"reference": "H-1", "customer": "Ann",
+  "terms": \{"day_rate": 100, "double_shift_rate": 150, "included_hours": 8},
   "delivery": \{"date": "2026-06-01", "machine": "A", "meter": 0}}
   """
 
@@ -14,6 +15,7 @@ test "a record needs only its terms and a delivery" {
 test "a bad value is refused, with its place" {
   expect read(shortest.replace("100", "-1")) fails json.Error { path: "terms.day_rate", .. }
   expect read(shortest.replace("100", "1.005")) fails json.Error { path: "terms.day_rate", .. }
+  expect read(shortest.replace("150", "99")) fails json.Error { path: "terms", .. }
   expect read(shortest.replace("06-01", "06-31")) fails json.Error { path: "delivery.date", .. }
   expect read(shortest.replace(`"A"`, `" "`)) fails json.Error { path: "delivery.machine", .. }
 }

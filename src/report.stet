@@ -6,6 +6,7 @@ import zone
 import ./billing { Invoice }
 import ./calendar { Day }
 import ./explain
+import ./pricing { Period }
 import ./record { Hire, Money }
 
 fn date_text(date: Date) -> Text { zone.format("%a %F", date.start_of_day()) }
@@ -17,21 +18,25 @@ fn hours_text(day: Day) -> Text {
   if day.is_estimated() { "~{day.hours}" } else { "{day.hours}" }
 }
 
+fn day_row(period: Period, day: Day) -> List<Text> {
+  charge = money_text(period.charge_for(day))
+  [date_text(day.date), day.machine, hours_text(day), charge, explain.day(day)]
+}
+
+fn subtotal_row(period: Period) -> List<Text> {
+  ["  Subtotal", "", "{period.hours}", money_text(period.amount), explain.period(period)]
+}
+
 // Returns the invoice as text, with a line for each day.
 pub fn text(hire: Hire, invoice: Invoice) -> Text {
   title = "Invoice {hire.reference}/{invoice.number} for {hire.customer}"
   var rows: List<List<Text>> = [["Day", "Machine", "Hours", "Charge", "Why"]]
-  for day in invoice.days {
-    charge: Money = if day.is_charged() { hire.terms.day_rate } else { 0 }
-    rows.push([
-      date_text(day.date),
-      day.machine,
-      hours_text(day),
-      money_text(charge),
-      explain.day(day),
-    ])
+  for period in invoice.periods {
+    for day in period.days { rows.push(day_row(period, day)) }
+    rows.push(subtotal_row(period))
   }
 
   rows.push(["Total", "", "", money_text(invoice.total)])
-  "{printf.replace_control_chars(title)}\n{unicode.format_table(rows, [:left, :left, :right, :right])}"
+  lines = unicode.format_table(rows, [:left, :left, :right, :right])
+  "{printf.replace_control_chars(title)}\n{lines}"
 }

@@ -16,7 +16,7 @@ pub fn open_hire() -> Hire {
   Hire {
     reference: "H-1",
     customer: "Ann",
-    terms: Terms { day_rate: 100, free_weekends: true },
+    terms: Terms { day_rate: 100, double_shift_rate: 150, included_hours: 8, free_weekends: true },
     delivery: Delivery { date: june(1), machine: "A", meter: 0 },
   }
 }
@@ -36,7 +36,7 @@ pub fn called_off(day: Int, at: Str) -> ReturnCall {
 }
 
 pub fn billed_days(hire: Hire, as_of: Int) -> List<Day> {
-  billing.bill(hire, june(as_of)).flat_map(invoice => copy invoice.days)
+  billing.bill(hire, june(as_of)).flat_map(invoice => invoice.days())
 }
 
 // Returns a character for each day: $ if it's charged, and a dot if it's free.

@@ -3,7 +3,8 @@
 set -eu
 
 cat > hire.json <<'END'
-{"reference": "H-1", "customer": "Ann", "terms": {"day_rate": 100},
+{"reference": "H-1", "customer": "Ann",
+ "terms": {"day_rate": 100, "double_shift_rate": 150, "included_hours": 8},
  "delivery": {"date": "2026-06-01", "machine": "A", "meter": 0}}
 END
 

@@ -1,0 +1,45 @@
+import ./billing
+import ./record { Hire, Reading }
+import ./samples { evening, june, morning, open_hire }
+
+fn weekly(take readings: List<Reading>) -> Hire {
+  var hire = Hire { ..open_hire(), readings }
+  hire.terms.period_days = 7
+  hire
+}
+
+fn amounts(hire: Hire, as_of: Int) -> List<Money> {
+  billing.bill(hire, june(as_of)).flat_map(invoice => invoice.periods.map(period => period.amount))
+}
+
+test "a period is lifted as soon as it goes over its included hours" {
+  expect amounts(weekly([evening(7, 40)]), as_of: 7) == [500]
+  expect amounts(weekly([evening(7, 40.1)]), as_of: 7) == [750]
+}
+
+test "a light day makes up for a heavy one in the same period" {
+  expect amounts(weekly([evening(1, 16), evening(7, 40)]), as_of: 7) == [500]
+}
+
+test "each period is judged alone, and by default a period is the whole cycle" {
+  var hire = weekly([evening(7, 60), evening(14, 80)])
+  expect amounts(hire, as_of: 14) == [750, 500]
+  hire.terms.period_days = none
+  expect amounts(hire, as_of: 14) == [1000]
+}
+
+test "a period never crosses into the next cycle" {
+  var hire = weekly([])
+  hire.terms.cycle_days = 10
+  expect amounts(hire, as_of: 18) == [500, 300, 500, 100]
+}
+
+test "a worked weekend day brings its included hours, and a free rain day doesn't" {
+  expect amounts(weekly([evening(5, 40), morning(8, 48)]), as_of: 8) == [600, 100]
+  expect amounts(Hire { ..weekly([evening(7, 40)]), rain_days: [june(2)] }, as_of: 7) == [600]
+}
+
+test "a run that crosses periods is shared between them" {
+  expect amounts(weekly([evening(14, 80)]), as_of: 14) == [500, 500]
+  expect amounts(weekly([evening(14, 90)]), as_of: 14) == [750, 750]
+}
