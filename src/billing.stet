@@ -1,6 +1,7 @@
 // The library's entry point, which turns the record of a hire into invoices. It uses no ports.
 import time { Date }
 import ./calendar { Day }
+import ./machines
 import ./meter
 import ./pricing { Period }
 import ./record { Hire, Money, Terms }
@@ -21,8 +22,10 @@ fn invoice_for(terms: Terms, number: Int, cycle: [Day]) -> Invoice {
 // record contradicts itself, or has an entry that's later than `as_of`.
 pub fn bill(hire: Hire, as_of: Date) -> List<Invoice> {
   hire.check_dates(as_of)
-  var days = calendar.days_of(hire, hire.last_day(as_of))
-  for run in meter.runs_of(hire) { usage.add_run(edit days, run) }
+  last = hire.last_day(as_of)
+  stints = machines.stints_of(hire, last)
+  var days = calendar.days_of(hire, stints, last)
+  for run in meter.runs_of(stints, hire.readings) { usage.add_run(edit days, run) }
 
   var invoices = List<Invoice>()
   for cycle in days.chunks(hire.terms.cycle_days) {

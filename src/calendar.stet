@@ -1,5 +1,6 @@
 // Lays a hire out as a list of days, and finds those that the terms make free.
 import time { Date }
+import ./machines { Stint }
 import ./meter { Run }
 import ./record { Hire, Hours, Machine }
 
@@ -12,7 +13,8 @@ pub table Waiver | phrase: Str {
 
 pub data Day {
   date: Date,
-  machine: Machine,
+  machine: Machine,    // The one that the builder had at the end of the day.
+  replaced: Machine?,  // On the day of a swap, the one that they had at its start.
   waiver: Waiver?,
   hours: Hours = 0,      // This day's share of its runs.
   runs: List<Run> = [],  // The runs that cover it. There are none until the meter is next read.
@@ -36,12 +38,17 @@ fn waiver_on(hire: Hire, date: Date, has_rain: Bool) -> Waiver? {
   if has_rain { :rain } else { none }
 }
 
-// Lists each day from the delivery to `last`.
-pub fn days_of(hire: Hire, last: Date) -> List<Day> {
+// Lists each day from the delivery to `last`. Days belong to the hire and not to a machine, which
+// is why a swap can't add one.
+pub fn days_of(hire: Hire, stints: [Stint], last: Date) -> List<Day> {
   rain_days = Set.of(hire.rain_days)
-  hire.delivery.date.through(last).map(date => Day {
-    date,
-    machine: hire.delivery.machine,
-    waiver: waiver_on(hire, date, rain_days.has(date)),
+  hire.delivery.date.through(last).map(date => {
+    (start, end) = machines.range_on(stints, date)
+    Day {
+      date,
+      machine: stints[end - 1].machine,
+      replaced: if end - start > 1 { stints[start].machine } else { none },
+      waiver: waiver_on(hire, date, rain_days.has(date)),
+    }
   })
 }

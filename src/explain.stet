@@ -8,11 +8,16 @@ fn run_text(run: Run) -> Text {
   "{run.machine} ran {run.hours} h {days}"
 }
 
-pub fn day(day: Day) -> Text {
+fn charge_reason(day: Day) -> Text {
   waiver = day.waiver else return "on hire"
   if not day.is_charged() { return waiver.phrase }
   evidence = day.runs.filter(run => run.hours > 0).map(run_text).join(" and ")
   "{waiver.phrase}, but {evidence}"
+}
+
+pub fn day(day: Day) -> Text {
+  reason = charge_reason(day)
+  if day.replaced is some(machine) { "{reason}; replaces {machine}" } else { reason }
 }
 
 pub fn period(period: Period) -> Text {

@@ -1,6 +1,6 @@
 import ./billing
 import ./record { Hire }
-import ./samples { billed_days, evening, june, morning, open_hire }
+import ./samples { billed_days, evening, june, morning, open_hire, swapped }
 
 fn explained(hire: Hire, as_of: Int) -> List<Text> { billed_days(hire, as_of).map(day) }
 
@@ -16,6 +16,11 @@ test "a free day that's charged cites the meter" {
     "free weekend, but A ran 6.0 h from 2026-06-06 to 2026-06-07",
     "on hire",
   ]
+}
+
+test "the day of a swap names both machines" {
+  hire = Hire { ..open_hire(), swaps: [swapped(2, "A", 9, "B", 0)] }
+  expect explained(hire, as_of: 3) == ["on hire", "on hire; replaces A", "on hire"]
 }
 
 test "a lifted period says what it went over" {

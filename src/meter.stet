@@ -1,6 +1,7 @@
 // Turns hour meter readings into runs, which say how long an engine ran over a range of days.
 import time { Date }
-import ./record { Hire, Hours, Machine, Reading }
+import ./machines { Stint }
+import ./record { Hours, Machine, Reading }
 
 pub const full_day: Hours = 24
 
@@ -51,39 +52,37 @@ fn run_between(before: Reading, after: Reading) -> Run? {
   }
 }
 
-// An entry that names a machine which the builder didn't have that day.
-pub data NotOnHire { machine: Machine, date: Date }
+// Returns the readings of each stint in order, with those taken as its machine came and went.
+fn readings_by_stint(stints: [Stint], readings: [Reading]) -> List<List<Reading>> {
+  var by_stint: List<List<Reading>> = stints.map(stint => [
+    Reading {
+      date: stint.first,
+      machine: stint.machine,
+      meter: stint.opening_meter,
+      taken: :morning,
+    },
+  ])
+  for reading in readings.sorted_by(reading => (reading.date, Int(reading.taken))) {
+    which: machines.Which = if reading.taken is :morning { :earliest } else { :latest }
+    by_stint[machines.find(stints, reading.machine, reading.date, which)].push(reading)
+  }
 
-pub NotOnHire is Shown {
-  fn text(self) -> Text { "{@machine} wasn't on hire on {@date}" }
+  for at, stint in stints {
+    meter = stint.closing_meter else continue
+    by_stint[at].push(Reading { date: stint.last, machine: stint.machine, meter, taken: :evening })
+  }
+
+  by_stint
 }
 
-// Returns the runs in order of time. The hire's dates must have been checked.
-pub fn runs_of(hire: Hire) -> List<Run> {
-  machine = hire.delivery.machine
-  var readings: List<Reading> = [
-    Reading { date: hire.delivery.date, machine, meter: hire.delivery.meter, taken: :morning },
-  ]
-  for reading in hire.readings.sorted_by(reading => (reading.date, Int(reading.taken))) {
-    if reading.machine != machine {
-      fail NotOnHire { machine: reading.machine, date: reading.date }
-    }
-
-    readings.push(reading)
-  }
-
-  if hire.collection is some(collection) {
-    readings.push(Reading {
-      date: collection.date,
-      machine,
-      meter: collection.meter,
-      taken: :evening,
-    })
-  }
-
+// Returns the runs in order of time. Only the day of a swap is in more than one, since either
+// machine may have worked on it.
+pub fn runs_of(stints: [Stint], readings: [Reading]) -> List<Run> {
   var runs = List<Run>()
-  for at in 1..readings.size {
-    if run_between(readings[at - 1], readings[at]) is some(run) { runs.push(run) }
+  for series in readings_by_stint(stints, readings) {
+    for at in 1..series.size {
+      if run_between(series[at - 1], series[at]) is some(run) { runs.push(run) }
+    }
   }
 
   runs

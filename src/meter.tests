@@ -1,6 +1,10 @@
+import ./machines { NotOnHire }
+import ./record { Hire }
 import ./samples { collected, evening, june, morning, open_hire }
 
-fn runs_for(take readings: List<Reading>) -> List<Run> { runs_of(Hire { ..open_hire(), readings }) }
+fn runs_for(readings: [Reading]) -> List<Run> {
+  runs_of(machines.stints_of(open_hire(), june(30)), readings)
+}
 
 fn run(first: Int, last: Int, hours: Hours) -> Run {
   Run { machine: "A", first: june(first), last: june(last), hours }
@@ -17,7 +21,8 @@ test "readings may be out of order, or repeated" {
 }
 
 test "the collection closes the last run" {
-  expect runs_of(Hire { ..open_hire(), collection: collected(3, meter: 20) }) == [run(1, 3, 20)]
+  hire = Hire { ..open_hire(), collection: collected(3, meter: 20) }
+  expect runs_of(machines.stints_of(hire, june(3)), []) == [run(1, 3, 20)]
 }
 
 test "readings that no meter could give are refused" {

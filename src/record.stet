@@ -33,6 +33,15 @@ pub data Collection { date: Date, meter: Meter }
 pub type Taken = morning | evening
 pub data Reading { date: Date, machine: Machine, meter: Meter, taken: Taken = :evening }
 
+// The meters are read as one machine leaves and the other arrives.
+pub data Swap {
+  date: Date,
+  old_machine: Machine,
+  old_meter: Meter,
+  new_machine: Machine,
+  new_meter: Meter,
+}
+
 pub data Hire {
   reference: Text,
   customer: Text,
@@ -40,6 +49,7 @@ pub data Hire {
   delivery: Delivery,
   readings: List<Reading> = [],
   rain_days: List<Date> = [],
+  swaps: List<Swap> = [],
   return_call: ReturnCall? = none,
   collection: Collection? = none,
 }
@@ -55,6 +65,7 @@ pub table Entry | noun: Str {
   delivery      | "delivery"
   reading       | "reading"
   rain_day      | "rain day"
+  swap          | "swap"
   return_call   | "return call"
   collection    | "collection"
 }
@@ -63,6 +74,7 @@ fn Hire.entries(self) -> List<(Entry, Date)> {
   var entries: List<(Entry, Date)> = [(:delivery, @delivery.date)]
   for reading in @readings { entries.push((:reading, reading.date)) }
   for date in @rain_days { entries.push((:rain_day, date)) }
+  for swap in @swaps { entries.push((:swap, swap.date)) }
   if @return_call is some(call) { entries.push((:return_call, call.date)) }
   if @collection is some(collection) { entries.push((:collection, collection.date)) }
   entries

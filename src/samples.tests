@@ -2,7 +2,7 @@
 import time { Date, TimeOfDay }
 import ./billing
 import ./calendar { Day }
-import ./record { Collection, Delivery, Hire, Machine, Meter, Reading, ReturnCall, Terms }
+import ./record { Collection, Delivery, Hire, Machine, Meter, Reading, ReturnCall, Swap, Terms }
 
 // Returns a day of June 2026, which begins on a Monday, so 6 and 7 are a weekend. Numbers outside
 // the month run on into its neighbors.
@@ -29,6 +29,16 @@ pub fn morning(day: Int, meter: Meter, machine: Str = "A") -> Reading {
 
 pub fn evening(day: Int, meter: Meter, machine: Str = "A") -> Reading {
   Reading { date: june(day), machine, meter, taken: :evening }
+}
+
+pub fn swapped(
+  day: Int,
+  old_machine: Str,
+  old_meter: Meter,
+  new_machine: Str,
+  new_meter: Meter,
+) -> Swap {
+  Swap { date: june(day), old_machine, old_meter, new_machine, new_meter }
 }
 
 pub fn called_off(day: Int, at: Str) -> ReturnCall {

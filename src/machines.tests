@@ -1,0 +1,54 @@
+import ./billing
+import ./samples { billed_days, charges, evening, june, morning, open_hire, swapped }
+
+const to_b = swapped(3, "A", 20, "B", 500)
+
+test "the day of a swap is charged once, to the replacement" {
+  hire = Hire { ..open_hire(), swaps: [to_b] }
+  expect billed_days(hire, as_of: 4).map(day => day.machine) == ["A", "A", "B", "B"]
+  expect billing.bill(hire, june(4))[0].total == 400
+}
+
+test "both machines' hours count on the day of a swap, against one day's allowance" {
+  hire = Hire { ..open_hire(), swaps: [to_b], readings: [evening(2, 16), evening(3, 504.1, "B")] }
+  expect billed_days(hire, as_of: 3).map(day => day.hours) == [8, 8, 8.1]
+  expect billing.bill(hire, june(3))[0].total == 450
+}
+
+test "a replacement's work on Friday afternoon doesn't cost the weekend" {
+  hire = Hire {
+    ..open_hire(),
+    swaps: [swapped(5, "A", 30, "B", 0)],
+    readings: [morning(8, 4, "B")],
+  }
+
+  expect charges(hire, as_of: 8) == "$$$$$..$"
+}
+
+test "when both machines work over a weekend, the day of the swap can explain them both" {
+  readings = [evening(5, 30), morning(8, 4, "B")]
+  hire = Hire { ..open_hire(), swaps: [swapped(6, "A", 33, "B", 0)], readings }
+  expect charges(hire, as_of: 8) == "$$$$$$.$"
+}
+
+test "a machine may leave and come back within a day" {
+  hire = Hire {
+    ..open_hire(),
+    swaps: [swapped(2, "A", 9, "B", 50), swapped(2, "B", 52, "A", 9.5)],
+    readings: [evening(2, 13.5), morning(2, 8)],
+  }
+
+  expect billed_days(hire, as_of: 2).map(day => day.hours) == [8, 7]
+  expect billing.bill(hire, june(2))[0].total == 200
+}
+
+test "an entry for a machine that isn't there is refused" {
+  hire = Hire { ..open_hire(), swaps: [to_b] }
+  expect charges(Hire { ..hire, swaps: [to_b, to_b] }, as_of: 9) fails NotOnHire {
+    machine: "A",
+    ..,
+  }
+
+  expect charges(Hire { ..hire, readings: [morning(4, 20)] }, as_of: 9) fails NotOnHire { .. }
+  expect charges(Hire { ..hire, readings: [evening(2, 500, "B")] }, as_of: 9) fails NotOnHire { .. }
+}
