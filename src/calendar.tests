@@ -1,4 +1,6 @@
-import ./samples { billed_days, called_off, charges, collected, june, open_hire }
+import ./samples {
+  billed_days, broke, called_off, charges, collected, evening, june, open_hire, swapped,
+}
 
 test "weekends are free only if the terms say so" {
   var hire = open_hire()
@@ -17,4 +19,36 @@ test "charges stop at the return call, and not at the collection" {
   hire = Hire { ..open_hire(), collection: collected(5) }
   expect charges(Hire { ..hire, return_call: called_off(3, "09:00") }, as_of: 9) == "$$..."
   expect charges(Hire { ..hire, return_call: called_off(3, "09:01") }, as_of: 9) == "$$$.."
+}
+
+fn with_breakdowns(take breakdowns: List<Breakdown>) -> Hire { Hire { ..open_hire(), breakdowns } }
+
+test "a breakdown is free until the day of its repair" {
+  expect charges(with_breakdowns([broke(2, repaired: 4)]), as_of: 5) == "$..$$"
+  expect charges(with_breakdowns([broke(2, repaired: 2)]), as_of: 5) == "$$$$$"
+  expect charges(with_breakdowns([broke(2)]), as_of: 5) == "$...."
+  expect charges(with_breakdowns([broke(2, repaired: 3), broke(1, repaired: 5)]), as_of: 5)
+    == "....$"
+}
+
+test "a swap ends a breakdown, unless the replacement is broken too" {
+  var hire = Hire {
+    ..with_breakdowns([broke(2, repaired: 20)]),
+    swaps: [swapped(4, "A", 8, "B", 0)],
+  }
+
+  expect charges(hire, as_of: 5) == "$..$$"
+  hire.breakdowns.push(broke(4, repaired: 5, machine: "B"))
+  expect charges(hire, as_of: 5) == "$...$"
+}
+
+test "the day of a breakdown is charged if the meter proves work on it" {
+  hire = Hire { ..with_breakdowns([broke(2)]), readings: [evening(1, 8), evening(2, 11)] }
+  expect charges(hire, as_of: 4) == "$$.."
+}
+
+test "a breakdown of another machine is refused" {
+  expect charges(with_breakdowns([broke(2, machine: "B")]), as_of: 5) fails machines.NotOnHire {
+    ..,
+  }
 }

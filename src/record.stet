@@ -33,6 +33,10 @@ pub data Collection { date: Date, meter: Meter }
 pub type Taken = morning | evening
 pub data Reading { date: Date, machine: Machine, meter: Meter, taken: Taken = :evening }
 
+// A machine is down from the day it breaks until the day it's repaired or swapped.
+pub data Breakdown { date: Date, machine: Machine, repaired: Date? = none }
+  where (repaired else date) >= date, "can't be repaired before it broke down"
+
 // The meters are read as one machine leaves and the other arrives.
 pub data Swap {
   date: Date,
@@ -49,6 +53,7 @@ pub data Hire {
   delivery: Delivery,
   readings: List<Reading> = [],
   rain_days: List<Date> = [],
+  breakdowns: List<Breakdown> = [],
   swaps: List<Swap> = [],
   return_call: ReturnCall? = none,
   collection: Collection? = none,
@@ -65,15 +70,18 @@ pub table Entry | noun: Str {
   delivery      | "delivery"
   reading       | "reading"
   rain_day      | "rain day"
+  breakdown     | "breakdown"
   swap          | "swap"
   return_call   | "return call"
   collection    | "collection"
 }
 
+// Repairs are left out, since one may be made after the machine has gone back.
 fn Hire.entries(self) -> List<(Entry, Date)> {
   var entries: List<(Entry, Date)> = [(:delivery, @delivery.date)]
   for reading in @readings { entries.push((:reading, reading.date)) }
   for date in @rain_days { entries.push((:rain_day, date)) }
+  for breakdown in @breakdowns { entries.push((:breakdown, breakdown.date)) }
   for swap in @swaps { entries.push((:swap, swap.date)) }
   if @return_call is some(call) { entries.push((:return_call, call.date)) }
   if @collection is some(collection) { entries.push((:collection, collection.date)) }
@@ -85,6 +93,10 @@ pub fn Hire.latest_date(self) -> Date {
   var latest = @delivery.date
   for (_, date) in @entries() {
     if date > latest { latest = date }
+  }
+
+  for breakdown in @breakdowns {
+    if breakdown.repaired is some(date) and date > latest { latest = date }
   }
 
   latest

@@ -1,4 +1,4 @@
-import ./samples { open_hire }
+import ./samples { broke, june, open_hire }
 
 const shortest = """
   \{"reference": "H-1", "customer": "Ann",
@@ -22,4 +22,18 @@ test "a bad value is refused, with its place" {
 
 test "a misspelled field is refused" {
   expect read(shortest.replace("100", `100, "cycle": 7`)) fails json.Error { .. }
+}
+
+test "a repair can't come before its breakdown" {
+  breakdowns = `"breakdowns": [{"date": "2026-06-03", "machine": "A", "repaired": "2026-06-02"}]`
+  expect read(shortest.replace(`"terms"`, breakdowns + `, "terms"`)) fails json.Error {
+    path: "breakdowns[0]",
+    ..,
+  }
+}
+
+test "the latest date may be that of a repair" {
+  hire = Hire { ..open_hire(), rain_days: [june(3), june(2)] }
+  expect hire.latest_date() == june(3)
+  expect Hire { ..hire, breakdowns: [broke(2, repaired: 5)] }.latest_date() == june(5)
 }

@@ -2,7 +2,9 @@
 import time { Date, TimeOfDay }
 import ./billing
 import ./calendar { Day }
-import ./record { Collection, Delivery, Hire, Machine, Meter, Reading, ReturnCall, Swap, Terms }
+import ./record {
+  Breakdown, Collection, Delivery, Hire, Machine, Meter, Reading, ReturnCall, Swap, Terms,
+}
 
 // Returns a day of June 2026, which begins on a Monday, so 6 and 7 are a weekend. Numbers outside
 // the month run on into its neighbors.
@@ -29,6 +31,10 @@ pub fn morning(day: Int, meter: Meter, machine: Str = "A") -> Reading {
 
 pub fn evening(day: Int, meter: Meter, machine: Str = "A") -> Reading {
   Reading { date: june(day), machine, meter, taken: :evening }
+}
+
+pub fn broke(day: Int, repaired: Int? = none, machine: Str = "A") -> Breakdown {
+  Breakdown { date: june(day), machine, repaired: repaired.map(june) }
 }
 
 pub fn swapped(
