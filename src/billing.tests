@@ -1,5 +1,5 @@
 import ./record { Misdated }
-import ./samples { collected, june, open_hire }
+import ./samples { collected, evening, june, morning, open_hire, swapped }
 
 fn totals(hire: Hire, as_of: Int) -> List<Money> {
   bill(hire, june(as_of)).map(invoice => invoice.total)
@@ -37,4 +37,27 @@ test "dates outside the hire are refused" {
 
 test "free days add nothing to the total" {
   expect totals(Hire { ..open_hire(), rain_days: [june(2)] }, as_of: 8) == [500]
+}
+
+fn weekly_statuses(take hire: Hire, as_of: Int) -> List<Status> {
+  hire.terms.cycle_days = 7
+  bill(hire, june(as_of)).map(invoice => invoice.status)
+}
+
+test "an invoice is final once its cycle is over and the meter has been read" {
+  hire = Hire { ..open_hire(), readings: [evening(5, 40)] }
+  expect weekly_statuses(hire, as_of: 5) == [:in_progress]
+  expect weekly_statuses(hire, as_of: 8) == [:awaiting_reading, :in_progress]
+  expect weekly_statuses(Hire { ..hire, readings: [morning(7, 40)] }, as_of: 7)
+    == [:awaiting_reading]
+  expect weekly_statuses(Hire { ..hire, readings: [morning(8, 40)] }, as_of: 8)
+    == [:final, :in_progress]
+  expect weekly_statuses(Hire { ..hire, collection: collected(8, 40) }, as_of: 8)
+    == [:final, :final]
+}
+
+test "a swap on a cycle's last day waits for the replacement's meter" {
+  hire = Hire { ..open_hire(), swaps: [swapped(7, "A", 40, "B", 0)] }
+  expect weekly_statuses(hire, as_of: 7) == [:awaiting_reading]
+  expect weekly_statuses(Hire { ..hire, readings: [evening(7, 2, "B")] }, as_of: 7) == [:final]
 }

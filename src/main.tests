@@ -15,6 +15,7 @@ fn with_tool(scene: fn()) {
 test "each cycle's invoice is printed" with scenarios {
   expected = """
     Invoice H-1/1 for Ann
+    2026-06-01 to 2026-06-02, provisional until the meter is next read
     Day             Machine  Hours    Charge  Why
     Mon 2026-06-01  A          7.5    600.00  on hire
     Tue 2026-06-02  A            ?    600.00  on hire
@@ -22,6 +23,7 @@ test "each cycle's invoice is printed" with scenarios {
     Total                           1,200.00
 
     Invoice H-1/2 for Ann
+    2026-06-03 to 2026-06-03, provisional until the cycle ends
     Day             Machine  Hours  Charge  Why
     Wed 2026-06-03  A            ?  600.00  on hire
       Subtotal                 0.0  600.00  1 day at 600.00, within the 8.0 h included

@@ -75,15 +75,22 @@ fn readings_by_stint(stints: [Stint], readings: [Reading]) -> List<List<Reading>
   by_stint
 }
 
-// Returns the runs in order of time. Only the day of a swap is in more than one, since either
-// machine may have worked on it.
-pub fn runs_of(stints: [Stint], readings: [Reading]) -> List<Run> {
+pub data Metering {
+  // These are in order of time. Only the day of a swap is in more than one, since either machine
+  // may have worked on it.
+  runs: List<Run>,
+  first_unread: Int,  // The number of the first day that a later reading could add hours to.
+}
+
+pub fn measure(stints: [Stint], readings: [Reading]) -> Metering {
   var runs = List<Run>()
-  for series in readings_by_stint(stints, readings) {
+  by_stint = readings_by_stint(stints, readings)
+  for series in by_stint {
     for at in 1..series.size {
       if run_between(series[at - 1], series[at]) is some(run) { runs.push(run) }
     }
   }
 
-  runs
+  latest = by_stint.last()?.last() else panic("a hire has at least the reading at its delivery")
+  Metering { runs, first_unread: next_day(latest) }
 }

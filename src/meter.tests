@@ -3,7 +3,7 @@ import ./record { Hire }
 import ./samples { collected, evening, june, morning, open_hire }
 
 fn runs_for(readings: [Reading]) -> List<Run> {
-  runs_of(machines.stints_of(open_hire(), june(30)), readings)
+  measure(machines.stints_of(open_hire(), june(30)), readings).runs
 }
 
 fn run(first: Int, last: Int, hours: Hours) -> Run {
@@ -22,7 +22,7 @@ test "readings may be out of order, or repeated" {
 
 test "the collection closes the last run" {
   hire = Hire { ..open_hire(), collection: collected(3, meter: 20) }
-  expect runs_of(machines.stints_of(hire, june(3)), []) == [run(1, 3, 20)]
+  expect measure(machines.stints_of(hire, june(3)), []).runs == [run(1, 3, 20)]
 }
 
 test "readings that no meter could give are refused" {

@@ -30,6 +30,7 @@ fn subtotal_row(period: Period) -> List<Text> {
 // Returns the invoice as text, with a line for each day.
 pub fn text(hire: Hire, invoice: Invoice) -> Text {
   title = "Invoice {hire.reference}/{invoice.number} for {hire.customer}"
+  cycle = "{invoice.first} to {invoice.last}, {invoice.status.phrase}"
   var rows: List<List<Text>> = [["Day", "Machine", "Hours", "Charge", "Why"]]
   for period in invoice.periods {
     for day in period.days { rows.push(day_row(period, day)) }
@@ -38,5 +39,5 @@ pub fn text(hire: Hire, invoice: Invoice) -> Text {
 
   rows.push(["Total", "", "", money_text(invoice.total)])
   lines = unicode.format_table(rows, [:left, :left, :right, :right])
-  "{printf.replace_control_chars(title)}\n{lines}"
+  "{printf.replace_control_chars(title)}\n{cycle}\n{lines}"
 }
