@@ -4,6 +4,7 @@ import io
 import system
 import time { Date }
 import ./billing { Invoice }
+import ./export
 import ./record { Hire }
 import ./report
 
@@ -11,17 +12,18 @@ import ./report
 data Options {
   file: cli.File?,  // the record, or else standard input
   as_of: Date?,     // bill a machine that's still out up to this day (default: the latest entry)
+  json: Bool,       // print each invoice as a line of JSON
 }
 
 Options is cli.Cli { file as "FILE", as_of as "--as-of DATE" }
 
-fn print_invoices(hire: Hire, invoices: [Invoice]) {
-  io.with_stdout(
-    add => for at, invoice in invoices {
-      if at > 0 { add("\n") }
-      add(report.text(hire, invoice))
+fn print_invoices(hire: Hire, invoices: [Invoice], as_json: Bool) {
+  io.with_stdout(add => {
+    for at, invoice in invoices {
+      if at > 0 and not as_json { add("\n") }
+      add(if as_json { export.line(hire, invoice) } else { report.text(hire, invoice) })
     }
-  )
+  })
 }
 
 // Prints the message on standard error, with any control characters escaped, and returns the code.
@@ -40,7 +42,9 @@ fn main() -> u8 {
     return report_error(1, "{e}")
   }
 
-  print_invoices(hire, invoices) catch e { return report_error(3, "the output is incomplete: {e}") }
+  print_invoices(hire, invoices, options.json) catch e {
+    return report_error(3, "the output is incomplete: {e}")
+  }
 
   0
 }

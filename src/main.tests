@@ -35,6 +35,22 @@ test "each cycle's invoice is printed" with scenarios {
   })
 }
 
+test "--json prints a line for each invoice" with scenarios {
+  expected = `{"reference":"H-1","customer":"Ann","number":1,"first":"2026-06-01",`
+    + `"last":"2026-06-02","status":"awaiting_reading","total":600.00,"periods":[`
+    + `{"shift":"single","rate":600.00,"hours":7.5,"included_hours":8.0,"amount":600.00,`
+    + `"why":"1 day at 600.00, within the 8.0 h included","days":[`
+    + `{"date":"2026-06-01","machine":"A","hours":7.5,"is_estimated":false,"is_charged":true,`
+    + `"charge":600.00,"why":"on hire"},`
+    + `{"date":"2026-06-02","machine":"A","is_estimated":false,"waiver":"rain","is_charged":false,`
+    + `"charge":0.00,"why":"rain day"}]}]}`
+  rainy = short_hire.replace(`"readings"`, `"rain_days": ["2026-06-02"], "readings"`)
+  with_tool(() => {
+    expect run_command("--json", input: rainy) == CommandResult { stdout: "{expected}\n" }
+    expect run_command("--json --as-of 2026-06-05", input: rainy).stdout.lines().size == 3
+  })
+}
+
 test "by default, standard input is billed up to its latest entry" with scenarios {
   with_tool(() => {
     expect run_command("", input: short_hire) == run_command("short.json --as-of 2026-06-01")

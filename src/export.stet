@@ -1,0 +1,83 @@
+// Writes an invoice as JSON, for an accounting system.
+import json { Json }
+import time { Date }
+import ./billing { Invoice, Status }
+import ./calendar { Day, Waiver }
+import ./explain
+import ./pricing { Period, Shift }
+import ./record { Hire, Hours, Money }
+
+data DayLine {
+  date: Date,
+  machine: Text,
+  hours: Hours?,  // This is left out until the meter has been read.
+  is_estimated: Bool,
+  waiver: Waiver?,
+  is_charged: Bool,
+  charge: Money,
+  why: Text,
+}
+
+data PeriodLines {
+  shift: Shift,
+  rate: Money,
+  hours: Hours,
+  included_hours: Hours,
+  amount: Money,
+  why: Text,
+  days: List<DayLine>,
+}
+
+data Document {
+  reference: Text,
+  customer: Text,
+  number: Int,
+  first: Date,
+  last: Date,
+  status: Status,
+  total: Money,
+  periods: List<PeriodLines>,
+}
+
+Document is Json
+
+fn day_line(period: Period, day: Day) -> DayLine {
+  DayLine {
+    date: day.date,
+    machine: day.machine,
+    hours: if day.runs.is_empty() { none } else { day.hours },
+    is_estimated: day.is_estimated(),
+    waiver: day.waiver,
+    is_charged: day.is_charged(),
+    charge: period.charge_for(day),
+    why: explain.day(day),
+  }
+}
+
+fn period_lines(period: Period) -> PeriodLines {
+  PeriodLines {
+    shift: period.shift,
+    rate: period.rate,
+    hours: period.hours,
+    included_hours: period.included_hours,
+    amount: period.amount,
+    why: explain.period(period),
+    days: period.days.map(day => day_line(period, day)),
+  }
+}
+
+// Returns the invoice as one line of JSON, with its newline.
+pub fn line(hire: Hire, invoice: Invoice) -> Text {
+  document = Document {
+    reference: hire.reference,
+    customer: hire.customer,
+    number: invoice.number,
+    first: invoice.first,
+    last: invoice.last,
+    status: invoice.status,
+    total: invoice.total,
+    periods: invoice.periods.map(period_lines),
+  }
+
+  "{json.encode(document)}\n"
+}
