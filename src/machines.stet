@@ -8,7 +8,8 @@ pub data Stint {
   first: Date,
   last: Date,
   opening_meter: Meter,
-  closing_meter: Meter?,  // This is none while the machine is still out.
+  closing_meter: Meter?,       // This is none while the machine is still out.
+  broken_since: Date? = none,  // The day of a breakdown that wasn't repaired within the stint.
 }
 
 // An entry that names a machine which the builder didn't have that day.
@@ -46,6 +47,12 @@ pub fn stints_of(hire: Hire, last: Date) -> List<Stint> {
   }
 
   stints.push(Stint { machine, first, last, opening_meter, closing_meter: hire.collection?.meter })
+  for breakdown in hire.breakdowns.sorted_by(breakdown => breakdown.date) {
+    at = find(stints, breakdown.machine, breakdown.date, :latest)
+    is_repaired = breakdown.repaired is some(date) and date <= stints[at].last
+    if not is_repaired { stints[at].broken_since = breakdown.date }
+  }
+
   stints
 }
 

@@ -1,5 +1,5 @@
 import ./billing
-import ./samples { billed_days, charges, evening, june, morning, open_hire, swapped }
+import ./samples { billed_days, broke, charges, evening, june, morning, open_hire, swapped }
 
 const to_b = swapped(3, "A", 20, "B", 500)
 
@@ -29,6 +29,19 @@ test "when both machines work over a weekend, the day of the swap can explain th
   readings = [evening(5, 30), morning(8, 4, "B")]
   hire = Hire { ..open_hire(), swaps: [swapped(6, "A", 33, "B", 0)], readings }
   expect charges(hire, as_of: 8) == "$$$$$$.$"
+}
+
+test "a machine that's swapped while broken can't have worked on the day of the swap" {
+  hire = Hire { ..open_hire(), readings: [evening(5, 30)], swaps: [swapped(8, "A", 36, "B", 0)] }
+  expect charges(hire, as_of: 8) == "$$$$$..$"
+  expect charges(Hire { ..hire, breakdowns: [broke(6)] }, as_of: 8) == "$$$$$$.$"
+  expect charges(Hire { ..hire, breakdowns: [broke(6, repaired: 8)] }, as_of: 8) == "$$$$$..$"
+}
+
+test "the meter is believed over a report that the machine was still broken" {
+  hire = Hire { ..open_hire(), breakdowns: [broke(1)], swaps: [swapped(3, "A", 30, "B", 0)] }
+  expect charges(hire, as_of: 3) == ".$$"
+  expect charges(Hire { ..hire, readings: [evening(1, 2), evening(2, 10)] }, as_of: 3) == "$$$"
 }
 
 test "a machine may leave and come back within a day" {

@@ -52,6 +52,21 @@ fn run_between(before: Reading, after: Reading) -> Run? {
   }
 }
 
+// A machine that leaves broken did its last work on the day it broke, so its closing meter also
+// stands for that evening. Otherwise the day of the swap would hide a weekend's work before it.
+// Returns none if the meter itself shows that the machine ran later.
+fn reading_at_breakdown(stint: Stint, latest: Reading) -> Reading? {
+  reading = Reading {
+    date: try stint.broken_since,
+    machine: stint.machine,
+    meter: try stint.closing_meter,
+    taken: :evening,
+  }
+
+  days = next_day(reading) - next_day(latest)
+  if days > 0 and 0 <= reading.meter - latest.meter <= full_day * days { reading } else { none }
+}
+
 // Returns the readings of each stint in order, with those taken as its machine came and went.
 fn readings_by_stint(stints: [Stint], readings: [Reading]) -> List<List<Reading>> {
   var by_stint: List<List<Reading>> = stints.map(stint => [
@@ -69,7 +84,12 @@ fn readings_by_stint(stints: [Stint], readings: [Reading]) -> List<List<Reading>
 
   for at, stint in stints {
     meter = stint.closing_meter else continue
-    by_stint[at].push(Reading { date: stint.last, machine: stint.machine, meter, taken: :evening })
+    edit series = by_stint[at]
+    if reading_at_breakdown(stint, series[series.size - 1]) is some(reading) {
+      series.push(reading)
+    }
+
+    series.push(Reading { date: stint.last, machine: stint.machine, meter, taken: :evening })
   }
 
   by_stint
