@@ -1,0 +1,151 @@
+// Checks the bills for generated diaries against a slow model, and against what really happened.
+import ./billing { Invoice }
+import ./diary { Diary, Page, Site, play }
+import ./record { Hire, Meter }
+import ./samples {
+  billed_days, broke, called_off, collected, evening, june, morning, open_hire, swapped,
+}
+
+data Line { invoice: Int, day: Int, machine: Text, tenths: Int, cents: Int }
+
+fn modeled_lines(diary: Diary, site: Site) -> List<Line> {
+  size = site.days.size
+  var is_charged = site.days.map(day => not day.is_waived), tenths = List.filled(size, 0)
+  for stretch in site.stretches {
+    for at in reverse stretch.start..stretch.end {
+      room = 240 * is_charged[stretch.start..stretch.end].count(charged => charged)
+      if room < stretch.tenths { is_charged[at] = true }
+    }
+
+    // The hours are dealt out like cards, a tenth at a time.
+    var sharers = List<Int>()
+    for at in stretch.start..stretch.end {
+      if is_charged[at] { sharers.push(at) }
+    }
+
+    for card in 0..stretch.tenths { tenths[sharers[card % sharers.size]] += 1 }
+  }
+
+  periods =
+    List.filled_by(size, at => (at / diary.cycle_days, at % diary.cycle_days / diary.period_days))
+  List.filled_by(size, at => {
+    var excess = 0
+    for other in 0..size {
+      if periods[other] == periods[at] and is_charged[other] { excess += tenths[other] - 80 }
+    }
+
+    Line {
+      invoice: at / diary.cycle_days + 1,
+      day: june(at + 1).day_number(),
+      machine: site.days[at].machine,
+      tenths: tenths[at],
+      cents: if not is_charged[at] { 0 } else if excess > 0 { 15_000 } else { 10_000 },
+    }
+  })
+}
+
+fn lines_of(invoice: Invoice) -> List<Line> {
+  invoice.periods.flat_map(period => period.days.map(day => Line {
+    invoice: invoice.number,
+    day: day.date.day_number(),
+    machine: day.machine,
+    tenths: day.hours.units,
+    cents: period.charge_for(day).units,
+  }))
+}
+
+fn invoices_for(site: Site) -> List<Invoice> { billing.bill(site.hire, june(site.days.size)) }
+
+test "every line and total matches the model" (diary: Diary) {
+  site = play(diary)
+  invoices = invoices_for(site)
+  expect invoices.flat_map(lines_of) == modeled_lines(diary, site)
+  for invoice in invoices {
+    expect invoice.total.units == lines_of(invoice).sum(line => line.cents)
+  }
+}
+
+test "the builder never loses more free days than they really worked" (diary: Diary) {
+  site = play(diary)
+  lost =
+    billed_days(site.hire, site.days.size).count(day => day.waiver is not none and day.is_charged())
+  expect lost <= site.days.count(day => day.is_waived and day.tenths > 0)
+}
+
+test "with a reading every evening, the bill is the exact truth" (diary: Diary) {
+  site =
+    play(Diary { ..diary, pages: diary.pages.map(page => Page { ..page, reads: :in_evening }) })
+  for at, day in billed_days(site.hire, site.days.size) {
+    truth = site.days[at]
+    expect day.hours.units == truth.tenths
+    expect day.is_charged() == (truth.tenths > 0 or not truth.is_waived)
+  }
+}
+
+test "a finished hire shows every hour that was worked" (diary: Diary) {
+  site = play(Diary { ..diary, is_collected: true })
+  shown = invoices_for(site).sum(invoice => invoice.periods.sum(period => period.hours.units))
+  expect shown == site.days.sum(day => day.tenths)
+}
+
+test "an invoice that was final on any day is the same at the end" (diary: Diary) {
+  at_end = invoices_for(play(diary))
+  for size in 1..diary.pages.size {
+    earlier = play(Diary { ..diary, pages: copy diary.pages[..size], is_collected: false })
+    for at, invoice in invoices_for(earlier) {
+      if invoice.status is :final { expect invoice == at_end[at] }
+    }
+  }
+}
+
+test "the order of the entries doesn't matter" (diary: Diary) {
+  site = play(diary)
+  backward = Hire {
+    ..site.hire,
+    readings: site.hire.readings.reversed(),
+    rain_days: site.hire.rain_days.reversed(),
+    breakdowns: site.hire.breakdowns.reversed(),
+    swaps: site.hire.swaps.reversed(),
+  }
+
+  expect billing.bill(backward, june(site.days.size)) == invoices_for(site)
+}
+
+// Unlike a diary's, these entries may contradict each other.
+type NearDay = Int where 0 <= it <= 9
+type Plate = a | b
+
+type Jotting =
+  | read_morning(NearDay, Plate, Meter)
+  | read_evening(NearDay, Plate, Meter)
+  | rain(NearDay)
+  | breakdown(NearDay, Plate, NearDay?)
+  | swap(NearDay, Plate, Meter, Plate, Meter)
+  | call(NearDay)
+  | collect(NearDay, Meter)
+
+fn Hire.jot(edit self, jotting: Jotting) {
+  match jotting {
+    :read_morning(day, plate, meter) => @readings.push(morning(day, meter, plate.name))
+    :read_evening(day, plate, meter) => @readings.push(evening(day, meter, plate.name))
+    :rain(day) => @rain_days.push(june(day))
+    :breakdown(day, plate, wait) =>
+      @breakdowns.push(broke(day, wait.map(days => day + days), plate.name))
+    :swap(day, from, out, to, back) => @swaps.push(swapped(day, from.name, out, to.name, back))
+    :call(day) => @return_call = called_off(day, "08:00")
+    :collect(day, meter) => @collection = collected(day, meter)
+  }
+}
+
+test "any record is either refused or billed with each day once" (jottings: List<Jotting>) {
+  var hire = open_hire()
+  hire.delivery.machine = "a"
+  for jotting in jottings {
+    // An entry that's refused is dropped, so that the record can keep growing.
+    var tried = copy hire
+    tried.jot(jotting)
+    days = billed_days(tried, as_of: 8) catch _ { continue }
+    expect days.map(day => day.date) == june(1).through(tried.collection?.date else june(8))
+    hire = tried
+  }
+}
