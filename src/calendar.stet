@@ -2,7 +2,7 @@
 import time { Date }
 import ./machines { Stint }
 import ./meter { Run }
-import ./record { Breakdown, Hire, Hours, Machine }
+import ./record { Breakdown, Hire, Machine, Worked }
 
 // A reason not to charge for a day.
 pub table Waiver | phrase: Str {
@@ -17,7 +17,7 @@ pub data Day {
   machine: Machine,    // The one that the builder had at the end of the day.
   replaced: Machine?,  // On the day of a swap, the one that they had at its start.
   waiver: Waiver?,
-  hours: Hours = 0,      // This day's share of its runs.
+  hours: Worked = 0,     // This day's share of its runs.
   runs: List<Run> = [],  // The runs that cover it. There are none until the meter is next read.
 }
 

@@ -14,8 +14,19 @@ pub data Period {
   amount: Money,
 }
 
+// The double-shift rate is paid exactly when the hours are more than those paid for, and the amount
+// is the sum of what the days are shown to cost.
+pub spec fn is_priced_fairly(terms: Terms, period: Period) -> Bool {
+  hours = period.days.sum(day => day.hours.units)
+  paid_for = terms.included_hours.units * period.days.count(day => day.is_charged())
+  period.rate == (if hours > paid_for { terms.double_shift_rate } else { terms.day_rate })
+    and period.amount.units == period.days.sum(day => period.charge_for(day).units)
+}
+
 // Each charged day brings its included hours, and a light day makes up for a heavy one.
 pub fn price(terms: Terms, days: [Day]) -> Period {
+  claim result.days == days and is_priced_fairly(terms, result)
+
   charged_days = days.count(day => day.is_charged())
   hours = days.sum(day => day.hours)
   included_hours = terms.included_hours * charged_days
@@ -25,6 +36,7 @@ pub fn price(terms: Terms, days: [Day]) -> Period {
     :double => terms.double_shift_rate
   }
 
+  prove days.sum(day => if day.is_charged() { rate.units } else { 0 }) == rate.units * charged_days
   Period {
     days: copy days,
     charged_days,
@@ -38,5 +50,8 @@ pub fn price(terms: Terms, days: [Day]) -> Period {
 
 // Returns what one of this period's days costs.
 pub fn Period.charge_for(self, day: Day) -> Money {
+  // A day costs the rate once or not at all, and is free only if it's waived and wasn't worked.
+  claim result == if day.waiver is not none and day.hours == 0 { 0 } else { @rate }
+
   if day.is_charged() { @rate } else { 0 }
 }

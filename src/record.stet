@@ -9,6 +9,7 @@ pub type Rate = Money where 0 <= it <= 1_000_000_000
 
 pub type Hours = Decimal(1)  // Hour meters count in tenths.
 pub type Meter = Hours where it >= 0
+pub type Worked = Hours where it >= 0
 pub type DailyHours = Hours where 0 <= it <= 24
 pub type DayCount = Int where it >= 1
 pub type Machine = Text where not it.is_blank(), "can't be blank"
