@@ -55,7 +55,7 @@ pub fn bill(hire: Hire, as_of: Date) -> List<Invoice> {
   stints = machines.stints_of(hire, last)
   var days = calendar.days_of(hire, stints, last)
   metering = meter.measure(stints, hire.readings)
-  for run in metering.runs { usage.add_run(edit days, run) }
+  usage.add_runs(edit days, hire.delivery.date, metering.runs)
 
   var invoices = List<Invoice>()
   for cycle in days.chunks(hire.terms.cycle_days) {

@@ -1,6 +1,6 @@
 // Decides which days the engine's hours fall on, and so which free days the meter proves were
 // worked.
-import time
+import time { Date }
 import ./calendar { Day }
 import ./meter { Run, full_day }
 import ./record { Hours }
@@ -61,10 +61,115 @@ fn share_hours(edit days: [Day], hours: Hours) {
   }
 }
 
-// Adds a run to the days that it covers. `days` has to be consecutive, and include all of those.
-pub fn add_run(edit days: [Day], run: Run) {
-  first = time.days_between(days[0].date, run.first)
-  last = time.days_between(days[0].date, run.last)
-  share_hours(edit days[first..last + 1], run.hours)
-  for at in first..last + 1 { days[at].runs.push(run) }
+// Returns the days that a run covers, out of consecutive ones that begin on `start`.
+pub spec fn days_under(days: [Day], start: Date, run: Run) -> [Day] {
+  (first, end) = (time.days_between(start, run.first), time.days_between(start, run.last) + 1)
+  if 0 <= first <= end <= days.size { days[first..end] } else { [] }
+}
+
+// Returns true if the charged days could hold the run's hours by working around the clock.
+pub spec fn is_explained(days: [Day], start: Date, run: Run) -> Bool {
+  run.hours.units <= 240 * charged_count(days_under(days, start, run))
+}
+
+pub spec fn covers(run: Run, start: Date, at: Int) -> Bool {
+  time.days_between(start, run.first) <= at <= time.days_between(start, run.last)
+}
+
+pub spec fn has_only_gained(before: [Day], after: [Day]) -> Bool {
+  after.size == before.size and every at in 0..after.size {
+    after[at].date == before[at].date
+      and after[at].machine == before[at].machine
+      and after[at].waiver == before[at].waiver
+      and after[at].hours >= before[at].hours
+  }
+}
+
+fn add_run(edit days: [Day], start: Date, run: Run) {
+  claim has_only_gained(old days, days)
+  claim total_tenths(days) == total_tenths(old days) + run.hours.units
+  claim is_explained(days, start, run)
+  claim every at, day in days {
+    if day.is_charged() and not (old days)[at].is_charged() {
+      covers(run, start, at) and not is_explained(old days, start, run)
+    }
+  }
+
+  (first, end) = (time.days_between(start, run.first), time.days_between(start, run.last) + 1)
+  spec before = days
+  share_hours(edit days[first..end], run.hours)
+  prove days == before[..first] + days[first..end] + before[end..]
+  prove before == before[..first] + before[first..end] + before[end..]
+  prove total_tenths(days) == total_tenths(before) + run.hours.units
+  proof charges_stay(before[first..end], days[first..end])
+  spec shared = days
+  for at in first..end {
+    invariant every i in 0..days.size { days[i] == Day { ..shared[i], runs: days[i].runs } }
+    invariant total_tenths(days) == total_tenths(shared)
+
+    days[at].runs.push(run)
+  }
+
+  proof charges_stay(shared[first..end], days[first..end])
+}
+
+// Adds each run to the days that it covers. `days` has to be consecutive from `start`, and include
+// all of those.
+pub fn add_runs(edit days: [Day], start: Date, runs: [Run]) {
+  // No hour is lost, made up or counted twice.
+  claim has_only_gained(old days, days)
+  claim total_tenths(days) == total_tenths(old days) + runs.sum(run => run.hours.units)
+
+  // Work that the meter proves is always charged.
+  claim every run in runs { is_explained(days, start, run) }
+
+  // A free day is lost only to a run over it that the other days can't explain.
+  claim every at, day in days {
+    if day.is_charged() and not (old days)[at].is_charged() {
+      any run in runs {
+        covers(run, start, at) and not is_explained(old days, start, run)
+      }
+    }
+  }
+
+  spec original = days
+  for done, run in runs {
+    invariant has_only_gained(original, days)
+    invariant total_tenths(days)
+      == total_tenths(original) + runs[..done].sum(each => each.hours.units)
+    invariant every i in 0..done { is_explained(days, start, runs[i]) }
+    invariant every at, day in days {
+      if day.is_charged() and not original[at].is_charged() {
+        any each in runs {
+          covers(each, start, at) and not is_explained(original, start, each)
+        }
+      }
+    }
+
+    spec before = days
+    add_run(edit days, start, run)
+    proof stays_explained(original, before, start, run)
+    prove every i in 0..done { is_explained(days, start, runs[i]) } by {
+      stays_explained(before, days, start, runs[i])
+    }
+  }
+}
+
+proof fn charges_stay(before: [Day], after: [Day]) {
+  require has_only_gained(before, after)
+  claim charged_count(before) <= charged_count(after)
+  claim if charged_count(before) == charged_count(after) {
+    every at in 0..after.size { after[at].is_charged() == before[at].is_charged() }
+  }
+
+  if before.size > 0 {
+    charges_stay(before[..before.size - 1], after[..after.size - 1])
+  }
+}
+
+proof fn stays_explained(before: [Day], after: [Day], start: Date, run: Run) {
+  require has_only_gained(before, after)
+  claim if is_explained(before, start, run) { is_explained(after, start, run) }
+
+  charges_stay(days_under(before, start, run), days_under(after, start, run))
 }
