@@ -4,7 +4,7 @@ import ./calendar { Day }
 import ./machines
 import ./meter
 import ./pricing { Period }
-import ./record { Hire, Money }
+import ./record { Hire, Money, Terms }
 import ./usage
 
 // Only a final invoice is ready to send. The others may change as the hire goes on.
@@ -25,6 +25,17 @@ pub data Invoice {
 
 pub fn Invoice.days(self) -> List<Day> { @periods.flat_map(period => copy period.days) }
 
+pub spec fn days_in(periods: [Period]) -> [Day] { periods.flat_map(period => period.days) }
+
+pub spec fn days_on(invoices: [Invoice]) -> [Day] {
+  invoices.flat_map(invoice => days_in(invoice.periods))
+}
+
+pub spec fn adds_up(terms: Terms, invoice: Invoice) -> Bool {
+  invoice.total.units == invoice.periods.sum(period => period.amount.units)
+    and every period in invoice.periods { pricing.is_priced_fairly(terms, period) }
+}
+
 // A reading may yet prove work on a free day or lift a period, so an invoice has to wait for it. If
 // it were sent sooner, that charge would never be on any invoice.
 fn status_of(hire: Hire, cycle: [Day], first_unread: Int) -> Status {
@@ -34,8 +45,12 @@ fn status_of(hire: Hire, cycle: [Day], first_unread: Int) -> Status {
 }
 
 fn invoice_for(hire: Hire, number: Int, cycle: [Day], first_unread: Int) -> Invoice {
+  claim days_in(result.periods) == cycle and adds_up(hire.terms, result) and result.number == number
+
   period_days = hire.terms.period_days else hire.terms.cycle_days
   periods = cycle.chunks(period_days).map(days => pricing.price(hire.terms, days))
+  spec pieces = cycle.chunks(period_days).remaining()
+  proof flat_map_same(periods, period => period.days, pieces, piece => piece)
   total = periods.sum(period => period.amount)
   Invoice {
     number,
@@ -47,20 +62,49 @@ fn invoice_for(hire: Hire, number: Int, cycle: [Day], first_unread: Int) -> Invo
   }
 }
 
+fn invoices_for(hire: Hire, days: [Day], first_unread: Int) -> List<Invoice> {
+  claim days_on(result) == days
+  claim every at, invoice in result { invoice.number == at + 1 and adds_up(hire.terms, invoice) }
+
+  var invoices = List<Invoice>()
+  for cycle in days.chunks(hire.terms.cycle_days) {
+    invariant days_on(invoices) + _rest.remaining().flat_map(part => part) == days
+    invariant every at, invoice in invoices {
+      invoice.number == at + 1 and adds_up(hire.terms, invoice)
+    }
+
+    invoices.push(invoice_for(hire, invoices.size + 1, cycle, first_unread))
+  }
+
+  invoices
+}
+
 // Returns an invoice for each billing cycle that has begun by `as_of`, in order. Fails if the
 // record contradicts itself, or has an entry that's later than `as_of`.
 pub fn bill(hire: Hire, as_of: Date) -> List<Invoice> {
+  // Each date of the hire is on exactly one line of one invoice, however many machines were there.
+  claim if succeeds {
+    end = if hire.collection is some(collection) { collection.date } else { as_of }
+    days_on(result).map(day => day.date) == hire.delivery.date.through(end)
+  }
+
+  claim if succeeds {
+    every invoice in result { adds_up(hire.terms, invoice) }
+  }
+
+  // The invoices show all of the meter's hours, and charge for enough days to hold each run.
+  claim if succeeds {
+    stints = machines.stints_of(hire, hire.last_day(as_of))
+    runs = meter.measure(stints, hire.readings).runs
+    usage.total_tenths(days_on(result)) == runs.sum(run => run.hours.units)
+      and every run in runs { usage.is_explained(days_on(result), hire.delivery.date, run) }
+  }
+
   hire.check_dates(as_of)
   last = hire.last_day(as_of)
   stints = machines.stints_of(hire, last)
   var days = calendar.days_of(hire, stints, last)
   metering = meter.measure(stints, hire.readings)
   usage.add_runs(edit days, hire.delivery.date, metering.runs)
-
-  var invoices = List<Invoice>()
-  for cycle in days.chunks(hire.terms.cycle_days) {
-    invoices.push(invoice_for(hire, invoices.size + 1, cycle, metering.first_unread))
-  }
-
-  invoices
+  invoices_for(hire, days, metering.first_unread)
 }

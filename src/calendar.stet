@@ -62,6 +62,14 @@ fn waiver_on(hire: Hire, date: Date, is_down: Bool, has_rain: Bool) -> Waiver? {
 // Lists each day from the delivery to `last`. Days belong to the hire and not to a machine, which
 // is why a swap can't add one.
 pub fn days_of(hire: Hire, stints: [Stint], last: Date) -> List<Day> {
+  claim if succeeds {
+    result.map(day => day.date) == hire.delivery.date.through(last)
+  }
+
+  claim if succeeds {
+    every day in result { day.hours == 0 }
+  }
+
   down = down_days(hire.breakdowns, stints)
   rain_days = Set.of(hire.rain_days)
   hire.delivery.date.through(last).map(date => {

@@ -27,6 +27,9 @@ pub spec fn is_priced_fairly(terms: Terms, period: Period) -> Bool {
 pub fn price(terms: Terms, days: [Day]) -> Period {
   claim result.days == days and is_priced_fairly(terms, result)
 
+  // Whatever happened, the builder pays for no more than one machine a day, and is never paid.
+  claim 0 <= result.amount.units <= terms.double_shift_rate.units * days.size
+
   charged_days = days.count(day => day.is_charged())
   hours = days.sum(day => day.hours)
   included_hours = terms.included_hours * charged_days
