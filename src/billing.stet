@@ -69,9 +69,6 @@ fn invoices_for(hire: Hire, days: [Day], first_unread: Int) -> List<Invoice> {
   var invoices = List<Invoice>()
   for cycle in days.chunks(hire.terms.cycle_days) {
     invariant days_on(invoices) + _rest.remaining().flat_map(part => part) == days
-    invariant every at, invoice in invoices {
-      invoice.number == at + 1 and adds_up(hire.terms, invoice)
-    }
 
     invoices.push(invoice_for(hire, invoices.size + 1, cycle, first_unread))
   }

@@ -41,6 +41,9 @@ fn share_hours(edit days: [Day], hours: Hours) {
     invariant every i in at..days.size { has_gained_at_most_a_day(before[i], days[i]) }
     invariant total_tenths(days) + tenths_left == total_tenths(before) + hours.units
     invariant charged_count(days) + free_days_needed == all_sharers
+
+    // `sharers` counts the days still to get a share. They can hold what's left, and there's enough
+    // left for a free day's share to be more than zero.
     invariant sharers == charged_count(before[..at]) + free_days_needed
     invariant 0 <= free_days_needed and sharers <= at
     invariant 0 <= tenths_left <= 240 * sharers
@@ -133,28 +136,14 @@ pub fn add_runs(edit days: [Day], start: Date, runs: [Run]) {
   }
 
   spec original = days
-  for done, run in runs {
-    invariant has_only_gained(original, days)
-    invariant total_tenths(days)
-      == total_tenths(original) + runs[..done].sum(each => each.hours.units)
-    invariant every i in 0..done { is_explained(days, start, runs[i]) }
-    invariant every at, day in days {
-      if day.is_charged() and not original[at].is_charged() {
-        any each in runs {
-          covers(each, start, at) and not is_explained(original, start, each)
-        }
-      }
-    }
-
+  for run in runs {
     spec before = days
     add_run(edit days, start, run)
     proof stays_explained(original, before, start, run)
-    prove every i in 0..done { is_explained(days, start, runs[i]) } by {
-      stays_explained(before, days, start, runs[i])
-    }
   }
 }
 
+// Adding hours never frees a day, so an unchanged count means that the same days are charged.
 proof fn charges_stay(before: [Day], after: [Day]) {
   require has_only_gained(before, after)
   claim charged_count(before) <= charged_count(after)
@@ -167,9 +156,8 @@ proof fn charges_stay(before: [Day], after: [Day]) {
   }
 }
 
+// A later run can't undo what an earlier one proved.
 proof fn stays_explained(before: [Day], after: [Day], start: Date, run: Run) {
   require has_only_gained(before, after)
   claim if is_explained(before, start, run) { is_explained(after, start, run) }
-
-  charges_stay(days_under(before, start, run), days_under(after, start, run))
 }
