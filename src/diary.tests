@@ -75,7 +75,7 @@ fn Site.swap(edit self, at: Int) {
   @broke_at = none
 }
 
-fn Site.live(edit self, page: Page) {
+fn Site.live(edit self, page: Page, is_collected: Bool) {
   (at, day) = (@days.size, @days.size + 1)
   was_called_off = @hire.return_call is not none
   @days.push(TrueDay { machine: @machine, is_waived: false, tenths: 0 })
@@ -105,6 +105,11 @@ fn Site.live(edit self, page: Page) {
     @hire.return_call = called_off(day, if page.event is :early_call { "08:00" } else { "15:00" })
   }
 
+  if is_collected {
+    @send_back(at)
+    @hire.collection = collected(day, @shown())
+  }
+
   if page.reads is :in_evening {
     @hire.readings.push(evening(day, @shown(), @machine))
     @close_stretch(at + 1)
@@ -121,10 +126,8 @@ pub fn play(diary: Diary) -> Site {
   site.hire.terms.free_weekends = diary.free_weekends
   site.hire.terms.cycle_days = diary.cycle_days
   site.hire.terms.period_days = diary.period_days
-  for page in diary.pages { site.live(page) }
-  if diary.is_collected {
-    site.send_back(site.days.size - 1)
-    site.hire.collection = collected(site.days.size, site.shown())
+  for at, page in diary.pages {
+    site.live(page, is_collected: diary.is_collected and at == diary.pages.size - 1)
   }
 
   site

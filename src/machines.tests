@@ -38,6 +38,17 @@ test "a machine that's swapped while broken can't have worked on the day of the 
   expect charges(Hire { ..hire, breakdowns: [broke(6, repaired: 8)] }, as_of: 8) == "$$$$$..$"
 }
 
+test "a second note of a broken machine's closing meter changes nothing" {
+  hire = Hire {
+    ..open_hire(),
+    readings: [evening(5, 30), evening(8, 36)],
+    breakdowns: [broke(6)],
+    swaps: [swapped(8, "A", 36, "B", 0)],
+  }
+
+  expect charges(hire, as_of: 8) == "$$$$$$.$"
+}
+
 test "the meter is believed over a report that the machine was still broken" {
   hire = Hire { ..open_hire(), breakdowns: [broke(1)], swaps: [swapped(3, "A", 30, "B", 0)] }
   expect charges(hire, as_of: 3) == ".$$"

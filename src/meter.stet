@@ -85,8 +85,11 @@ fn readings_by_stint(stints: [Stint], readings: [Reading]) -> List<List<Reading>
   for at, stint in stints {
     meter = stint.closing_meter else continue
     edit series = by_stint[at]
-    if reading_at_breakdown(stint, series[series.size - 1]) is some(reading) {
-      series.push(reading)
+
+    // A reading from the stint's last evening only repeats the closing meter.
+    closing = series.partition_point(reading => next_day(reading) <= stint.last.day_number())
+    if reading_at_breakdown(stint, series[closing - 1]) is some(reading) {
+      series.insert(closing, reading)
     }
 
     series.push(Reading { date: stint.last, machine: stint.machine, meter, taken: :evening })
