@@ -8,6 +8,9 @@ const short_hire = """
   "readings": [\{"date": "2026-06-01", "machine": "A", "meter": 7.5}]}
   """
 
+const example: [u8] = embed "../examples/excavator.json"
+const example_invoices: [u8] = embed "../examples/excavator.txt"
+
 fn with_tool(scene: fn()) {
   scenarios.run(main, autostart: false, files: [("short.json", short_hire)], scene)
 }
@@ -32,6 +35,13 @@ test "each cycle's invoice is printed" with scenarios {
     """
   with_tool(() => {
     expect run_command("short.json --as-of 2026-06-03") == CommandResult { stdout: expected }
+  })
+}
+
+test "the example prints the invoices that are kept beside it" with scenarios {
+  with_tool(() => {
+    expect run_command("", input: example)
+      == CommandResult { stdout: example_invoices.utf8_lossy() }
   })
 }
 

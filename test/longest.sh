@@ -1,0 +1,14 @@
+#!/bin/sh
+# Bills the longest hire that the calendar allows, at the highest rate, with the engine never off.
+set -eu
+
+cat > hire.json <<'END'
+{"reference": "H-1", "customer": "Ann",
+ "terms": {"day_rate": 1, "double_shift_rate": 1000000000, "included_hours": 8,
+           "free_weekends": true, "cycle_days": 3652425, "period_days": 7},
+ "delivery": {"date": "0000-01-01", "machine": "A", "meter": 0},
+ "collection": {"date": "9999-12-31", "meter": 87658200}}
+END
+
+"$PROGRAM" hire.json | tail -n 1 > out
+grep -q '^Total  *3,652,425,000,000,000\.00$' out
