@@ -1,5 +1,21 @@
 # Notes
 
+## Open questions about the spec
+SPEC.md is a brief, so these are decisions. README.md gives each rule in full.
+- **Should a free day keep its included hours?** It doesn't, so an allowance can raise a bill. Forty
+  hours in a five-day week are single shift, but the same hours in a week with a rain day are ten a
+  day, which is double shift. At 100 and 150 a day, that's 600 and not 500.
+- **Is there a margin before double shift?** There's none, and no hourly overtime. A tenth of an
+  hour over lifts the whole period.
+- **Does a little meter movement count as work?** It does, even a tenth of an hour. So a mechanic's
+  test run, or driving onto the truck, can cost a free day. Read the meter before loading.
+- **Does working part of a weekend cost all of it?** No, only the fewest days that explain the meter.
+- **Is the day of a breakdown or a repair charged?** The day of a breakdown is free unless the meter
+  proves work on it. The day of the repair or the swap is an ordinary day.
+- **What if an entry is added with a date inside a final invoice?** The library keeps no state, so
+  that invoice changes and keeps its number, and the yard has to reissue it. If the entry moves hours
+  between cycles, so do the others that share those hours. There are no credit notes.
+
 ## Rules that must always hold
 1. Every chargeable day appears on exactly one invoice.
 2. A swap never bills two machines for one day.
@@ -10,3 +26,17 @@
    everybody who goes over does.
 6. An invoice's total is the sum of the days that it shows.
 7. Once an invoice is final, nothing that happens later changes it.
+
+## Other rules
+- The weekend is Saturday and Sunday. Dates and times are the site's own, with no time zone.
+- A day with several reasons to be free shows the first of: called off, broken down, weekend, rain.
+- Entries may be in any order, and readings and rain days may repeat. Swaps on the same day are taken
+  in the order given.
+- On the day of a swap, each machine may have run for up to 24 hours.
+- If a machine leaves and comes back within a day, its morning reading is from before it left, and
+  its evening reading and any breakdown are from after it came back.
+- A machine that leaves while broken is taken to have done its last work by the day it broke, unless
+  it was read after that day's work or the hours wouldn't fit.
+- When hours don't divide evenly, the earlier days get the odd tenths.
+- A cycle with no chargeable day still has an invoice, for 0.00.
+- Amounts have no currency and no tax.
