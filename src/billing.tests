@@ -21,6 +21,11 @@ test "each cycle has an invoice, and the last may be short" {
   expect totals(hire, as_of: 5) == [500]
 }
 
+test "by default, a cycle is four weeks" {
+  expect bill(open_hire(), june(57)).map(invoice => (invoice.first, invoice.last))
+    == [(june(1), june(28)), (june(29), june(56)), (june(57), june(57))]
+}
+
 test "dates outside the hire are refused" {
   expect bill(open_hire(), june(0)) fails Misdated { entry: :delivery, reason: :after_as_of, .. }
   expect bill(Hire { ..open_hire(), collection: collected(0) }, june(9)) fails Misdated {

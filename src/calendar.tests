@@ -1,5 +1,5 @@
 import ./samples {
-  billed_days, broke, called_off, charges, collected, evening, june, open_hire, swapped,
+  billed_days, broke, called_off, charges, collected, evening, june, open_hire, swapped, time_of,
 }
 
 test "weekends are free only if the terms say so" {
@@ -19,6 +19,29 @@ test "charges stop at the return call, and not at the collection" {
   hire = Hire { ..open_hire(), collection: collected(5) }
   expect charges(Hire { ..hire, return_call: called_off(3, "09:00") }, as_of: 9) == "$$..."
   expect charges(Hire { ..hire, return_call: called_off(3, "09:01") }, as_of: 9) == "$$$.."
+}
+
+test "the terms set the cutoff for a return call" {
+  var hire = Hire { ..open_hire(), return_call: called_off(3, "10:00") }
+  hire.terms.return_cutoff = time_of("10:00")
+  expect charges(hire, as_of: 4) == "$$.."
+  hire.terms.return_cutoff = time_of("07:00")
+  expect charges(Hire { ..hire, return_call: called_off(3, "07:01") }, as_of: 4) == "$$$."
+}
+
+test "a day with several reasons to be free shows the first" {
+  hire = Hire {
+    ..open_hire(),
+    rain_days: june(5).through(june(14)),
+    breakdowns: [broke(7)],
+    return_call: called_off(13, "17:00"),
+  }
+
+  waivers = billed_days(hire, as_of: 14).map(day => day.waiver)
+  expect waivers[4] == :rain
+  expect waivers[5] == :weekend
+  expect waivers[6] == :breakdown
+  expect waivers[13] == :called_off
 }
 
 fn with_breakdowns(take breakdowns: List<Breakdown>) -> Hire { Hire { ..open_hire(), breakdowns } }

@@ -1,7 +1,10 @@
 // Plays out a generated diary of what really happened on a site, and writes the record that the
 // yard would have kept. It calls none of the billing code.
-import ./record { Hire, Hours }
-import ./samples { broke, called_off, collected, evening, morning, june, open_hire, swapped }
+import ./calendar { Waiver }
+import ./record { Hire, Hours, Rate, Terms }
+import ./samples {
+  broke, called_off, collected, evening, morning, june, open_hire, swapped, time_of,
+}
 
 pub table Work | tenths: Int {
   idle         | 0
@@ -12,9 +15,17 @@ pub table Work | tenths: Int {
   nonstop      | 240
 }
 
+// These are in order.
+pub table Hour | clock: Str {
+  early        | "08:00"
+  nine         | "09:00"
+  past_nine    | "09:01"
+  late         | "15:00"
+}
+
 // A breakdown comes after the day's work, and a repair or a swap before it. On the day of a swap,
 // the old machine may do some work first.
-pub type Event = nothing | breaks | repair | swap(Work) | early_call | late_call
+pub type Event = nothing | breaks | repair | swap(Work) | call(Hour)
 pub type Reads = unread | in_morning | in_evening
 pub data Page { work: Work, rain: Bool, event: Event, reads: Reads }
 
@@ -22,13 +33,16 @@ pub data Diary {
   pages: List<Page>,  // There's one for each day from June 1.
   free_weekends: Bool,
   cycle_days: ShortCount,
-  period_days: ShortCount,
+  period_days: ShortCount?,
+  included: Work,  // Each day includes this much, so a period often has just what it paid for.
+  cutoff: Hour,
+  rates: (Rate, Rate),  // The lower is the day rate.
   is_collected: Bool,
 } where pages.size >= 1
 
 pub type ShortCount = Int where 1 <= it <= 9
 
-pub data TrueDay { machine: Text, is_waived: Bool, tenths: Int }
+pub data TrueDay { machine: Text, waiver: Waiver?, tenths: Int }
 
 // The work that two readings enclose. `end` is the position after its last day.
 pub data Stretch { start: Int, end: Int, tenths: Int }
@@ -75,10 +89,10 @@ fn Site.swap(edit self, at: Int) {
   @broke_at = none
 }
 
-fn Site.live(edit self, page: Page, is_collected: Bool) {
+fn Site.live(edit self, page: Page, cutoff: Hour, is_collected: Bool) {
   (at, day) = (@days.size, @days.size + 1)
   was_called_off = @hire.return_call is not none
-  @days.push(TrueDay { machine: @machine, is_waived: false, tenths: 0 })
+  @days.push(TrueDay { machine: @machine, waiver: none, tenths: 0 })
   if page.rain { @hire.rain_days.push(june(day)) }
   if page.reads is :in_morning {
     @hire.readings.push(morning(day, @shown(), @machine))
@@ -101,8 +115,10 @@ fn Site.live(edit self, page: Page, is_collected: Bool) {
     @broke_at = at
   }
 
-  if page.event is :early_call | :late_call and not was_called_off {
-    @hire.return_call = called_off(day, if page.event is :early_call { "08:00" } else { "15:00" })
+  var is_called_off = was_called_off
+  if page.event is :call(hour) and not was_called_off {
+    @hire.return_call = called_off(day, hour.clock)
+    is_called_off = Int(hour) <= Int(cutoff)
   }
 
   if is_collected {
@@ -115,19 +131,29 @@ fn Site.live(edit self, page: Page, is_collected: Bool) {
     @close_stretch(at + 1)
   }
 
-  is_free_weekend = @hire.terms.free_weekends and at % 7 >= 5
-  is_called_off = was_called_off or page.event is :early_call
   @days[at].machine = @machine
-  @days[at].is_waived = page.rain or is_free_weekend or is_called_off or @broke_at is not none
+
+  // A later reason takes the place of an earlier one.
+  if page.rain { @days[at].waiver = :rain }
+  if @hire.terms.free_weekends and at % 7 >= 5 { @days[at].waiver = :weekend }
+  if @broke_at is not none { @days[at].waiver = :breakdown }
+  if is_called_off { @days[at].waiver = :called_off }
 }
 
 pub fn play(diary: Diary) -> Site {
   var site = Site { hire: open_hire() }
-  site.hire.terms.free_weekends = diary.free_weekends
-  site.hire.terms.cycle_days = diary.cycle_days
-  site.hire.terms.period_days = diary.period_days
+  site.hire.terms = Terms {
+    day_rate: min(diary.rates.0, diary.rates.1),
+    double_shift_rate: max(diary.rates.0, diary.rates.1),
+    included_hours: Hours.units(diary.included.tenths),
+    cycle_days: diary.cycle_days,
+    period_days: diary.period_days,
+    free_weekends: diary.free_weekends,
+    return_cutoff: time_of(diary.cutoff.clock),
+  }
+
   for at, page in diary.pages {
-    site.live(page, is_collected: diary.is_collected and at == diary.pages.size - 1)
+    site.live(page, diary.cutoff, is_collected: diary.is_collected and at == diary.pages.size - 1)
   }
 
   site

@@ -1,16 +1,17 @@
 // Checks the bills for generated diaries against a slow model, and against what really happened.
 import ./billing { Invoice }
+import ./calendar { Waiver }
 import ./diary { Diary, Page, Site, play }
 import ./record { Hire, Meter }
 import ./samples {
   billed_days, broke, called_off, collected, evening, june, morning, open_hire, swapped,
 }
 
-data Line { invoice: Int, day: Int, machine: Text, tenths: Int, cents: Int }
+data Line { invoice: Int, day: Int, machine: Text, waiver: Waiver?, tenths: Int, cents: Int }
 
 fn modeled_lines(diary: Diary, site: Site) -> List<Line> {
   size = site.days.size
-  var is_charged = site.days.map(day => not day.is_waived), tenths = List.filled(size, 0)
+  var is_charged = site.days.map(day => day.waiver is none), tenths = List.filled(size, 0)
   for stretch in site.stretches {
     for at in reverse stretch.start..stretch.end {
       room = 240 * is_charged[stretch.start..stretch.end].count(charged => charged)
@@ -26,20 +27,25 @@ fn modeled_lines(diary: Diary, site: Site) -> List<Line> {
     for card in 0..stretch.tenths { tenths[sharers[card % sharers.size]] += 1 }
   }
 
-  periods =
-    List.filled_by(size, at => (at / diary.cycle_days, at % diary.cycle_days / diary.period_days))
+  terms = site.hire.terms
+  period_days = diary.period_days else diary.cycle_days
+  periods = List.filled_by(size, at => (at / diary.cycle_days, at % diary.cycle_days / period_days))
   List.filled_by(size, at => {
     var excess = 0
     for other in 0..size {
-      if periods[other] == periods[at] and is_charged[other] { excess += tenths[other] - 80 }
+      if periods[other] == periods[at] and is_charged[other] {
+        excess += tenths[other] - diary.included.tenths
+      }
     }
 
+    rate = if excess > 0 { terms.double_shift_rate } else { terms.day_rate }
     Line {
       invoice: at / diary.cycle_days + 1,
       day: june(at + 1).day_number(),
       machine: site.days[at].machine,
+      waiver: site.days[at].waiver,
       tenths: tenths[at],
-      cents: if not is_charged[at] { 0 } else if excess > 0 { 15_000 } else { 10_000 },
+      cents: if is_charged[at] { rate.units } else { 0 },
     }
   })
 }
@@ -49,6 +55,7 @@ fn lines_of(invoice: Invoice) -> List<Line> {
     invoice: invoice.number,
     day: day.date.day_number(),
     machine: day.machine,
+    waiver: day.waiver,
     tenths: day.hours.units,
     cents: period.charge_for(day).units,
   }))
@@ -69,7 +76,7 @@ test "the builder never loses more free days than they really worked" (diary: Di
   site = play(diary)
   lost =
     billed_days(site.hire, site.days.size).count(day => day.waiver is not none and day.is_charged())
-  expect lost <= site.days.count(day => day.is_waived and day.tenths > 0)
+  expect lost <= site.days.count(day => day.waiver is not none and day.tenths > 0)
 }
 
 test "with a reading every evening, the bill is the exact truth" (diary: Diary) {
@@ -78,7 +85,7 @@ test "with a reading every evening, the bill is the exact truth" (diary: Diary) 
   for at, day in billed_days(site.hire, site.days.size) {
     truth = site.days[at]
     expect day.hours.units == truth.tenths
-    expect day.is_charged() == (truth.tenths > 0 or not truth.is_waived)
+    expect day.is_charged() == (truth.tenths > 0 or truth.waiver is none)
   }
 }
 

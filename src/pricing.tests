@@ -17,6 +17,17 @@ test "a period is lifted as soon as it goes over its included hours" {
   expect amounts(weekly([evening(7, 40.1)]), as_of: 7) == [750]
 }
 
+test "the terms set the included hours" {
+  var hire = weekly([evening(7, 32.5)])
+  hire.terms.included_hours = 6.5
+  expect amounts(hire, as_of: 7) == [500]
+  hire.terms.included_hours = 6.4
+  expect amounts(hire, as_of: 7) == [750]
+  hire.terms.included_hours = 0
+  expect amounts(Hire { ..hire, readings: [evening(7, 0)] }, as_of: 7) == [500]
+  expect amounts(Hire { ..hire, readings: [evening(7, 0.1)] }, as_of: 7) == [750]
+}
+
 test "a light day makes up for a heavy one in the same period" {
   expect amounts(weekly([evening(1, 16), evening(7, 40)]), as_of: 7) == [500]
 }

@@ -1,4 +1,4 @@
-import ./samples { broke, june, open_hire }
+import ./samples { broke, june, open_hire, time_of }
 
 const shortest = """
   \{"reference": "H-1", "customer": "Ann",
@@ -7,15 +7,34 @@ const shortest = """
   """
 
 test "a record needs only its terms and a delivery" {
-  var expected = open_hire()
-  expected.terms.free_weekends = false
-  expect read(shortest) == expected
+  terms = Terms {
+    day_rate: 100,
+    double_shift_rate: 150,
+    included_hours: 8,
+    cycle_days: 28,
+    period_days: none,
+    free_weekends: false,
+    return_cutoff: time_of("09:00"),
+  }
+
+  expect read(shortest) == Hire { ..open_hire(), terms }
 }
 
 test "a bad value is refused, with its place" {
   expect read(shortest.replace("100", "-1")) fails json.Error { path: "terms.day_rate", .. }
   expect read(shortest.replace("100", "1.005")) fails json.Error { path: "terms.day_rate", .. }
   expect read(shortest.replace("150", "99")) fails json.Error { path: "terms", .. }
+  expect read(shortest.replace(": 8", ": 24.1")) fails json.Error {
+    path: "terms.included_hours",
+    ..,
+  }
+
+  expect read(shortest.replace(": 8", `: 8, "cycle_days": 0`)) fails json.Error {
+    path: "terms.cycle_days",
+    ..,
+  }
+
+  expect read(shortest.replace(": 0", ": -0.1")) fails json.Error { path: "delivery.meter", .. }
   expect read(shortest.replace("06-01", "06-31")) fails json.Error { path: "delivery.date", .. }
   expect read(shortest.replace(`"A"`, `" "`)) fails json.Error { path: "delivery.machine", .. }
 }

@@ -47,8 +47,10 @@ pub fn swapped(
   Swap { date: june(day), old_machine, old_meter, new_machine, new_meter }
 }
 
+pub fn time_of(text: Str) -> TimeOfDay { TimeOfDay.parse(text) else panic("tests use real times") }
+
 pub fn called_off(day: Int, at: Str) -> ReturnCall {
-  ReturnCall { date: june(day), time: TimeOfDay.parse(at) else panic("tests use real times") }
+  ReturnCall { date: june(day), time: time_of(at) }
 }
 
 pub fn billed_days(hire: Hire, as_of: Int) -> List<Day> {
