@@ -10,6 +10,7 @@ const short_hire = """
 
 const example: [u8] = embed "../examples/excavator.json"
 const example_invoices: [u8] = embed "../examples/excavator.txt"
+const example_json: [u8] = embed "../examples/excavator.jsonl"
 
 fn with_tool(scene: fn()) {
   scenarios.run(main, autostart: false, files: [("short.json", short_hire)], scene)
@@ -42,6 +43,8 @@ test "the example prints the invoices that are kept beside it" with scenarios {
   with_tool(() => {
     expect run_command("", input: example)
       == CommandResult { stdout: example_invoices.utf8_lossy() }
+    expect run_command("--json", input: example)
+      == CommandResult { stdout: example_json.utf8_lossy() }
   })
 }
 

@@ -1,15 +1,29 @@
 // Checks the bills for generated diaries against a slow model, and against what really happened.
+import time { Date }
 import ./billing { Invoice }
 import ./calendar { Waiver }
 import ./diary { Diary, Page, Site, play }
+import ./pricing { Shift }
 import ./record { Hire, Meter }
 import ./samples {
   billed_days, broke, called_off, collected, evening, june, morning, open_hire, swapped,
 }
 
-data Line { invoice: Int, day: Int, machine: Text, waiver: Waiver?, tenths: Int, cents: Int }
+pub data Line {
+  invoice: Int,
+  period: Int,  // Its position in the invoice.
+  date: Date,
+  machine: Text,
+  waiver: Waiver?,
+  is_read: Bool,
+  is_estimated: Bool,
+  tenths: Int,
+  is_charged: Bool,
+  shift: Shift,
+  cents: Int,
+}
 
-fn modeled_lines(diary: Diary, site: Site) -> List<Line> {
+pub fn modeled_lines(diary: Diary, site: Site) -> List<Line> {
   size = site.days.size
   var is_charged = site.days.map(day => day.waiver is none), tenths = List.filled(size, 0)
   for stretch in site.stretches {
@@ -39,29 +53,47 @@ fn modeled_lines(diary: Diary, site: Site) -> List<Line> {
     }
 
     rate = if excess > 0 { terms.double_shift_rate } else { terms.day_rate }
+    stretches = site.stretches.filter(stretch => stretch.start <= at < stretch.end)
     Line {
-      invoice: at / diary.cycle_days + 1,
-      day: june(at + 1).day_number(),
+      invoice: periods[at].0 + 1,
+      period: periods[at].1,
+      date: june(at + 1),
       machine: site.days[at].machine,
       waiver: site.days[at].waiver,
+      is_read: not stretches.is_empty(),
+      is_estimated: stretches.any(
+        stretch => stretch.tenths > 0 and stretch.end - stretch.start > 1
+      ),
       tenths: tenths[at],
+      is_charged: is_charged[at],
+      shift: if excess > 0 { :double } else { :single },
       cents: if is_charged[at] { rate.units } else { 0 },
     }
   })
 }
 
 fn lines_of(invoice: Invoice) -> List<Line> {
-  invoice.periods.flat_map(period => period.days.map(day => Line {
-    invoice: invoice.number,
-    day: day.date.day_number(),
-    machine: day.machine,
-    waiver: day.waiver,
-    tenths: day.hours.units,
-    cents: period.charge_for(day).units,
-  }))
+  var lines = List<Line>()
+  for at, period in invoice.periods {
+    lines.append(period.days.map(day => Line {
+      invoice: invoice.number,
+      period: at,
+      date: day.date,
+      machine: day.machine,
+      waiver: day.waiver,
+      is_read: not day.runs.is_empty(),
+      is_estimated: day.is_estimated(),
+      tenths: day.hours.units,
+      is_charged: day.is_charged(),
+      shift: period.shift,
+      cents: period.charge_for(day).units,
+    }))
+  }
+
+  lines
 }
 
-fn invoices_for(site: Site) -> List<Invoice> { billing.bill(site.hire, june(site.days.size)) }
+pub fn invoices_for(site: Site) -> List<Invoice> { billing.bill(site.hire, june(site.days.size)) }
 
 test "every line and total matches the model" (diary: Diary) {
   site = play(diary)

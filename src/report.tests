@@ -1,0 +1,42 @@
+import ./diary { Diary, play }
+import ./model { Line, invoices_for, modeled_lines }
+import ./record { Hours }
+
+fn amount_of(lines: [Line]) -> Money { Money.units(lines.sum(line => line.cents)) }
+
+// Returns the figures that each row should show, as words.
+fn modeled_rows(lines: [Line]) -> List<Text> {
+  var rows = List<Text>()
+  for period in lines.chunks_by(line => line.period) {
+    for line in period {
+      mark = if line.is_estimated { "~" } else { "" }
+      hours = if line.is_read { "{mark}{Hours.units(line.tenths)}" } else { "?" }
+      rows.push("{line.date} {line.machine} {hours} {Money.units(line.cents)}")
+    }
+
+    rows.push("Subtotal {Hours.units(period.sum(line => line.tenths))} {amount_of(period)}")
+  }
+
+  rows.push("Total {amount_of(lines)}")
+  rows
+}
+
+// Leaves out a row's weekday, its reason and the commas in its amount.
+fn figures_in(row: Str) -> Text {
+  words = row.words().map(word => word.replace(",", ""))
+  if words[0] == "Subtotal" or words[0] == "Total" { return words.first_items(3).join(" ") }
+  words[1..5].join(" ")
+}
+
+test "every figure in the text matches the model" (diary: Diary) {
+  site = play(diary)
+  lines = modeled_lines(diary, site)
+  for at, invoice in invoices_for(site) {
+    modeled = lines.filter(line => line.invoice == at + 1)
+    printed = text(site.hire, invoice)
+    rows = printed.lines()
+    expect rows[0] == "Invoice H-1/{at + 1} for Ann"
+    expect rows[1].starts_with("{modeled[0].date} to {modeled[modeled.size - 1].date}, ")
+    expect rows[3..].map(row => figures_in(row)) == modeled_rows(modeled)
+  }
+}
