@@ -23,11 +23,23 @@ pub table Hour | clock: Str {
   late         | "15:00"
 }
 
-// A breakdown comes after the day's work, and a repair or a swap before it. On the day of a swap,
-// the old machine may do some work first.
-pub type Event = nothing | breaks | repair | swap(Work) | call(Hour)
+pub type Plate = a | b | c  // With only three, a machine often comes back.
+
+// The old machine may do some work first, and may then be reported broken.
+pub data Handover { work: Work, breaks: Bool, replacement: Plate }
+
+// Swaps come first, then a repair, then the day's work, and then a breakdown.
+pub type Event = breaks | repair | swap(Handover) | call(Hour)
+pub type Events = List<Event> where it.size <= 4
 pub type Reads = unread | in_morning | in_evening
-pub data Page { work: Work, rain: Bool, event: Event, reads: Reads }
+
+pub data Page {
+  work: Work,
+  limps: Bool,  // Without this, a machine that's reported broken does no work.
+  rain: Bool,
+  events: Events,
+  reads: Reads,
+}
 
 pub data Diary {
   pages: List<Page>,  // There's one for each day from June 1.
@@ -56,12 +68,20 @@ pub data Site {
   unread_tenths: Int = 0,
   unread_from: Int = 0,
   broke_at: Int? = none,
+
+  // This is set if hours that a machine ran while broken were put down to the days before it broke.
+  has_misdated_work: Bool = false,
+  has_limped: Bool = false,  // Since the last reading.
 }
 
 fn Site.shown(self) -> Hours { Hours.units(@meter) }
 
-fn Site.work(edit self, work: Work) {
-  if @broke_at is not none { return }
+fn Site.work(edit self, work: Work, limps: Bool) {
+  if @broke_at is not none {
+    if not limps { return }
+    if work.tenths > 0 { @has_limped = true }
+  }
+
   @meter += work.tenths
   @unread_tenths += work.tenths
   @days[@days.size - 1].tenths += work.tenths
@@ -72,26 +92,44 @@ fn Site.close_stretch(edit self, end: Int) {
   @stretches.push(Stretch { start: @unread_from, end, tenths: @unread_tenths })
   @unread_from = end
   @unread_tenths = 0
+  @has_limped = false
+}
+
+fn Site.report_breakdown(edit self, at: Int) {
+  if @broke_at is not none { return }
+  @hire.breakdowns.push(broke(at + 1, machine: @machine))
+  @broke_at = at
 }
 
 fn Site.send_back(edit self, at: Int) {
-  if @broke_at is some(broke_at) { @close_stretch(broke_at + 1) }
+  // The yard takes a broken machine to have done its last work by the day it broke, if that fits.
+  if @broke_at is some(broke_at)
+      and @unread_from <= broke_at < at
+      and @unread_tenths <= 240 * (broke_at + 1 - @unread_from) {
+    if @has_limped { @has_misdated_work = true }
+    @close_stretch(broke_at + 1)
+  }
+
   @close_stretch(at + 1)
 }
 
-fn Site.swap(edit self, at: Int) {
+fn Site.swap(edit self, at: Int, handover: Handover, limps: Bool) {
+  @work(handover.work, limps)
+  if handover.breaks { @report_breakdown(at) }
   @send_back(at)
-  replacement = if @machine == "A" { "B" } else { "A" }
+  replacement = handover.replacement.name.upper_ascii()
   @hire.swaps.push(swapped(at + 1, @machine, @shown(), replacement, 500))
   @machine = replacement
   @meter = 5000
   @unread_from = at
-  @broke_at = none
+
+  // A machine that comes back on the day that it broke is still broken.
+  is_broken = @hire.breakdowns.has(broke(at + 1, machine: replacement))
+  @broke_at = if is_broken { at } else { none }
 }
 
 fn Site.live(edit self, page: Page, cutoff: Hour, is_collected: Bool) {
   (at, day) = (@days.size, @days.size + 1)
-  was_called_off = @hire.return_call is not none
   @days.push(TrueDay { machine: @machine, waiver: none, tenths: 0 })
   if page.rain { @hire.rain_days.push(june(day)) }
   if page.reads is :in_morning {
@@ -99,26 +137,25 @@ fn Site.live(edit self, page: Page, cutoff: Hour, is_collected: Bool) {
     @close_stretch(at)
   }
 
-  if page.event is :swap(work_before) {
-    @work(work_before)
-    @swap(at)
+  for event in page.events {
+    if event is :swap(handover) { @swap(at, handover, page.limps) }
   }
 
-  if page.event is :repair and @broke_at is not none {
-    @hire.breakdowns[@hire.breakdowns.size - 1].repaired = june(day)
+  if page.events.has(:repair) and @broke_at is some(broke_at) {
+    report =
+      @hire.breakdowns.find(broke(broke_at + 1, machine: @machine)) else panic("it was reported")
+    @hire.breakdowns[report].repaired = june(day)
     @broke_at = none
   }
 
-  @work(page.work)
-  if page.event is :breaks and @broke_at is none {
-    @hire.breakdowns.push(broke(day, machine: @machine))
-    @broke_at = at
-  }
-
-  var is_called_off = was_called_off
-  if page.event is :call(hour) and not was_called_off {
-    @hire.return_call = called_off(day, hour.clock)
-    is_called_off = Int(hour) <= Int(cutoff)
+  @work(page.work, page.limps)
+  if page.events.has(:breaks) { @report_breakdown(at) }
+  var is_called_off = @hire.return_call is not none
+  for event in page.events {
+    if event is :call(hour) and @hire.return_call is none {
+      @hire.return_call = called_off(day, hour.clock)
+      is_called_off = Int(hour) <= Int(cutoff)
+    }
   }
 
   if is_collected {

@@ -55,6 +55,12 @@ test "the meter is believed over a report that the machine was still broken" {
   expect charges(Hire { ..hire, readings: [evening(1, 2), evening(2, 10)] }, as_of: 3) == "$$$"
 }
 
+test "hours on a machine that leaves broken are put down to before it broke, if they fit" {
+  hire = Hire { ..open_hire(), breakdowns: [broke(1)] }
+  expect charges(Hire { ..hire, swaps: [swapped(3, "A", 24, "B", 0)] }, as_of: 3) == "$.$"
+  expect charges(Hire { ..hire, swaps: [swapped(3, "A", 24.1, "B", 0)] }, as_of: 3) == ".$$"
+}
+
 test "a machine may leave and come back within a day" {
   hire = Hire {
     ..open_hire(),

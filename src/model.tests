@@ -2,7 +2,7 @@
 import time { Date }
 import ./billing { Invoice }
 import ./calendar { Waiver }
-import ./diary { Diary, Page, Site, play }
+import ./diary { Diary, Event, Events, Handover, Page, Reads, Site, play }
 import ./pricing { Shift }
 import ./record { Hire, Meter }
 import ./samples {
@@ -95,7 +95,7 @@ fn lines_of(invoice: Invoice) -> List<Line> {
 
 pub fn invoices_for(site: Site) -> List<Invoice> { billing.bill(site.hire, june(site.days.size)) }
 
-test "every line and total matches the model" (diary: Diary) {
+fn expect_model(diary: Diary) {
   site = play(diary)
   invoices = invoices_for(site)
   expect invoices.flat_map(lines_of) == modeled_lines(diary, site)
@@ -104,11 +104,16 @@ test "every line and total matches the model" (diary: Diary) {
   }
 }
 
+test "every line and total matches the model" (diary: Diary) { expect_model(diary) }
+
 test "the builder never loses more free days than they really worked" (diary: Diary) {
   site = play(diary)
   lost =
     billed_days(site.hire, site.days.size).count(day => day.waiver is not none and day.is_charged())
-  expect lost <= site.days.count(day => day.waiver is not none and day.tenths > 0)
+  worked = site.days.count(day => day.waiver is not none and day.tenths > 0)
+
+  // NOTES.md asks about the one exception, which needs a machine that ran after it broke.
+  expect lost <= worked or site.has_misdated_work
 }
 
 test "with a reading every evening, the bill is the exact truth" (diary: Diary) {
@@ -127,7 +132,7 @@ test "a finished hire shows every hour that was worked" (diary: Diary) {
   expect shown == site.days.sum(day => day.tenths)
 }
 
-test "an invoice that was final on any day is the same at the end" (diary: Diary) {
+fn expect_finals_stay(diary: Diary) {
   at_end = invoices_for(play(diary))
   for size in 1..diary.pages.size {
     earlier = play(Diary { ..diary, pages: copy diary.pages[..size], is_collected: false })
@@ -137,14 +142,53 @@ test "an invoice that was final on any day is the same at the end" (diary: Diary
   }
 }
 
-test "the order of the entries doesn't matter" (diary: Diary) {
+test "an invoice that was final on any day is the same at the end" (diary: Diary) {
+  expect_finals_stay(diary)
+}
+
+// Generated diaries seldom have a breakdown, work and a swap in just the right order.
+test "every three days of breakdowns and swaps match the model, and keep final invoices" {
+  set_time_limit(120s)
+  to_b: Event = :swap(Handover { work: :light, breaks: false, replacement: :b })
+  to_a: Event = :swap(Handover { work: :light, breaks: true, replacement: :a })
+  choices: List<Events> = [[], [:breaks], [:repair], [to_b], [to_b, :breaks], [to_b, to_a], [to_a]]
+  pages = choices.flat_map(events => [Reads.unread, :in_evening].map(reads => Page {
+    work: :light,
+    limps: true,
+    rain: false,
+    events,
+    reads,
+  }))
+
+  for first in pages {
+    for second in pages {
+      for third in pages {
+        diary = Diary {
+          pages: [first, second, third],
+          free_weekends: false,
+          cycle_days: 1,
+          period_days: none,
+          included: :light,
+          cutoff: :nine,
+          rates: (100, 150),
+          is_collected: true,
+        }
+
+        expect_model(diary)
+        expect_finals_stay(diary)
+      }
+    }
+  }
+}
+
+test "the order of the entries doesn't matter, apart from one day's swaps" (diary: Diary) {
   site = play(diary)
   backward = Hire {
     ..site.hire,
     readings: site.hire.readings.reversed(),
     rain_days: site.hire.rain_days.reversed(),
     breakdowns: site.hire.breakdowns.reversed(),
-    swaps: site.hire.swaps.reversed(),
+    swaps: site.hire.swaps.sorted_by(swap => -swap.date.day_number()),
   }
 
   expect billing.bill(backward, june(site.days.size)) == invoices_for(site)
