@@ -12,9 +12,10 @@ SPEC.md is a brief, so these are decisions. README.md gives each rule in full.
 - **Does working part of a weekend cost all of it?** No, only the fewest days that explain the meter.
 - **Is the day of a breakdown or a repair charged?** The day of a breakdown is free unless the meter
   proves work on it. The day of the repair or the swap is an ordinary day.
-- **What if an entry is added with a date inside a final invoice?** The library keeps no state, so
-  that invoice changes and keeps its number, and the yard has to reissue it. If the entry moves hours
-  between cycles, so do the others that share those hours. There are no credit notes.
+- **What if an entry is back-dated?** That's one dated before the day of the last bill, or on a day
+  that an evening reading or the collection had already closed. The library keeps no state, so it can
+  change a final invoice: the one with that date, or any that shares the hours between two readings
+  with it. That invoice keeps its number, and the yard has to reissue it. There are no credit notes.
 
 ## Rules that must always hold
 1. Every chargeable day appears on exactly one invoice.

@@ -73,7 +73,8 @@ a meter runs backward, gains over 24 hours a day, or moves between an evening an
 - **Swaps.** The day of a swap is one day, under the replacement's name, at the same terms. Both
   machines' hours count.
 - **Final invoices.** An invoice is final once the machine is collected, or its cycle is over and the
-  meter has been read since. Until then it's provisional, and shouldn't be sent.
+  meter has been read since. The meters read at a swap count from the next day, or from that
+  evening's reading of the replacement. Until then it's provisional, and shouldn't be sent.
 
 NOTES.md has the questions that the spec left open.
 

@@ -38,13 +38,13 @@ pub spec fn adds_up(terms: Terms, invoice: Invoice) -> Bool {
 
 // A reading may yet prove work on a free day or lift a period, so an invoice has to wait for it. If
 // it were sent sooner, that charge would never be on any invoice.
-fn status_of(hire: Hire, cycle: [Day], first_unread: Int) -> Status {
+fn status_of(hire: Hire, cycle: [Day], first_unsettled: Int) -> Status {
   if hire.collection is not none { return :final }
   if cycle.size < hire.terms.cycle_days { return :in_progress }
-  if cycle[cycle.size - 1].date.day_number() < first_unread { :final } else { :awaiting_reading }
+  if cycle[cycle.size - 1].date.day_number() < first_unsettled { :final } else { :awaiting_reading }
 }
 
-fn invoice_for(hire: Hire, number: Int, cycle: [Day], first_unread: Int) -> Invoice {
+fn invoice_for(hire: Hire, number: Int, cycle: [Day], first_unsettled: Int) -> Invoice {
   claim days_in(result.periods) == cycle and adds_up(hire.terms, result) and result.number == number
 
   period_days = hire.terms.period_days else hire.terms.cycle_days
@@ -56,13 +56,13 @@ fn invoice_for(hire: Hire, number: Int, cycle: [Day], first_unread: Int) -> Invo
     number,
     first: cycle[0].date,
     last: cycle[cycle.size - 1].date,
-    status: status_of(hire, cycle, first_unread),
+    status: status_of(hire, cycle, first_unsettled),
     periods,
     total,
   }
 }
 
-fn invoices_for(hire: Hire, days: [Day], first_unread: Int) -> List<Invoice> {
+fn invoices_for(hire: Hire, days: [Day], first_unsettled: Int) -> List<Invoice> {
   claim days_on(result) == days
   claim every at, invoice in result { invoice.number == at + 1 and adds_up(hire.terms, invoice) }
 
@@ -70,7 +70,7 @@ fn invoices_for(hire: Hire, days: [Day], first_unread: Int) -> List<Invoice> {
   for cycle in days.chunks(hire.terms.cycle_days) {
     invariant days_on(invoices) + _rest.remaining().flat_map(part => part) == days
 
-    invoices.push(invoice_for(hire, invoices.size + 1, cycle, first_unread))
+    invoices.push(invoice_for(hire, invoices.size + 1, cycle, first_unsettled))
   }
 
   invoices
@@ -103,5 +103,5 @@ pub fn bill(hire: Hire, as_of: Date) -> List<Invoice> {
   var days = calendar.days_of(hire, stints, last)
   metering = meter.measure(stints, hire.readings)
   usage.add_runs(edit days, hire.delivery.date, metering.runs)
-  invoices_for(hire, days, metering.first_unread)
+  invoices_for(hire, days, metering.first_unsettled)
 }

@@ -1,5 +1,5 @@
 import ./record { Misdated }
-import ./samples { collected, evening, june, morning, open_hire, swapped }
+import ./samples { broke, collected, evening, june, morning, open_hire, swapped }
 
 fn totals(hire: Hire, as_of: Int) -> List<Money> {
   bill(hire, june(as_of)).map(invoice => invoice.total)
@@ -65,4 +65,20 @@ test "a swap on a cycle's last day waits for the replacement's meter" {
   hire = Hire { ..open_hire(), swaps: [swapped(7, "A", 40, "B", 0)] }
   expect weekly_statuses(hire, as_of: 7) == [:awaiting_reading]
   expect weekly_statuses(Hire { ..hire, readings: [evening(7, 2, "B")] }, as_of: 7) == [:final]
+}
+
+test "a swap doesn't make an earlier cycle final until its own day is over" {
+  var hire = Hire { ..open_hire(), swaps: [swapped(8, "A", 48, "B", 0)] }
+  hire.terms.cycle_days = 7
+  expect totals(hire, as_of: 8) == [500, 100]
+  expect weekly_statuses(hire, as_of: 8) == [:awaiting_reading, :in_progress]
+
+  // The replacement breaks that afternoon, so Monday's share of the hours goes to the week before.
+  expect totals(Hire { ..hire, breakdowns: [broke(8, machine: "B")] }, as_of: 8) == [750, 0]
+
+  expect weekly_statuses(hire, as_of: 9) == [:final, :in_progress]
+  expect weekly_statuses(Hire { ..hire, readings: [evening(8, 0, "B")] }, as_of: 8)
+    == [:final, :in_progress]
+  expect weekly_statuses(Hire { ..hire, readings: [morning(8, 48)] }, as_of: 8)
+    == [:final, :in_progress]
 }

@@ -67,7 +67,7 @@ fn reading_at_breakdown(stint: Stint, latest: Reading) -> Reading? {
   if days > 0 and 0 <= reading.meter - latest.meter <= full_day * days { reading } else { none }
 }
 
-// Returns the readings of each stint in order, with those taken as its machine came and went.
+// Returns the readings of each stint in order, beginning with the one taken as its machine came.
 fn readings_by_stint(stints: [Stint], readings: [Reading]) -> List<List<Reading>> {
   var by_stint: List<List<Reading>> = stints.map(stint => [
     Reading {
@@ -82,38 +82,52 @@ fn readings_by_stint(stints: [Stint], readings: [Reading]) -> List<List<Reading>
     by_stint[machines.find(stints, reading.machine, reading.date, which)].push(reading)
   }
 
-  for at, stint in stints {
-    meter = stint.closing_meter else continue
-    edit series = by_stint[at]
-
-    // A reading from the stint's last evening only repeats the closing meter.
-    closing = series.partition_point(reading => next_day(reading) <= stint.last.day_number())
-    if reading_at_breakdown(stint, series[closing - 1]) is some(reading) {
-      series.insert(closing, reading)
-    }
-
-    series.push(Reading { date: stint.last, machine: stint.machine, meter, taken: :evening })
-  }
-
   by_stint
+}
+
+// Returns the position of the last reading that was taken before the stint's last day of work.
+fn before_last_day(series: [Reading], stint: Stint) -> Int {
+  series.partition_point(reading => next_day(reading) <= stint.last.day_number()) - 1
+}
+
+// Adds the readings that a stint's closing meter stands for, if its machine has left.
+fn close(edit series: List<Reading>, stint: Stint) {
+  meter = stint.closing_meter else return
+
+  // A reading from the stint's last evening only repeats the closing meter.
+  at = before_last_day(series, stint)
+  if reading_at_breakdown(stint, series[at]) is some(reading) { series.insert(at + 1, reading) }
+  series.push(Reading { date: stint.last, machine: stint.machine, meter, taken: :evening })
+}
+
+// The last day may get more entries, until an evening reading closes it. Rain, a breakdown or a
+// repair would then move the hours of a machine that was swapped that day, so they aren't settled.
+fn first_unsettled(stints: [Stint], by_stint: [List<Reading>]) -> Int {
+  today = stints[stints.size - 1].last
+  latest = by_stint.last()?.last() else panic("a hire has at least the reading at its delivery")
+  if next_day(latest) > today.day_number() { return next_day(latest) }
+  (at, _) = machines.range_on(stints, today)
+  next_day(by_stint[at][before_last_day(by_stint[at], stints[at])])
 }
 
 pub data Metering {
   // These are in order of time. Only the day of a swap is in more than one, since either machine
   // may have worked on it.
   runs: List<Run>,
-  first_unread: Int,  // The number of the first day that a later reading could add hours to.
+  first_unsettled: Int,  // The number of the first day whose hours a later entry could change.
 }
 
 pub fn measure(stints: [Stint], readings: [Reading]) -> Metering {
   var runs = List<Run>()
-  by_stint = readings_by_stint(stints, readings)
-  for series in by_stint {
+  var by_stint = readings_by_stint(stints, readings)
+  unsettled = first_unsettled(stints, by_stint)
+  for number, stint in stints {
+    edit series = by_stint[number]
+    close(edit series, stint)
     for at in 1..series.size {
       if run_between(series[at - 1], series[at]) is some(run) { runs.push(run) }
     }
   }
 
-  latest = by_stint.last()?.last() else panic("a hire has at least the reading at its delivery")
-  Metering { runs, first_unread: next_day(latest) }
+  Metering { runs, first_unsettled: unsettled }
 }

@@ -1,0 +1,91 @@
+// Bills a hire after each entry that the yard makes, and checks that a final invoice never changes.
+// A diary is only billed between days, so it can't show what a later entry on the same day does.
+import ./billing { Invoice }
+import ./diary { Plate, ShortCount, Work }
+import ./record { Hire, Hours, Machine }
+import ./samples { broke, called_off, collected, evening, june, morning, open_hire, swapped }
+
+// An evening reading is the last entry of its day, and so is a collection.
+type Step =
+  | next_day
+  | work(Work)
+  | read_morning
+  | read_evening
+  | rain
+  | breaks
+  | repair(Plate)  // The machine may have gone back to the yard.
+  | swap(Plate)
+  | call
+  | collect
+
+data Yard { hire: Hire, today: Int = 1, machine: Machine = "a", meter: Hours = 0 }
+
+fn Yard.enter(edit self, step: Step) {
+  match step {
+    :next_day => {}
+    :work(work) => @meter += Hours.units(work.tenths)
+    :read_morning => @hire.readings.push(morning(@today, @meter, @machine))
+    :read_evening => @hire.readings.push(evening(@today, @meter, @machine))
+    :rain => @hire.rain_days.push(june(@today))
+    :breaks => @hire.breakdowns.push(broke(@today, machine: @machine))
+    :repair(plate) => for edit report in @hire.breakdowns {
+      if report.machine == plate.name and report.repaired is none { report.repaired = june(@today) }
+    }
+    :swap(plate) => {
+      @hire.swaps.push(swapped(@today, @machine, @meter, plate.name, 500))
+      @machine = plate.name
+      @meter = 500
+    }
+    :call => if @hire.return_call is none { @hire.return_call = called_off(@today, "08:00") }
+    :collect => if @hire.collection is none { @hire.collection = collected(@today, @meter) }
+  }
+}
+
+fn expect_finals_stay(steps: [Step], cycle_days: Int) {
+  var yard = Yard { hire: open_hire() }, finals = List<Invoice>()
+  yard.hire.delivery.machine = yard.machine
+  yard.hire.terms.cycle_days = cycle_days
+  for step in steps {
+    // An entry that's refused is dropped, so that the record can keep growing.
+    var tried = copy yard
+    tried.enter(step)
+    invoices = billing.bill(tried.hire, june(tried.today)) catch _ { continue }
+    expect invoices.first_items(finals.size) == finals
+    finals = invoices.filter(invoice => invoice.status is :final)
+    yard = tried
+    if step is :next_day | :read_evening | :collect { yard.today += 1 }
+  }
+}
+
+test "no later entry changes a final invoice" (steps: List<Step>, cycle_days: ShortCount) {
+  expect_finals_stay(steps, cycle_days)
+}
+
+test "nor do any three entries on the day after a cycle" {
+  set_time_limit(120s)
+  choices: List<Step> = [
+    :read_morning,
+    :read_evening,
+    :rain,
+    :breaks,
+    :repair(:a),
+    :swap(:a),
+    :swap(:b),
+    :call,
+    :collect,
+  ]
+  openings: List<List<Step>> = [
+    [:work(:heavy), :next_day],
+    [:work(:heavy), :breaks, :next_day],
+    [:read_evening, :work(:light)],
+  ]
+  for opening in openings {
+    for first in choices {
+      for second in choices {
+        for third in choices {
+          expect_finals_stay(opening + [first, second, third], cycle_days: 1)
+        }
+      }
+    }
+  }
+}
