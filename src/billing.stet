@@ -36,6 +36,31 @@ pub spec fn adds_up(terms: Terms, invoice: Invoice) -> Bool {
     and every period in invoice.periods { pricing.is_priced_fairly(terms, period) }
 }
 
+// Returns true if the piece at a position has `full` days, as all but the last one must.
+pub spec fn is_cut_to(full: Int, size: Int, at: Int, pieces: Int) -> Bool {
+  1 <= size <= full and (size == full or at == pieces - 1)
+}
+
+// The heading gives the dates of the first and last lines, and the periods have the agreed length.
+pub spec fn is_laid_out(terms: Terms, invoice: Invoice) -> Bool {
+  days = days_in(invoice.periods)
+  days.size > 0
+    and invoice.first == days[0].date
+    and invoice.last == days[days.size - 1].date
+    and every at, period in invoice.periods {
+      is_cut_to(terms.period_days else terms.cycle_days, period.days.size, at, invoice.periods.size)
+    }
+}
+
+// The invoices are numbered from 1, and there's one for each cycle.
+pub spec fn follow_cycles(terms: Terms, invoices: [Invoice]) -> Bool {
+  every at, invoice in invoices {
+    invoice.number == at + 1
+      and is_laid_out(terms, invoice)
+      and is_cut_to(terms.cycle_days, days_in(invoice.periods).size, at, invoices.size)
+  }
+}
+
 // A reading may yet prove work on a free day or lift a period, so an invoice has to wait for it. If
 // it were sent sooner, that charge would never be on any invoice.
 fn status_of(hire: Hire, cycle: [Day], first_unsettled: Int) -> Status {
@@ -46,11 +71,13 @@ fn status_of(hire: Hire, cycle: [Day], first_unsettled: Int) -> Status {
 
 fn invoice_for(hire: Hire, number: Int, cycle: [Day], first_unsettled: Int) -> Invoice {
   claim days_in(result.periods) == cycle and adds_up(hire.terms, result) and result.number == number
+  claim is_laid_out(hire.terms, result)
 
   period_days = hire.terms.period_days else hire.terms.cycle_days
   periods = cycle.chunks(period_days).map(days => pricing.price(hire.terms, days))
   spec pieces = cycle.chunks(period_days).remaining()
   proof flat_map_same(periods, period => period.days, pieces, piece => piece)
+  proof chunks_are_full(cycle, period_days)
   total = periods.sum(period => period.amount)
   Invoice {
     number,
@@ -64,11 +91,15 @@ fn invoice_for(hire: Hire, number: Int, cycle: [Day], first_unsettled: Int) -> I
 
 fn invoices_for(hire: Hire, days: [Day], first_unsettled: Int) -> List<Invoice> {
   claim days_on(result) == days
-  claim every at, invoice in result { invoice.number == at + 1 and adds_up(hire.terms, invoice) }
+  claim every invoice in result { adds_up(hire.terms, invoice) }
+  claim follow_cycles(hire.terms, result)
 
   var invoices = List<Invoice>()
   for cycle in days.chunks(hire.terms.cycle_days) {
     invariant days_on(invoices) + _rest.remaining().flat_map(part => part) == days
+    invariant follow_cycles(hire.terms, invoices)
+    invariant _rest.remaining().size == 0
+      or every invoice in invoices { days_in(invoice.periods).size == hire.terms.cycle_days }
 
     invoices.push(invoice_for(hire, invoices.size + 1, cycle, first_unsettled))
   }
@@ -86,7 +117,7 @@ pub fn bill(hire: Hire, as_of: Date) -> List<Invoice> {
   }
 
   claim if succeeds {
-    every invoice in result { adds_up(hire.terms, invoice) }
+    follow_cycles(hire.terms, result) and every invoice in result { adds_up(hire.terms, invoice) }
   }
 
   // The invoices show all of the meter's hours, and charge for enough days to hold each run.
@@ -104,4 +135,16 @@ pub fn bill(hire: Hire, as_of: Date) -> List<Invoice> {
   metering = meter.measure(stints, hire.readings)
   usage.add_runs(edit days, hire.delivery.date, metering.runs)
   invoices_for(hire, days, metering.first_unsettled)
+}
+
+proof fn chunks_are_full(days: [Day], full: Int) {
+  require 0 < full <= Int.max_value()
+
+  spec pieces = days.chunks(full).remaining()
+  claim every at, piece in pieces { is_cut_to(full, piece.size, at, pieces.size) }
+
+  if days.size > full {
+    chunks_are_full(days[full..], full)
+    prove pieces == [days[..full]] + days[full..].chunks(full).remaining()
+  }
 }

@@ -14,12 +14,17 @@ pub data Period {
   amount: Money,
 }
 
-// The double-shift rate is paid exactly when the hours are more than those paid for, and the amount
-// is the sum of what the days are shown to cost.
+// The double-shift rate is paid exactly when the hours are more than those paid for, and each of
+// the period's figures is what its days come to.
 pub spec fn is_priced_fairly(terms: Terms, period: Period) -> Bool {
   hours = period.days.sum(day => day.hours.units)
-  paid_for = terms.included_hours.units * period.days.count(day => day.is_charged())
-  period.rate == (if hours > paid_for { terms.double_shift_rate } else { terms.day_rate })
+  charged_days = period.days.count(day => day.is_charged())
+  paid_for = terms.included_hours.units * charged_days
+  period.charged_days == charged_days
+    and period.hours.units == hours
+    and period.included_hours.units == paid_for
+    and (period.shift is :double) == (hours > paid_for)
+    and period.rate == (if hours > paid_for { terms.double_shift_rate } else { terms.day_rate })
     and period.amount.units == period.days.sum(day => period.charge_for(day).units)
 }
 
