@@ -120,6 +120,11 @@ pub fn bill(hire: Hire, as_of: Date) -> List<Invoice> {
     follow_cycles(hire.terms, result) and every invoice in result { adds_up(hire.terms, invoice) }
   }
 
+  // Each day has the waiver that the record gives it, and the machine that it ended with.
+  claim if succeeds {
+    every day in days_on(result) { calendar.follows_record(day, hire) }
+  }
+
   // The invoices show all of the meter's hours, and charge for enough days to hold each run.
   claim if succeeds {
     stints = machines.stints_of(hire, hire.last_day(as_of))

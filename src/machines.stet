@@ -1,6 +1,6 @@
 // Works out which machine the builder had on each day.
 import time { Date }
-import ./record { Hire, Machine, Meter }
+import ./record { Delivery, Hire, Machine, Meter, Swap }
 
 // One machine's unbroken time on the hire. The day of a swap is in two stints.
 pub data Stint {
@@ -19,16 +19,84 @@ pub NotOnHire is Shown {
   fn text(self) -> Text { "{@machine} wasn't on hire on {@date}" }
 }
 
-// Returns the stints from the delivery to `last`, in order. The hire's dates must have been
-// checked.
-pub fn stints_of(hire: Hire, last: Date) -> List<Stint> {
+// The sort is stable, so swaps on the same day stay in the order that the yard gave them.
+pub fn swaps_in_order(hire: Hire) -> List<Swap> {
+  claim is_permutation(result, hire.swaps)
+  claim every at, swap in result {
+    every earlier in 0..at { result[earlier].date <= swap.date }
+  }
+
+  hire.swaps.sorted_by(swap => swap.date)
+}
+
+// Returns the machine that the builder had at the end of a day.
+pub spec fn machine_on(hire: Hire, date: Date) -> Machine {
+  swaps = swaps_in_order(hire)
+  if swaps.find_last_where(swap => swap.date <= date) is some(at) {
+    swaps[at].new_machine
+  } else {
+    hire.delivery.machine
+  }
+}
+
+// Returns true if a machine came on this date with this meter, after `at` swaps.
+pub spec fn is_begun(hire: Hire, at: Int, date: Date, machine: Machine, meter: Meter) -> Bool {
+  if at == 0 { return hire.delivery == Delivery { date, machine, meter } }
+  swaps_in_order(hire).get(at - 1) is some(swap)
+    and swap.date == date
+    and swap.new_machine == machine
+    and swap.new_meter == meter
+}
+
+pub spec fn Stint.is_ended_by(self, swap: Swap) -> Bool {
+  @last == swap.date and @machine == swap.old_machine and @closing_meter == swap.old_meter
+}
+
+// The delivery begins the first stint, and each swap ends one and begins the next.
+pub spec fn follow_swaps(stints: [Stint], hire: Hire, last: Date) -> Bool {
+  swaps = swaps_in_order(hire)
+  stints.size == swaps.size + 1
+    and (every at, stint in stints {
+      is_begun(hire, at, stint.first, stint.machine, stint.opening_meter)
+    })
+    and (every at, swap in swaps { stints[at].is_ended_by(swap) })
+    and stints[swaps.size].last == last
+    and stints[swaps.size].closing_meter == hire.collection?.meter
+}
+
+pub spec fn are_in_order(stints: [Stint]) -> Bool {
+  every at, stint in stints {
+    stint.first <= stint.last and every earlier in 0..at { stints[earlier].last <= stint.first }
+  }
+}
+
+pub spec fn are_stints_of(stints: [Stint], hire: Hire, last: Date) -> Bool {
+  follow_swaps(stints, hire, last) and are_in_order(stints)
+}
+
+fn split_at_swaps(hire: Hire, last: Date) -> List<Stint> {
+  claim if succeeds { follow_swaps(result, hire, last) }
+  claim if succeeds {
+    every stint in result { stint.broken_since is none }
+  }
+
   var stints = List<Stint>()
   var machine = hire.delivery.machine
   var first = hire.delivery.date
   var opening_meter = hire.delivery.meter
+  swaps = swaps_in_order(hire)
+  for at, swap in swaps {
+    invariant stints.size == at
+    invariant every i in 0..at {
+      stints[i].is_ended_by(swaps[i]) and stints[i].broken_since is none
+    }
 
-  // The sort is stable, so swaps on the same day stay in the order that the yard gave them.
-  for swap in hire.swaps.sorted_by(swap => swap.date) {
+    invariant every i in 0..at {
+      is_begun(hire, i, stints[i].first, stints[i].machine, stints[i].opening_meter)
+    }
+
+    invariant is_begun(hire, at, first, machine, opening_meter)
+
     if swap.old_machine != machine {
       fail NotOnHire { machine: swap.old_machine, date: swap.date }
     }
@@ -47,17 +115,40 @@ pub fn stints_of(hire: Hire, last: Date) -> List<Stint> {
   }
 
   stints.push(Stint { machine, first, last, opening_meter, closing_meter: hire.collection?.meter })
+  stints
+}
+
+// Returns the stints from the delivery to `last`, in order.
+pub fn stints_of(hire: Hire, last: Date) -> List<Stint> {
+  claim if succeeds { follow_swaps(result, hire, last) }
+  claim if succeeds and hire.has_swaps_by(last) { are_in_order(result) }
+
+  var stints = split_at_swaps(hire, last)
+  spec unmarked = stints
   for breakdown in hire.breakdowns.sorted_by(breakdown => breakdown.date) {
+    invariant stints.size == unmarked.size
+    invariant every i, stint in stints {
+      stint == Stint { ..unmarked[i], broken_since: stint.broken_since }
+    }
+
     at = find(stints, breakdown.machine, breakdown.date, :latest)
     is_repaired = breakdown.repaired is some(date) and date <= stints[at].last
     if not is_repaired { stints[at].broken_since = breakdown.date }
   }
 
+  proof swaps_keep_order(stints, hire, last)
   stints
 }
 
 // Returns the range of positions of the stints that include a date, with its end left out.
 pub fn range_on(stints: [Stint], date: Date) -> (Int, Int) {
+  claim 0 <= result.0 <= stints.size and 0 <= result.1 <= stints.size
+  claim if are_in_order(stints) {
+    every at, stint in stints {
+      (at < result.0) == (stint.last < date) and (at < result.1) == (stint.first <= date)
+    }
+  }
+
   (
     stints.partition_point(stint => stint.last < date),
     stints.partition_point(stint => stint.first <= date),
@@ -67,8 +158,23 @@ pub fn range_on(stints: [Stint], date: Date) -> (Int, Int) {
 // A machine can leave and come back within a day. This says which of its stints is meant then.
 pub type Which = earliest | latest
 
+pub spec fn Stint.has(self, machine: Machine, date: Date) -> Bool {
+  @machine == machine and @first <= date <= @last
+}
+
+// Returns true if an entry about a machine on a date belongs to the stint at a position.
+pub spec fn is_meant(stints: [Stint], at: Int, machine: Machine, date: Date, which: Which) -> Bool {
+  0 <= at < stints.size and stints[at].has(machine, date) and every other, stint in stints {
+    if stint.has(machine, date) {
+      if which is :earliest { at <= other } else { other <= at }
+    }
+  }
+}
+
 // Returns the position of a machine's stint on a date.
 pub fn find(stints: [Stint], machine: Machine, date: Date, which: Which) -> Int {
+  claim if succeeds and are_in_order(stints) { is_meant(stints, result, machine, date, which) }
+
   (start, end) = range_on(stints, date)
   found = match which {
     :earliest => stints[start..end].find_where(stint => stint.machine == machine)
@@ -76,4 +182,50 @@ pub fn find(stints: [Stint], machine: Machine, date: Date, which: Which) -> Int 
   }
 
   start + (found else fail NotOnHire { machine, date })
+}
+
+proof fn swaps_keep_order(stints: [Stint], hire: Hire, last: Date) {
+  require follow_swaps(stints, hire, last)
+  claim if hire.has_swaps_by(last) { are_in_order(stints) }
+
+  if hire.has_swaps_by(last) {
+    spec swaps = swaps_in_order(hire)
+    prove every swap in swaps { hire.delivery.date <= swap.date <= last }
+    prove every at in 1..stints.size { stints[at].first == swaps[at - 1].date }
+    prove every at in 0..swaps.size { stints[at].last == swaps[at].date }
+  }
+}
+
+// The stint that a day ends in has that day's machine, and lasts until the next swap.
+pub proof fn day_ends_in(stints: [Stint], hire: Hire, last: Date, at: Int, date: Date) {
+  require are_stints_of(stints, hire, last), 0 <= at < stints.size, stints[at].first <= date
+  require at + 1 == stints.size or date < stints[at].last
+  claim machine_on(hire, date) == stints[at].machine
+  claim every swap in hire.swaps {
+    swap.date <= date or (at + 1 < stints.size and stints[at].last <= swap.date)
+  }
+
+  claim at + 1 == stints.size or any swap in hire.swaps { swap.date == stints[at].last }
+
+  spec swaps = swaps_in_order(hire)
+  prove every i in 0..swaps.size { stints[i].last == swaps[i].date }
+  prove every i, swap in swaps { (swap.date <= date) == (i < at) }
+  prove every swap in swaps {
+    swap.date <= date or (at + 1 < stints.size and stints[at].last <= swap.date)
+  }
+}
+
+// Each day of the hire ends in some stint.
+pub proof fn stint_at_end_of(stints: [Stint], hire: Hire, last: Date, date: Date) {
+  require are_stints_of(stints, hire, last), hire.delivery.date <= date <= last
+  claim stints.find_last_where(stint => stint.first <= date) is some(at)
+    and stints[at].has(machine_on(hire, date), date)
+    and (at + 1 == stints.size or date < stints[at].last)
+
+  prove stints[0].first == hire.delivery.date
+
+  if stints.find_last_where(stint => stint.first <= date) is some(at) {
+    prove at + 1 == stints.size or stints[at].last == stints[at + 1].first
+    day_ends_in(stints, hire, last, at, date)
+  }
 }

@@ -119,7 +119,14 @@ pub Misdated is Shown {
   fn text(self) -> Text { "the {@entry.noun} on {@date} is {@reason.phrase}" }
 }
 
+// Returns true if the delivery and each swap are within a hire that ends on `last`.
+pub spec fn Hire.has_swaps_by(self, last: Date) -> Bool {
+  @delivery.date <= last and every swap in @swaps { @delivery.date <= swap.date <= last }
+}
+
 pub fn Hire.check_dates(self, as_of: Date) {
+  claim if succeeds { @has_swaps_by(@last_day(as_of)) }
+
   entries = @entries()
 
   // This comes first, so that a collection that's too early doesn't get the delivery blamed.
