@@ -133,6 +133,12 @@ pub fn bill(hire: Hire, as_of: Date) -> List<Invoice> {
       and every run in runs { usage.is_explained(days_on(result), hire.delivery.date, run) }
   }
 
+  // A free day stays free unless the meter proves work.
+  claim if succeeds {
+    runs = meter.measure(machines.stints_of(hire, hire.last_day(as_of)), hire.readings).runs
+    usage.keeps_free_days(days_on(result), hire.delivery.date, runs)
+  }
+
   hire.check_dates(as_of)
   last = hire.last_day(as_of)
   stints = machines.stints_of(hire, last)

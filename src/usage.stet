@@ -9,6 +9,8 @@ pub spec fn total_tenths(days: [Day]) -> Int { days.sum(day => day.hours.units) 
 
 pub spec fn charged_count(days: [Day]) -> Int { days.count(day => day.is_charged()) }
 
+pub spec fn ordinary_count(days: [Day]) -> Int { days.count(day => day.waiver is none) }
+
 spec fn has_gained_at_most_a_day(before: Day, after: Day) -> Bool {
   after == Day { ..before, hours: after.hours }
     and 0 <= after.hours.units - before.hours.units <= 240
@@ -79,6 +81,22 @@ pub spec fn covers(run: Run, start: Date, at: Int) -> Bool {
   time.days_between(start, run.first) <= at <= time.days_between(start, run.last)
 }
 
+// Returns how many free days a run proves were worked: those that it takes to hold its hours, when
+// each of its ordinary days has been filled.
+pub spec fn days_proved(days: [Day], start: Date, run: Run) -> Int {
+  max(0, run.hours.units.ceil_div(240) - ordinary_count(days_under(days, start, run)))
+}
+
+// A free day is lost only to a run over it that proves work, and no more are lost than were proved.
+pub spec fn keeps_free_days(days: [Day], start: Date, runs: [Run]) -> Bool {
+  charged_count(days) <= ordinary_count(days) + runs.sum(run => days_proved(days, start, run))
+    and every at, day in days {
+      if day.waiver is not none and day.is_charged() {
+        any run in runs { covers(run, start, at) and days_proved(days, start, run) > 0 }
+      }
+    }
+}
+
 pub spec fn has_only_gained(before: [Day], after: [Day]) -> Bool {
   after.size == before.size and every at in 0..after.size {
     after[at].date == before[at].date
@@ -92,6 +110,7 @@ fn add_run(edit days: [Day], start: Date, run: Run) {
   claim has_only_gained(old days, days)
   claim total_tenths(days) == total_tenths(old days) + run.hours.units
   claim is_explained(days, start, run)
+  claim charged_count(days) <= charged_count(old days) + days_proved(old days, start, run)
   claim every at, day in days {
     if day.is_charged() and not (old days)[at].is_charged() {
       covers(run, start, at) and not is_explained(old days, start, run)
@@ -105,10 +124,13 @@ fn add_run(edit days: [Day], start: Date, run: Run) {
   prove before == before[..first] + before[first..end] + before[end..]
   prove total_tenths(days) == total_tenths(before) + run.hours.units
   proof charges_stay(before[first..end], days[first..end])
+  prove ordinary_count(before[first..end]) <= charged_count(before[first..end])
+  prove charged_count(days) <= charged_count(before) + days_proved(before, start, run)
   spec shared = days
   for at in first..end {
     invariant every i in 0..days.size { days[i] == Day { ..shared[i], runs: days[i].runs } }
     invariant total_tenths(days) == total_tenths(shared)
+    invariant charged_count(days) == charged_count(shared)
 
     days[at].runs.push(run)
   }
@@ -135,11 +157,34 @@ pub fn add_runs(edit days: [Day], start: Date, runs: [Run]) {
     }
   }
 
+  claim if (every day in old days { day.hours == 0 }) { keeps_free_days(days, start, runs) }
+
   spec original = days
-  for run in runs {
+  for at, run in runs {
+    invariant charged_count(days)
+      <= charged_count(original) + runs[..at].sum(done => days_proved(original, start, done))
+
     spec before = days
+    proof proves_the_same(original, before, start, run)
     add_run(edit days, start, run)
     proof stays_explained(original, before, start, run)
+  }
+
+  prove every run in runs {
+    days_proved(days, start, run) == days_proved(original, start, run)
+      and (is_explained(original, start, run) or days_proved(original, start, run) > 0)
+  } by {
+    proves_the_same(original, days, start, run)
+  }
+
+  proof sum_same(
+    runs,
+    run => days_proved(days, start, run),
+    run => days_proved(original, start, run),
+  )
+  proof waivers_stay(original, days)
+  prove if (every day in original { day.hours == 0 }) {
+    charged_count(original) == ordinary_count(original)
   }
 }
 
@@ -160,4 +205,22 @@ proof fn charges_stay(before: [Day], after: [Day]) {
 proof fn stays_explained(before: [Day], after: [Day], start: Date, run: Run) {
   require has_only_gained(before, after)
   claim if is_explained(before, start, run) { is_explained(after, start, run) }
+}
+
+proof fn waivers_stay(before: [Day], after: [Day]) {
+  require has_only_gained(before, after)
+  claim ordinary_count(before) == ordinary_count(after) <= charged_count(before)
+
+  if before.size > 0 {
+    waivers_stay(before[..before.size - 1], after[..after.size - 1])
+  }
+}
+
+// What a run proves depends on the waivers alone, and not on the runs that came before it.
+proof fn proves_the_same(before: [Day], after: [Day], start: Date, run: Run) {
+  require has_only_gained(before, after)
+  claim days_proved(before, start, run) == days_proved(after, start, run)
+  claim is_explained(before, start, run) or days_proved(before, start, run) > 0
+
+  waivers_stay(days_under(before, start, run), days_under(after, start, run))
 }
