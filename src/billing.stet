@@ -133,6 +133,20 @@ pub fn bill(hire: Hire, as_of: Date) -> List<Invoice> {
       and every run in runs { usage.is_explained(days_on(result), hire.delivery.date, run) }
   }
 
+  // Those hours are what each machine's meter gained while the builder had it.
+  claim if succeeds {
+    stints = machines.stints_of(hire, hire.last_day(as_of))
+    machines.are_stints_of(stints, hire, hire.last_day(as_of))
+      and usage.total_tenths(days_on(result)) == meter.total_gain(stints, hire.readings)
+  }
+
+  // For a finished hire, they're the meters as the machines left, less the meters as they came.
+  claim if succeeds and hire.collection is some(collection) {
+    left = hire.swaps.sum(swap => swap.old_meter.units) + collection.meter.units
+    came = hire.delivery.meter.units + hire.swaps.sum(swap => swap.new_meter.units)
+    usage.total_tenths(days_on(result)) == left - came
+  }
+
   // A free day stays free unless the meter proves work.
   claim if succeeds {
     runs = meter.measure(machines.stints_of(hire, hire.last_day(as_of)), hire.readings).runs
@@ -144,6 +158,7 @@ pub fn bill(hire: Hire, as_of: Date) -> List<Invoice> {
   stints = machines.stints_of(hire, last)
   var days = calendar.days_of(hire, stints, last)
   metering = meter.measure(stints, hire.readings)
+  proof meter.gain_of_finished_hire(stints, hire, last)
   usage.add_runs(edit days, hire.delivery.date, metering.runs)
   invoices_for(hire, days, metering.first_unsettled)
 }

@@ -1,7 +1,9 @@
 // Turns hour meter readings into runs, which say how long an engine ran over a range of days.
 import time { Date }
 import ./machines { Stint }
-import ./record { Hours, Machine, Reading }
+import ./record { Hire, Hours, Machine, Reading }
+
+part proofs/meter
 
 pub const full_day: Hours = 24
 
@@ -22,6 +24,40 @@ pub BadReadings is Shown {
     readings = "{@before.meter} on {@before.date} and then {@after.meter} on {@after.date}"
     "{@after.machine} read {readings}, but {@fault.phrase}"
   }
+}
+
+// Returns true if a reading in the record was taken during the stint at a position.
+pub spec fn belongs_to(reading: Reading, stints: [Stint], at: Int) -> Bool {
+  which: machines.Which = if reading.taken is :evening { :latest } else { :earliest }
+  machines.is_meant(stints, at, reading.machine, reading.date, which)
+}
+
+// Returns the highest that a stint's meter has read while its machine was on site, in tenths.
+pub spec fn highest_logged(stints: [Stint], at: Int, readings: [Reading]) -> Int {
+  claim every reading in readings {
+    if belongs_to(reading, stints, at) { reading.meter.units <= result }
+  }
+
+  claim if 0 <= at < stints.size {
+    result >= stints[at].opening_meter.units
+      and (result == stints[at].opening_meter.units or any reading in readings {
+        belongs_to(reading, stints, at) and reading.meter.units == result
+      })
+  }
+
+  reading = readings.last() else return stints.get(at)?.opening_meter.units else 0
+  rest = highest_logged(stints, at, readings[..readings.size - 1])
+  if belongs_to(reading, stints, at) { max(rest, reading.meter.units) } else { rest }
+}
+
+// Returns what a stint's meter gained, in tenths, until its machine left or was last read.
+pub spec fn gain(stints: [Stint], at: Int, readings: [Reading]) -> Int {
+  stint = stints.get(at) else return 0
+  (stint.closing_meter?.units else highest_logged(stints, at, readings)) - stint.opening_meter.units
+}
+
+pub spec fn total_gain(stints: [Stint], readings: [Reading]) -> Int {
+  range_list(0, stints.size).sum(at => gain(stints, at, readings))
 }
 
 // Returns the number of the first day whose work comes after the reading. So one evening is the
@@ -69,6 +105,12 @@ fn reading_at_breakdown(stint: Stint, latest: Reading) -> Reading? {
 
 // Returns the readings of each stint in order, beginning with the one taken as its machine came.
 fn readings_by_stint(stints: [Stint], readings: [Reading]) -> List<List<Reading>> {
+  proved require machines.are_in_order(stints)
+  claim if succeeds {
+    result.size == stints.size
+      and every at, series in result { is_log_of(series, stints, at, readings) }
+  }
+
   var by_stint: List<List<Reading>> = stints.map(stint => [
     Reading {
       date: stint.first,
@@ -77,7 +119,25 @@ fn readings_by_stint(stints: [Stint], readings: [Reading]) -> List<List<Reading>
       taken: :morning,
     },
   ])
-  for reading in readings.sorted_by(reading => (reading.date, Int(reading.taken))) {
+  in_order = readings.sorted_by(reading => (reading.date, Int(reading.taken)))
+  for done, reading in in_order {
+    invariant by_stint.size == stints.size
+    invariant every at, series in by_stint {
+      series.size > 0 and series[0] == opening_of(stints[at])
+    }
+
+    invariant every at, series in by_stint {
+      every i in 1..series.size {
+        readings.has(series[i]) and belongs_to(series[i], stints, at)
+      }
+    }
+
+    invariant every at, series in by_stint {
+      every i in 0..done {
+        if belongs_to(in_order[i], stints, at) { series.has(in_order[i]) }
+      }
+    }
+
     which: machines.Which = if reading.taken is :morning { :earliest } else { :latest }
     by_stint[machines.find(stints, reading.machine, reading.date, which)].push(reading)
   }
@@ -92,6 +152,8 @@ fn before_last_day(series: [Reading], stint: Stint) -> Int {
 
 // Adds the readings that a stint's closing meter stands for, if its machine has left.
 fn close(edit series: List<Reading>, stint: Stint) {
+  claim is_closed(old series, series, stint)
+
   meter = stint.closing_meter else return
 
   // A reading from the stint's last evening only repeats the closing meter.
@@ -110,6 +172,27 @@ fn first_unsettled(stints: [Stint], by_stint: [List<Reading>]) -> Int {
   next_day(by_stint[at][before_last_day(by_stint[at], stints[at])])
 }
 
+// Adds a run for each two readings in a row that have a day between them.
+fn add_runs(edit runs: List<Run>, series: [Reading]) {
+  claim if succeeds { is_rising(series) }
+  claim if succeeds and series.size > 0 {
+    runs.sum(run => run.hours.units)
+      == (old runs).sum(run => run.hours.units)
+        + series[series.size - 1].meter.units
+        - series[0].meter.units
+  }
+
+  spec before = runs
+  for at in 1..series.size {
+    invariant at > series.size or is_rising(series[..at])
+    invariant at > series.size
+      or runs.sum(run => run.hours.units)
+        == before.sum(run => run.hours.units) + series[at - 1].meter.units - series[0].meter.units
+
+    if run_between(series[at - 1], series[at]) is some(run) { runs.push(run) }
+  }
+}
+
 pub data Metering {
   // These are in order of time. Only the day of a swap is in more than one, since either machine
   // may have worked on it.
@@ -118,15 +201,26 @@ pub data Metering {
 }
 
 pub fn measure(stints: [Stint], readings: [Reading]) -> Metering {
+  proved require machines.are_in_order(stints)
+
+  // No hour is lost, made up or counted twice.
+  claim if succeeds {
+    result.runs.sum(run => run.hours.units) == total_gain(stints, readings)
+  }
+
   var runs = List<Run>()
   var by_stint = readings_by_stint(stints, readings)
   unsettled = first_unsettled(stints, by_stint)
   for number, stint in stints {
-    edit series = by_stint[number]
-    close(edit series, stint)
-    for at in 1..series.size {
-      if run_between(series[at - 1], series[at]) is some(run) { runs.push(run) }
-    }
+    invariant by_stint.size == stints.size
+    invariant every at in number..stints.size { is_log_of(by_stint[at], stints, at, readings) }
+    invariant runs.sum(run => run.hours.units)
+      == range_list(0, number).sum(at => gain(stints, at, readings))
+
+    spec log = by_stint[number]
+    close(edit by_stint[number], stint)
+    add_runs(edit runs, by_stint[number])
+    proof ends_give_gain(log, by_stint[number], stints, number, readings)
   }
 
   Metering { runs, first_unsettled: unsettled }

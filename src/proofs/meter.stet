@@ -1,0 +1,81 @@
+// What the proofs in meter.stet need to know about a stint's series of readings.
+part of meter
+
+spec fn opening_of(stint: Stint) -> Reading {
+  Reading { date: stint.first, machine: stint.machine, meter: stint.opening_meter, taken: :morning }
+}
+
+// The series has the stint's opening meter, and then just the readings that belong to it.
+spec fn is_log_of(series: [Reading], stints: [Stint], at: Int, readings: [Reading]) -> Bool {
+  0 <= at < stints.size
+    and series.size > 0
+    and series[0] == opening_of(stints[at])
+    and (every i in 1..series.size {
+      readings.has(series[i]) and belongs_to(series[i], stints, at)
+    })
+    and every reading in readings {
+      if belongs_to(reading, stints, at) { series.has(reading) }
+    }
+}
+
+// The series is the log, with the closing meter if there is one.
+spec fn is_closed(log: [Reading], series: [Reading], stint: Stint) -> Bool {
+  meter = stint.closing_meter else return series == log
+  log.size > 0
+    and series.size > 0
+    and series[0] == log[0]
+    and series[series.size - 1]
+      == Reading { date: stint.last, machine: stint.machine, meter, taken: :evening }
+}
+
+spec fn is_rising(series: [Reading]) -> Bool {
+  every at, reading in series {
+    every earlier in 0..at { series[earlier].meter <= reading.meter }
+  }
+}
+
+proof fn ends_give_gain(
+  log: [Reading],
+  series: [Reading],
+  stints: [Stint],
+  at: Int,
+  readings: [Reading],
+) {
+  require is_log_of(log, stints, at, readings),
+    is_closed(log, series, stints[at]),
+    is_rising(series)
+  claim series.size > 0
+    and series[series.size - 1].meter.units - series[0].meter.units == gain(stints, at, readings)
+
+  if stints[at].closing_meter is none {
+    prove series[series.size - 1].meter.units <= highest_logged(stints, at, readings)
+    prove series[series.size - 1].meter.units >= highest_logged(stints, at, readings)
+  }
+}
+
+pub proof fn gain_of_finished_hire(stints: [Stint], hire: Hire, last: Date) {
+  require machines.follow_swaps(stints, hire, last)
+  claim if hire.collection is some(collection) {
+    left = hire.swaps.sum(swap => swap.old_meter.units) + collection.meter.units
+    came = hire.delivery.meter.units + hire.swaps.sum(swap => swap.new_meter.units)
+    total_gain(stints, hire.readings) == left - came
+  }
+
+  spec swaps = machines.swaps_in_order(hire)
+  gain_before(stints, hire, last, swaps.size)
+  permutation_sum(swaps, hire.swaps, swap => swap.old_meter.units)
+  permutation_sum(swaps, hire.swaps, swap => swap.new_meter.units)
+}
+
+proof fn gain_before(stints: [Stint], hire: Hire, last: Date, count: Int) {
+  require machines.follow_swaps(stints, hire, last), 0 <= count < stints.size
+
+  spec swaps = machines.swaps_in_order(hire)[..count]
+  claim range_list(0, count).sum(at => gain(stints, at, hire.readings))
+    == swaps.sum(swap => swap.old_meter.units)
+      - swaps.sum(swap => swap.new_meter.units)
+      + stints[count].opening_meter.units
+      - hire.delivery.meter.units
+
+  if count > 0 { gain_before(stints, hire, last, count - 1) }
+}
