@@ -147,10 +147,13 @@ pub fn bill(hire: Hire, as_of: Date) -> List<Invoice> {
     usage.total_tenths(days_on(result)) == left - came
   }
 
-  // A free day stays free unless the meter proves work.
+  // A free day stays free unless the readings in the record prove work.
   claim if succeeds {
-    runs = meter.measure(machines.stints_of(hire, hire.last_day(as_of)), hire.readings).runs
-    usage.keeps_free_days(days_on(result), hire.delivery.date, runs)
+    stints = machines.stints_of(hire, hire.last_day(as_of))
+    metering = meter.measure(stints, hire.readings)
+    machines.follow_breakdowns(stints, hire.breakdowns)
+      and metering.follows(stints, hire.readings)
+      and usage.keeps_free_days(days_on(result), hire.delivery.date, metering.runs)
   }
 
   hire.check_dates(as_of)

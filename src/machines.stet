@@ -1,6 +1,6 @@
 // Works out which machine the builder had on each day.
 import time { Date }
-import ./record { Delivery, Hire, Machine, Meter, Swap }
+import ./record { Breakdown, Delivery, Hire, Machine, Meter, Swap }
 
 // One machine's unbroken time on the hire. The day of a swap is in two stints.
 pub data Stint {
@@ -118,17 +118,43 @@ fn split_at_swaps(hire: Hire, last: Date) -> List<Stint> {
   stints
 }
 
+// Returns true if a breakdown was in the stint at a position, and wasn't repaired within it.
+pub spec fn outlasts(breakdown: Breakdown, stints: [Stint], at: Int) -> Bool {
+  is_meant(stints, at, breakdown.machine, breakdown.date, :latest)
+    and not (breakdown.repaired is some(date) and date <= stints[at].last)
+}
+
+// A stint is only marked as broken by a breakdown in the record that outlasted it.
+pub spec fn follow_breakdowns(stints: [Stint], breakdowns: [Breakdown]) -> Bool {
+  every at, stint in stints {
+    stint.broken_since is none or any breakdown in breakdowns {
+      stint.broken_since == breakdown.date and outlasts(breakdown, stints, at)
+    }
+  }
+}
+
 // Returns the stints from the delivery to `last`, in order.
 pub fn stints_of(hire: Hire, last: Date) -> List<Stint> {
   claim if succeeds { follow_swaps(result, hire, last) }
-  claim if succeeds and hire.has_swaps_by(last) { are_in_order(result) }
+  claim if succeeds and hire.has_swaps_by(last) {
+    are_in_order(result) and follow_breakdowns(result, hire.breakdowns)
+  }
 
   var stints = split_at_swaps(hire, last)
   spec unmarked = stints
+  proof swaps_keep_order(stints, hire, last)
   for breakdown in hire.breakdowns.sorted_by(breakdown => breakdown.date) {
     invariant stints.size == unmarked.size
     invariant every i, stint in stints {
       stint == Stint { ..unmarked[i], broken_since: stint.broken_since }
+    }
+
+    invariant if hire.has_swaps_by(last) {
+      every i, stint in stints {
+        stint.broken_since is none or any report in hire.breakdowns {
+          stint.broken_since == report.date and outlasts(report, unmarked, i)
+        }
+      }
     }
 
     at = find(stints, breakdown.machine, breakdown.date, :latest)

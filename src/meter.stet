@@ -3,7 +3,7 @@ import time { Date }
 import ./machines { Stint }
 import ./record { Hire, Hours, Machine, Reading }
 
-part proofs/meter
+part meter_rules, proofs/meter
 
 pub const full_day: Hours = 24
 
@@ -26,40 +26,6 @@ pub BadReadings is Shown {
   }
 }
 
-// Returns true if a reading in the record was taken during the stint at a position.
-pub spec fn belongs_to(reading: Reading, stints: [Stint], at: Int) -> Bool {
-  which: machines.Which = if reading.taken is :evening { :latest } else { :earliest }
-  machines.is_meant(stints, at, reading.machine, reading.date, which)
-}
-
-// Returns the highest that a stint's meter has read while its machine was on site, in tenths.
-pub spec fn highest_logged(stints: [Stint], at: Int, readings: [Reading]) -> Int {
-  claim every reading in readings {
-    if belongs_to(reading, stints, at) { reading.meter.units <= result }
-  }
-
-  claim if 0 <= at < stints.size {
-    result >= stints[at].opening_meter.units
-      and (result == stints[at].opening_meter.units or any reading in readings {
-        belongs_to(reading, stints, at) and reading.meter.units == result
-      })
-  }
-
-  reading = readings.last() else return stints.get(at)?.opening_meter.units else 0
-  rest = highest_logged(stints, at, readings[..readings.size - 1])
-  if belongs_to(reading, stints, at) { max(rest, reading.meter.units) } else { rest }
-}
-
-// Returns what a stint's meter gained, in tenths, until its machine left or was last read.
-pub spec fn gain(stints: [Stint], at: Int, readings: [Reading]) -> Int {
-  stint = stints.get(at) else return 0
-  (stint.closing_meter?.units else highest_logged(stints, at, readings)) - stint.opening_meter.units
-}
-
-pub spec fn total_gain(stints: [Stint], readings: [Reading]) -> Int {
-  range_list(0, stints.size).sum(at => gain(stints, at, readings))
-}
-
 // Returns the number of the first day whose work comes after the reading. So one evening is the
 // same as the next morning.
 fn next_day(reading: Reading) -> Int {
@@ -71,6 +37,14 @@ fn next_day(reading: Reading) -> Int {
 
 // Returns none if no day lies between the readings.
 fn run_between(before: Reading, after: Reading) -> Run? {
+  claim if succeeds {
+    before.meter <= after.meter and day_after(before) <= day_after(after)
+  }
+
+  claim if succeeds {
+    if result is some(run) { lies_between(run, before, after) } else { before.meter == after.meter }
+  }
+
   hours = after.meter - before.meter
   (first, end) = (next_day(before), next_day(after))
   if hours < 0 { fail BadReadings { before, after, fault: :backward } }
@@ -174,7 +148,12 @@ fn first_unsettled(stints: [Stint], by_stint: [List<Reading>]) -> Int {
 
 // Adds a run for each two readings in a row that have a day between them.
 fn add_runs(edit runs: List<Run>, series: [Reading]) {
-  claim if succeeds { is_rising(series) }
+  claim if succeeds { is_rising(series) and has_runs_for(runs, series) }
+  claim if succeeds {
+    (old runs).is_prefix_of(runs)
+      and every at in (old runs).size..runs.size { is_run_of(runs[at], series) }
+  }
+
   claim if succeeds and series.size > 0 {
     runs.sum(run => run.hours.units)
       == (old runs).sum(run => run.hours.units)
@@ -185,6 +164,9 @@ fn add_runs(edit runs: List<Run>, series: [Reading]) {
   spec before = runs
   for at in 1..series.size {
     invariant at > series.size or is_rising(series[..at])
+    invariant at > series.size or has_runs_for(runs, series[..at])
+    invariant before.is_prefix_of(runs)
+      and every i in before.size..runs.size { is_run_of(runs[i], series) }
     invariant at > series.size
       or runs.sum(run => run.hours.units)
         == before.sum(run => run.hours.units) + series[at - 1].meter.units - series[0].meter.units
@@ -198,6 +180,7 @@ pub data Metering {
   // may have worked on it.
   runs: List<Run>,
   first_unsettled: Int,  // The number of the first day whose hours a later entry could change.
+  series: ProofOnly<List<List<Reading>>>,  // Each stint's readings.
 }
 
 pub fn measure(stints: [Stint], readings: [Reading]) -> Metering {
@@ -208,6 +191,8 @@ pub fn measure(stints: [Stint], readings: [Reading]) -> Metering {
     result.runs.sum(run => run.hours.units) == total_gain(stints, readings)
   }
 
+  claim if succeeds { result.follows(stints, readings) }
+
   var runs = List<Run>()
   var by_stint = readings_by_stint(stints, readings)
   unsettled = first_unsettled(stints, by_stint)
@@ -216,12 +201,22 @@ pub fn measure(stints: [Stint], readings: [Reading]) -> Metering {
     invariant every at in number..stints.size { is_log_of(by_stint[at], stints, at, readings) }
     invariant runs.sum(run => run.hours.units)
       == range_list(0, number).sum(at => gain(stints, at, readings))
+    invariant every at in 0..number { is_series_of(by_stint[at], stints, at, readings) }
+    invariant every at in 0..number { has_runs_for(runs, by_stint[at]) }
+    invariant every run in runs {
+      any at in 0..number { is_run_of(run, by_stint[at]) }
+    }
 
+    spec earlier = runs
     spec log = by_stint[number]
     close(edit by_stint[number], stint)
     add_runs(edit runs, by_stint[number])
     proof ends_give_gain(log, by_stint[number], stints, number, readings)
+    proof closing_completes(log, by_stint[number], stints, number, readings)
+    prove every at in 0..number { has_runs_for(runs, by_stint[at]) } by {
+      runs_stay(earlier, runs, by_stint[at])
+    }
   }
 
-  Metering { runs, first_unsettled: unsettled }
+  Metering { runs, first_unsettled: unsettled, series: proof_only(by_stint) }
 }

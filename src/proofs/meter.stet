@@ -1,10 +1,6 @@
 // What the proofs in meter.stet need to know about a stint's series of readings.
 part of meter
 
-spec fn opening_of(stint: Stint) -> Reading {
-  Reading { date: stint.first, machine: stint.machine, meter: stint.opening_meter, taken: :morning }
-}
-
 // The series has the stint's opening meter, and then just the readings that belong to it.
 spec fn is_log_of(series: [Reading], stints: [Stint], at: Int, readings: [Reading]) -> Bool {
   0 <= at < stints.size
@@ -24,14 +20,14 @@ spec fn is_closed(log: [Reading], series: [Reading], stint: Stint) -> Bool {
   log.size > 0
     and series.size > 0
     and series[0] == log[0]
+    and (every reading in log { series.has(reading) })
+    and (every reading in series {
+      log.has(reading)
+        or is_closing_on(reading, stint, stint.last)
+        or is_closing_on(reading, stint, stint.broken_since)
+    })
     and series[series.size - 1]
       == Reading { date: stint.last, machine: stint.machine, meter, taken: :evening }
-}
-
-spec fn is_rising(series: [Reading]) -> Bool {
-  every at, reading in series {
-    every earlier in 0..at { series[earlier].meter <= reading.meter }
-  }
 }
 
 proof fn ends_give_gain(
@@ -51,6 +47,24 @@ proof fn ends_give_gain(
     prove series[series.size - 1].meter.units <= highest_logged(stints, at, readings)
     prove series[series.size - 1].meter.units >= highest_logged(stints, at, readings)
   }
+}
+
+proof fn closing_completes(
+  log: [Reading],
+  series: [Reading],
+  stints: [Stint],
+  at: Int,
+  readings: [Reading],
+) {
+  require is_log_of(log, stints, at, readings),
+    is_closed(log, series, stints[at]),
+    is_rising(series)
+  claim is_series_of(series, stints, at, readings)
+}
+
+proof fn runs_stay(earlier: [Run], runs: [Run], series: [Reading]) {
+  require earlier.is_prefix_of(runs), has_runs_for(earlier, series)
+  claim has_runs_for(runs, series)
 }
 
 pub proof fn gain_of_finished_hire(stints: [Stint], hire: Hire, last: Date) {
