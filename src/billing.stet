@@ -4,8 +4,10 @@ import ./calendar { Day }
 import ./machines
 import ./meter
 import ./pricing { Period }
-import ./record { Hire, Money, Terms }
+import ./record { Hire, Money, Reading, Terms }
 import ./usage
+
+part proofs/billing
 
 // Only a final invoice is ready to send. The others may change as the hire goes on.
 pub table Status   | phrase: Str {
@@ -59,6 +61,17 @@ pub spec fn follow_cycles(terms: Terms, invoices: [Invoice]) -> Bool {
       and is_laid_out(terms, invoice)
       and is_cut_to(terms.cycle_days, days_in(invoice.periods).size, at, invoices.size)
   }
+}
+
+// Counts the charged days whose numbers are from `first` up to `end`, which is left out.
+pub spec fn charged_between(days: [Day], first: Int, end: Int) -> Int {
+  days.count(day => day.is_charged() and first <= day.date.day_number() < end)
+}
+
+// The charged days between two readings could hold what the meter gained, at 24 hours each.
+pub spec fn is_paid_for(days: [Day], before: Reading, after: Reading) -> Bool {
+  after.meter.units - before.meter.units
+    <= 240 * charged_between(days, meter.day_after(before), meter.day_after(after))
 }
 
 // A reading may yet prove work on a free day or lift a period, so an invoice has to wait for it. If
@@ -147,6 +160,21 @@ pub fn bill(hire: Hire, as_of: Date) -> List<Invoice> {
     usage.total_tenths(days_on(result)) == left - came
   }
 
+  // No two readings of a machine's meter, however far apart, show work that isn't charged.
+  claim if succeeds {
+    stints = machines.stints_of(hire, hire.last_day(as_of))
+    every at in 0..stints.size {
+      every before: Reading {
+        every after: Reading {
+          if meter.was_read(before, stints, at, hire.readings)
+              and meter.was_read(after, stints, at, hire.readings) {
+            is_paid_for(days_on(result), before, after)
+          }
+        }
+      }
+    }
+  }
+
   // A free day stays free unless the readings in the record prove work.
   claim if succeeds {
     stints = machines.stints_of(hire, hire.last_day(as_of))
@@ -163,17 +191,13 @@ pub fn bill(hire: Hire, as_of: Date) -> List<Invoice> {
   metering = meter.measure(stints, hire.readings)
   proof meter.gain_of_finished_hire(stints, hire, last)
   usage.add_runs(edit days, hire.delivery.date, metering.runs)
-  invoices_for(hire, days, metering.first_unsettled)
-}
-
-proof fn chunks_are_full(days: [Day], full: Int) {
-  require 0 < full <= Int.max_value()
-
-  spec pieces = days.chunks(full).remaining()
-  claim every at, piece in pieces { is_cut_to(full, piece.size, at, pieces.size) }
-
-  if days.size > full {
-    chunks_are_full(days[full..], full)
-    prove pieces == [days[..full]] + days[full..].chunks(full).remaining()
+  prove every at, day in days {
+    day.date.day_number() == hire.delivery.date.day_number() + at
   }
+
+  prove every series in metering.series { is_all_paid_for(days, series) } by {
+    series_is_paid_for(days, hire.delivery.date, metering.runs, series)
+  }
+
+  invoices_for(hire, days, metering.first_unsettled)
 }

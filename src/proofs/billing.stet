@@ -1,0 +1,83 @@
+// Lemmas for the claims in billing.stet.
+part of billing
+
+proof fn chunks_are_full(days: [Day], full: Int) {
+  require 0 < full <= Int.max_value()
+
+  spec pieces = days.chunks(full).remaining()
+  claim every at, piece in pieces { is_cut_to(full, piece.size, at, pieces.size) }
+
+  if days.size > full {
+    chunks_are_full(days[full..], full)
+    prove pieces == [days[..full]] + days[full..].chunks(full).remaining()
+  }
+}
+
+spec fn is_all_paid_for(days: [Day], series: [Reading]) -> Bool {
+  every before in series {
+    every after in series { is_paid_for(days, before, after) }
+  }
+}
+
+spec fn are_consecutive(days: [Day], start: Date) -> Bool {
+  every at, day in days { day.date.day_number() == start.day_number() + at }
+}
+
+proof fn series_is_paid_for(days: [Day], start: Date, runs: [meter.Run], series: [Reading]) {
+  require are_consecutive(days, start), meter.is_rising(series), meter.has_runs_for(runs, series)
+  require every run in runs { usage.is_explained(days, start, run) }
+  claim is_all_paid_for(days, series)
+
+  prove every run in runs {
+    run.hours.units
+      <= 240 * charged_between(days, run.first.day_number(), run.last.day_number() + 1)
+  } by {
+    run_is_paid_for(days, start, run)
+  }
+
+  prove every at in 1..series.size { is_paid_for(days, series[at - 1], series[at]) }
+  prove every last in 0..series.size {
+    every first in 0..=last { is_paid_for(days, series[first], series[last]) }
+  } by {
+    steps_add_up(days, series, last)
+  }
+}
+
+proof fn run_is_paid_for(days: [Day], start: Date, run: meter.Run) {
+  require are_consecutive(days, start)
+
+  spec first = run.first.day_number()
+  spec end = run.last.day_number() + 1
+  claim usage.charged_count(usage.days_under(days, start, run)) <= charged_between(days, first, end)
+
+  spec from = first - start.day_number()
+  spec to = end - start.day_number()
+  if 0 <= from <= to <= days.size {
+    prove days == days[..from] + days[from..to] + days[to..]
+    prove charged_between(days[from..to], first, end) == usage.charged_count(days[from..to])
+  }
+}
+
+proof fn steps_add_up(days: [Day], series: [Reading], last: Int) {
+  require meter.is_rising(series), 0 <= last < series.size
+  require every at in 1..series.size { is_paid_for(days, series[at - 1], series[at]) }
+  claim every first in 0..=last { is_paid_for(days, series[first], series[last]) }
+
+  if last > 0 {
+    steps_add_up(days, series, last - 1)
+    prove every first in 0..last { is_paid_for(days, series[first], series[last]) } by {
+      counts_join(
+        days,
+        meter.day_after(series[first]),
+        meter.day_after(series[last - 1]),
+        meter.day_after(series[last]),
+      )
+    }
+  }
+}
+
+proof fn counts_join(days: [Day], first: Int, middle: Int, end: Int) {
+  require first <= middle <= end
+  claim charged_between(days, first, end)
+    == charged_between(days, first, middle) + charged_between(days, middle, end)
+}
