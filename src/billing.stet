@@ -74,6 +74,13 @@ pub spec fn is_paid_for(days: [Day], before: Reading, after: Reading) -> Bool {
     <= 240 * charged_between(days, meter.day_after(before), meter.day_after(after))
 }
 
+// Says when an invoice is final, given whether the meter has been read since its last day.
+pub spec fn status_due(hire: Hire, invoice: Invoice, is_read_since: Bool) -> Status {
+  is_over = days_in(invoice.periods).size >= hire.terms.cycle_days
+  if hire.collection is not none or (is_over and is_read_since) { return :final }
+  if is_over { :awaiting_reading } else { :in_progress }
+}
+
 // A reading may yet prove work on a free day or lift a period, so an invoice has to wait for it. If
 // it were sent sooner, that charge would never be on any invoice.
 fn status_of(hire: Hire, cycle: [Day], first_unsettled: Int) -> Status {
@@ -85,6 +92,7 @@ fn status_of(hire: Hire, cycle: [Day], first_unsettled: Int) -> Status {
 fn invoice_for(hire: Hire, number: Int, cycle: [Day], first_unsettled: Int) -> Invoice {
   claim days_in(result.periods) == cycle and adds_up(hire.terms, result) and result.number == number
   claim is_laid_out(hire.terms, result)
+  claim result.status == status_due(hire, result, result.last.day_number() < first_unsettled)
 
   period_days = hire.terms.period_days else hire.terms.cycle_days
   periods = cycle.chunks(period_days).map(days => pricing.price(hire.terms, days))
@@ -106,6 +114,9 @@ fn invoices_for(hire: Hire, days: [Day], first_unsettled: Int) -> List<Invoice> 
   claim days_on(result) == days
   claim every invoice in result { adds_up(hire.terms, invoice) }
   claim follow_cycles(hire.terms, result)
+  claim every invoice in result {
+    invoice.status == status_due(hire, invoice, invoice.last.day_number() < first_unsettled)
+  }
 
   var invoices = List<Invoice>()
   for cycle in days.chunks(hire.terms.cycle_days) {
@@ -182,6 +193,19 @@ pub fn bill(hire: Hire, as_of: Date) -> List<Invoice> {
     machines.follow_breakdowns(stints, hire.breakdowns)
       and metering.follows(stints, hire.readings)
       and usage.keeps_free_days(days_on(result), hire.delivery.date, metering.runs)
+  }
+
+  // An invoice is final just when the hire is over, or its cycle is and the meter has been read
+  // since.
+  claim if succeeds {
+    stints = machines.stints_of(hire, hire.last_day(as_of))
+    every invoice in result {
+      invoice.status == status_due(
+        hire,
+        invoice,
+        meter.is_settled(invoice.last.day_number(), stints, hire.readings),
+      )
+    }
   }
 
   hire.check_dates(as_of)

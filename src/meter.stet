@@ -81,8 +81,9 @@ fn reading_at_breakdown(stint: Stint, latest: Reading) -> Reading? {
 fn readings_by_stint(stints: [Stint], readings: [Reading]) -> List<List<Reading>> {
   proved require machines.are_in_order(stints)
   claim if succeeds {
-    result.size == stints.size
-      and every at, series in result { is_log_of(series, stints, at, readings) }
+    result.size == stints.size and every at, series in result {
+      is_log_of(series, stints, at, readings) and is_in_time_order(series)
+    }
   }
 
   var by_stint: List<List<Reading>> = stints.map(stint => [
@@ -96,6 +97,11 @@ fn readings_by_stint(stints: [Stint], readings: [Reading]) -> List<List<Reading>
   in_order = readings.sorted_by(reading => (reading.date, Int(reading.taken)))
   for done, reading in in_order {
     invariant by_stint.size == stints.size
+    invariant every series in by_stint { is_in_time_order(series) }
+    invariant done == in_order.size or every series in by_stint {
+      every i in 1..series.size { day_after(series[i]) <= day_after(in_order[done]) }
+    }
+
     invariant every at, series in by_stint {
       series.size > 0 and series[0] == opening_of(stints[at])
     }
@@ -112,6 +118,7 @@ fn readings_by_stint(stints: [Stint], readings: [Reading]) -> List<List<Reading>
       }
     }
 
+    prove done + 1 == in_order.size or day_after(reading) <= day_after(in_order[done + 1])
     which: machines.Which = if reading.taken is :morning { :earliest } else { :latest }
     by_stint[machines.find(stints, reading.machine, reading.date, which)].push(reading)
   }
@@ -121,6 +128,12 @@ fn readings_by_stint(stints: [Stint], readings: [Reading]) -> List<List<Reading>
 
 // Returns the position of the last reading that was taken before the stint's last day of work.
 fn before_last_day(series: [Reading], stint: Stint) -> Int {
+  claim if is_in_time_order(series) {
+    every at, reading in series {
+      (at <= result) == (day_after(reading) <= stint.last.day_number())
+    }
+  }
+
   series.partition_point(reading => next_day(reading) <= stint.last.day_number()) - 1
 }
 
@@ -138,12 +151,37 @@ fn close(edit series: List<Reading>, stint: Stint) {
 
 // The last day may get more entries, until an evening reading closes it. Rain, a breakdown or a
 // repair would then move the hours of a machine that was swapped that day, so they aren't settled.
-fn first_unsettled(stints: [Stint], by_stint: [List<Reading>]) -> Int {
+fn first_unsettled(
+  stints: [Stint],
+  by_stint: [List<Reading>],
+  readings: ProofOnly<List<Reading>>,
+) -> Int {
+  proved require machines.are_in_order(stints) and by_stint.size == stints.size
+  proved require every at, series in by_stint {
+    is_log_of(series, stints, at, readings) and is_in_time_order(series)
+  }
+
+  claim if is_still_out(stints) { is_first_unsettled(result, stints, readings) }
+
   today = stints[stints.size - 1].last
   latest = by_stint.last()?.last() else panic("a hire has at least the reading at its delivery")
-  if next_day(latest) > today.day_number() { return next_day(latest) }
+  proof latest_is_last(by_stint[stints.size - 1], stints, stints.size - 1, readings)
+  if next_day(latest) > today.day_number() {
+    prove settles(latest, stints, stints.size - 1, readings)
+    return next_day(latest)
+  }
+
   (at, _) = machines.range_on(stints, today)
-  next_day(by_stint[at][before_last_day(by_stint[at], stints[at])])
+  prove stints.find_where(stint => stint.last >= today) == at and stints[at].last == today
+  reading = by_stint[at][before_last_day(by_stint[at], stints[at])]
+  prove settles(reading, stints, at, readings)
+  prove every other: Reading {
+    if was_read(other, stints, at, readings) and day_after(other) <= today.day_number() {
+      by_stint[at].has(other)
+    }
+  }
+
+  next_day(reading)
 }
 
 // Adds a run for each two readings in a row that have a day between them.
@@ -192,10 +230,13 @@ pub fn measure(stints: [Stint], readings: [Reading]) -> Metering {
   }
 
   claim if succeeds { result.follows(stints, readings) }
+  claim if succeeds and is_still_out(stints) {
+    is_first_unsettled(result.first_unsettled, stints, readings)
+  }
 
   var runs = List<Run>()
   var by_stint = readings_by_stint(stints, readings)
-  unsettled = first_unsettled(stints, by_stint)
+  unsettled = first_unsettled(stints, by_stint, proof_only(readings))
   for number, stint in stints {
     invariant by_stint.size == stints.size
     invariant every at in number..stints.size { is_log_of(by_stint[at], stints, at, readings) }

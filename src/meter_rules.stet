@@ -109,3 +109,32 @@ pub spec fn gain(stints: [Stint], at: Int, readings: [Reading]) -> Int {
 pub spec fn total_gain(stints: [Stint], readings: [Reading]) -> Int {
   range_list(0, stints.size).sum(at => gain(stints, at, readings))
 }
+
+// Returns true if a reading settles the days before it. It's either of the machine that began the
+// last day, from before that day's work, or of the one that ended it, from that evening.
+pub spec fn settles(reading: Reading, stints: [Stint], at: Int, readings: [Reading]) -> Bool {
+  today = stints.last()?.last else return false
+  was_read(reading, stints, at, readings)
+    and if day_after(reading) > today.day_number() {
+      at == stints.size - 1
+    } else {
+      stints.find_where(stint => stint.last >= today) == at
+    }
+}
+
+// Returns true if the meter has been read since the day with this number, for good.
+pub spec fn is_settled(day: Int, stints: [Stint], readings: [Reading]) -> Bool {
+  any at in 0..stints.size {
+    any reading: Reading {
+      settles(reading, stints, at, readings) and day < day_after(reading)
+    }
+  }
+}
+
+pub spec fn is_still_out(stints: [Stint]) -> Bool {
+  stints.last() is some(stint) and stint.closing_meter is none
+}
+
+pub spec fn is_first_unsettled(day: Int, stints: [Stint], readings: [Reading]) -> Bool {
+  is_settled(day - 1, stints, readings) and not is_settled(day, stints, readings)
+}

@@ -30,6 +30,27 @@ spec fn is_closed(log: [Reading], series: [Reading], stint: Stint) -> Bool {
       == Reading { date: stint.last, machine: stint.machine, meter, taken: :evening }
 }
 
+spec fn is_in_time_order(series: [Reading]) -> Bool {
+  every at, reading in series {
+    every earlier in 0..at { day_after(series[earlier]) <= day_after(reading) }
+  }
+}
+
+proof fn latest_is_last(series: [Reading], stints: [Stint], at: Int, readings: [Reading]) {
+  require machines.are_in_order(stints),
+    is_log_of(series, stints, at, readings),
+    is_in_time_order(series)
+
+  spec latest = series[series.size - 1]
+  claim was_read(latest, stints, at, readings)
+  claim every reading: Reading {
+    if was_read(reading, stints, at, readings) {
+      day_after(reading) <= stints[at].last.day_number() + 1
+        and (stints[at].closing_meter is not none or day_after(reading) <= day_after(latest))
+    }
+  }
+}
+
 proof fn ends_give_gain(
   log: [Reading],
   series: [Reading],
