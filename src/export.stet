@@ -66,9 +66,21 @@ fn period_lines(period: Period) -> PeriodLines {
   }
 }
 
-// Returns the invoice as one line of JSON, with its newline.
-pub fn line(hire: Hire, invoice: Invoice) -> Text {
-  document = Document {
+fn document_for(hire: Hire, invoice: Invoice) -> Document {
+  // An accounting system that adds up the days gets each subtotal, and the total.
+  claim if billing.adds_up(hire.terms, invoice) {
+    result.total.units == result.periods.sum(period => period.amount.units)
+      and every period in result.periods {
+        period.amount.units == period.days.sum(day => day.charge.units)
+      }
+  }
+
+  // No day is left out or listed twice.
+  claim result.periods.size == invoice.periods.size and every at, period in result.periods {
+    period.days.map(day => day.date) == invoice.periods[at].days.map(day => day.date)
+  }
+
+  Document {
     reference: hire.reference,
     customer: hire.customer,
     number: invoice.number,
@@ -78,6 +90,7 @@ pub fn line(hire: Hire, invoice: Invoice) -> Text {
     total: invoice.total,
     periods: invoice.periods.map(period_lines),
   }
-
-  "{json.encode(document)}\n"
 }
+
+// Returns the invoice as one line of JSON, with its newline.
+pub fn line(hire: Hire, invoice: Invoice) -> Text { "{json.encode(document_for(hire, invoice))}\n" }
