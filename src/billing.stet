@@ -121,7 +121,8 @@ fn invoices_for(hire: Hire, days: [Day], first_unsettled: Int) -> List<Invoice> 
   var invoices = List<Invoice>()
   for cycle in days.chunks(hire.terms.cycle_days) {
     invariant days_on(invoices) + _rest.remaining().flat_map(part => part) == days
-    invariant follow_cycles(hire.terms, invoices)
+
+    // Only the last cycle can be short.
     invariant _rest.remaining().size == 0
       or every invoice in invoices { days_in(invoice.periods).size == hire.terms.cycle_days }
 

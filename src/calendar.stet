@@ -76,6 +76,8 @@ fn end_of(breakdown: Breakdown, hire: Hire, stints: [Stint], last: Date) -> Int 
   prove hire.delivery.date == stints[0].first <= breakdown.date
   prove stints[at].last <= stints[stints.size - 1].last == last
   proof machines.stint_at_end_of(stints, hire, last, breakdown.date)
+
+  // Unless the machine left on the day it broke, the next swap is the one that ends its stint.
   prove if not is_swapped or breakdown.date < stints[at].last {
     machines.machine_on(hire, breakdown.date) == breakdown.machine
       and (every swap in hire.swaps {
@@ -84,10 +86,6 @@ fn end_of(breakdown: Breakdown, hire: Hire, stints: [Stint], last: Date) -> Int 
       and (not is_swapped or any swap in hire.swaps { swap.date == stints[at].last })
   } by {
     machines.day_ends_in(stints, hire, last, at, breakdown.date)
-  }
-
-  prove if is_swapped and breakdown.date == stints[at].last {
-    machines.machine_on(hire, breakdown.date) != breakdown.machine
   }
 
   end = stints[at].last.day_number() + if is_swapped { 0 } else { 1 }
@@ -112,6 +110,7 @@ fn down_days(hire: Hire, stints: [Stint], last: Date) -> Set<Date> {
       days.has(date) == (date <= last and any i in 0..at { keeps_down(hire, breakdowns[i], date) })
     }
 
+    // The reports are in order, so the days that this one skips have all been marked.
     invariant if at == 0 {
       marked_until == Int.min_value()
     } else {

@@ -86,15 +86,8 @@ fn split_at_swaps(hire: Hire, last: Date) -> List<Stint> {
   var opening_meter = hire.delivery.meter
   swaps = swaps_in_order(hire)
   for at, swap in swaps {
+    // Each earlier swap has ended a stint, and the variables describe the one that's open.
     invariant stints.size == at
-    invariant every i in 0..at {
-      stints[i].is_ended_by(swaps[i]) and stints[i].broken_since is none
-    }
-
-    invariant every i in 0..at {
-      is_begun(hire, i, stints[i].first, stints[i].machine, stints[i].opening_meter)
-    }
-
     invariant is_begun(hire, at, first, machine, opening_meter)
 
     if swap.old_machine != machine {
@@ -144,7 +137,7 @@ pub fn stints_of(hire: Hire, last: Date) -> List<Stint> {
   spec unmarked = stints
   proof swaps_keep_order(stints, hire, last)
   for breakdown in hire.breakdowns.sorted_by(breakdown => breakdown.date) {
-    invariant stints.size == unmarked.size
+    // Marking a stint changes nothing else about it.
     invariant every i, stint in stints {
       stint == Stint { ..unmarked[i], broken_since: stint.broken_since }
     }
@@ -213,13 +206,6 @@ pub fn find(stints: [Stint], machine: Machine, date: Date, which: Which) -> Int 
 proof fn swaps_keep_order(stints: [Stint], hire: Hire, last: Date) {
   require follow_swaps(stints, hire, last)
   claim if hire.has_swaps_by(last) { are_in_order(stints) }
-
-  if hire.has_swaps_by(last) {
-    spec swaps = swaps_in_order(hire)
-    prove every swap in swaps { hire.delivery.date <= swap.date <= last }
-    prove every at in 1..stints.size { stints[at].first == swaps[at - 1].date }
-    prove every at in 0..swaps.size { stints[at].last == swaps[at].date }
-  }
 }
 
 // The stint that a day ends in has that day's machine, and lasts until the next swap.
@@ -235,10 +221,6 @@ pub proof fn day_ends_in(stints: [Stint], hire: Hire, last: Date, at: Int, date:
 
   spec swaps = swaps_in_order(hire)
   prove every i in 0..swaps.size { stints[i].last == swaps[i].date }
-  prove every i, swap in swaps { (swap.date <= date) == (i < at) }
-  prove every swap in swaps {
-    swap.date <= date or (at + 1 < stints.size and stints[at].last <= swap.date)
-  }
 }
 
 // Each day of the hire ends in some stint.
@@ -249,9 +231,4 @@ pub proof fn stint_at_end_of(stints: [Stint], hire: Hire, last: Date, date: Date
     and (at + 1 == stints.size or date < stints[at].last)
 
   prove stints[0].first == hire.delivery.date
-
-  if stints.find_last_where(stint => stint.first <= date) is some(at) {
-    prove at + 1 == stints.size or stints[at].last == stints[at + 1].first
-    day_ends_in(stints, hire, last, at, date)
-  }
 }

@@ -96,14 +96,10 @@ fn readings_by_stint(stints: [Stint], readings: [Reading]) -> List<List<Reading>
   ])
   in_order = readings.sorted_by(reading => (reading.date, Int(reading.taken)))
   for done, reading in in_order {
-    invariant by_stint.size == stints.size
+    // Each series stays in order, and has just the readings so far that belong to its stint.
     invariant every series in by_stint { is_in_time_order(series) }
     invariant done == in_order.size or every series in by_stint {
       every i in 1..series.size { day_after(series[i]) <= day_after(in_order[done]) }
-    }
-
-    invariant every at, series in by_stint {
-      series.size > 0 and series[0] == opening_of(stints[at])
     }
 
     invariant every at, series in by_stint {
@@ -118,7 +114,6 @@ fn readings_by_stint(stints: [Stint], readings: [Reading]) -> List<List<Reading>
       }
     }
 
-    prove done + 1 == in_order.size or day_after(reading) <= day_after(in_order[done + 1])
     which: machines.Which = if reading.taken is :morning { :earliest } else { :latest }
     by_stint[machines.find(stints, reading.machine, reading.date, which)].push(reading)
   }
@@ -166,10 +161,7 @@ fn first_unsettled(
   today = stints[stints.size - 1].last
   latest = by_stint.last()?.last() else panic("a hire has at least the reading at its delivery")
   proof latest_is_last(by_stint[stints.size - 1], stints, stints.size - 1, readings)
-  if next_day(latest) > today.day_number() {
-    prove settles(latest, stints, stints.size - 1, readings)
-    return next_day(latest)
-  }
+  if next_day(latest) > today.day_number() { return next_day(latest) }
 
   (at, _) = machines.range_on(stints, today)
   prove stints.find_where(stint => stint.last >= today) == at and stints[at].last == today
@@ -199,15 +191,8 @@ fn add_runs(edit runs: List<Run>, series: [Reading]) {
         - series[0].meter.units
   }
 
-  spec before = runs
   for at in 1..series.size {
     invariant at > series.size or is_rising(series[..at])
-    invariant at > series.size or has_runs_for(runs, series[..at])
-    invariant before.is_prefix_of(runs)
-      and every i in before.size..runs.size { is_run_of(runs[i], series) }
-    invariant at > series.size
-      or runs.sum(run => run.hours.units)
-        == before.sum(run => run.hours.units) + series[at - 1].meter.units - series[0].meter.units
 
     if run_between(series[at - 1], series[at]) is some(run) { runs.push(run) }
   }
@@ -238,8 +223,7 @@ pub fn measure(stints: [Stint], readings: [Reading]) -> Metering {
   var by_stint = readings_by_stint(stints, readings)
   unsettled = first_unsettled(stints, by_stint, proof_only(readings))
   for number, stint in stints {
-    invariant by_stint.size == stints.size
-    invariant every at in number..stints.size { is_log_of(by_stint[at], stints, at, readings) }
+    // The runs so far are those of the earlier stints, and add up to what their meters gained.
     invariant runs.sum(run => run.hours.units)
       == range_list(0, number).sum(at => gain(stints, at, readings))
     invariant every at in 0..number { is_series_of(by_stint[at], stints, at, readings) }
@@ -248,15 +232,11 @@ pub fn measure(stints: [Stint], readings: [Reading]) -> Metering {
       any at in 0..number { is_run_of(run, by_stint[at]) }
     }
 
-    spec earlier = runs
     spec log = by_stint[number]
     close(edit by_stint[number], stint)
     add_runs(edit runs, by_stint[number])
     proof ends_give_gain(log, by_stint[number], stints, number, readings)
     proof closing_completes(log, by_stint[number], stints, number, readings)
-    prove every at in 0..number { has_runs_for(runs, by_stint[at]) } by {
-      runs_stay(earlier, runs, by_stint[at])
-    }
   }
 
   Metering { runs, first_unsettled: unsettled, series: proof_only(by_stint) }

@@ -221,6 +221,4 @@ proof fn proves_the_same(before: [Day], after: [Day], start: Date, run: Run) {
   require has_only_gained(before, after)
   claim days_proved(before, start, run) == days_proved(after, start, run)
   claim is_explained(before, start, run) or days_proved(before, start, run) > 0
-
-  waivers_stay(days_under(before, start, run), days_under(after, start, run))
 }

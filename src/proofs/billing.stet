@@ -7,10 +7,7 @@ proof fn chunks_are_full(days: [Day], full: Int) {
   spec pieces = days.chunks(full).remaining()
   claim every at, piece in pieces { is_cut_to(full, piece.size, at, pieces.size) }
 
-  if days.size > full {
-    chunks_are_full(days[full..], full)
-    prove pieces == [days[..full]] + days[full..].chunks(full).remaining()
-  }
+  if days.size > full { chunks_are_full(days[full..], full) }
 }
 
 spec fn is_all_paid_for(days: [Day], series: [Reading]) -> Bool {
@@ -23,6 +20,8 @@ spec fn are_consecutive(days: [Day], start: Date) -> Bool {
   every at, day in days { day.date.day_number() == start.day_number() + at }
 }
 
+// Each run is paid for, and the runs between two readings cover different days, so their sum is
+// too.
 proof fn series_is_paid_for(days: [Day], start: Date, runs: [meter.Run], series: [Reading]) {
   require are_consecutive(days, start), meter.is_rising(series), meter.has_runs_for(runs, series)
   require every run in runs { usage.is_explained(days, start, run) }
@@ -35,7 +34,6 @@ proof fn series_is_paid_for(days: [Day], start: Date, runs: [meter.Run], series:
     run_is_paid_for(days, start, run)
   }
 
-  prove every at in 1..series.size { is_paid_for(days, series[at - 1], series[at]) }
   prove every last in 0..series.size {
     every first in 0..=last { is_paid_for(days, series[first], series[last]) }
   } by {
@@ -52,10 +50,7 @@ proof fn run_is_paid_for(days: [Day], start: Date, run: meter.Run) {
 
   spec from = first - start.day_number()
   spec to = end - start.day_number()
-  if 0 <= from <= to <= days.size {
-    prove days == days[..from] + days[from..to] + days[to..]
-    prove charged_between(days[from..to], first, end) == usage.charged_count(days[from..to])
-  }
+  if 0 <= from <= to <= days.size { prove days == days[..from] + days[from..to] + days[to..] }
 }
 
 proof fn steps_add_up(days: [Day], series: [Reading], last: Int) {
@@ -63,21 +58,5 @@ proof fn steps_add_up(days: [Day], series: [Reading], last: Int) {
   require every at in 1..series.size { is_paid_for(days, series[at - 1], series[at]) }
   claim every first in 0..=last { is_paid_for(days, series[first], series[last]) }
 
-  if last > 0 {
-    steps_add_up(days, series, last - 1)
-    prove every first in 0..last { is_paid_for(days, series[first], series[last]) } by {
-      counts_join(
-        days,
-        meter.day_after(series[first]),
-        meter.day_after(series[last - 1]),
-        meter.day_after(series[last]),
-      )
-    }
-  }
-}
-
-proof fn counts_join(days: [Day], first: Int, middle: Int, end: Int) {
-  require first <= middle <= end
-  claim charged_between(days, first, end)
-    == charged_between(days, first, middle) + charged_between(days, middle, end)
+  if last > 0 { steps_add_up(days, series, last - 1) }
 }

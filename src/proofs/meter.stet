@@ -63,11 +63,6 @@ proof fn ends_give_gain(
     is_rising(series)
   claim series.size > 0
     and series[series.size - 1].meter.units - series[0].meter.units == gain(stints, at, readings)
-
-  if stints[at].closing_meter is none {
-    prove series[series.size - 1].meter.units <= highest_logged(stints, at, readings)
-    prove series[series.size - 1].meter.units >= highest_logged(stints, at, readings)
-  }
 }
 
 proof fn closing_completes(
@@ -83,11 +78,6 @@ proof fn closing_completes(
   claim is_series_of(series, stints, at, readings)
 }
 
-proof fn runs_stay(earlier: [Run], runs: [Run], series: [Reading]) {
-  require earlier.is_prefix_of(runs), has_runs_for(earlier, series)
-  claim has_runs_for(runs, series)
-}
-
 pub proof fn gain_of_finished_hire(stints: [Stint], hire: Hire, last: Date) {
   require machines.follow_swaps(stints, hire, last)
   claim if hire.collection is some(collection) {
@@ -98,10 +88,9 @@ pub proof fn gain_of_finished_hire(stints: [Stint], hire: Hire, last: Date) {
 
   spec swaps = machines.swaps_in_order(hire)
   gain_before(stints, hire, last, swaps.size)
-  permutation_sum(swaps, hire.swaps, swap => swap.old_meter.units)
-  permutation_sum(swaps, hire.swaps, swap => swap.new_meter.units)
 }
 
+// The first `count` stints were each ended by a swap, and all but the first begun by one.
 proof fn gain_before(stints: [Stint], hire: Hire, last: Date, count: Int) {
   require machines.follow_swaps(stints, hire, last), 0 <= count < stints.size
 
