@@ -1,5 +1,5 @@
-import ./record { Misdated }
-import ./samples { broke, collected, evening, june, morning, open_hire, swapped }
+import ./record { Entry, Misdated, MisdatedReason }
+import ./samples { broke, called_off, collected, evening, june, morning, open_hire, swapped }
 
 fn totals(hire: Hire, as_of: Int) -> List<Money> {
   bill(hire, june(as_of)).map(invoice => invoice.total)
@@ -38,6 +38,39 @@ test "dates outside the hire are refused" {
     Hire { ..open_hire(), rain_days: [june(4)], collection: collected(3) },
     june(9),
   ) fails Misdated { entry: :rain_day, reason: :after_collection, .. }
+}
+
+fn with_entry(entry: Entry, day: Int) -> Hire {
+  var hire = open_hire()
+  match entry {
+    :delivery => hire.delivery.date = june(day)
+    :reading => hire.readings.push(evening(day, 0))
+    :rain_day => hire.rain_days.push(june(day))
+    :breakdown => hire.breakdowns.push(broke(day))
+    :swap => hire.swaps.push(swapped(day, "A", 0, "B", 0))
+    :return_call => hire.return_call = called_off(day, "08:00")
+    :collection => hire.collection = collected(day)
+  }
+
+  hire
+}
+
+fn misdating(hire: Hire, as_of: Int) -> (Entry, MisdatedReason)? {
+  _ = bill(hire, june(as_of)) catch Misdated(e) { return (e.entry, e.reason) }
+  none
+}
+
+test "every kind of entry has its date checked, and counts toward the latest date" {
+  entry = each(Entry.all)
+  hire = with_entry(entry, day: 5)
+  expect hire.latest_date() == june(5)
+  expect misdating(hire, as_of: 5) is none
+  expect misdating(hire, as_of: 4) == (entry, :after_as_of)
+  if entry is :delivery { return }
+  expect misdating(with_entry(entry, day: 0), as_of: 5) == (entry, :before_delivery)
+  if entry is :collection { return }
+  expect misdating(Hire { ..hire, collection: collected(4) }, as_of: 5)
+    == (entry, :after_collection)
 }
 
 test "free days add nothing to the total" {

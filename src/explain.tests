@@ -23,6 +23,18 @@ test "the day of a swap names both machines" {
   expect explained(hire, as_of: 3) == ["on hire", "on hire; replaces A", "on hire"]
 }
 
+test "after two swaps, a free day names the morning's machine and cites each that worked" {
+  hire = Hire {
+    ..open_hire(),
+    rain_days: [june(1)],
+    swaps: [swapped(1, "A", 2, "B", 50), swapped(1, "B", 50, "C", 70)],
+    readings: [evening(1, 73, "C")],
+  }
+
+  expect explained(hire, as_of: 1)
+    == ["rain day, but A ran 2.0 h that day and C ran 3.0 h that day; replaces A"]
+}
+
 test "a lifted period says what it went over" {
   invoices = billing.bill(Hire { ..open_hire(), readings: [evening(2, 20)] }, june(2))
   expect period(invoices[0].periods[0])

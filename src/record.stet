@@ -79,6 +79,9 @@ pub table Entry | noun: Str {
 
 // Repairs are left out, since one may be made after the machine has gone back.
 fn Hire.entries(self) -> List<(Entry, Date)> {
+  claim result.has((:delivery, @delivery.date))
+  claim every swap in @swaps { result.has((:swap, swap.date)) }
+
   var entries: List<(Entry, Date)> = [(:delivery, @delivery.date)]
   for reading in @readings { entries.push((:reading, reading.date)) }
   for date in @rain_days { entries.push((:rain_day, date)) }
