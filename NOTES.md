@@ -12,6 +12,13 @@ SPEC.md is a brief, so these are decisions. README.md gives each rule in full.
 - **Does working part of a weekend cost all of it?** No, only the fewest days that explain the meter.
 - **Is the day of a breakdown or a repair charged?** The day of a breakdown is free unless the meter
   proves work on it. The day of the repair or the swap is an ordinary day.
+- **Should a breakdown report outweigh the meter?** A machine that leaves while broken is taken to
+  have done its last work by the day it broke, unless it was read after that day's work or the hours
+  wouldn't fit. So if it really ran after it broke, the builder can be charged for a free day that
+  they didn't work. That's the one exception to rule 3. A reading at the breakdown prevents it.
+- **Should a machine that comes back keep its meter?** The meter in the swap isn't compared with the
+  one it left with, since it may have been replaced. If it's mistyped too low, the difference is
+  billed as hours, as for any other opening meter.
 - **What if an entry is back-dated?** That's one dated before the day of the last bill, or on a day
   that an evening reading or the collection had already closed. The library keeps no state, so it can
   change a final invoice: the one with that date, or any that shares the hours between two readings
@@ -36,8 +43,6 @@ SPEC.md is a brief, so these are decisions. README.md gives each rule in full.
 - On the day of a swap, each machine may have run for up to 24 hours.
 - If a machine leaves and comes back within a day, its morning reading is from before it left, and
   its evening reading and any breakdown are from after it came back.
-- A machine that leaves while broken is taken to have done its last work by the day it broke, unless
-  it was read after that day's work or the hours wouldn't fit.
 - When hours don't divide evenly, the earlier days get the odd tenths.
 - A cycle with no chargeable day still has an invoice, for 0.00.
 - Amounts have no currency and no tax.

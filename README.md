@@ -57,7 +57,8 @@ fields are required. Money has up to two decimal places, and hours one.
 | `collection` | `date` and `meter` |
 
 A record is refused if an entry is dated outside the hire or names a machine that wasn't there, or if
-a meter runs backward, gains over 24 hours a day, or moves between an evening and the next morning.
+a meter runs backward, gains over 24 hours a day, or moves between an evening and the next morning
+while its machine is on site.
 
 ## How a hire is charged
 - **Days.** Each day from delivery to collection is charged, except for rain days, free weekends, days
@@ -95,20 +96,39 @@ fn amount_to_invoice(source: [u8]) -> Money {
 ```
 
 ## What's proved, and what's tested
-Proved, whenever the library returns invoices:
-- Each date of the hire is on exactly one line of one invoice, and costs one rate or nothing. So a
-  swap can't bill two machines for a day.
-- A period is at the double-shift rate exactly when its hours are over those included in its charged
-  days. Its amount is the sum of its days, and an invoice's total is the sum of its periods.
-- Given the hours between each pair of readings, the invoices show all of those hours and no more,
-  and charge for enough days to hold them.
-- The step that adds those hours to the days takes away a free day only if it lies between two
-  readings whose hours the ordinary days couldn't hold, and takes no more than that pair needs.
+Proved of `billing.bill`, whenever it returns invoices:
+- **Days.** Each date of the hire is on exactly one line of one invoice, under the machine that ended
+  the day, and costs one rate or nothing. So a swap can't bill two machines for a day.
+- **Free days.** A day has a waiver just when the return call, a breakdown, a free weekend or a
+  reported rain day gives it one, and it shows the first of those. A day with no waiver is charged.
+- **Work is charged.** Between any two readings from one machine's stay, the charged days could hold
+  what its meter gained, at 24 hours each.
+- **Otherwise free days stay free.** One is charged only if it lies between two readings in a row
+  whose hours the ordinary days couldn't hold. No more are charged in all than such pairs need. A
+  machine that left broken may count as read on the evening it broke, with the meter it left with
+  (see NOTES.md).
+- **Hours.** The hours on the invoices add up to what each machine's meter gained, from when it came
+  until it left or was last read.
+- **Periods.** A period's hours, charged days, included hours and amount are what its days come to.
+  It's marked and priced as double shift exactly when its hours are over those included.
+- **Invoices.** They're numbered from 1, their first and last dates are those of their lines, and
+  their totals are the sums of their periods. Cycles and periods have the agreed lengths, except that
+  the last may be short.
+- **Status.** An invoice is final just when "Final invoices" above says so.
+
+It's also proved that the figures given to the JSON writer list each day of an invoice once, and that
+their days add up to the subtotals and the total.
 
 Only tested, by examples and against a slow model on generated site diaries:
-- Finding the free days, each day's machine, and the hours between readings.
-- That hours are shared evenly, and that cycles and periods have the right lengths.
-- That a consistent record is accepted, and that a final invoice isn't changed by later events.
+- That a final invoice isn't changed by later entries. This is tried after every day of a diary, and
+  after every entry of a generated record. It doesn't hold for a back-dated entry (see NOTES.md).
+- Which days get the hours between two readings: that they're shared evenly among the charged days
+  there, and that the latest free days are taken first. The proof about double shift starts from
+  those shares.
+- When a broken machine's hours are put down to the days before it broke, and that one day's swaps
+  are taken in the order given.
+- That a consistent record is accepted. The proofs say nothing of a call that fails or panics.
+- The other figures in the JSON, and all of those in the text.
 
-Reading the record, refusing a bad one, and the printed text and JSON are tested by examples. Ranges
-of numbers are checked as the record is read.
+Reading the record, its defaults, refusing a bad one, and the wording of the invoices are tested by
+examples. Ranges of numbers are checked at run time, as the record is read.
