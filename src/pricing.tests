@@ -1,6 +1,6 @@
 import ./billing
 import ./record { Hire, Reading }
-import ./samples { evening, june, morning, open_hire }
+import ./samples { evening, june, morning, open_hire, swapped }
 
 fn weekly(take readings: List<Reading>) -> Hire {
   var hire = Hire { ..open_hire(), readings }
@@ -53,4 +53,10 @@ test "a worked weekend day brings its included hours, and a free rain day doesn'
 test "a run that crosses periods is shared between them" {
   expect amounts(weekly([evening(14, 80)]), as_of: 14) == [500, 500]
   expect amounts(weekly([evening(14, 90)]), as_of: 14) == [750, 750]
+}
+
+test "a swap doesn't lift a builder who works seven hours every day" {
+  // The swap is after Friday's work, or before Monday's.
+  swaps = [swapped(each(5, 8), "A", 35, "B", 0)]
+  expect amounts(Hire { ..weekly([evening(14, 35, "B")]), swaps }, as_of: 14) == [500, 500]
 }
