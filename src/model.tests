@@ -4,7 +4,7 @@ import ./billing { Invoice }
 import ./calendar { Waiver }
 import ./diary { Diary, Event, Events, Handover, Page, Reads, Site, play }
 import ./pricing { Shift }
-import ./record { Hire, Meter }
+import ./record { Hire, Hours, Meter }
 import ./samples {
   billed_days, broke, called_off, collected, evening, june, morning, open_hire, swapped,
 }
@@ -116,6 +116,68 @@ test "the builder never loses more free days than they really worked" (diary: Di
   expect lost <= worked or site.has_misdated_work
 }
 
+// Returns the diary of a finished hire that has an invoice for each day.
+fn daily_diary(take pages: List<Page>) -> Diary {
+  Diary {
+    pages,
+    free_weekends: false,
+    cycle_days: 1,
+    period_days: none,
+    included: :light,
+    cutoff: :nine,
+    rates: (100, 150),
+    is_collected: true,
+  }
+}
+
+fn without_work(page: Page) -> Page {
+  events = page.events.map(event => match event {
+    :swap(handover) => Event.swap(Handover { ..handover, work: :idle })
+    else => event
+  })
+
+  Page { ..page, work: :idle, events }
+}
+
+fn expect_single_shift(diary: Diary) {
+  // A free day includes no hours, and the others include just enough for the busiest.
+  var pages = diary.pages
+  for at, day in play(diary).days {
+    if day.waiver is not none { pages[at] = without_work(pages[at]) }
+  }
+
+  var site = play(Diary { ..diary, pages })
+  busiest = site.days.map(day => day.tenths).max() else panic("a diary has a page")
+
+  // No terms include over 24 hours, and NOTES.md asks about a machine that ran after it broke.
+  if busiest > 240 or site.has_misdated_work { return }
+  site.hire.terms.included_hours = Hours.units(busiest)
+  for invoice in invoices_for(site) {
+    expect invoice.periods.all(period => period.shift is :single)
+  }
+}
+
+test "a builder who keeps to each day's included hours never pays double shift" (diary: Diary) {
+  expect_single_shift(diary)
+}
+
+// Generated diaries seldom have a stretch of full days with no reading.
+test "nor on any four days of work, rain and swaps" {
+  set_time_limit(120s)
+  full = Page { work: :included, limps: false, rain: false, events: [], reads: :unread }
+  handover = Handover { work: :idle, breaks: false, replacement: :b }
+  pages = [
+    full,
+    Page { ..full, work: :light },
+    Page { ..full, rain: true },
+    Page { ..full, reads: :in_evening },
+    Page { ..full, events: [:swap(handover)] },
+    Page { ..full, events: [:swap(Handover { ..handover, work: :light })], work: :light },
+    Page { ..full, events: [:swap(Handover { ..handover, work: :included })], work: :idle },
+  ]
+  expect_single_shift(daily_diary([each(pages), each(pages), each(pages), each(pages)]))
+}
+
 test "with a reading every evening, the bill is the exact truth" (diary: Diary) {
   site =
     play(Diary { ..diary, pages: diary.pages.map(page => Page { ..page, reads: :in_evening }) })
@@ -163,17 +225,7 @@ test "every three days of breakdowns and swaps match the model, and keep final i
   for first in pages {
     for second in pages {
       for third in pages {
-        diary = Diary {
-          pages: [first, second, third],
-          free_weekends: false,
-          cycle_days: 1,
-          period_days: none,
-          included: :light,
-          cutoff: :nine,
-          rates: (100, 150),
-          is_collected: true,
-        }
-
+        diary = daily_diary([first, second, third])
         expect_model(diary)
         expect_finals_stay(diary)
       }
