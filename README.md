@@ -72,7 +72,8 @@ while its machine is on site.
   hours are more than the included hours of its charged days, all those days are at the double-shift
   rate.
 - **Swaps.** The day of a swap is one day, under the replacement's name, at the same terms. Both
-  machines' hours count.
+  machines' hours count. If the hours between two readings fit in the included hours that their days
+  have left, no day is given more, and the day a machine left gets only what the others can't hold.
 - **Final invoices.** An invoice is final once the machine is collected, or its cycle is over and the
   meter has been read since. The meters read at a swap count from the next day, or from that
   evening's reading of the replacement. Until then it's provisional, and shouldn't be sent.
@@ -123,8 +124,10 @@ Only tested, by examples and against a slow model on generated site diaries:
 - That a final invoice isn't changed by later entries. This is tried after every day of a diary, and
   after every entry of a generated record. It doesn't hold for a back-dated entry (see NOTES.md).
 - Which days get the hours between two readings: that they're shared evenly among the charged days
-  there, and that the latest free days are taken first. The proof about double shift starts from
-  those shares.
+  there, that the day of a swap is spared, and that the latest free days are taken first. The proof
+  about double shift starts from those shares.
+- That a builder who keeps to each day's included hours, and rests on free days, never pays double
+  shift.
 - When a broken machine's hours are put down to the days before it broke, and that one day's swaps
   are taken in the order given.
 - That a consistent record is accepted. The proofs say nothing of a call that fails or panics.

@@ -215,7 +215,7 @@ pub fn bill(hire: Hire, as_of: Date) -> List<Invoice> {
   var days = calendar.days_of(hire, stints, last)
   metering = meter.measure(stints, hire.readings)
   proof meter.gain_of_finished_hire(stints, hire, last)
-  usage.add_runs(edit days, hire.delivery.date, metering.runs)
+  usage.add_runs(edit days, hire.delivery.date, metering.runs, hire.terms.included_hours)
   prove every at, day in days {
     day.date.day_number() == hire.delivery.date.day_number() + at
   }

@@ -26,19 +26,40 @@ pub data Line {
 pub fn modeled_lines(diary: Diary, site: Site) -> List<Line> {
   size = site.days.size
   var is_charged = site.days.map(day => day.waiver is none), tenths = List.filled(size, 0)
+  included = diary.included.tenths
   for stretch in site.stretches {
+    var spare = 0
+    for at in stretch.start..stretch.end {
+      if is_charged[at] and tenths[at] < included { spare += included - tenths[at] }
+    }
+
+    fits = stretch.tenths <= spare
     for at in reverse stretch.start..stretch.end {
       room = 240 * is_charged[stretch.start..stretch.end].count(charged => charged)
       if room < stretch.tenths { is_charged[at] = true }
     }
 
-    // The hours are dealt out like cards, a tenth at a time.
     var sharers = List<Int>()
     for at in stretch.start..stretch.end {
       if is_charged[at] { sharers.push(at) }
     }
 
-    for card in 0..stretch.tenths { tenths[sharers[card % sharers.size]] += 1 }
+    // The hours are dealt out like cards, a tenth at a time. If they fit in the included hours, a
+    // full day is passed over, and so is the day that the machine left while another has room.
+    is_swapped = site.hire.swaps.any(swap => swap.date == june(stretch.end))
+    var dealt = List.filled(size, 0)
+    for _ in 0..stretch.tenths {
+      next = sharers.min_by(
+        at => (
+          fits and tenths[at] >= included,
+          fits and is_swapped and at == stretch.end - 1,
+          dealt[at],
+        )
+      ) else panic("some day was charged")
+
+      dealt[next] += 1
+      tenths[next] += 1
+    }
   }
 
   terms = site.hire.terms
@@ -47,9 +68,7 @@ pub fn modeled_lines(diary: Diary, site: Site) -> List<Line> {
   List.filled_by(size, at => {
     var excess = 0
     for other in 0..size {
-      if periods[other] == periods[at] and is_charged[other] {
-        excess += tenths[other] - diary.included.tenths
-      }
+      if periods[other] == periods[at] and is_charged[other] { excess += tenths[other] - included }
     }
 
     rate = if excess > 0 { terms.double_shift_rate } else { terms.day_rate }

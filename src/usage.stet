@@ -3,7 +3,7 @@
 import time { Date }
 import ./calendar { Day }
 import ./meter { Run, full_day }
-import ./record { Hours }
+import ./record { DailyHours, Hours }
 
 pub spec fn total_tenths(days: [Day]) -> Int { days.sum(day => day.hours.units) }
 
@@ -66,6 +66,58 @@ fn share_hours(edit days: [Day], hours: Hours) {
   }
 }
 
+// Returns how many more tenths a day could take before it goes over its included hours.
+fn room_in(day: Day, included: DailyHours) -> Int {
+  if day.is_charged() { max(0, included.units - day.hours.units) } else { 0 }
+}
+
+fn room_in_all(days: [Day], included: DailyHours) -> Int { days.sum(day => room_in(day, included)) }
+
+// Shares `hours` as evenly as it can without taking a day over its included hours. That matters on
+// the day of a swap, which has a share from each machine. If it's the last of these days, it gets
+// only what the others can't hold, so as to leave room for the replacement's.
+fn share_within_included(edit days: [Day], hours: Hours, included: DailyHours) {
+  require 0 <= hours.units <= room_in_all(days, included)
+
+  // No hour is lost or made up, and each day is given only what it had room for.
+  claim total_tenths(days) == total_tenths(old days) + hours.units
+  claim every at, day in days {
+    has_gained_at_most_a_day((old days)[at], day)
+      and day.hours.units - (old days)[at].hours.units <= room_in((old days)[at], included)
+  }
+
+  // No free day is lost.
+  claim charged_count(days) == charged_count(old days) and hours.units <= 240 * charged_count(days)
+
+  var sharers = days.count(day => day.is_charged())
+  if days.last() is some(day) and day.is_charged() and day.replaced is not none { sharers -= 1 }
+  var tenths_left = hours.units, room_after = room_in_all(days, included)
+  spec before = days
+  for at in 0..days.size {
+    invariant every i in at..days.size { days[i] == before[i] }
+    invariant every i in 0..at {
+      has_gained_at_most_a_day(before[i], days[i])
+        and days[i].hours.units - before[i].hours.units <= room_in(before[i], included)
+    }
+
+    invariant total_tenths(days) + tenths_left == total_tenths(before) + hours.units
+    invariant charged_count(days) == charged_count(before)
+
+    // The days still to come have room for what's left.
+    invariant room_after == room_in_all(before[at..], included)
+    invariant 0 <= tenths_left <= room_after
+
+    if not days[at].is_charged() { continue }
+    room = room_in(days[at], included)
+    room_after -= room
+    even_share = if sharers > 0 { tenths_left.ceil_div(sharers) } else { 0 }
+    share = max(min(even_share, room), tenths_left - room_after)
+    days[at].hours += Hours.units(share)
+    tenths_left -= share
+    sharers -= 1
+  }
+}
+
 // Returns the days that a run covers, out of consecutive ones that begin on `start`.
 pub spec fn days_under(days: [Day], start: Date, run: Run) -> [Day] {
   (first, end) = (time.days_between(start, run.first), time.days_between(start, run.last) + 1)
@@ -106,7 +158,7 @@ pub spec fn has_only_gained(before: [Day], after: [Day]) -> Bool {
   }
 }
 
-fn add_run(edit days: [Day], start: Date, run: Run) {
+fn add_run(edit days: [Day], start: Date, run: Run, included: DailyHours) {
   claim has_only_gained(old days, days)
   claim total_tenths(days) == total_tenths(old days) + run.hours.units
   claim is_explained(days, start, run)
@@ -119,7 +171,12 @@ fn add_run(edit days: [Day], start: Date, run: Run) {
 
   (first, end) = (time.days_between(start, run.first), time.days_between(start, run.last) + 1)
   spec before = days
-  share_hours(edit days[first..end], run.hours)
+  if run.hours.units <= room_in_all(days[first..end], included) {
+    share_within_included(edit days[first..end], run.hours, included)
+  } else {
+    share_hours(edit days[first..end], run.hours)
+  }
+
   prove days == before[..first] + days[first..end] + before[end..]
   prove before == before[..first] + before[first..end] + before[end..]
   prove total_tenths(days) == total_tenths(before) + run.hours.units
@@ -140,7 +197,7 @@ fn add_run(edit days: [Day], start: Date, run: Run) {
 
 // Adds each run to the days that it covers. `days` has to be consecutive from `start`, and include
 // all of those.
-pub fn add_runs(edit days: [Day], start: Date, runs: [Run]) {
+pub fn add_runs(edit days: [Day], start: Date, runs: [Run], included: DailyHours) {
   // No hour is lost, made up or counted twice.
   claim has_only_gained(old days, days)
   claim total_tenths(days) == total_tenths(old days) + runs.sum(run => run.hours.units)
@@ -166,7 +223,7 @@ pub fn add_runs(edit days: [Day], start: Date, runs: [Run]) {
 
     spec before = days
     proof proves_the_same(original, before, start, run)
-    add_run(edit days, start, run)
+    add_run(edit days, start, run, included)
     proof stays_explained(original, before, start, run)
   }
 
