@@ -115,3 +115,25 @@ test "a swap doesn't make an earlier cycle final until its own day is over" {
   expect weekly_statuses(Hire { ..hire, readings: [morning(8, 48)] }, as_of: 8)
     == [:final, :in_progress]
 }
+
+test "reading a broken machine doesn't make an invoice final while it may yet leave that day" {
+  var hire = Hire {
+    ..open_hire(),
+    readings: [evening(5, 30), evening(8, 36)],
+    breakdowns: [broke(6)],
+  }
+
+  hire.terms.cycle_days = 7
+
+  // If it leaves that evening, its last six hours are put down to Saturday, in the week before.
+  expect totals(hire, as_of: 8) == [500, 100]
+  expect totals(Hire { ..hire, collection: collected(8, 36) }, as_of: 8) == [600, 0]
+  expect totals(Hire { ..hire, swaps: [swapped(8, "A", 36, "B", 0)] }, as_of: 8) == [600, 100]
+  expect weekly_statuses(hire, as_of: 8) == [:awaiting_reading, :in_progress]
+
+  expect weekly_statuses(hire, as_of: 9) == [:final, :in_progress]
+  expect weekly_statuses(Hire { ..hire, breakdowns: [broke(8)] }, as_of: 8)
+    == [:final, :in_progress]
+  expect weekly_statuses(Hire { ..hire, breakdowns: [broke(6, repaired: 8)] }, as_of: 8)
+    == [:final, :in_progress]
+}
