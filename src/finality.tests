@@ -5,7 +5,7 @@ import ./diary { Plate, ShortCount, Work }
 import ./record { Hire, Hours, Machine }
 import ./samples { broke, called_off, collected, evening, june, morning, open_hire, swapped }
 
-// An evening reading is the last entry of its day, and so is a collection.
+// An evening reading ends its day's work, though the machine may still be collected afterward.
 type Step =
   | next_day
   | work(Work)
@@ -17,8 +17,15 @@ type Step =
   | swap(Plate)
   | call
   | collect
+  | collect_after_reading
 
-data Yard { hire: Hire, today: Int = 1, machine: Machine = "a", meter: Hours = 0 }
+data Yard {
+  hire: Hire,
+  today: Int = 1,
+  machine: Machine = "a",
+  meter: Hours = 0,
+  was_just_read: Bool = false,  // The last entry, and the last bill, were yesterday evening's.
+}
 
 fn Yard.enter(edit self, step: Step) {
   match step {
@@ -38,7 +45,12 @@ fn Yard.enter(edit self, step: Step) {
     }
     :call => if @hire.return_call is none { @hire.return_call = called_off(@today, "08:00") }
     :collect => if @hire.collection is none { @hire.collection = collected(@today, @meter) }
+    :collect_after_reading => if @was_just_read and @hire.collection is none {
+      @hire.collection = collected(@today - 1, @meter)
+    }
   }
+
+  @was_just_read = step is :read_evening
 }
 
 fn expect_finals_stay(steps: [Step], cycle_days: Int) {
@@ -73,6 +85,7 @@ test "nor do any three entries on the day after a cycle" {
     :swap(:b),
     :call,
     :collect,
+    :collect_after_reading,
   ]
   openings: List<List<Step>> = [
     [:work(:heavy), :next_day],
