@@ -20,9 +20,10 @@ SPEC.md is a brief, so these are decisions. README.md gives each rule in full.
   one it left with, since it may have been replaced. If it's mistyped too low, the difference is
   billed as hours, as for any other opening meter.
 - **What if an entry is back-dated?** That's one dated before the day of the last bill, or on a day
-  that an evening reading or the collection had already closed. The library keeps no state, so it can
-  change a final invoice: the one with that date, or any that shares the hours between two readings
-  with it. That invoice keeps its number, and the yard has to reissue it. There are no credit notes.
+  that an evening reading or the collection had already closed. A collection after the evening
+  reading isn't one, but a swap is. The library keeps no state, so it can change a final invoice: the
+  one with that date, or any that shares the hours between two readings with it. That invoice keeps
+  its number, and the yard has to reissue it. There are no credit notes.
 
 ## Rules that must always hold
 1. Every chargeable day appears on exactly one invoice.

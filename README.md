@@ -76,7 +76,8 @@ while its machine is on site.
   have left, no day is given more, and the day a machine left gets only what the others can't hold.
 - **Final invoices.** An invoice is final once the machine is collected, or its cycle is over and the
   meter has been read since. The meters read at a swap count from the next day, or from that
-  evening's reading of the replacement. Until then it's provisional, and shouldn't be sent.
+  evening's reading of the replacement. An evening reading of a machine that's been down since an
+  earlier day also counts from the next day. Until then it's provisional, and shouldn't be sent.
 
 NOTES.md has the questions that the spec left open.
 

@@ -146,6 +146,8 @@ fn close(edit series: List<Reading>, stint: Stint) {
 
 // The last day may get more entries, until an evening reading closes it. Rain, a breakdown or a
 // repair would then move the hours of a machine that was swapped that day, so they aren't settled.
+// A machine that's been down since an earlier day may still leave after its evening reading, which
+// would move its hours to before it broke.
 fn first_unsettled(
   stints: [Stint],
   by_stint: [List<Reading>],
@@ -161,7 +163,8 @@ fn first_unsettled(
   today = stints[stints.size - 1].last
   latest = by_stint.last()?.last() else panic("a hire has at least the reading at its delivery")
   proof latest_is_last(by_stint[stints.size - 1], stints, stints.size - 1, readings)
-  if next_day(latest) > today.day_number() { return next_day(latest) }
+  is_still_down = stints[stints.size - 1].broken_since is some(date) and date < today
+  if next_day(latest) > today.day_number() and not is_still_down { return next_day(latest) }
 
   (at, _) = machines.range_on(stints, today)
   prove stints.find_where(stint => stint.last >= today) == at and stints[at].last == today

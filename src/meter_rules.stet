@@ -111,12 +111,13 @@ pub spec fn total_gain(stints: [Stint], readings: [Reading]) -> Int {
 }
 
 // Returns true if a reading settles the days before it. It's either of the machine that began the
-// last day, from before that day's work, or of the one that ended it, from that evening.
+// last day, from before that day's work, or of the one that ended it, from that evening, unless
+// that one has been down since an earlier day.
 pub spec fn settles(reading: Reading, stints: [Stint], at: Int, readings: [Reading]) -> Bool {
   today = stints.last()?.last else return false
   was_read(reading, stints, at, readings)
     and if day_after(reading) > today.day_number() {
-      at == stints.size - 1
+      at == stints.size - 1 and not (stints[at].broken_since is some(date) and date < today)
     } else {
       stints.find_where(stint => stint.last >= today) == at
     }
