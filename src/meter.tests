@@ -1,6 +1,6 @@
 import ./machines { NotOnHire }
 import ./record { Hire }
-import ./samples { collected, evening, june, morning, open_hire }
+import ./samples { broke, charges, collected, evening, june, morning, open_hire }
 
 fn runs_for(readings: [Reading]) -> List<Run> {
   measure(machines.stints_of(open_hire(), june(30)), readings).runs
@@ -34,4 +34,19 @@ test "readings that no meter could give are refused" {
 
 test "a reading from another machine is refused" {
   expect runs_for([evening(1, 5, "B")]) fails NotOnHire { machine: "B", .. }
+}
+
+test "a broken machine's bad closing meter is reported on the day that it was read" {
+  hire = Hire {
+    ..open_hire(),
+    readings: [evening(1, 8), evening(4, 11)],
+    breakdowns: [broke(2)],
+    collection: collected(4, meter: 12),
+  }
+
+  expect charges(hire, as_of: 4) fails BadReadings {
+    before: evening(4, 11),
+    after: evening(4, 12),
+    fault: :no_day_between,
+  }
 }
