@@ -1,6 +1,6 @@
 import ./machines { NotOnHire }
-import ./record { Hire }
-import ./samples { broke, charges, collected, evening, june, morning, open_hire }
+import ./record { Hire, Meter }
+import ./samples { broke, charges, collected, evening, june, morning, open_hire, swapped }
 
 fn runs_for(readings: [Reading]) -> List<Run> {
   measure(machines.stints_of(open_hire(), june(30)), readings).runs
@@ -48,5 +48,22 @@ test "a broken machine's bad closing meter is reported on the day that it was re
     before: evening(4, 11),
     after: evening(4, 12),
     fault: :no_day_between,
+  }
+}
+
+test "a refusal only cites readings that are in the record" {
+  meters: List<Meter> = [8, 11, 90]
+  readings: List<Reading> = [evening(each(1..=4), each(meters)), evening(4, each(meters))]
+  closing = each(meters)
+  var hire = Hire { ..open_hire(), readings, breakdowns: [broke(each(1..=4))] }
+  if each(true, false) {
+    hire.collection = collected(4, closing)
+  } else {
+    hire.swaps = [swapped(4, "A", closing, "B", 0)]
+  }
+
+  recorded = hire.readings + [morning(1, 0), evening(4, closing)]
+  _ = charges(hire, as_of: 4) catch BadReadings(e) {
+    expect recorded.has(e.before) and recorded.has(e.after)
   }
 }
