@@ -138,9 +138,14 @@ fn close(edit series: List<Reading>, stint: Stint) {
 
   meter = stint.closing_meter else return
 
-  // A reading from the stint's last evening only repeats the closing meter.
+  // A reading from the stint's last evening only repeats the closing meter. If it differs, the
+  // record will be refused, and the reason mustn't cite a reading that nobody took.
   at = before_last_day(series, stint)
-  if reading_at_breakdown(stint, series[at]) is some(reading) { series.insert(at + 1, reading) }
+  is_consistent = series[at + 1..].all(reading => reading.meter == meter)
+  if is_consistent and reading_at_breakdown(stint, series[at]) is some(reading) {
+    series.insert(at + 1, reading)
+  }
+
   series.push(Reading { date: stint.last, machine: stint.machine, meter, taken: :evening })
 }
 
