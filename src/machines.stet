@@ -117,12 +117,17 @@ pub spec fn outlasts(breakdown: Breakdown, stints: [Stint], at: Int) -> Bool {
     and not (breakdown.repaired is some(date) and date <= stints[at].last)
 }
 
-// A stint is only marked as broken by a breakdown in the record that outlasted it.
+// A stint is marked as broken just if a breakdown in the record outlasted it, and by the latest.
 pub spec fn follow_breakdowns(stints: [Stint], breakdowns: [Breakdown]) -> Bool {
   every at, stint in stints {
-    stint.broken_since is none or any breakdown in breakdowns {
+    (stint.broken_since is none or any breakdown in breakdowns {
       stint.broken_since == breakdown.date and outlasts(breakdown, stints, at)
-    }
+    })
+      and every breakdown in breakdowns {
+        if outlasts(breakdown, stints, at) {
+          stint.broken_since is some(date) and breakdown.date <= date
+        }
+      }
   }
 }
 
@@ -136,7 +141,8 @@ pub fn stints_of(hire: Hire, last: Date) -> List<Stint> {
   var stints = split_at_swaps(hire, last)
   spec unmarked = stints
   proof swaps_keep_order(stints, hire, last)
-  for breakdown in hire.breakdowns.sorted_by(breakdown => breakdown.date) {
+  breakdowns = hire.breakdowns.sorted_by(breakdown => breakdown.date)
+  for done, breakdown in breakdowns {
     // Marking a stint changes nothing else about it.
     invariant every i, stint in stints {
       stint == Stint { ..unmarked[i], broken_since: stint.broken_since }
@@ -146,6 +152,17 @@ pub fn stints_of(hire: Hire, last: Date) -> List<Stint> {
       every i, stint in stints {
         stint.broken_since is none or any report in hire.breakdowns {
           stint.broken_since == report.date and outlasts(report, unmarked, i)
+        }
+      }
+    }
+
+    // The reports are in order, so a later one only moves a mark forward.
+    invariant if hire.has_swaps_by(last) {
+      every i, stint in stints {
+        every earlier in 0..done {
+          if outlasts(breakdowns[earlier], unmarked, i) {
+            stint.broken_since is some(date) and breakdowns[earlier].date <= date
+          }
         }
       }
     }

@@ -38,6 +38,12 @@ test "a machine that's swapped while broken can't have worked on the day of the 
   expect charges(Hire { ..hire, breakdowns: [broke(6, repaired: 8)] }, as_of: 8) == "$$$$$..$"
 }
 
+test "of two breakdowns with no repair, the later one limits when the machine worked" {
+  hire = Hire { ..open_hire(), readings: [evening(5, 30)], swaps: [swapped(8, "A", 36, "B", 0)] }
+  expect charges(Hire { ..hire, breakdowns: [broke(7), broke(6)] }, as_of: 8) == "$$$$$.$$"
+  expect charges(Hire { ..hire, breakdowns: [broke(6), broke(8)] }, as_of: 8) == "$$$$$..$"
+}
+
 test "a second note of a broken machine's closing meter changes nothing" {
   hire = Hire {
     ..open_hire(),
