@@ -86,8 +86,10 @@ fn split_at_swaps(hire: Hire, last: Date) -> List<Stint> {
   var opening_meter = hire.delivery.meter
   swaps = swaps_in_order(hire)
   for at, swap in swaps {
-    // Each earlier swap has ended a stint, and the variables describe the one that's open.
+    // Each earlier swap has ended a stint.
     invariant stints.size == at
+
+    // The variables describe the one that's open.
     invariant is_begun(hire, at, first, machine, opening_meter)
 
     if swap.old_machine != machine {

@@ -95,12 +95,16 @@ fn share_within_included(edit days: [Day], hours: Hours, included: DailyHours) {
   spec before = days
   for at in 0..days.size {
     invariant every i in at..days.size { days[i] == before[i] }
+
+    // Each day so far has kept within its room.
     invariant every i in 0..at {
       has_gained_at_most_a_day(before[i], days[i])
         and days[i].hours.units - before[i].hours.units <= room_in(before[i], included)
     }
 
     invariant total_tenths(days) + tenths_left == total_tenths(before) + hours.units
+
+    // A free day has no room, so it stays free.
     invariant charged_count(days) == charged_count(before)
 
     // The days still to come have room for what's left.
