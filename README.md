@@ -72,8 +72,9 @@ while its machine is on site.
   hours are more than the included hours of its charged days, all those days are at the double-shift
   rate.
 - **Swaps.** The day of a swap is one day, under the replacement's name, at the same terms. Both
-  machines' hours count. If the hours between two readings fit in the included hours that their days
-  have left, no day is given more, and the day a machine left gets only what the others can't hold.
+  machines' hours count, so the even shares are adjusted where the hours between two readings fit in
+  the included hours. Then no day is taken over those, and the day that a machine left gets only what
+  its other days can't hold.
 - **Final invoices.** An invoice is final once the machine is collected, or its cycle is over and the
   meter has been read since. The meters read at a swap count from the next day, or from that
   evening's reading of the replacement. An evening reading of a machine that's been down since an
@@ -112,7 +113,8 @@ Proved of `billing.bill`, whenever it returns invoices:
 - **Hours.** The hours on the invoices add up to what each machine's meter gained, from when it came
   until it left or was last read.
 - **Periods.** A period's hours, charged days, included hours and amount are what its days come to.
-  It's marked and priced as double shift exactly when its hours are over those included.
+  It's marked and priced as double shift exactly when the hours that it shows are over those included.
+  Those marked `~` are estimates.
 - **Invoices.** They're numbered from 1, their first and last dates are those of their lines, and
   their totals are the sums of their periods. Cycles and periods have the agreed lengths, except that
   the last may be short.
@@ -128,7 +130,7 @@ Only tested, by examples and against a slow model on generated site diaries:
   there, that the day of a swap is spared, and that the latest free days are taken first. The proof
   about double shift starts from those shares.
 - That a builder who keeps to each day's included hours, and rests on free days, never pays double
-  shift.
+  shift. It may not hold if a machine ran after it broke (see NOTES.md).
 - When a broken machine's hours are put down to the days before it broke, and that one day's swaps
   are taken in the order given.
 - That a consistent record is accepted. The proofs say nothing of a call that fails or panics.
