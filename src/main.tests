@@ -105,3 +105,31 @@ test "a reader that goes away ends the tool with 141" with scenarios {
     expect process.wait_for_exit(1m) == 141
   })
 }
+
+// Returns the record of machine A, delivered on Monday, June 1, reading 1000, with these entries.
+fn hire_with(entries: [Str]) -> Text {
+  `{"reference": "H", "customer": "C", `
+    + `"terms": {"day_rate": 100, "double_shift_rate": 150, "included_hours": 8}, `
+    + `"delivery": {"date": "2026-06-01", "machine": "A", "meter": 1000}, `
+    + "{entries.join(", ")}}"
+}
+
+test "a breakdown that's entered twice with one repair is refused" with scenarios {
+  collected = hire_with([
+    `"breakdowns": [{"date": "2026-06-02", "machine": "A"}`,
+    `{"date": "2026-06-02", "machine": "A", "repaired": "2026-06-03"}]`,
+    `"collection": {"date": "2026-06-05", "meter": 1022}`,
+  ])
+  still_out = hire_with([
+    `"breakdowns": [{"date": "2026-06-02", "machine": "A", "repaired": "2026-06-02"}`,
+    `{"date": "2026-06-02", "machine": "A"}]`,
+    `"readings": [{"date": "2026-06-05", "machine": "A", "meter": 1022}]`,
+  ])
+  refusal = "hire: A has a breakdown on 2026-06-02 with no repair, but was repaired on"
+  with_tool(() => {
+    expect run_command("", input: collected)
+      == CommandResult { exit_code: 1, stderr: "{refusal} 2026-06-03\n" }
+    expect run_command("", input: still_out)
+      == CommandResult { exit_code: 1, stderr: "{refusal} 2026-06-02\n" }
+  })
+}
