@@ -150,6 +150,11 @@ pub fn bill(hire: Hire, as_of: Date) -> List<Invoice> {
     every day in days_on(result) { calendar.follows_record(day, hire) }
   }
 
+  // A breakdown with no repair never keeps a machine down that the record says was repaired.
+  claim if succeeds {
+    machines.repairs_agree(machines.stints_of(hire, hire.last_day(as_of)), hire.breakdowns)
+  }
+
   // The invoices show all of the meter's hours, and charge for enough days to hold each run.
   claim if succeeds {
     stints = machines.stints_of(hire, hire.last_day(as_of))

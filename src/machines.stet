@@ -222,6 +222,25 @@ pub fn find(stints: [Stint], machine: Machine, date: Date, which: Which) -> Int 
   start + (found else fail NotOnHire { machine, date })
 }
 
+// Returns true if, in the stint at a position, `open` has no repair though `other` has one, and it
+// isn't a fresh breakdown that came after that.
+pub spec fn misses_repair(open: Breakdown, other: Breakdown, stints: [Stint], at: Int) -> Bool {
+  is_meant(stints, at, open.machine, open.date, :latest)
+    and is_meant(stints, at, other.machine, other.date, :latest)
+    and open.repaired is none
+    and other.repaired is some(repaired)
+    and (stints[at].closing_meter is none or repaired <= stints[at].last)
+    and (open.date <= other.date or open.date < repaired)
+}
+
+pub spec fn repairs_agree(stints: [Stint], breakdowns: [Breakdown]) -> Bool {
+  every at in 0..stints.size {
+    every open in breakdowns {
+      every other in breakdowns { not misses_repair(open, other, stints, at) }
+    }
+  }
+}
+
 proof fn swaps_keep_order(stints: [Stint], hire: Hire, last: Date) {
   require follow_swaps(stints, hire, last)
   claim if hire.has_swaps_by(last) { are_in_order(stints) }

@@ -4,7 +4,7 @@ import ./billing { Invoice }
 import ./calendar { Waiver }
 import ./diary { Diary, Event, Events, Handover, Page, Reads, Site, play }
 import ./pricing { Shift }
-import ./record { Hire, Hours, Meter }
+import ./record { Breakdown, Hire, Hours, Meter }
 import ./samples {
   billed_days, broke, called_off, collected, evening, june, morning, open_hire, swapped,
 }
@@ -263,6 +263,21 @@ test "the order of the entries doesn't matter, apart from one day's swaps" (diar
   }
 
   expect billing.bill(backward, june(site.days.size)) == invoices_for(site)
+}
+
+test "a second entry of a breakdown, with no repair, never changes a bill" (diary: Diary) {
+  site = play(diary)
+  expected = invoices_for(site)
+  for report in site.hire.breakdowns {
+    var twice = copy site
+    twice.hire.breakdowns.push(Breakdown { ..report, repaired: none })
+    invoices = invoices_for(twice) catch _ {
+      expect report.repaired is not none
+      continue
+    }
+
+    expect invoices == expected
+  }
 }
 
 // Unlike a diary's, these entries may contradict each other.
