@@ -217,6 +217,7 @@ pub fn bill(hire: Hire, as_of: Date) -> List<Invoice> {
   hire.check_dates(as_of)
   last = hire.last_day(as_of)
   stints = machines.stints_of(hire, last)
+  machines.check_repairs(stints, hire.breakdowns)
   var days = calendar.days_of(hire, stints, last)
   metering = meter.measure(stints, hire.readings)
   proof meter.gain_of_finished_hire(stints, hire, last)

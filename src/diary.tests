@@ -97,6 +97,9 @@ fn Site.close_stretch(edit self, end: Int) {
 
 fn Site.report_breakdown(edit self, at: Int) {
   if @broke_at is not none { return }
+
+  // If it broke and was repaired earlier today, the yard keeps one entry, with no repair.
+  @hire.breakdowns.retain(report => report != broke(at + 1, repaired: at + 1, machine: @machine))
   @hire.breakdowns.push(broke(at + 1, machine: @machine))
   @broke_at = at
 }

@@ -222,12 +222,24 @@ pub fn find(stints: [Stint], machine: Machine, date: Date, which: Which) -> Int 
   start + (found else fail NotOnHire { machine, date })
 }
 
+// A breakdown with no repair, which would keep a machine down after another entry's repair.
+pub data MissingRepair { machine: Machine, date: Date, repaired: Date }
+
+pub MissingRepair is Shown {
+  fn text(self) -> Text {
+    "{@machine} has a breakdown on {@date} with no repair, but was repaired on {@repaired}"
+  }
+}
+
+pub spec fn is_open_in(breakdown: Breakdown, stints: [Stint], at: Int) -> Bool {
+  breakdown.repaired is none and is_meant(stints, at, breakdown.machine, breakdown.date, :latest)
+}
+
 // Returns true if, in the stint at a position, `open` has no repair though `other` has one, and it
 // isn't a fresh breakdown that came after that.
 pub spec fn misses_repair(open: Breakdown, other: Breakdown, stints: [Stint], at: Int) -> Bool {
-  is_meant(stints, at, open.machine, open.date, :latest)
+  is_open_in(open, stints, at)
     and is_meant(stints, at, other.machine, other.date, :latest)
-    and open.repaired is none
     and other.repaired is some(repaired)
     and (stints[at].closing_meter is none or repaired <= stints[at].last)
     and (open.date <= other.date or open.date < repaired)
@@ -237,6 +249,51 @@ pub spec fn repairs_agree(stints: [Stint], breakdowns: [Breakdown]) -> Bool {
   every at in 0..stints.size {
     every open in breakdowns {
       every other in breakdowns { not misses_repair(open, other, stints, at) }
+    }
+  }
+}
+
+pub fn check_repairs(stints: [Stint], breakdowns: [Breakdown]) {
+  proved require are_in_order(stints)
+  claim if succeeds { repairs_agree(stints, breakdowns) }
+  claim if fails MissingRepair(_) { not repairs_agree(stints, breakdowns) }
+
+  // If a stint's first breakdown with no repair is a fresh one, so are the rest.
+  var first_open: List<Date?> = List.filled(stints.size, none)
+  for done, open in breakdowns {
+    // Each date is that of such a breakdown in its stint, and none so far was earlier.
+    invariant every i, first in first_open {
+      first is none
+        or any report in breakdowns { first == report.date and is_open_in(report, stints, i) }
+    }
+
+    invariant every i, first in first_open {
+      every earlier in 0..done {
+        if is_open_in(breakdowns[earlier], stints, i) {
+          first is some(date) and date <= breakdowns[earlier].date
+        }
+      }
+    }
+
+    if open.repaired is not none { continue }
+    at = find(stints, open.machine, open.date, :latest)
+    if open.date <= (first_open[at] else open.date) { first_open[at] = open.date }
+  }
+
+  for done, other in breakdowns {
+    invariant every i in 0..stints.size {
+      every open in breakdowns {
+        every earlier in 0..done { not misses_repair(open, breakdowns[earlier], stints, i) }
+      }
+    }
+
+    repaired = other.repaired else continue
+    at = find(stints, other.machine, other.date, :latest)
+    date = first_open[at] else continue
+    had_left = stints[at].closing_meter is not none and repaired > stints[at].last
+    is_fresh = date > other.date and date >= repaired
+    if not (had_left or is_fresh) {
+      fail MissingRepair { machine: other.machine, date, repaired }
     }
   }
 }

@@ -1,5 +1,7 @@
 import ./billing
-import ./samples { billed_days, broke, charges, evening, june, morning, open_hire, swapped }
+import ./samples {
+  billed_days, broke, charges, collected, evening, june, morning, open_hire, swapped,
+}
 
 const to_b = swapped(3, "A", 20, "B", 500)
 
@@ -87,4 +89,42 @@ test "an entry for a machine that isn't there is refused" {
 
   expect charges(Hire { ..hire, readings: [morning(4, 20)] }, as_of: 9) fails NotOnHire { .. }
   expect charges(Hire { ..hire, readings: [evening(2, 500, "B")] }, as_of: 9) fails NotOnHire { .. }
+}
+
+test "beside a repair, a breakdown with none is refused unless it's a fresh one" {
+  day = each(1..=5)
+  (repaired, first_fresh) = each((2, 3), (3, 3), (4, 4))
+  var hire = Hire { ..open_hire(), breakdowns: [broke(5), broke(day), broke(2, repaired)] }
+  if each(true, false) { hire.breakdowns.reverse() }
+  if day < first_fresh {
+    expect charges(hire, as_of: 5) fails MissingRepair {
+      machine: "A",
+      date: june(day),
+      repaired: june(repaired),
+    }
+  } else {
+    expect charges(hire, as_of: 5)[day - 1..] == ".".repeat(6 - day)
+  }
+}
+
+test "a repair only counts against another breakdown until the machine leaves" {
+  hire = Hire { ..open_hire(), breakdowns: [broke(2), broke(2, repaired: 4)] }
+  expect charges(Hire { ..hire, collection: collected(3) }, as_of: 5) == "$.."
+  expect charges(Hire { ..hire, collection: collected(4) }, as_of: 5) fails MissingRepair { .. }
+  expect charges(Hire { ..hire, swaps: [to_b] }, as_of: 5) == "$.$$$"
+  expect charges(
+    Hire { ..hire, swaps: [swapped(4, "A", 8, "B", 0)] },
+    as_of: 5,
+  ) fails MissingRepair { .. }
+
+  // The date of the bill isn't a day that it left.
+  expect charges(hire, as_of: 3) fails MissingRepair { .. }
+}
+
+test "a repair doesn't count against a breakdown in another stay" {
+  hire = Hire { ..open_hire(), swaps: [swapped(3, "A", 8, "A", 8)] }
+  expect charges(Hire { ..hire, breakdowns: [broke(2), broke(4, repaired: 5)] }, as_of: 5)
+    == "$.$.$"
+  expect charges(Hire { ..hire, breakdowns: [broke(2, repaired: 5), broke(4)] }, as_of: 5)
+    == "$.$.."
 }

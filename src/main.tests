@@ -133,3 +133,30 @@ test "a breakdown that's entered twice with one repair is refused" with scenario
       == CommandResult { exit_code: 1, stderr: "{refusal} 2026-06-02\n" }
   })
 }
+
+test "a machine may break again on the day of its repair" with scenarios {
+  input = hire_with([
+    `"readings": [{"date": "2026-06-01", "machine": "A", "meter": 1007}]`,
+    `"breakdowns": [{"date": "2026-06-02", "machine": "A", "repaired": "2026-06-04"}`,
+    `{"date": "2026-06-04", "machine": "A"}]`,
+    `"swaps": [{"date": "2026-06-05", "old_machine": "A", "old_meter": 1013`,
+    `"new_machine": "B", "new_meter": 50}]`,
+    `"collection": {"date": "2026-06-05", "meter": 57}`,
+  ])
+  expected = """
+    Invoice H/1 for C
+    2026-06-01 to 2026-06-05, final
+    Day             Machine  Hours  Charge  Why
+    Mon 2026-06-01  A          7.0  100.00  on hire
+    Tue 2026-06-02  A         ~0.0    0.00  broken down
+    Wed 2026-06-03  A         ~0.0    0.00  broken down
+    Thu 2026-06-04  A         ~6.0  100.00  broken down, but A ran 6.0 h from 2026-06-02 to 2026-06-04
+    Fri 2026-06-05  B          7.0  100.00  on hire; replaces A
+      Subtotal                20.0  300.00  3 days at 100.00, within the 24.0 h included
+    Total                           300.00
+
+    """
+  with_tool(() => {
+    expect run_command("", input: input) == CommandResult { stdout: expected }
+  })
+}
