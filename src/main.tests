@@ -160,3 +160,46 @@ test "a machine may break again on the day of its repair" with scenarios {
     expect run_command("", input: input) == CommandResult { stdout: expected }
   })
 }
+
+test "a machine that comes back with a lower meter is refused" with scenarios {
+  input = hire_with([
+    `"swaps": [{"date": "2026-06-02", "old_machine": "A", "old_meter": 1012`,
+    `"new_machine": "B", "new_meter": 5}`,
+    `{"date": "2026-06-04", "old_machine": "B", "old_meter": 15`,
+    `"new_machine": "A", "new_meter": 1000}]`,
+    `"collection": {"date": "2026-06-05", "meter": 1024}`,
+  ])
+  with_tool(() => {
+    expect run_command("", input: input) == CommandResult {
+      exit_code: 1,
+      stderr: "hire: A read 1012.0 on 2026-06-02 and then 1000.0 on 2026-06-04, "
+        + "but a meter can't run backward\n",
+    }
+  })
+}
+
+test "hours that a machine ran elsewhere aren't billed" with scenarios {
+  input = hire_with([
+    `"swaps": [{"date": "2026-06-02", "old_machine": "A", "old_meter": 1012`,
+    `"new_machine": "B", "new_meter": 5}`,
+    `{"date": "2026-06-04", "old_machine": "B", "old_meter": 15`,
+    `"new_machine": "A", "new_meter": 1014}]`,
+    `"collection": {"date": "2026-06-05", "meter": 1024}`,
+  ])
+  expected = """
+    Invoice H/1 for C
+    2026-06-01 to 2026-06-05, final
+    Day             Machine  Hours  Charge  Why
+    Mon 2026-06-01  A         ~8.0  100.00  on hire
+    Tue 2026-06-02  B         ~8.0  100.00  on hire; replaces A
+    Wed 2026-06-03  B         ~6.0  100.00  on hire
+    Thu 2026-06-04  A         ~5.0  100.00  on hire; replaces B
+    Fri 2026-06-05  A         ~5.0  100.00  on hire
+      Subtotal                32.0  500.00  5 days at 100.00, within the 40.0 h included
+    Total                           500.00
+
+    """
+  with_tool(() => {
+    expect run_command("", input: input) == CommandResult { stdout: expected }
+  })
+}
