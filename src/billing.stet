@@ -170,6 +170,11 @@ pub fn bill(hire: Hire, as_of: Date) -> List<Invoice> {
       and usage.total_tenths(days_on(result)) == meter.total_gain(stints, hire.readings)
   }
 
+  // None of them is billed twice, even if a machine comes back.
+  claim if succeeds {
+    meter.share_no_hours(machines.stints_of(hire, hire.last_day(as_of)))
+  }
+
   // For a finished hire, they're the meters as the machines left, less the meters as they came.
   claim if succeeds and hire.collection is some(collection) {
     left = hire.swaps.sum(swap => swap.old_meter.units) + collection.meter.units

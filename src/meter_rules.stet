@@ -110,6 +110,18 @@ pub spec fn total_gain(stints: [Stint], readings: [Reading]) -> Int {
   range_list(0, stints.size).sum(at => gain(stints, at, readings))
 }
 
+// Each of a machine's stints begins at or above the meter that all its earlier ones ended with, so
+// no two of them gain the same hour.
+pub spec fn share_no_hours(stints: [Stint]) -> Bool {
+  every at, stint in stints {
+    every earlier in 0..at {
+      if stints[earlier].machine == stint.machine and stints[earlier].closing_meter is some(meter) {
+        meter <= stint.opening_meter
+      }
+    }
+  }
+}
+
 // Returns true if a reading settles the days before it. It's either of the machine that began the
 // last day, from before that day's work, or of the one that ended it, from that evening, unless
 // that one has been down since an earlier day.
