@@ -3,7 +3,7 @@
 import ./calendar { Waiver }
 import ./record { Hire, Hours, Rate, Terms }
 import ./samples {
-  broke, called_off, collected, evening, morning, june, open_hire, swapped, time_of,
+  broke, called_off, collected, enter_swap, evening, morning, june, open_hire, time_of,
 }
 
 pub table Work | tenths: Int {
@@ -121,9 +121,8 @@ fn Site.swap(edit self, at: Int, handover: Handover, limps: Bool) {
   if handover.breaks { @report_breakdown(at) }
   @send_back(at)
   replacement = handover.replacement.name.upper_ascii()
-  @hire.swaps.push(swapped(at + 1, @machine, @shown(), replacement, 500))
+  @meter = enter_swap(edit @hire, at + 1, @machine, @shown(), replacement).units
   @machine = replacement
-  @meter = 5000
   @unread_from = at
 
   // A machine that comes back on the day that it broke is still broken.

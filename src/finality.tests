@@ -3,7 +3,7 @@
 import ./billing { Invoice }
 import ./diary { Plate, ShortCount, Work }
 import ./record { Hire, Hours, Machine }
-import ./samples { broke, called_off, collected, evening, june, morning, open_hire, swapped }
+import ./samples { broke, called_off, collected, enter_swap, evening, june, morning, open_hire }
 
 // An evening reading ends its day's work, though the machine may still be collected afterward.
 type Step =
@@ -39,9 +39,8 @@ fn Yard.enter(edit self, step: Step) {
       if report.machine == plate.name and report.repaired is none { report.repaired = june(@today) }
     }
     :swap(plate) => {
-      @hire.swaps.push(swapped(@today, @machine, @meter, plate.name, 500))
+      @meter = enter_swap(edit @hire, @today, @machine, @meter, plate.name)
       @machine = plate.name
-      @meter = 500
     }
     :call => if @hire.return_call is none { @hire.return_call = called_off(@today, "08:00") }
     :collect => if @hire.collection is none { @hire.collection = collected(@today, @meter) }

@@ -62,6 +62,47 @@ fn run_between(before: Reading, after: Reading) -> Run? {
   }
 }
 
+fn opening_reading(stint: Stint) -> Reading {
+  Reading { date: stint.first, machine: stint.machine, meter: stint.opening_meter, taken: :morning }
+}
+
+// Returns none while the machine is still out.
+fn closing_reading(stint: Stint) -> Reading? {
+  meter = try stint.closing_meter
+  Reading { date: stint.last, machine: stint.machine, meter, taken: :evening }
+}
+
+// A machine may run elsewhere while it's away, but it can't come back with a lower meter.
+fn check_returns(stints: [Stint]) {
+  claim if fails { not share_no_hours(stints) }
+  claim if succeeds and each_runs_forward(stints) { share_no_hours(stints) }
+
+  var left_with = Map<Machine, Reading>()
+  for at, stint in stints {
+    // Each reading here is one that its machine left with, and it never left with a higher one.
+    invariant every machine, reading in left_with {
+      any i in 0..at {
+        stints[i].machine == machine and stints[i].closing_meter == reading.meter
+      }
+    }
+
+    invariant if each_runs_forward(stints) {
+      share_no_hours(stints[..at]) and every i in 0..at {
+        if stints[i].closing_meter is some(meter) {
+          left_with.get(stints[i].machine) is some(reading) and meter <= reading.meter
+        }
+      }
+    }
+
+    after = opening_reading(stint)
+    if left_with.get(stint.machine) is some(before) and after.meter < before.meter {
+      fail BadReadings { before, after, fault: :backward }
+    }
+
+    if closing_reading(stint) is some(reading) { left_with[stint.machine] = reading }
+  }
+}
+
 // A machine that leaves broken did its last work on the day it broke, so its closing meter also
 // stands for that evening. Otherwise the day of the swap would hide a weekend's work before it.
 // Returns none if the meter itself shows that the machine ran later.
@@ -86,14 +127,7 @@ fn readings_by_stint(stints: [Stint], readings: [Reading]) -> List<List<Reading>
     }
   }
 
-  var by_stint: List<List<Reading>> = stints.map(stint => [
-    Reading {
-      date: stint.first,
-      machine: stint.machine,
-      meter: stint.opening_meter,
-      taken: :morning,
-    },
-  ])
+  var by_stint: List<List<Reading>> = stints.map(stint => [opening_reading(stint)])
   in_order = readings.sorted_by(reading => (reading.date, Int(reading.taken)))
   for done, reading in in_order {
     // Each series stays in order, and has just the readings so far that belong to its stint.
@@ -136,17 +170,17 @@ fn before_last_day(series: [Reading], stint: Stint) -> Int {
 fn close(edit series: List<Reading>, stint: Stint) {
   claim is_closed(old series, series, stint)
 
-  meter = stint.closing_meter else return
+  closing = closing_reading(stint) else return
 
   // A reading from the stint's last evening only repeats the closing meter. If it differs, the
   // record will be refused, and the reason mustn't cite a reading that nobody took.
   at = before_last_day(series, stint)
-  is_consistent = series[at + 1..].all(reading => reading.meter == meter)
+  is_consistent = series[at + 1..].all(reading => reading.meter == closing.meter)
   if is_consistent and reading_at_breakdown(stint, series[at]) is some(reading) {
     series.insert(at + 1, reading)
   }
 
-  series.push(Reading { date: stint.last, machine: stint.machine, meter, taken: :evening })
+  series.push(closing)
 }
 
 // The last day may get more entries, until an evening reading closes it. Rain, a breakdown or a
@@ -222,11 +256,13 @@ pub fn measure(stints: [Stint], readings: [Reading]) -> Metering {
     result.runs.sum(run => run.hours.units) == total_gain(stints, readings)
   }
 
+  claim if succeeds { share_no_hours(stints) }
   claim if succeeds { result.follows(stints, readings) }
   claim if succeeds and is_still_out(stints) {
     is_first_unsettled(result.first_unsettled, stints, readings)
   }
 
+  check_returns(stints)
   var runs = List<Run>()
   var by_stint = readings_by_stint(stints, readings)
   unsettled = first_unsettled(stints, by_stint, proof_only(readings))
@@ -239,6 +275,8 @@ pub fn measure(stints: [Stint], readings: [Reading]) -> Metering {
     invariant every run in runs {
       any at in 0..number { is_run_of(run, by_stint[at]) }
     }
+
+    invariant each_runs_forward(stints[..number])
 
     spec log = by_stint[number]
     close(edit by_stint[number], stint)

@@ -1,5 +1,5 @@
 import ./machines { NotOnHire }
-import ./record { Hire, Meter }
+import ./record { Hire, Meter, Swap }
 import ./samples { broke, charges, collected, evening, june, morning, open_hire, swapped }
 
 fn runs_for(readings: [Reading]) -> List<Run> {
@@ -65,5 +65,32 @@ test "a refusal only cites readings that are in the record" {
   recorded = hire.readings + [morning(1, 0), evening(4, closing)]
   _ = charges(hire, as_of: 4) catch BadReadings(e) {
     expect recorded.has(e.before) and recorded.has(e.after)
+  }
+}
+
+test "a machine that's swapped for itself can't lose hours" {
+  expect charges(
+    Hire { ..open_hire(), swaps: [swapped(2, "A", 12, "A", 11.9)] },
+    as_of: 3,
+  ) fails BadReadings { before: evening(2, 12), after: morning(2, 11.9), fault: :backward }
+
+  // A replaced meter comes in under a new name.
+  swap =
+    each(swapped(2, "A", 12, "A", 12), swapped(2, "A", 12, "A", 900), swapped(2, "A", 12, "A2", 0))
+  expect charges(Hire { ..open_hire(), swaps: [swap] }, as_of: 3) == "$$$"
+}
+
+test "a machine that comes back twice is held to the meter that it last left with" {
+  var swaps: List<Swap> = [
+    swapped(1, "A", 5, "B", 50),
+    swapped(2, "B", 55, "A", 5),
+    swapped(3, "A", 12, "C", 0),
+    swapped(4, "C", 3, "A", 8),
+  ]
+  if each(true, false) { swaps.reverse() }
+  expect charges(Hire { ..open_hire(), swaps }, as_of: 4) fails BadReadings {
+    before: evening(3, 12),
+    after: morning(4, 8),
+    fault: :backward,
   }
 }

@@ -3,7 +3,7 @@ import time { Date, TimeOfDay }
 import ./billing
 import ./calendar { Day }
 import ./record {
-  Breakdown, Collection, Delivery, Hire, Machine, Meter, Reading, ReturnCall, Swap, Terms,
+  Breakdown, Collection, Delivery, Hire, Hours, Machine, Meter, Reading, ReturnCall, Swap, Terms,
 }
 
 // Returns a day of June 2026, which begins on a Monday, so 6 and 7 are a weekend. Numbers outside
@@ -45,6 +45,22 @@ pub fn swapped(
   new_meter: Meter,
 ) -> Swap {
   Swap { date: june(day), old_machine, old_meter, new_machine, new_meter }
+}
+
+// Enters a swap, and returns the replacement's meter. A new machine reads 500, and one that comes
+// back has run an hour elsewhere for each day that it was away.
+pub fn enter_swap(
+  edit hire: Hire,
+  day: Int,
+  old_machine: Str,
+  old_meter: Meter,
+  new_machine: Str,
+) -> Meter {
+  hire.swaps.push(swapped(day, old_machine, old_meter, new_machine, 500))
+  left = hire.swaps.last_where(swap => swap.old_machine == new_machine) else return 500
+  meter = left.old_meter + Hours.units(10 * time.days_between(left.date, june(day)))
+  hire.swaps[hire.swaps.size - 1].new_meter = meter
+  meter
 }
 
 pub fn time_of(text: Str) -> TimeOfDay { TimeOfDay.parse(text) else panic("tests use real times") }

@@ -30,6 +30,12 @@ spec fn is_closed(log: [Reading], series: [Reading], stint: Stint) -> Bool {
       == Reading { date: stint.last, machine: stint.machine, meter, taken: :evening }
 }
 
+spec fn each_runs_forward(stints: [Stint]) -> Bool {
+  every stint in stints {
+    if stint.closing_meter is some(meter) { stint.opening_meter <= meter }
+  }
+}
+
 spec fn is_in_time_order(series: [Reading]) -> Bool {
   every at, reading in series {
     every earlier in 0..at { day_after(series[earlier]) <= day_after(reading) }
