@@ -203,3 +203,52 @@ test "hours that a machine ran elsewhere aren't billed" with scenarios {
     expect run_command("", input: input) == CommandResult { stdout: expected }
   })
 }
+
+test "half an hour of loading doesn't cost the day of a breakdown" with scenarios {
+  input = hire_with([
+    `"readings": [{"date": "2026-06-01", "machine": "A", "meter": 1007}]`,
+    `"breakdowns": [{"date": "2026-06-02", "machine": "A"}]`,
+    `"swaps": [{"date": "2026-06-04", "old_machine": "A", "old_meter": 1007.5`,
+    `"new_machine": "B", "new_meter": 50}]`,
+    `"collection": {"date": "2026-06-05", "meter": 64}`,
+  ])
+  expected = """
+    Invoice H/1 for C
+    2026-06-01 to 2026-06-05, final
+    Day             Machine  Hours  Charge  Why
+    Mon 2026-06-01  A          7.0  100.00  on hire
+    Tue 2026-06-02  A         ~0.0    0.00  broken down
+    Wed 2026-06-03  A         ~0.0    0.00  broken down
+    Thu 2026-06-04  B         ~7.5  100.00  on hire; replaces A
+    Fri 2026-06-05  B         ~7.0  100.00  on hire
+      Subtotal                21.5  300.00  3 days at 100.00, within the 24.0 h included
+    Total                           300.00
+
+    """
+  with_tool(() => {
+    expect run_command("", input: input) == CommandResult { stdout: expected }
+  })
+}
+
+test "loading still costs the latest day, if all since the last reading are free" with scenarios {
+  input = hire_with([
+    `"readings": [{"date": "2026-06-01", "machine": "A", "meter": 1007}]`,
+    `"breakdowns": [{"date": "2026-06-02", "machine": "A"}]`,
+    `"collection": {"date": "2026-06-04", "meter": 1007.2}`,
+  ])
+  expected = """
+    Invoice H/1 for C
+    2026-06-01 to 2026-06-04, final
+    Day             Machine  Hours  Charge  Why
+    Mon 2026-06-01  A          7.0  100.00  on hire
+    Tue 2026-06-02  A         ~0.0    0.00  broken down
+    Wed 2026-06-03  A         ~0.0    0.00  broken down
+    Thu 2026-06-04  A         ~0.2  100.00  broken down, but A ran 0.2 h from 2026-06-02 to 2026-06-04
+      Subtotal                 7.2  200.00  2 days at 100.00, within the 16.0 h included
+    Total                           200.00
+
+    """
+  with_tool(() => {
+    expect run_command("", input: input) == CommandResult { stdout: expected }
+  })
+}
