@@ -9,6 +9,7 @@ import ./samples {
 pub table Work | tenths: Int {
   idle         | 0
   started      | 1
+  loading      | 5
   light        | 35
   included     | 80
   heavy        | 125
@@ -105,10 +106,11 @@ fn Site.report_breakdown(edit self, at: Int) {
 }
 
 fn Site.send_back(edit self, at: Int) {
-  // The yard takes a broken machine to have done its last work by the day it broke, if that fits.
+  // The yard takes a broken machine to have done its last work by the day it broke, if that's
+  // over half an hour, and fits.
   if @broke_at is some(broke_at)
       and @unread_from <= broke_at < at
-      and @unread_tenths <= 240 * (broke_at + 1 - @unread_from) {
+      and 5 < @unread_tenths <= 240 * (broke_at + 1 - @unread_from) {
     if @has_limped { @has_misdated_work = true }
     @close_stretch(broke_at + 1)
   }

@@ -39,16 +39,23 @@ pub spec fn lies_between(run: Run, before: Reading, after: Reading) -> Bool {
 }
 
 // The series has all of a stint's readings, in order. Its only other one may be the closing meter
-// of a machine that left broken, on the evening that it broke.
+// of a machine that left broken, on the evening that it broke, if that's over half an hour more than
+// the reading before.
 pub spec fn is_series_of(series: [Reading], stints: [Stint], at: Int, readings: [Reading]) -> Bool {
   stint = stints.get(at) else return false
   is_rising(series)
     and (every reading: Reading {
       if was_read(reading, stints, at, readings) { series.has(reading) }
     })
-    and every reading in series {
-      was_read(reading, stints, at, readings) or is_closing_on(reading, stint, stint.broken_since)
+    and every i, reading in series {
+      was_read(reading, stints, at, readings) or may_be_guessed(series, i, stint)
     }
+}
+
+pub spec fn may_be_guessed(series: [Reading], at: Int, stint: Stint) -> Bool {
+  0 < at < series.size
+    and is_closing_on(series[at], stint, stint.broken_since)
+    and series[at].meter.units - series[at - 1].meter.units > 5
 }
 
 pub spec fn is_rising(series: [Reading]) -> Bool {

@@ -2,7 +2,7 @@
 import time { Date }
 import ./billing { Invoice }
 import ./calendar { Waiver }
-import ./diary { Diary, Event, Events, Handover, Page, Reads, Site, play }
+import ./diary { Diary, Event, Events, Handover, Page, Reads, Site, Work, play }
 import ./pricing { Shift }
 import ./record { Breakdown, Hire, Hours, Meter }
 import ./samples {
@@ -125,14 +125,33 @@ fn expect_model(diary: Diary) {
 
 test "every line and total matches the model" (diary: Diary) { expect_model(diary) }
 
-test "the builder never loses more free days than they really worked" (diary: Diary) {
+fn expect_free_days_kept(diary: Diary) {
   site = play(diary)
   lost =
     billed_days(site.hire, site.days.size).count(day => day.waiver is not none and day.is_charged())
   worked = site.days.count(day => day.waiver is not none and day.tenths > 0)
 
-  // NOTES.md asks about the one exception, which needs a machine that ran after it broke.
+  // NOTES.md gives the one exception, which needs a machine that ran after it broke.
   expect lost <= worked or site.has_misdated_work
+}
+
+test "the builder never loses more free days than they really worked" (diary: Diary) {
+  expect_free_days_kept(diary)
+}
+
+// Generated diaries seldom have so little work between a reading and a broken machine's swap.
+test "nor when a broken machine is moved a little, on any day until it leaves" {
+  idle = Page { work: :idle, limps: true, rain: false, events: [], reads: :unread }
+  little: List<Work> = [:idle, :started, :loading]
+  swap: Event = :swap(Handover { work: each(little), breaks: false, replacement: :b })
+  diary = daily_diary([
+    Page { ..idle, work: each(little), reads: each(Reads.all) },
+    Page { ..idle, work: each(little), events: [:breaks] },
+    Page { ..idle, work: each(little) },
+    Page { ..idle, rain: each(true, false), events: [swap] },
+  ])
+  expect_free_days_kept(diary)
+  expect_model(diary)
 }
 
 // Returns the diary of a finished hire that has an invoice for each day.
@@ -168,7 +187,7 @@ fn expect_single_shift(diary: Diary) {
   var site = play(Diary { ..diary, pages })
   busiest = site.days.map(day => day.tenths).max() else panic("a diary has a page")
 
-  // No terms include over 24 hours, and NOTES.md asks about a machine that ran after it broke.
+  // No terms include over 24 hours, and NOTES.md excepts a machine that ran after it broke.
   if busiest > 240 or site.has_misdated_work { return }
   site.hire.terms.included_hours = Hours.units(busiest)
   for invoice in invoices_for(site) {

@@ -21,10 +21,10 @@ spec fn is_closed(log: [Reading], series: [Reading], stint: Stint) -> Bool {
     and series.size > 0
     and series[0] == log[0]
     and (every reading in log { series.has(reading) })
-    and (every reading in series {
+    and (every at, reading in series {
       log.has(reading)
         or is_closing_on(reading, stint, stint.last)
-        or is_closing_on(reading, stint, stint.broken_since)
+        or may_be_guessed(series, at, stint)
     })
     and series[series.size - 1]
       == Reading { date: stint.last, machine: stint.machine, meter, taken: :evening }
