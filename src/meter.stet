@@ -6,6 +6,7 @@ import ./record { Hire, Hours, Machine, Reading }
 part meter_rules, proofs/meter
 
 pub const full_day: Hours = 24
+const max_loading: Hours = 0.5  // A broken machine may run this long just to get onto the truck.
 
 // What a meter gained between two readings. It can't tell on which of the days that happened.
 pub data Run { machine: Machine, first: Date, last: Date, hours: Hours }
@@ -105,7 +106,8 @@ fn check_returns(stints: [Stint]) {
 
 // A machine that leaves broken did its last work on the day it broke, so its closing meter also
 // stands for that evening. Otherwise the day of the swap would hide a weekend's work before it.
-// Returns none if the meter itself shows that the machine ran later.
+// Returns none if the meter itself shows that the machine ran later, or if loading it could explain
+// the hours.
 fn reading_at_breakdown(stint: Stint, latest: Reading) -> Reading? {
   reading = Reading {
     date: try stint.broken_since,
@@ -115,7 +117,7 @@ fn reading_at_breakdown(stint: Stint, latest: Reading) -> Reading? {
   }
 
   days = next_day(reading) - next_day(latest)
-  if days > 0 and 0 <= reading.meter - latest.meter <= full_day * days { reading } else { none }
+  if max_loading < reading.meter - latest.meter <= full_day * days { reading } else { none }
 }
 
 // Returns the readings of each stint in order, beginning with the one taken as its machine came.

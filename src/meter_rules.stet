@@ -39,8 +39,8 @@ pub spec fn lies_between(run: Run, before: Reading, after: Reading) -> Bool {
 }
 
 // The series has all of a stint's readings, in order. Its only other one may be the closing meter
-// of a machine that left broken, on the evening that it broke, if that's over half an hour more than
-// the reading before.
+// of a machine that left broken, on the evening that it broke, if that's over half an hour more
+// than the reading before.
 pub spec fn is_series_of(series: [Reading], stints: [Stint], at: Int, readings: [Reading]) -> Bool {
   stint = stints.get(at) else return false
   is_rising(series)
