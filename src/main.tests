@@ -150,7 +150,7 @@ test "a machine may break again on the day of its repair" with scenarios {
     Mon 2026-06-01  A          7.0  100.00  on hire
     Tue 2026-06-02  A         ~0.0    0.00  broken down
     Wed 2026-06-03  A         ~0.0    0.00  broken down
-    Thu 2026-06-04  A         ~6.0  100.00  broken down, but A ran 6.0 h from 2026-06-02 to 2026-06-04
+    Thu 2026-06-04  A         ~6.0  100.00  broken down, but A ran 6.0 h from 2026-06-02 to 2026-06-04 (going by the breakdown report)
     Fri 2026-06-05  B          7.0  100.00  on hire; replaces A
       Subtotal                20.0  300.00  3 days at 100.00, within the 24.0 h included
     Total                           300.00
@@ -250,5 +250,33 @@ test "loading still costs the latest day, if all since the last reading are free
     """
   with_tool(() => {
     expect run_command("", input: input) == CommandResult { stdout: expected }
+  })
+}
+
+test "more than half an hour is cited as going by the breakdown report" with scenarios {
+  input = hire_with([
+    `"readings": [{"date": "2026-06-01", "machine": "A", "meter": 1007}]`,
+    `"breakdowns": [{"date": "2026-06-02", "machine": "A"}]`,
+    `"swaps": [{"date": "2026-06-04", "old_machine": "A", "old_meter": 1007.6`,
+    `"new_machine": "B", "new_meter": 50}]`,
+    `"collection": {"date": "2026-06-05", "meter": 64}`,
+  ])
+  expected = """
+    Invoice H/1 for C
+    2026-06-01 to 2026-06-05, final
+    Day             Machine  Hours  Charge  Why
+    Mon 2026-06-01  A          7.0  100.00  on hire
+    Tue 2026-06-02  A          0.6  100.00  broken down, but A ran 0.6 h that day (going by the breakdown report)
+    Wed 2026-06-03  A          0.0    0.00  broken down
+    Thu 2026-06-04  B         ~7.0  100.00  on hire; replaces A
+    Fri 2026-06-05  B         ~7.0  100.00  on hire
+      Subtotal                21.6  400.00  4 days at 100.00, within the 32.0 h included
+    Total                           400.00
+
+    """
+  with_tool(() => {
+    expect run_command("", input: input) == CommandResult { stdout: expected }
+    expect run_command("--json", input: input).stdout
+      .contains(`"why":"broken down, but A ran 0.6 h that day (going by the breakdown report)"`)
   })
 }
