@@ -58,7 +58,13 @@ pub type ShortCount = Int where 1 <= it <= 9
 pub data TrueDay { machine: Text, waiver: Waiver?, tenths: Int }
 
 // The work that two readings enclose. `end` is the position after its last day.
-pub data Stretch { start: Int, end: Int, tenths: Int }
+pub data Stretch {
+  machine: Text,
+  start: Int,
+  end: Int,
+  tenths: Int,
+  was_read: Bool,  // This is false if nobody looked at the meter at its end.
+}
 
 pub data Site {
   hire: Hire,
@@ -88,9 +94,9 @@ fn Site.work(edit self, work: Work, limps: Bool) {
   @days[@days.size - 1].tenths += work.tenths
 }
 
-fn Site.close_stretch(edit self, end: Int) {
+fn Site.close_stretch(edit self, end: Int, was_read: Bool = true) {
   if end <= @unread_from { return }
-  @stretches.push(Stretch { start: @unread_from, end, tenths: @unread_tenths })
+  @stretches.push(Stretch { machine: @machine, start: @unread_from, end, tenths: @unread_tenths, was_read })
   @unread_from = end
   @unread_tenths = 0
   @has_limped = false
@@ -112,7 +118,7 @@ fn Site.send_back(edit self, at: Int) {
       and @unread_from <= broke_at < at
       and 5 < @unread_tenths <= 240 * (broke_at + 1 - @unread_from) {
     if @has_limped { @has_misdated_work = true }
-    @close_stretch(broke_at + 1)
+    @close_stretch(broke_at + 1, was_read: false)
   }
 
   @close_stretch(at + 1)

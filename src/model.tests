@@ -3,6 +3,7 @@ import time { Date }
 import ./billing { Invoice }
 import ./calendar { Waiver }
 import ./diary { Diary, Event, Events, Handover, Page, Reads, Site, Work, play }
+import ./explain
 import ./pricing { Shift }
 import ./record { Breakdown, Hire, Hours, Meter }
 import ./samples {
@@ -114,8 +115,24 @@ fn lines_of(invoice: Invoice) -> List<Line> {
 
 pub fn invoices_for(site: Site) -> List<Invoice> { billing.bill(site.hire, june(site.days.size)) }
 
+// Each piece of evidence names the breakdown report just if nobody read the meter for it.
+fn expect_honest_evidence(site: Site) {
+  for at, day in billed_days(site.hire, site.days.size) {
+    if day.waiver is none or not day.is_charged() { continue }
+    cited = explain.day(day).cut(';').0.split_text(" and ").list()
+    worked =
+      site.stretches.filter(stretch => stretch.start <= at < stretch.end and stretch.tenths > 0)
+    expect cited.size == worked.size
+    for i, stretch in worked {
+      expect cited[i].contains("{stretch.machine} ran {Hours.units(stretch.tenths)} h")
+      expect cited[i].ends_with(" (going by the breakdown report)") != stretch.was_read
+    }
+  }
+}
+
 fn expect_model(diary: Diary) {
   site = play(diary)
+  expect_honest_evidence(site)
   invoices = invoices_for(site)
   expect invoices.flat_map(lines_of) == modeled_lines(diary, site)
   for invoice in invoices {
