@@ -206,6 +206,14 @@ pub fn bill(hire: Hire, as_of: Date) -> List<Invoice> {
       and usage.keeps_free_days(days_on(result), hire.delivery.date, metering.runs)
   }
 
+  // Hours are marked as a guess unless two readings in the record show them.
+  claim if succeeds {
+    stints = machines.stints_of(hire, hire.last_day(as_of))
+    every run in meter.measure(stints, hire.readings).runs {
+      run.is_guessed or meter.was_metered(run, stints, hire.readings)
+    }
+  }
+
   // An invoice is final just when the hire is over, or its cycle is and the meter has been read
   // since.
   claim if succeeds {

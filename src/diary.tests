@@ -96,7 +96,14 @@ fn Site.work(edit self, work: Work, limps: Bool) {
 
 fn Site.close_stretch(edit self, end: Int, was_read: Bool = true) {
   if end <= @unread_from { return }
-  @stretches.push(Stretch { machine: @machine, start: @unread_from, end, tenths: @unread_tenths, was_read })
+  @stretches.push(Stretch {
+    machine: @machine,
+    start: @unread_from,
+    end,
+    tenths: @unread_tenths,
+    was_read,
+  })
+
   @unread_from = end
   @unread_tenths = 0
   @has_limped = false

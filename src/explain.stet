@@ -5,7 +5,8 @@ import ./pricing { Period }
 
 fn run_text(run: Run) -> Text {
   days = if run.first == run.last { "that day" } else { "from {run.first} to {run.last}" }
-  "{run.machine} ran {run.hours} h {days}"
+  source = if run.is_guessed { " (going by the breakdown report)" } else { "" }
+  "{run.machine} ran {run.hours} h {days}{source}"
 }
 
 fn charge_reason(day: Day) -> Text {

@@ -1,6 +1,6 @@
 import ./billing
 import ./record { Hire }
-import ./samples { billed_days, evening, june, morning, open_hire, swapped }
+import ./samples { billed_days, broke, collected, evening, june, morning, open_hire, swapped }
 
 fn explained(hire: Hire, as_of: Int) -> List<Text> { billed_days(hire, as_of).map(day) }
 
@@ -16,6 +16,14 @@ test "a free day that's charged cites the meter" {
     "free weekend, but A ran 6.0 h from 2026-06-06 to 2026-06-07",
     "on hire",
   ]
+}
+
+test "the breakdown report is named, unless the machine left or was read on the day it broke" {
+  hire = Hire { ..open_hire(), breakdowns: [broke(1)], collection: collected(2, meter: 3) }
+  metered = "broken down, but A ran 3.0 h that day"
+  expect explained(hire, as_of: 2) == ["{metered} (going by the breakdown report)", "broken down"]
+  expect explained(Hire { ..hire, collection: collected(1, meter: 3) }, as_of: 2) == [metered]
+  expect explained(Hire { ..hire, readings: [evening(1, 3)] }, as_of: 2) == [metered, "broken down"]
 }
 
 test "the day of a swap names both machines" {

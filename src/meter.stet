@@ -9,7 +9,13 @@ pub const full_day: Hours = 24
 const max_loading: Hours = 0.5  // A broken machine may run this long just to get onto the truck.
 
 // What a meter gained between two readings. It can't tell on which of the days that happened.
-pub data Run { machine: Machine, first: Date, last: Date, hours: Hours }
+pub data Run {
+  machine: Machine,
+  first: Date,
+  last: Date,
+  hours: Hours,
+  is_guessed: Bool = false,  // Nobody took one of its readings, which goes by a breakdown report.
+}
 
 // Two readings in a row that no meter could have given.
 pub data BadReadings { before: Reading, after: Reading, fault: Fault }
@@ -116,6 +122,7 @@ fn reading_at_breakdown(stint: Stint, latest: Reading) -> Reading? {
     taken: :evening,
   }
 
+  if reading.date == stint.last { return none }  // Its meter was really read that day.
   days = next_day(reading) - next_day(latest)
   if max_loading < reading.meter - latest.meter <= full_day * days { reading } else { none }
 }
@@ -168,21 +175,24 @@ fn before_last_day(series: [Reading], stint: Stint) -> Int {
   series.partition_point(reading => next_day(reading) <= stint.last.day_number()) - 1
 }
 
-// Adds the readings that a stint's closing meter stands for, if its machine has left.
-fn close(edit series: List<Reading>, stint: Stint) {
+// Adds the readings that a stint's closing meter stands for, if its machine has left. Returns the
+// one that nobody took, if there is one.
+fn close(edit series: List<Reading>, stint: Stint) -> Reading? {
   claim is_closed(old series, series, stint)
+  claim every reading in series {
+    (old series).has(reading) or is_closing_on(reading, stint, stint.last) or result == reading
+  }
 
-  closing = closing_reading(stint) else return
+  closing = closing_reading(stint) else return none
 
   // A reading from the stint's last evening only repeats the closing meter. If it differs, the
   // record will be refused, and the reason mustn't cite a reading that nobody took.
   at = before_last_day(series, stint)
   is_consistent = series[at + 1..].all(reading => reading.meter == closing.meter)
-  if is_consistent and reading_at_breakdown(stint, series[at]) is some(reading) {
-    series.insert(at + 1, reading)
-  }
-
+  guess = if is_consistent { reading_at_breakdown(stint, series[at]) } else { none }
+  if guess is some(reading) { series.insert(at + 1, reading) }
   series.push(closing)
+  guess
 }
 
 // The last day may get more entries, until an evening reading closes it. Rain, a breakdown or a
@@ -221,11 +231,21 @@ fn first_unsettled(
 }
 
 // Adds a run for each two readings in a row that have a day between them.
-fn add_runs(edit runs: List<Run>, series: [Reading]) {
+fn add_runs(edit runs: List<Run>, series: [Reading], guess: Reading?) {
   claim if succeeds { is_rising(series) and has_runs_for(runs, series) }
   claim if succeeds {
     (old runs).is_prefix_of(runs)
       and every at in (old runs).size..runs.size { is_run_of(runs[at], series) }
+  }
+
+  claim if succeeds {
+    every at in (old runs).size..runs.size {
+      runs[at].is_guessed or any i in 1..series.size {
+        lies_between(runs[at], series[i - 1], series[i])
+          and guess != series[i - 1]
+          and guess != series[i]
+      }
+    }
   }
 
   claim if succeeds and series.size > 0 {
@@ -238,7 +258,9 @@ fn add_runs(edit runs: List<Run>, series: [Reading]) {
   for at in 1..series.size {
     invariant at > series.size or is_rising(series[..at])
 
-    if run_between(series[at - 1], series[at]) is some(run) { runs.push(run) }
+    if run_between(series[at - 1], series[at]) is some(run) {
+      runs.push(Run { ..run, is_guessed: guess == series[at - 1] or guess == series[at] })
+    }
   }
 }
 
@@ -260,6 +282,10 @@ pub fn measure(stints: [Stint], readings: [Reading]) -> Metering {
 
   claim if succeeds { share_no_hours(stints) }
   claim if succeeds { result.follows(stints, readings) }
+  claim if succeeds {
+    every run in result.runs { run.is_guessed or was_metered(run, stints, readings) }
+  }
+
   claim if succeeds and is_still_out(stints) {
     is_first_unsettled(result.first_unsettled, stints, readings)
   }
@@ -279,10 +305,11 @@ pub fn measure(stints: [Stint], readings: [Reading]) -> Metering {
     }
 
     invariant each_runs_forward(stints[..number])
+    invariant every run in runs { run.is_guessed or was_metered(run, stints, readings) }
 
     spec log = by_stint[number]
-    close(edit by_stint[number], stint)
-    add_runs(edit runs, by_stint[number])
+    guess = close(edit by_stint[number], stint)
+    add_runs(edit runs, by_stint[number], guess)
     proof ends_give_gain(log, by_stint[number], stints, number, readings)
     proof closing_completes(log, by_stint[number], stints, number, readings)
   }

@@ -38,6 +38,19 @@ pub spec fn lies_between(run: Run, before: Reading, after: Reading) -> Bool {
     and run.machine == after.machine
 }
 
+// Returns true if a run lies between two readings that somebody took.
+pub spec fn was_metered(run: Run, stints: [Stint], readings: [Reading]) -> Bool {
+  any at in 0..stints.size {
+    any before: Reading {
+      any after: Reading {
+        was_read(before, stints, at, readings)
+          and was_read(after, stints, at, readings)
+          and lies_between(run, before, after)
+      }
+    }
+  }
+}
+
 // The series has all of a stint's readings, in order. Its only other one may be the closing meter
 // of a machine that left broken, on the evening that it broke, if that's over half an hour more
 // than the reading before.
