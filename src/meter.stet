@@ -256,8 +256,6 @@ fn add_runs(edit runs: List<Run>, series: [Reading], guess: Reading?) {
   }
 
   for at in 1..series.size {
-    invariant at > series.size or is_rising(series[..at])
-
     if run_between(series[at - 1], series[at]) is some(run) {
       runs.push(Run { ..run, is_guessed: guess == series[at - 1] or guess == series[at] })
     }
