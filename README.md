@@ -58,7 +58,18 @@ fields are required. Money has up to two decimal places, and hours one.
 
 A record is refused if an entry is dated outside the hire or names a machine that wasn't there, or if
 a meter runs backward, gains over 24 hours a day, or moves between an evening and the next morning
-while its machine is on site.
+while its machine is on site. It's also refused in these cases:
+- **A repair is missing.** One stay of a machine has a breakdown with no repair, and another that was
+  repaired by the day the machine left, or at any time if it's still out. A fresh breakdown is fine:
+  one dated after the other, and no earlier than its repair. So if a machine breaks, is repaired and
+  breaks again within a day, enter one breakdown.
+- **A machine comes back with a lower meter** than it last left with, even if it's swapped for itself.
+  An equal or higher meter is fine, and hours run elsewhere aren't billed. If a meter is replaced, swap
+  the machine in under a new name.
+
+Swaps have no time, which sets two limits:
+- A machine that breaks, leaves and returns within a day needs its repair entered, or it stays down.
+- A swap after that day's evening reading is back-dated, so it can change a final invoice.
 
 ## How a hire is charged
 - **Days.** Each day from delivery to collection is charged, except for rain days, free weekends, days
@@ -68,19 +79,25 @@ while its machine is on site.
   more than the charged days between them could hold, at 24 a day. The fewest free days that explain
   the hours are charged, latest first. So six hours from Friday evening to Monday morning cost one
   day, but by Monday evening they prove nothing. The hours are shared evenly among the charged days.
+- **A machine that leaves broken.** If its meter gained more than half an hour since it was last read
+  before it broke, those hours are put down to the days up to and including the breakdown, unless the
+  meter shows that they ran later. A day that cites them adds "(going by the breakdown report)", unless
+  the machine left on the day it broke. Half an hour or less may be only loading, so it stays between
+  the real readings like any other hours. If all the days there are free, the latest is charged.
 - **Double shift.** Cycles are counted from delivery, and each is cut into periods. If a period's
   hours are more than the included hours of its charged days, all those days are at the double-shift
   rate.
 - **Swaps.** The day of a swap is one day, under the replacement's name, at the same terms. Both
   machines' hours count, so the even shares are adjusted where the hours between two readings fit in
   the included hours. Then no day is taken over those, and the day that a machine left gets only what
-  its other days can't hold.
+  its other days can't hold. Sparing that day doesn't always favor the builder: a Monday swap can push
+  hours into the week before, and lift it.
 - **Final invoices.** An invoice is final once the machine is collected, or its cycle is over and the
   meter has been read since. The meters read at a swap count from the next day, or from that
   evening's reading of the replacement. An evening reading of a machine that's been down since an
   earlier day also counts from the next day. Until then it's provisional, and shouldn't be sent.
 
-NOTES.md has the questions that the spec left open.
+NOTES.md has the decisions on what the spec left open.
 
 ## The library
 Everything in src/ but main.stet is the library, and does no input or output. Build a `record.Hire`,
@@ -108,10 +125,14 @@ Proved of `billing.bill`, whenever it returns invoices:
   what its meter gained, at 24 hours each.
 - **Otherwise free days stay free.** One is charged only if it lies between two readings in a row
   whose hours the ordinary days couldn't hold. No more are charged in all than such pairs need. A
-  machine that left broken may count as read on the evening it broke, with the meter it left with
-  (see NOTES.md).
+  machine that left broken may count as read on the evening it broke, with the meter it left with,
+  but only if that's over half an hour more than the reading before.
+- **Repairs.** No stay has a missing repair, as described above.
+- **Guesses.** Each stretch of hours that's shared among the days lies between two readings in the
+  record, or else is marked as a guess. Putting that mark into words is only tested.
 - **Hours.** The hours on the invoices add up to what each machine's meter gained, from when it came
-  until it left or was last read.
+  until it left or was last read. A machine never comes in below a meter that it left with earlier, so
+  no hour is billed twice.
 - **Periods.** A period's hours, charged days, included hours and amount are what its days come to.
   It's marked and priced as double shift exactly when the hours that it shows are over those included.
   Those marked `~` are estimates.
@@ -121,7 +142,8 @@ Proved of `billing.bill`, whenever it returns invoices:
 - **Status.** An invoice is final just when "Final invoices" above says so.
 
 It's also proved that the figures given to the JSON writer list each day of an invoice once, and that
-their days add up to the subtotals and the total.
+their days add up to the subtotals and the total. The checks for a missing repair and for a returning
+machine's meter are proved to report those faults only in a record that has them.
 
 Only tested, by examples and against a slow model on generated site diaries:
 - That a final invoice isn't changed by later entries. This is tried after every day of a diary, and
@@ -131,10 +153,11 @@ Only tested, by examples and against a slow model on generated site diaries:
   about double shift starts from those shares.
 - That a builder who keeps to each day's included hours, and rests on free days, never pays double
   shift. It may not hold if a machine ran after it broke (see NOTES.md).
-- When a broken machine's hours are put down to the days before it broke, and that one day's swaps
-  are taken in the order given.
+- That over half an hour on a broken machine is put down to before it broke whenever it should be,
+  and that just those hours are cited as going by the breakdown report.
+- That one day's swaps are taken in the order given.
 - That a consistent record is accepted. The proofs say nothing of a call that fails or panics.
 - The other figures in the JSON, and all of those in the text.
 
-Reading the record, its defaults, refusing a bad one, and the wording of the invoices are tested by
-examples. Ranges of numbers are checked at run time, as the record is read.
+Reading the record, its defaults, the other refusals, and the wording of refusals and invoices are
+tested by examples. Ranges of numbers are checked at run time, as the record is read.

@@ -137,3 +137,22 @@ test "reading a broken machine doesn't make an invoice final while it may yet le
   expect weekly_statuses(Hire { ..hire, breakdowns: [broke(6, repaired: 8)] }, as_of: 8)
     == [:final, :in_progress]
 }
+
+test "sparing a Monday swap can lift the week before" {
+  var hire = Hire { ..open_hire(), readings: [evening(4, 36)] }
+  hire.terms.cycle_days = 7
+  expect totals(Hire { ..hire, collection: collected(8, 44) }, as_of: 8) == [500, 100]
+  expect totals(Hire { ..hire, swaps: [swapped(8, "A", 44, "B", 0)] }, as_of: 8) == [750, 100]
+}
+
+test "loading a broken machine counts toward double shift, like any other hours" {
+  hire = Hire {
+    ..open_hire(),
+    readings: [evening(1, 8)],
+    breakdowns: [broke(2)],
+    collection: collected(5, 16),
+  }
+
+  expect totals(Hire { ..hire, swaps: [swapped(4, "A", 8.5, "B", 0)] }, as_of: 5) == [450]
+  expect totals(Hire { ..hire, swaps: [swapped(4, "A", 8.6, "B", 0)] }, as_of: 5) == [400]
+}
