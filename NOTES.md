@@ -1,15 +1,12 @@
 # Notes
 
 ## Open questions about the spec
-- **Should the Hours column mark a guess too?** If hours are put down to the day of a breakdown alone,
-  it and the days after show no `~`, and `is_estimated` is false, as in the owner's example. Only the
-  explanation of a day that cites the hours names the breakdown report.
-- **Should loading count toward double shift?** It does, like any other hours, so the half hour can
-  raise a bill. Three days of eight hours and 0.5 h of loading are double shift, for 450. With 0.6 h,
-  the day of the breakdown is charged and brings its included hours, for 400.
+- **How should a wrong delivery date or cycle length be put right once invoices are sent?** If the
+  change moves a sent day out of its invoice's cycle, every billing run is refused, as the ticket asks.
+  The program has no document that cancels an invoice, so the yard has to settle that by hand.
 
 ## Rules that must always hold
-1. Every chargeable day appears on exactly one invoice.
+1. Every chargeable day appears on exactly one invoice. An invoice's corrections count as part of it.
 2. A swap never bills two machines for one day.
 3. A rain day or free weekend is charged if the meter proves that the machine worked, and is free
    if it doesn't. The one exception is under "Breakdown reports" below.
@@ -17,9 +14,12 @@
 5. Nobody pays the double-shift rate while they stay within the hours that they've paid for, and
    everybody who goes over does. Between readings, that's judged by each day's share of the hours.
    But a builder who keeps to each day's included hours, and rests on free days, never pays it.
-6. An invoice's total is the sum of the days that it shows.
+6. An invoice's total is the sum of the days that it shows, and so is a correction's.
 7. Once an invoice is final, nothing that happens later changes it.
 8. An invoice never passes off a guess from a breakdown report as something the meter showed.
+9. Once what's due is sent, the documents for each ended cycle add up, day by day, to what the record
+   now says it costs, however late the entries came.
+10. Nothing is sent twice: append a billing run's output, run it again, and nothing is due.
 
 ## Other rules
 The owner has decided these:
@@ -42,12 +42,24 @@ The owner has decided these:
   of the breakdown prevents that, but a morning one doesn't.
 - **A machine that breaks, leaves and returns within a day needs its repair entered.**
 - **A swap after an evening reading is back-dated,** and invoices aren't delayed for it.
+- **The Hours column needn't mark a guess.** Hours that are put down to the day of a breakdown alone
+  show no `~`, and `is_estimated` is false. Only the explanation names the breakdown report.
+- **Loading counts toward double shift,** like any other hours, so half an hour can lift a period.
 
 These follow from the program:
 - An entry is back-dated if it's dated before the day of the last bill, or on a day that an evening
   reading or the collection had already closed. A collection after the evening reading isn't. The
   library keeps no state, so such an entry can change a final invoice: the one with that date, or any
-  that shares the hours between two readings with it. The yard reissues it under the same number.
+  that shares the hours between two readings with it. If it was sent, the next billing run corrects it.
+- If a sent invoice's cycle is running again, because its collection was taken out or the cycle was
+  lengthened, its correction waits until the cycle ends.
+- A line of the sent file isn't an invoice or a correction if it's blank, has an unknown field, lists
+  no day, or charges a day less than nothing or more than any rate can be.
+- A sent line's amounts add up if its days come to their subtotals and those to its total, and each
+  `change` is `charge` less `billed`. Its customer, hours, rates and wording aren't compared with anything.
+- A sent line's days are those that it lists, in any order. Its `first`, `last` and `as_of` only have
+  to be dates, so a run may be dated before an earlier correction.
+- An unreadable file is reported before a bad record, and a bad record before a bad sent line.
 - A repair ends only its own breakdown. For a machine that's still out, one that's dated after
   `--as-of` still shows that another breakdown's repair is missing.
 - The half hour is all that the meter gained since it was last read, including any work before the
