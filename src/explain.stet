@@ -28,3 +28,15 @@ pub fn period(period: Period) -> Text {
     :double => "{days} for double shift, over the {period.included_hours} h included"
   }
 }
+
+// Explains a day that's shown apart from its period, whose figures set a charged day's rate.
+pub fn day_with_rate(period: Period, shown: Day) -> Text {
+  reason = day(shown)
+  if not shown.is_charged() { return reason }
+  match period.shift {
+    :single =>
+      "{reason}; day rate for {period.hours} h, within the {period.included_hours} h included"
+    :double =>
+      "{reason}; double shift for {period.hours} h, over the {period.included_hours} h included"
+  }
+}
