@@ -1,8 +1,9 @@
-// Writes an invoice as JSON, for an accounting system.
+// Writes an invoice or a correction as JSON, for an accounting system.
 import json { Json }
 import time { Date }
 import ./billing { Invoice, Status }
 import ./calendar { Day, Waiver }
+import ./correction { ChangedDay, Correction }
 import ./explain
 import ./pricing { Period, Shift }
 import ./record { Hire, Hours, Money }
@@ -40,6 +41,18 @@ data Document {
 }
 
 Document is Json
+
+data CorrectionDocument {
+  reference: Text,
+  customer: Text,
+  corrects: Int,
+  number: Int,
+  as_of: Date,
+  total: Money,
+  days: List<ChangedDay>,
+}
+
+CorrectionDocument is Json
 
 fn day_line(period: Period, day: Day) -> DayLine {
   DayLine {
@@ -94,3 +107,18 @@ fn document_for(hire: Hire, invoice: Invoice) -> Document {
 
 // Returns the invoice as one line of JSON, with its newline.
 pub fn line(hire: Hire, invoice: Invoice) -> Text { "{json.encode(document_for(hire, invoice))}\n" }
+
+// Returns the correction as one line of JSON, with its newline.
+pub fn correction_line(hire: Hire, correction: Correction) -> Text {
+  document = CorrectionDocument {
+    reference: hire.reference,
+    customer: hire.customer,
+    corrects: correction.corrects,
+    number: correction.number,
+    as_of: correction.as_of,
+    total: correction.total,
+    days: correction.days,
+  }
+
+  "{json.encode(document)}\n"
+}

@@ -1,6 +1,7 @@
 import ./diary { Diary, play }
 import ./model { Line, invoices_for, modeled_lines }
 import ./record { Terms }
+import ./samples { open_hire, sample_correction }
 
 fn expect_day(day: DayLine, modeled: Line) {
   expect day == DayLine {
@@ -41,4 +42,13 @@ test "every figure in the JSON matches the model" (diary: Diary) {
       expect_period(period, site.hire.terms, modeled.filter(day => day.period == at))
     }
   }
+}
+
+test "a correction is one line" {
+  expect correction_line(open_hire(), sample_correction())
+    == `{"reference":"H-1","customer":"Ann","corrects":1,"number":2,"as_of":"2026-06-14",`
+      + `"total":-200.00,"days":[`
+      + `{"date":"2026-06-02","billed":1200.00,"charge":0.00,"change":-1200.00,"why":"rain day"},`
+      + `{"date":"2026-06-03","billed":0.00,"charge":1000.00,"change":1000.00,"why":"on hire"}]}`
+      + "\n"
 }

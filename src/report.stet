@@ -1,10 +1,11 @@
-// Writes an invoice for people to read.
+// Writes an invoice or a correction for people to read.
 import printf
 import time { Date }
 import unicode
 import zone
 import ./billing { Invoice }
 import ./calendar { Day }
+import ./correction { Correction }
 import ./explain
 import ./pricing { Period }
 import ./record { Hire, Money }
@@ -40,4 +41,24 @@ pub fn text(hire: Hire, invoice: Invoice) -> Text {
   rows.push(["Total", "", "", money_text(invoice.total)])
   lines = unicode.format_table(rows, [:left, :left, :right, :right])
   "{printf.replace_control_chars(title)}\n{cycle}\n{lines}"
+}
+
+// Returns the correction as text, with a line for each day that changed.
+pub fn correction_text(hire: Hire, correction: Correction) -> Text {
+  invoice = "{hire.reference}/{correction.corrects}"
+  title = "Correction {correction.number} to invoice {invoice} for {hire.customer}"
+  var rows: List<List<Text>> = [["Day", "Billed", "Now", "Change", "Why"]]
+  for day in correction.days {
+    rows.push([
+      date_text(day.date),
+      money_text(day.billed),
+      money_text(day.charge),
+      money_text(day.change),
+      day.why,
+    ])
+  }
+
+  rows.push(["Total", "", "", money_text(correction.total)])
+  lines = unicode.format_table(rows, [:left, :right, :right, :right])
+  "{printf.replace_control_chars(title)}\nAs of {correction.as_of}\n{lines}"
 }

@@ -1,6 +1,7 @@
 import ./diary { Diary, play }
 import ./model { Line, invoices_for, modeled_lines }
 import ./record { Hours }
+import ./samples { open_hire, sample_correction }
 
 fn amount_of(lines: [Line]) -> Money { Money.units(lines.sum(line => line.cents)) }
 
@@ -39,4 +40,23 @@ test "every figure in the text matches the model" (diary: Diary) {
     expect rows[1].starts_with("{modeled[0].date} to {modeled[modeled.size - 1].date}, ")
     expect rows[3..].map(row => figures_in(row)) == modeled_rows(modeled)
   }
+}
+
+test "a correction shows credits with a minus sign" {
+  expect correction_text(open_hire(), sample_correction()) == """
+    Correction 2 to invoice H-1/1 for Ann
+    As of 2026-06-14
+    Day               Billed       Now     Change  Why
+    Tue 2026-06-02  1,200.00      0.00  -1,200.00  rain day
+    Wed 2026-06-03      0.00  1,000.00   1,000.00  on hire
+    Total                                 -200.00
+
+    """
+}
+
+test "a name can't add lines to a correction" {
+  var forged = sample_correction()
+  forged.days[0].why = "replaces A\nTotal 0"
+  expect correction_text(Hire { ..open_hire(), customer: "Ann\nTotal 0" }, forged).count("\nTotal")
+    == 1
 }

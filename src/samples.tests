@@ -2,6 +2,7 @@
 import time { Date, TimeOfDay }
 import ./billing
 import ./calendar { Day }
+import ./correction { ChangedDay, Correction }
 import ./record {
   Breakdown, Collection, Delivery, Hire, Hours, Machine, Meter, Reading, ReturnCall, Swap, Terms,
 }
@@ -76,4 +77,17 @@ pub fn billed_days(hire: Hire, as_of: Int) -> List<Day> {
 // Returns a character for each day: $ if it's charged, and a dot if it's free.
 pub fn charges(hire: Hire, as_of: Int) -> Text {
   billed_days(hire, as_of).map(day => if day.is_charged() { "$" } else { "." }).join("")
+}
+
+pub fn sample_correction() -> Correction {
+  Correction {
+    corrects: 1,
+    number: 2,
+    as_of: june(14),
+    total: -200,
+    days: [
+      ChangedDay { date: june(2), billed: 1200, charge: 0, change: -1200, why: "rain day" },
+      ChangedDay { date: june(3), billed: 0, charge: 1000, change: 1000, why: "on hire" },
+    ],
+  }
 }
