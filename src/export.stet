@@ -1,4 +1,4 @@
-// Writes an invoice or a correction as JSON, for an accounting system.
+// Writes an invoice or a correction as JSON, for an accounting system, and reads it back.
 import json { Json }
 import time { Date }
 import ./billing { Invoice, Status }
@@ -6,20 +6,20 @@ import ./calendar { Day, Waiver }
 import ./correction { ChangedDay, Correction }
 import ./explain
 import ./pricing { Period, Shift }
-import ./record { Hire, Hours, Money }
+import ./record { Hire, Hours, Money, Rate }
 
-data DayLine {
+pub data DayLine {
   date: Date,
   machine: Text,
   hours: Hours?,  // This is left out until the meter has been read.
   is_estimated: Bool,
   waiver: Waiver?,
   is_charged: Bool,
-  charge: Money,
+  charge: Rate,
   why: Text,
 }
 
-data PeriodLines {
+pub data PeriodLines {
   shift: Shift,
   rate: Money,
   hours: Hours,
@@ -29,7 +29,7 @@ data PeriodLines {
   days: List<DayLine>,
 }
 
-data Document {
+pub data Document {
   reference: Text,
   customer: Text,
   number: Int,
@@ -42,7 +42,7 @@ data Document {
 
 Document is Json
 
-data CorrectionDocument {
+pub data CorrectionDocument {
   reference: Text,
   customer: Text,
   corrects: Int,
@@ -121,4 +121,13 @@ pub fn correction_line(hire: Hire, correction: Correction) -> Text {
   }
 
   "{json.encode(document)}\n"
+}
+
+pub type Printed = invoice(Document) | correction(CorrectionDocument)
+
+// Returns none unless the line has the form that `line` or `correction_line` gives it.
+pub fn read_line(source: [u8]) -> Printed? {
+  Printed.invoice(json.decode_strict<Document>(source)) catch _ {
+    Printed.correction(json.decode_strict<CorrectionDocument>(source)) catch _ { return none }
+  }
 }
