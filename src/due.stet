@@ -1,0 +1,48 @@
+// A billing run, which works out the documents to send, given those that were sent already.
+import time { Date }
+import ./billing { Invoice }
+import ./correction { Correction }
+import ./export
+import ./ledger { Account }
+import ./pricing { Period }
+import ./record { Hire }
+
+pub type Due = invoice(Invoice) | correction(Correction)
+
+// Returns the correction that brings a sent invoice into line with its cycle's periods, if any.
+fn correction_for(corrects: Int, account: Account, periods: [Period], as_of: Date) -> Due? {
+  days = correction.changed_days(account.billed, periods)
+  if days.is_empty() { return none }
+  total = days.sum(day => day.change)
+  :correction(Correction { corrects, number: account.corrections + 1, as_of, total, days })
+}
+
+// Returns what's due for the cycle at a position. It may have an invoice, an account or both.
+fn due_for(at: Size, invoices: [Invoice], accounts: [Account], as_of: Date) -> Due? {
+  // A collection that's entered late can leave a sent invoice with no days at all.
+  invoice = invoices.get(at) else return correction_for(at + 1, accounts[at], [], as_of)
+  if invoice.status is :in_progress { return none }
+  account = accounts.get(at) else return :invoice(invoice)
+  correction_for(at + 1, account, invoice.periods, as_of)
+}
+
+// Returns the documents that are due on `as_of`, in order of invoice. `sent` has the JSON lines of
+// those that were sent. Fails as `billing.bill` does, or at the first bad line.
+pub fn documents(hire: Hire, as_of: Date, sent: [u8]) -> List<Due> {
+  invoices = billing.bill(hire, as_of)
+  accounts = ledger.read(hire, as_of, sent)
+  var due = List<Due>()
+  for at in 0..max(invoices.size, accounts.size) {
+    if due_for(at, invoices, accounts, as_of) is some(document) { due.push(document) }
+  }
+
+  due
+}
+
+// Returns the line to append to those that were sent, once this has gone out.
+pub fn Due.line(self, hire: Hire) -> Text {
+  match self {
+    :invoice(invoice) => export.line(hire, invoice)
+    :correction(correction) => export.correction_line(hire, correction)
+  }
+}
