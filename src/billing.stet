@@ -9,7 +9,7 @@ import ./usage
 
 part proofs/billing
 
-// Only a final invoice is ready to send. The others may change as the hire goes on.
+// An invoice that isn't final may change as the hire goes on.
 pub table Status   | phrase: Str {
   final            | "final"
   awaiting_reading | "provisional until the meter is next read"
@@ -81,8 +81,8 @@ pub spec fn status_due(hire: Hire, invoice: Invoice, is_read_since: Bool) -> Sta
   if is_over { :awaiting_reading } else { :in_progress }
 }
 
-// A reading may yet prove work on a free day or lift a period, so an invoice has to wait for it. If
-// it were sent sooner, that charge would never be on any invoice.
+// A reading may yet prove work on a free day or lift a period, so an invoice isn't final without
+// one. If it's sent sooner, that charge needs a correction.
 fn status_of(hire: Hire, cycle: [Day], first_unsettled: Int) -> Status {
   if hire.collection is not none { return :final }
   if cycle.size < hire.terms.cycle_days { return :in_progress }

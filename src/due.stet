@@ -6,6 +6,7 @@ import ./export
 import ./ledger { Account }
 import ./pricing { Period }
 import ./record { Hire }
+import ./report
 
 pub type Due = invoice(Invoice) | correction(Correction)
 
@@ -37,6 +38,14 @@ pub fn documents(hire: Hire, as_of: Date, sent: [u8]) -> List<Due> {
   }
 
   due
+}
+
+// Returns the document for people to read.
+pub fn Due.text(self, hire: Hire) -> Text {
+  match self {
+    :invoice(invoice) => report.text_to_send(hire, invoice)
+    :correction(correction) => report.correction_text(hire, correction)
+  }
 }
 
 // Returns the line to append to those that were sent, once this has gone out.

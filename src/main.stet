@@ -1,29 +1,57 @@
-// The command that drives the library: it reads the record of a hire, and prints its invoices.
+// The command that drives the library: it reads the record of a hire, and prints its invoices,
+// or just the documents that are due.
 import cli
 import io
 import system
 import time { Date }
-import ./billing { Invoice }
+import ./billing
+import ./due
 import ./export
-import ./record { Hire }
+import ./record
 import ./report
 
 // Prints the invoices for a hire, from its record in JSON.
 data Options {
   file: cli.File?,  // the record, or else standard input
   as_of: Date?,     // bill a machine that's still out up to this day (default: the latest entry)
-  json: Bool,       // print each invoice as a line of JSON
+  sent: cli.File?,  // print only what's due, given this file of the JSON lines already sent
+  json: Bool,       // print each document as a line of JSON
+} where sent is none or as_of is not none, "--sent needs --as-of"
+
+Options is cli.Cli {
+  file as "FILE", as_of as "--as-of DATE", sent as "--sent FILE"
 }
 
-Options is cli.Cli { file as "FILE", as_of as "--as-of DATE" }
-
-fn print_invoices(hire: Hire, invoices: [Invoice], as_json: Bool) {
+fn print_each<T>(documents: [T], as_json: Bool, line: fn(T) -> Text, text: fn(T) -> Text) {
   io.with_stdout(add => {
-    for at, invoice in invoices {
+    for at, document in documents {
       if at > 0 and not as_json { add("\n") }
-      add(if as_json { export.line(hire, invoice) } else { report.text(hire, invoice) })
+      add(if as_json { line(document) } else { text(document) })
     }
   })
+}
+
+// Prints nothing if the record or a sent line is refused.
+fn print_bill(options: Options, source: [u8], sent: List<u8>?) {
+  hire = record.read(source)
+  as_of = options.as_of else hire.latest_date()
+  if sent is some(lines) {
+    documents = due.documents(hire, as_of, lines)
+    print_each(
+      documents,
+      options.json,
+      document => document.line(hire),
+      document => document.text(hire),
+    )
+  } else {
+    invoices = billing.bill(hire, as_of)
+    print_each(
+      invoices,
+      options.json,
+      invoice => export.line(hire, invoice),
+      invoice => report.text(hire, invoice),
+    )
+  }
 }
 
 // Prints the message on standard error, with any control characters escaped, and returns the code.
@@ -37,13 +65,12 @@ fn main() -> u8 {
     return report_error(2, "{e}")
   }
 
-  hire = record.read(source) catch e { return report_error(1, "{e}") }
-  invoices = billing.bill(hire, options.as_of else hire.latest_date()) catch e {
-    return report_error(1, "{e}")
-  }
-
-  print_invoices(hire, invoices, options.json) catch e {
-    return report_error(3, "the output is incomplete: {e}")
+  sent = options.sent.map(file => io.read(file.path())) catch e { return report_error(2, "{e}") }
+  print_bill(options, source, sent) catch e {
+    return match e {
+      io.Error(lost) => report_error(3, "the output is incomplete: {lost}")
+      else => report_error(1, "{e}")
+    }
   }
 
   0

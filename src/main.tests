@@ -1,5 +1,5 @@
 // These tests run the real main on a simulated machine.
-import server/scenarios { CommandResult, run_command, start_command }
+import server/scenarios { CommandResult, read_file, run_command, start_command, write_file }
 
 const short_hire = """
   \{"reference": "H-1", "customer": "Ann",
@@ -278,5 +278,203 @@ test "more than half an hour is cited as going by the breakdown report" with sce
     expect run_command("", input: input) == CommandResult { stdout: expected }
     expect run_command("--json", input: input).stdout
       .contains(`"why":"broken down, but A ran 0.6 h that day (going by the breakdown report)"`)
+  })
+}
+
+// The same hire, with weekly cycles and free weekends.
+fn weekly_with(entries: [Str]) -> Text {
+  hire_with(entries).replace(`: 8}`, `: 8, "free_weekends": true, "cycle_days": 7}`)
+}
+
+const first_week = `"readings": [{"date": "2026-06-05", "machine": "A", "meter": 1035}]`
+
+const two_weeks = `"readings": [{"date": "2026-06-05", "machine": "A", "meter": 1035}, `
+  + `{"date": "2026-06-08", "machine": "A", "meter": 1041, "taken": "morning"}, `
+  + `{"date": "2026-06-12", "machine": "A", "meter": 1076}]`
+
+fn with_nothing_sent(scene: fn()) {
+  scenarios.run(main, autostart: false, files: [("sent.jsonl", "")], scene)
+}
+
+fn sent_lines() -> Text { read_file("sent.jsonl") else panic("the test made the file") }
+
+fn billing_run(hire: Str, as_of: Str) -> CommandResult {
+  run_command("--sent sent.jsonl --as-of {as_of}", input: hire)
+}
+
+// Appends a billing run's JSON to the sent file, as the yard does, and returns it.
+fn send(hire: Str, as_of: Str) -> Text {
+  before = sent_lines()
+  printed = run_command("--sent sent.jsonl --as-of {as_of} --json", input: hire)
+  expect printed == CommandResult { stdout: printed.stdout } and sent_lines() == before
+  write_file("sent.jsonl", before + printed.stdout)
+  expect billing_run(hire, as_of) == CommandResult {}
+  printed.stdout
+}
+
+test "an invoice that awaits a reading is sent on account, with the same JSON" with scenarios {
+  hire = weekly_with([first_week])
+  expected = """
+    Invoice H/1 for C
+    2026-06-01 to 2026-06-07, on account
+    Day             Machine  Hours  Charge  Why
+    Mon 2026-06-01  A         ~7.0  100.00  on hire
+    Tue 2026-06-02  A         ~7.0  100.00  on hire
+    Wed 2026-06-03  A         ~7.0  100.00  on hire
+    Thu 2026-06-04  A         ~7.0  100.00  on hire
+    Fri 2026-06-05  A         ~7.0  100.00  on hire
+    Sat 2026-06-06  A            ?    0.00  free weekend
+    Sun 2026-06-07  A            ?    0.00  free weekend
+      Subtotal                35.0  500.00  5 days at 100.00, within the 40.0 h included
+    Total                           500.00
+
+    """
+  with_nothing_sent(() => {
+    expect billing_run(hire, "2026-06-09") == CommandResult { stdout: expected }
+    expect send(hire, "2026-06-09") == run_command("--json --as-of 2026-06-07", input: hire).stdout
+  })
+}
+
+test "a final invoice is sent just as it's printed without --sent" with scenarios {
+  with_nothing_sent(() => {
+    expect run_command("--sent sent.jsonl --as-of 2026-07-01", input: example)
+      == CommandResult { stdout: example_invoices.utf8_lossy() }
+  })
+}
+
+test "a correction comes before the next invoice" with scenarios {
+  expected = """
+    Correction 1 to invoice H/1 for C
+    As of 2026-06-14
+    Day             Billed     Now  Change  Why
+    Sun 2026-06-07    0.00  100.00  100.00  free weekend, but A ran 6.0 h from 2026-06-06 to 2026-06-07; day rate for 41.0 h, within the 48.0 h included
+    Total                           100.00
+
+    Invoice H/2 for C
+    2026-06-08 to 2026-06-14, on account
+    Day             Machine  Hours  Charge  Why
+    Mon 2026-06-08  A         ~7.0  100.00  on hire
+    Tue 2026-06-09  A         ~7.0  100.00  on hire
+    Wed 2026-06-10  A         ~7.0  100.00  on hire
+    Thu 2026-06-11  A         ~7.0  100.00  on hire
+    Fri 2026-06-12  A         ~7.0  100.00  on hire
+    Sat 2026-06-13  A            ?    0.00  free weekend
+    Sun 2026-06-14  A            ?    0.00  free weekend
+      Subtotal                35.0  500.00  5 days at 100.00, within the 40.0 h included
+    Total                           500.00
+
+    """
+  with_nothing_sent(() => {
+    _ = send(weekly_with([first_week]), "2026-06-09")
+    expect billing_run(weekly_with([two_weeks]), "2026-06-14") == CommandResult { stdout: expected }
+  })
+}
+
+test "a reading that changes no charge needs nothing, but a late rain report does" with scenarios {
+  read_again = two_weeks.replace(
+    "]",
+    `, {"date": "2026-06-15", "machine": "A", "meter": 1076, "taken": "morning"}]`,
+  )
+  lifted = `"billed":100.00,"charge":150.00,"change":50.00`
+  figures = "double shift for 41.0 h, over the 40.0 h included"
+  days = [
+    `{"date":"2026-06-01",` + lifted + `,"why":"on hire; ` + figures + `"}`,
+    `{"date":"2026-06-02",` + lifted + `,"why":"on hire; ` + figures + `"}`,
+    `{"date":"2026-06-03","billed":100.00,"charge":0.00,"change":-100.00,"why":"rain day"}`,
+    `{"date":"2026-06-04",` + lifted + `,"why":"on hire; ` + figures + `"}`,
+    `{"date":"2026-06-05",` + lifted + `,"why":"on hire; ` + figures + `"}`,
+    `{"date":"2026-06-07",`
+      + lifted
+      + `,"why":"free weekend, but A ran 6.0 h from 2026-06-06 to 2026-06-07; `
+      + figures
+      + `"}`,
+  ]
+  expected = `{"reference":"H","customer":"C","corrects":1,"number":2,"as_of":"2026-06-16",`
+    + `"total":150.00,"days":[`
+    + days.join(",")
+    + "]}\n"
+  with_nothing_sent(() => {
+    _ = send(weekly_with([first_week]), "2026-06-09")
+    _ = send(weekly_with([two_weeks]), "2026-06-14")
+    expect billing_run(weekly_with([read_again]), "2026-06-16") == CommandResult {}
+    expect send(weekly_with([two_weeks, `"rain_days": ["2026-06-03"]`]), "2026-06-16") == expected
+  })
+}
+
+test "a collection that's entered late credits the days after it" with scenarios {
+  collected = weekly_with([`"collection": {"date": "2026-06-04", "meter": 1028}`])
+  expected = """
+    Correction 1 to invoice H/1 for C
+    As of 2026-06-15
+    Day             Billed   Now   Change  Why
+    Fri 2026-06-05  100.00  0.00  -100.00  after the collection
+    Total                         -100.00
+
+    Correction 1 to invoice H/2 for C
+    As of 2026-06-15
+    Day             Billed   Now   Change  Why
+    Mon 2026-06-08  100.00  0.00  -100.00  after the collection
+    Tue 2026-06-09  100.00  0.00  -100.00  after the collection
+    Wed 2026-06-10  100.00  0.00  -100.00  after the collection
+    Thu 2026-06-11  100.00  0.00  -100.00  after the collection
+    Fri 2026-06-12  100.00  0.00  -100.00  after the collection
+    Total                         -500.00
+
+    """
+  with_nothing_sent(() => {
+    _ = send(weekly_with([`"readings": []`]), "2026-06-14")
+    expect billing_run(collected, "2026-06-15") == CommandResult { stdout: expected }
+  })
+}
+
+test "a collection that's moved later adds days, even if the changes cancel out" with scenarios {
+  moved = weekly_with([
+    `"rain_days": ["2026-06-02"]`,
+    `"collection": {"date": "2026-06-04", "meter": 1015}`,
+  ])
+  expected = """
+    Correction 1 to invoice H/1 for C
+    As of 2026-06-05
+    Day             Billed     Now   Change  Why
+    Tue 2026-06-02  100.00    0.00  -100.00  rain day
+    Thu 2026-06-04    0.00  100.00   100.00  on hire; day rate for 15.0 h, within the 24.0 h included
+    Total                              0.00
+
+    """
+  with_nothing_sent(() => {
+    _ = send(weekly_with([`"collection": {"date": "2026-06-03", "meter": 1015}`]), "2026-06-03")
+    expect billing_run(moved, "2026-06-05") == CommandResult { stdout: expected }
+  })
+}
+
+test "a bad line in the sent file is named, and nothing is printed" with scenarios {
+  with_nothing_sent(() => {
+    invoice = send(weekly_with([first_week]), "2026-06-09")
+    delivered_later = weekly_with([first_week]).replace("2026-06-01", "2026-06-02")
+    expect billing_run(delivered_later, "2026-06-09") == CommandResult {
+      exit_code: 1,
+      stderr: "hire: line 1 of the sent file has a day outside its invoice's cycle\n",
+    }
+
+    correction = send(weekly_with([two_weeks]), "2026-06-12")
+    write_file("sent.jsonl", invoice + correction + correction)
+    expect billing_run(weekly_with([two_weeks]), "2026-06-14")
+      == CommandResult { exit_code: 1, stderr: "hire: line 3 of the sent file is out of turn\n" }
+
+    write_file("sent.jsonl", concat([invoice, [0xff]]))
+    expect billing_run(weekly_with([two_weeks]), "2026-06-14") == CommandResult {
+      exit_code: 1,
+      stderr: "hire: line 2 of the sent file isn't an invoice or a correction\n",
+    }
+  })
+}
+
+test "--sent exits with 2 without --as-of, or if its file can't be read" with scenarios {
+  with_nothing_sent(() => {
+    undated = run_command("--sent sent.jsonl", input: short_hire)
+    expect undated == CommandResult { exit_code: 2, stderr: undated.stderr }
+    expect undated.stderr.contains("--sent needs --as-of")
+    expect run_command("--sent x --as-of 2026-06-09", input: each(short_hire, "junk"))
+      == CommandResult { exit_code: 2, stderr: "hire: \"x\": no such file or folder\n" }
   })
 }

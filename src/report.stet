@@ -28,10 +28,9 @@ fn subtotal_row(period: Period) -> List<Text> {
   ["  Subtotal", "", "{period.hours}", money_text(period.amount), explain.period(period)]
 }
 
-// Returns the invoice as text, with a line for each day.
-pub fn text(hire: Hire, invoice: Invoice) -> Text {
+fn invoice_text(hire: Hire, invoice: Invoice, status: Str) -> Text {
   title = "Invoice {hire.reference}/{invoice.number} for {hire.customer}"
-  cycle = "{invoice.first} to {invoice.last}, {invoice.status.phrase}"
+  cycle = "{invoice.first} to {invoice.last}, {status}"
   var rows: List<List<Text>> = [["Day", "Machine", "Hours", "Charge", "Why"]]
   for period in invoice.periods {
     for day in period.days { rows.push(day_row(period, day)) }
@@ -41,6 +40,17 @@ pub fn text(hire: Hire, invoice: Invoice) -> Text {
   rows.push(["Total", "", "", money_text(invoice.total)])
   lines = unicode.format_table(rows, [:left, :left, :right, :right])
   "{printf.replace_control_chars(title)}\n{cycle}\n{lines}"
+}
+
+// Returns the invoice as text, with a line for each day.
+pub fn text(hire: Hire, invoice: Invoice) -> Text {
+  invoice_text(hire, invoice, invoice.status.phrase)
+}
+
+// Returns the invoice as a billing run sends it, which doesn't wait for a reading.
+pub fn text_to_send(hire: Hire, invoice: Invoice) -> Text {
+  status = if invoice.status is :awaiting_reading { "on account" } else { invoice.status.phrase }
+  invoice_text(hire, invoice, status)
 }
 
 // Returns the correction as text, with a line for each day that changed.

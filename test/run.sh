@@ -15,3 +15,14 @@ code=0
 "$PROGRAM" missing.json 2> err || code=$?
 test "$code" = 2
 grep -q 'no such file or folder' err
+
+# A billing run's output can be appended to the file that it reads, and then nothing is due.
+: > sent.jsonl
+"$PROGRAM" hire.json --sent sent.jsonl --as-of 2026-08-01 --json >> sent.jsonl
+test "$(wc -l < sent.jsonl)" -eq 2
+"$PROGRAM" hire.json --sent sent.jsonl --as-of 2026-08-01 > out
+test ! -s out
+
+code=0
+"$PROGRAM" hire.json --sent . --as-of 2026-08-01 2> err || code=$?
+test "$code" = 2
