@@ -12,3 +12,9 @@ END
 
 "$PROGRAM" hire.json | tail -n 1 > out
 grep -q '^Total  *3,652,425,000,000,000\.00$' out
+
+# Then that invoice is sent, and every day of it is credited down to the lowest rate.
+sed 's/1000000000/1/' hire.json > cheaper.json
+"$PROGRAM" hire.json --sent /dev/null --as-of 9999-12-31 --json |
+  "$PROGRAM" cheaper.json --sent /dev/stdin --as-of 9999-12-31 | tail -n 1 > out
+grep -q '^Total  *-3,652,424,996,347,575\.00$' out
