@@ -7,6 +7,16 @@ import ./record { Hire }
 // A sent invoice, with its corrections so far.
 pub data Account { billed: Billed, corrections: Int }
 
+// Returns the cents that the invoice with this number has billed for a date, which is 0 if it's
+// unsent.
+pub spec fn billed_under(accounts: [Account], number: Int, date: Date) -> Int {
+  if 1 <= number <= accounts.size {
+    correction.billed_on(accounts[number - 1].billed, date)
+  } else {
+    0
+  }
+}
+
 pub table Fault   | phrase: Str {
   not_a_document  | "isn't an invoice or a correction"
   other_reference | "has another reference"
