@@ -2,7 +2,9 @@
 import time { Date }
 import ./correction { Billed }
 import ./export { CorrectionDocument, Document, Printed }
-import ./record { Hire }
+import ./record { Hire, Rate }
+
+part proofs/ledger
 
 // A sent invoice, with its corrections so far.
 pub data Account { billed: Billed, corrections: Int }
@@ -14,6 +16,24 @@ pub spec fn billed_under(accounts: [Account], number: Int, date: Date) -> Int {
     correction.billed_on(accounts[number - 1].billed, date)
   } else {
     0
+  }
+}
+
+spec fn charged_on(invoice: Document, date: Date) -> Int {
+  invoice.periods.sum(period => period.days.sum(day => if day.date == date {
+    day.charge.units
+  } else {
+    0
+  }))
+}
+
+// Returns the cents that a sent document added to a date, as part of the invoice with this number.
+spec fn added_by(document: Printed?, number: Int, date: Date) -> Int {
+  match document {
+    some(:invoice(invoice)) if invoice.number == number => charged_on(invoice, date)
+    some(:correction(change)) if change.corrects == number =>
+      correction.change_on(change.days, date)
+    else => 0
   }
 }
 
@@ -42,9 +62,17 @@ fn is_in_cycle(hire: Hire, invoice: Int, date: Date) -> Bool {
 }
 
 fn check_dates(hire: Hire, as_of: Date, invoice: Int, dates: [Date]) {
+  claim if succeeds {
+    every date: Date { dates.count(other => other == date) <= 1 }
+  }
+
   if dates.is_empty() { fail Fault.not_a_document }
   var seen = Set<Date>()
-  for date in dates {
+  for at, date in dates {
+    invariant every day: Date {
+      dates[..at].count(other => other == day) == Int(seen.has(day))
+    }
+
     if seen.has(date) { fail Fault.repeated_day }
     if date > as_of { fail Fault.after_as_of }
     if not is_in_cycle(hire, invoice, date) { fail Fault.outside_cycle }
@@ -52,11 +80,29 @@ fn check_dates(hire: Hire, as_of: Date, invoice: Int, dates: [Date]) {
   }
 }
 
+fn charges_in(invoice: Document) -> List<(Date, Rate)> {
+  claim every date: Date {
+    result.sum(pair => if pair.0 == date { pair.1.units } else { 0 }) == charged_on(invoice, date)
+  }
+
+  invoice.periods.flat_map(period => period.days.map(day => (day.date, day.charge)))
+}
+
 fn add_invoice(edit accounts: List<Account>, hire: Hire, as_of: Date, invoice: Document) {
+  claim if succeeds {
+    every number: Int {
+      every date: Date {
+        billed_under(accounts, number, date)
+          == billed_under(old accounts, number, date)
+            + if invoice.number == number { charged_on(invoice, date) } else { 0 }
+      }
+    }
+  }
+
   if invoice.reference != hire.reference { fail Fault.other_reference }
   if invoice.status is :in_progress { fail Fault.in_progress }
   if invoice.number != accounts.size + 1 { fail Fault.out_of_turn }
-  charges = invoice.periods.flat_map(period => period.days.map(day => (day.date, day.charge)))
+  charges = charges_in(invoice)
   check_dates(hire, as_of, invoice.number, charges.map(((date, _)) => date))
 
   // The subtotals are checked first, so that their sum can't overflow.
@@ -65,31 +111,60 @@ fn add_invoice(edit accounts: List<Account>, hire: Hire, as_of: Date, invoice: D
     fail Fault.wrong_sum
   }
 
-  accounts.push(Account { billed: Map.of_pairs(charges), corrections: 0 })
+  prove every date: Date { charges.count(pair => pair.0 == date) <= 1 }
+  spec listed = charges
+  billed = Map.of_pairs(charges)
+  prove every date: Date {
+    correction.billed_on(billed, date) == charged_on(invoice, date)
+  } by {
+    only_charge(listed, date)
+  }
+
+  accounts.push(Account { billed, corrections: 0 })
 }
 
-fn add_correction(
-  edit accounts: List<Account>,
-  hire: Hire,
-  as_of: Date,
-  correction: CorrectionDocument,
-) {
-  if correction.reference != hire.reference { fail Fault.other_reference }
-  if not (1 <= correction.corrects <= accounts.size) { fail Fault.out_of_turn }
-  edit account = accounts[correction.corrects - 1]
-  if correction.number != account.corrections + 1 { fail Fault.out_of_turn }
-  check_dates(hire, as_of, correction.corrects, correction.days.map(day => day.date))
-  for day in correction.days {
+fn add_correction(edit accounts: List<Account>, hire: Hire, as_of: Date, sent: CorrectionDocument) {
+  claim if succeeds {
+    every number: Int {
+      every date: Date {
+        billed_under(accounts, number, date)
+          == billed_under(old accounts, number, date)
+            + if sent.corrects == number { correction.change_on(sent.days, date) } else { 0 }
+      }
+    }
+  }
+
+  if sent.reference != hire.reference { fail Fault.other_reference }
+  if not (1 <= sent.corrects <= accounts.size) { fail Fault.out_of_turn }
+  edit account = accounts[sent.corrects - 1]
+  if sent.number != account.corrections + 1 { fail Fault.out_of_turn }
+  check_dates(hire, as_of, sent.corrects, sent.days.map(day => day.date))
+  spec before = account.billed
+  for at, day in sent.days {
+    invariant every date: Date {
+      correction.billed_on(account.billed, date)
+        == correction.billed_on(before, date) + correction.change_on(sent.days[..at], date)
+    }
+
     if day.change != day.charge - day.billed { fail Fault.wrong_sum }
     if day.billed != (account.billed.get(day.date) else 0) { fail Fault.wrong_billed }
     account.billed[day.date] = day.charge
   }
 
-  if correction.total != correction.days.sum(day => day.change) { fail Fault.wrong_sum }
+  if sent.total != sent.days.sum(day => day.change) { fail Fault.wrong_sum }
   account.corrections += 1
 }
 
 fn add(edit accounts: List<Account>, hire: Hire, as_of: Date, document: Printed) {
+  claim if succeeds {
+    every number: Int {
+      every date: Date {
+        billed_under(accounts, number, date)
+          == billed_under(old accounts, number, date) + added_by(document, number, date)
+      }
+    }
+  }
+
   match document {
     :invoice(invoice) => add_invoice(edit accounts, hire, as_of, invoice)
     :correction(correction) => add_correction(edit accounts, hire, as_of, correction)
@@ -98,8 +173,26 @@ fn add(edit accounts: List<Account>, hire: Hire, as_of: Date, document: Printed)
 
 // Returns an account for each invoice in `sent`, in order. Fails at the first bad line.
 pub fn read(hire: Hire, as_of: Date, sent: [u8]) -> List<Account> {
+  // What was billed for a day is what its invoice charged, plus each correction's change.
+  claim if succeeds {
+    every invoice: Int {
+      every date: Date {
+        billed_under(result, invoice, date)
+          == sent.lines().sum(line => added_by(export.read_line(line), invoice, date))
+      }
+    }
+  }
+
   var accounts = List<Account>()
-  for at, line in sent.lines() {
+  lines = sent.lines()
+  for at, line in lines {
+    invariant every invoice: Int {
+      every date: Date {
+        billed_under(accounts, invoice, date)
+          == lines[..at].sum(done => added_by(export.read_line(done), invoice, date))
+      }
+    }
+
     number = at + 1
     document = export.read_line(line) else fail BadLine { number, fault: :not_a_document }
     add(edit accounts, hire, as_of, document) catch fault { fail BadLine { number, fault } }
