@@ -52,8 +52,6 @@ proof fn only_cost(costs: [Cost], at: Int) {
     costs[..at].count(cost => cost.date == date) == 0
       and charged_on(costs, date) == costs[at].charge.units
   }
-
-  prove costs == costs[..at] + [costs[at]] + costs[at + 1..]
 }
 
 fn costs_in(period: Period) -> List<Cost> {

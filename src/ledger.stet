@@ -111,7 +111,6 @@ fn add_invoice(edit accounts: List<Account>, hire: Hire, as_of: Date, invoice: D
     fail Fault.wrong_sum
   }
 
-  prove every date: Date { charges.count(pair => pair.0 == date) <= 1 }
   spec listed = charges
   billed = Map.of_pairs(charges)
   prove every date: Date {

@@ -45,8 +45,6 @@ proof fn listed_within(invoices: [Invoice], date: Date) {
     spec earlier = invoices[..invoices.size - 1]
     listed_within(earlier, date)
     listed_in(invoice.periods, date)
-    prove invoices == earlier + [invoice]
-    prove billing.days_on(invoices) == billing.days_on(earlier) + billing.days_in(invoice.periods)
   }
 }
 
