@@ -2,7 +2,8 @@
 
 A library, and a small command, that bill rented machinery by days on hire and engine hours. They
 allow for rain days, free weekends, breakdowns and replacement machines, and produce an invoice for
-each billing cycle that explains every day.
+each billing cycle that explains every day. A billing run corrects the invoices that were sent when
+entries come late.
 
 ## Running it
 
@@ -37,8 +38,49 @@ The first invoice of that example is:
 yet. `--json` prints each invoice as one line of JSON. With no file, the record is read from standard
 input. A machine that's still out is billed up to `--as-of DATE`, or else the record's latest date.
 
-The exit code is 1 if the record is invalid or contradicts itself, 2 for a bad command line or an
-unreadable file, and 3 if the output couldn't be written.
+The exit code is 1 if the record is invalid or contradicts itself or a sent line is refused, 2 for a
+bad command line or an unreadable file, and 3 if the output couldn't be written.
+
+## Billing runs
+`--sent FILE` names the documents already sent for this hire, and prints only what's due. It needs
+`--as-of`. The program only reads the file, so start with an empty one and append each run's JSON:
+
+    cp examples/excavator.json hire.json
+    touch sent.jsonl
+    tmp/main hire.json --sent sent.jsonl --as-of 2026-06-18
+    tmp/main hire.json --sent sent.jsonl --as-of 2026-06-18 --json >> sent.jsonl
+
+That prints both invoices, and then records them as sent. Run it again, and it prints nothing. If rain
+is then reported for June 11, a run with `--as-of 2026-06-22` prints:
+
+    Correction 1 to invoice H-1042/1 for Okafor Groundworks
+    As of 2026-06-22
+    Day             Billed   Now   Change  Why
+    Thu 2026-06-11  270.00  0.00  -270.00  rain day
+    Total                         -270.00
+
+In JSON, that's one line with `reference`, `customer`, `corrects`, `number`, `as_of`, `total` and
+`days`, each with `date`, `billed`, `charge`, `change` and `why`.
+
+- **Invoices.** An unsent invoice is due once its cycle ends, or the machine is collected. If it awaits
+  a reading, its text is headed "on account". Nothing is due for a cycle that's still running.
+- **Corrections.** A sent invoice is never printed again. If any day of its cycle no longer costs what
+  was billed, counting earlier corrections, one correction lists just those days, even if they cancel
+  out. A charged day gives its period's hours and rate. A change of hours, wording or status alone
+  needs no correction, but changed rates correct every sent invoice.
+- **Collections.** Days that were billed beyond a late collection are credited. If it's moved later,
+  the new days of a sent invoice's cycle go on its correction.
+
+The run is refused, naming the first bad line, if a line:
+- isn't an invoice or a correction, has another reference, or is an invoice that's `in_progress`;
+- is out of turn: invoices run from 1, as do each one's corrections, which come after it;
+- lists a day twice, or has amounts that don't add up, or a `billed` that isn't what the earlier lines
+  left;
+- has a day after `--as-of`, or outside its invoice's cycle under the present delivery date and terms.
+
+That last rule is a limit: **a correction can't move a day to another invoice.** If the delivery date
+or `cycle_days` changes so that a sent day leaves its invoice's cycle, every run is refused until the
+change is undone.
 
 ## The record of a hire
 [examples/excavator.json](examples/excavator.json) shows every kind of entry. Only the first four
@@ -95,7 +137,8 @@ Swaps have no time, which sets two limits:
 - **Final invoices.** An invoice is final once the machine is collected, or its cycle is over and the
   meter has been read since. The meters read at a swap count from the next day, or from that
   evening's reading of the replacement. An evening reading of a machine that's been down since an
-  earlier day also counts from the next day. Until then it's provisional, and shouldn't be sent.
+  earlier day also counts from the next day. Until then it's provisional, and a billing run sends it
+  on account if its cycle is over.
 
 NOTES.md has the decisions on what the spec left open.
 
@@ -112,6 +155,19 @@ fn amount_to_invoice(source: [u8]) -> Money {
   hire = record.read(source)
   invoices = billing.bill(hire, hire.latest_date())
   invoices.filter(invoice => invoice.status is :final).sum(invoice => invoice.total)
+}
+```
+
+For a billing run, pass the sent lines to `due.documents`. Each document that it returns is an invoice
+or a correction, and has a `text` and a JSON `line`.
+
+```stet
+import time { Date }
+import ./due
+import ./record { Hire }
+
+fn lines_to_append(hire: Hire, as_of: Date, sent: [u8]) -> Text {
+  due.documents(hire, as_of, sent).map(document => document.line(hire)).join("")
 }
 ```
 
@@ -145,6 +201,15 @@ It's also proved that the figures given to the JSON writer list each day of an i
 their days add up to the subtotals and the total. The checks for a missing repair and for a returning
 machine's meter are proved to report those faults only in a record that has them.
 
+Proved of `due.documents`, whenever it returns:
+- **The books balance.** Every ended cycle's invoice was sent or is due. For each of its days, what the
+  sent lines charged and changed, plus what's due, is what `billing.bill` now charges. That's nothing
+  for a day after the collection.
+- **Nothing is repeated.** An invoice that's due is an unsent one, just as `billing.bill` gives it. A
+  correction is to a sent invoice, and lists at least one day. Each day that it lists has changed, and
+  shows what was billed, what it costs and the difference, and those differences make its total.
+- **Order.** There's at most one document for each invoice, in order, and none for a running cycle.
+
 Only tested, by examples and against a slow model on generated site diaries:
 - That a final invoice isn't changed by later entries. This is tried after every day of a diary, and
   after every entry of a generated record. It doesn't hold for a back-dated entry (see NOTES.md).
@@ -158,6 +223,10 @@ Only tested, by examples and against a slow model on generated site diaries:
 - That one day's swaps are taken in the order given.
 - That a consistent record is accepted. The proofs say nothing of a call that fails or panics.
 - The other figures in the JSON, and all of those in the text.
+- That a billing run's JSON is accepted and read back as it was meant, so that nothing is due once it's
+  appended, and that corrections are numbered in turn. This is tried while a diary grows, its past is
+  rewritten, its collection moves and its rates change.
 
-Reading the record, its defaults, the other refusals, and the wording of refusals and invoices are
-tested by examples. Ranges of numbers are checked at run time, as the record is read.
+Reading the record, its defaults, the other refusals, including those of sent lines, and the wording
+of refusals, invoices and corrections are tested by examples. Ranges of numbers are checked at run
+time, as the record is read.
