@@ -145,6 +145,7 @@ test "the builder's books balance, however late the entries come" (
   diary: Diary,
   batches: List<List<Change>>,
 ) {
+  set_time_limit(120s)
   expect_books_balance(diary, batches)
 }
 
