@@ -1,9 +1,14 @@
 # Notes
 
 ## Open questions about the spec
-- **How should a wrong delivery date or cycle length be put right once invoices are sent?** If the
-  change moves a sent day out of its invoice's cycle, every billing run is refused, as the ticket asks.
-  The program has no document that cancels an invoice, so the yard has to settle that by hand.
+- **May borrowing keep an invoice provisional for one more period?** A cycle's last period can borrow
+  from the next cycle's first, which would change a final invoice, against rule 7. So that invoice stays
+  `awaiting_reading` until the next period is over and read, and a billing run sends it on account. The
+  other way to keep the rule is never to borrow from a later invoice, but then a weekly invoice for 41
+  hours would be double shift, however light the next week was.
+- **Should a period lend before it's over and read?** It does, going by its days so far, and an unread
+  day has no hours. So an invoice that's sent at double shift can be credited on the next day, and
+  charged again once the meter shows that the hours weren't spare.
 
 ## Rules that must always hold
 1. Every chargeable day appears on exactly one invoice. An invoice's corrections count as part of it.
@@ -14,18 +19,22 @@
 5. Nobody pays the double-shift rate while they stay within the hours that they've paid for, and
    everybody who goes over does. Between readings, that's judged by each day's share of the hours.
    But a builder who keeps to each day's included hours, and rests on free days, never pays it.
+   Borrowed hours count as paid for.
 6. An invoice's total is the sum of the days that it shows, and so is a correction's.
 7. Once an invoice is final, nothing that happens later changes it.
 8. An invoice never passes off a guess from a breakdown report as something the meter showed.
 9. Once what's due is sent, the documents for each ended cycle add up, day by day, to what the record
    now says it costs, however late the entries came.
 10. Nothing is sent twice: append a billing run's output, run it again, and nothing is due.
+11. No spare hour is lent twice.
+12. Borrowing never makes a day cost more, or changes which days are charged or the hours on them.
+13. Without `borrow_hours`, nothing is borrowed, and no invoice waits for the next period.
 
 ## Other rules
 The owner has decided these:
-- **Estimates decide double shift, with no margin.** A tenth of an hour over lifts the whole period.
-  When two readings span the end of a period, a heavy week can lift the light one beside it, or hide in
-  it. A reading at the end of each period prevents that.
+- **Estimates decide double shift, with no margin.** A tenth of an hour over lifts the whole period,
+  unless it's borrowed. When two readings span the end of a period, a heavy week can lift the light one
+  beside it, or hide in it. A reading at the end of each period prevents that.
 - **A free day has no included hours,** so an allowance can raise a bill. Forty hours in a week with a
   rain day are double shift.
 - **Any meter movement is work,** even a tenth of an hour for a test run or loading.
@@ -45,12 +54,18 @@ The owner has decided these:
 - **The Hours column needn't mark a guess.** Hours that are put down to the day of a breakdown alone
   show no `~`, and `is_estimated` is false. Only the explanation names the breakdown report.
 - **Loading counts toward double shift,** like any other hours, so half an hour can lift a period.
+- **No document cancels an invoice.** If a sent one has the wrong delivery date or cycle length, the
+  yard cancels it by hand, and bills afresh under a new reference.
 
 These follow from the program:
 - An entry is back-dated if it's dated before the day of the last bill, or on a day that an evening
   reading or the collection had already closed. A collection after the evening reading isn't. The
   library keeps no state, so such an entry can change a final invoice: the one with that date, or any
-  that shares the hours between two readings with it. If it was sent, the next billing run corrects it.
+  that shares the hours between two readings with it, or whose borrowing that upsets. If it was sent,
+  the next billing run corrects it.
+- An invoice that waits for the next period does so even if it's over by more than that could ever
+  lend. Its heading is still "provisional until the meter is next read", though only a reading from the
+  end of that period or later will do.
 - If a sent invoice's cycle is running again, because its collection was taken out or the cycle was
   lengthened, its correction waits until the cycle ends.
 - A line of the sent file isn't an invoice or a correction if it's blank, has an unknown field, lists
