@@ -1,10 +1,11 @@
 // The library's entry point, which turns the record of a hire into invoices. It uses no ports.
 import time { Date }
+import ./borrowing { Loan }
 import ./calendar { Day }
 import ./machines
 import ./meter
 import ./pricing { Period }
-import ./record { Hire, Money, Reading, Terms }
+import ./record { DayCount, Hire, Hours, Money, Reading, Terms }
 import ./usage
 
 part proofs/billing
@@ -74,7 +75,16 @@ pub spec fn is_paid_for(days: [Day], before: Reading, after: Reading) -> Bool {
     <= 240 * charged_between(days, meter.day_after(before), meter.day_after(after))
 }
 
-// Says when an invoice is final, given whether the meter has been read since its last day.
+// Returns the number of the last day that an invoice depends on. That's its own last day, unless
+// its last period needs hours that the one before didn't lend it. Then it's the next period's.
+pub spec fn last_day_needed(terms: Terms, invoice: Invoice) -> Int {
+  is_short = invoice.periods.last() is some(period)
+    and period.hours.units > period.included_hours.units + period.loan.from_before.units
+  next_period = min(terms.period_days else terms.cycle_days, terms.cycle_days)
+  invoice.last.day_number() + if terms.borrow_hours and is_short { next_period } else { 0 }
+}
+
+// Says when an invoice is final, given whether the meter has been read since the last day it needs.
 pub spec fn status_due(hire: Hire, invoice: Invoice, is_read_since: Bool) -> Status {
   is_over = days_in(invoice.periods).size >= hire.terms.cycle_days
   if hire.collection is not none or (is_over and is_read_since) { return :final }
@@ -82,21 +92,46 @@ pub spec fn status_due(hire: Hire, invoice: Invoice, is_read_since: Bool) -> Sta
 }
 
 // A reading may yet prove work on a free day or lift a period, so an invoice isn't final without
-// one. If it's sent sooner, that charge needs a correction.
-fn status_of(hire: Hire, cycle: [Day], first_unsettled: Int) -> Status {
+// one. Nor is it while the next period's hours could change what its `closing` period borrows. If
+// it's sent sooner, that charge needs a correction.
+fn status_of(hire: Hire, cycle: [Day], closing: Period, first_unsettled: Int) -> Status {
   if hire.collection is not none { return :final }
   if cycle.size < hire.terms.cycle_days { return :in_progress }
-  if cycle[cycle.size - 1].date.day_number() < first_unsettled { :final } else { :awaiting_reading }
+  looks_ahead =
+    hire.terms.borrow_hours and (closing.shift is :double or closing.loan.from_after > 0)
+  days_ahead = if looks_ahead { min(period_days_in(hire.terms), cycle.size) } else { 0 }
+  last_needed = cycle[cycle.size - 1].date.day_number() + days_ahead
+  if last_needed < first_unsettled { :final } else { :awaiting_reading }
 }
 
-fn invoice_for(hire: Hire, number: Int, cycle: [Day], first_unsettled: Int) -> Invoice {
+fn period_days_in(terms: Terms) -> DayCount { terms.period_days else terms.cycle_days }
+
+fn balances_in(terms: Terms, cycle: [Day]) -> List<Hours> {
+  cycle.chunks(period_days_in(terms)).map(days => pricing.balance_of(terms, days))
+}
+
+// Returns a loan for each period of the hire, since a neighbor may be on another invoice.
+fn loans_for(terms: Terms, days: [Day]) -> List<Loan> {
+  balances = days.chunks(terms.cycle_days).list().flat_map(cycle => balances_in(terms, cycle))
+  if terms.borrow_hours { borrowing.loans(balances) } else { List.filled(balances.size, Loan {}) }
+}
+
+// `loans` begins with that of the cycle's first period.
+fn invoice_for(
+  hire: Hire,
+  number: Int,
+  cycle: [Day],
+  loans: [Loan],
+  first_unsettled: Int,
+) -> Invoice {
   claim days_in(result.periods) == cycle and adds_up(hire.terms, result) and result.number == number
   claim is_laid_out(hire.terms, result)
-  claim result.status == status_due(hire, result, result.last.day_number() < first_unsettled)
+  claim result.status
+    == status_due(hire, result, last_day_needed(hire.terms, result) < first_unsettled)
 
-  period_days = hire.terms.period_days else hire.terms.cycle_days
-  periods = cycle.chunks(period_days).map(days => pricing.price(hire.terms, days))
-  spec pieces = cycle.chunks(period_days).remaining()
+  period_days = period_days_in(hire.terms)
+  pieces = cycle.chunks(period_days).list()
+  periods = List.filled_by(pieces.size, at => pricing.price(hire.terms, pieces[at], loans[at]))
   proof flat_map_same(periods, period => period.days, pieces, piece => piece)
   proof chunks_are_full(cycle, period_days)
   total = periods.sum(period => period.amount)
@@ -104,7 +139,7 @@ fn invoice_for(hire: Hire, number: Int, cycle: [Day], first_unsettled: Int) -> I
     number,
     first: cycle[0].date,
     last: cycle[cycle.size - 1].date,
-    status: status_of(hire, cycle, first_unsettled),
+    status: status_of(hire, cycle, periods[periods.size - 1], first_unsettled),
     periods,
     total,
   }
@@ -115,10 +150,12 @@ fn invoices_for(hire: Hire, days: [Day], first_unsettled: Int) -> List<Invoice> 
   claim every invoice in result { adds_up(hire.terms, invoice) }
   claim follow_cycles(hire.terms, result)
   claim every invoice in result {
-    invoice.status == status_due(hire, invoice, invoice.last.day_number() < first_unsettled)
+    invoice.status
+      == status_due(hire, invoice, last_day_needed(hire.terms, invoice) < first_unsettled)
   }
 
-  var invoices = List<Invoice>()
+  loans = loans_for(hire.terms, days)
+  var invoices = List<Invoice>(), periods_done = 0
   for cycle in days.chunks(hire.terms.cycle_days) {
     invariant days_on(invoices) + _rest.remaining().flat_map(part => part) == days
 
@@ -126,7 +163,9 @@ fn invoices_for(hire: Hire, days: [Day], first_unsettled: Int) -> List<Invoice> 
     invariant _rest.remaining().size == 0
       or every invoice in invoices { days_in(invoice.periods).size == hire.terms.cycle_days }
 
-    invoices.push(invoice_for(hire, invoices.size + 1, cycle, first_unsettled))
+    invoice = invoice_for(hire, invoices.size + 1, cycle, loans[periods_done..], first_unsettled)
+    periods_done += invoice.periods.size
+    invoices.push(invoice)
   }
 
   invoices
@@ -215,14 +254,14 @@ pub fn bill(hire: Hire, as_of: Date) -> List<Invoice> {
   }
 
   // An invoice is final just when the hire is over, or its cycle is and the meter has been read
-  // since.
+  // since. If it may borrow from the next period, that has to be over and read too.
   claim if succeeds {
     stints = machines.stints_of(hire, hire.last_day(as_of))
     every invoice in result {
       invoice.status == status_due(
         hire,
         invoice,
-        meter.is_settled(invoice.last.day_number(), stints, hire.readings),
+        meter.is_settled(last_day_needed(hire.terms, invoice), stints, hire.readings),
       )
     }
   }

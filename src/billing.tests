@@ -156,3 +156,42 @@ test "loading a broken machine counts toward double shift, like any other hours"
   expect totals(Hire { ..hire, swaps: [swapped(4, "A", 8.5, "B", 0)] }, as_of: 5) == [450]
   expect totals(Hire { ..hire, swaps: [swapped(4, "A", 8.6, "B", 0)] }, as_of: 5) == [400]
 }
+
+fn borrowing_hire(take readings: List<Reading>, cycle_days: Int, period_days: Int? = none) -> Hire {
+  var hire = Hire { ..open_hire(), readings }
+  hire.terms = Terms { ..hire.terms, borrow_hours: true, cycle_days, period_days }
+  hire
+}
+
+fn first_invoice(hire: Hire, as_of: Int) -> (Money, Status) {
+  invoice = bill(hire, june(as_of))[0]
+  (invoice.total, invoice.status)
+}
+
+test "an invoice that needs the next period's hours waits until that's over and read" {
+  hire =
+    borrowing_hire([evening(7, 41)], cycle_days: 7, period_days: each(none, 7, Int.max_value()))
+  expect first_invoice(hire, as_of: 7) == (750, :awaiting_reading)
+  expect first_invoice(hire, as_of: 8) == (500, :awaiting_reading)
+  expect first_invoice(hire, as_of: 30) == (500, :awaiting_reading)
+
+  read_on = [evening(7, 41), evening(13, 76)]
+  expect first_invoice(Hire { ..hire, readings: read_on }, as_of: 14) == (500, :awaiting_reading)
+  expect first_invoice(Hire { ..hire, readings: read_on + [evening(14, 76)] }, as_of: 14)
+    == (500, :final)
+  expect first_invoice(Hire { ..hire, readings: [evening(7, 41), evening(14, 80.1)] }, as_of: 14)
+    == (750, :final)
+  expect first_invoice(Hire { ..hire, collection: collected(8, 48) }, as_of: 8) == (500, :final)
+}
+
+test "it waits for that period, and not for the rest of its cycle" {
+  readings = [evening(7, 40), evening(14, 81), evening(21, 116)]
+  expect first_invoice(borrowing_hire(readings, cycle_days: 14, period_days: 7), as_of: 21)
+    == (1000, :final)
+}
+
+test "it doesn't wait if its last period is within its hours, or the one before covers it" {
+  readings = [evening(7, each(39, 40, 41)), evening(14, 80)]
+  expect first_invoice(borrowing_hire(readings, cycle_days: 14, period_days: 7), as_of: 14)
+    == (1000, :final)
+}

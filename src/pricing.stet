@@ -1,4 +1,5 @@
 // Prices a period, which is a stretch of days whose hours are judged together.
+import ./borrowing { Loan }
 import ./calendar { Day }
 import ./record { Hours, Money, Rate, Terms }
 
@@ -8,29 +9,36 @@ pub data Period {
   days: List<Day>,
   charged_days: Int,
   hours: Hours,
-  included_hours: Hours,
+  included_hours: Hours,  // These are its own, whatever it borrows or lends.
+  loan: Loan,
   shift: Shift,
   rate: Rate,
   amount: Money,
 }
 
-// The double-shift rate is paid exactly when the hours are more than those paid for, and each of
-// the period's figures is what its days come to.
+// The double-shift rate is paid exactly when the hours are more than those paid for, which include
+// any that it borrowed, and each of the period's other figures is what its days come to.
 pub spec fn is_priced_fairly(terms: Terms, period: Period) -> Bool {
   hours = period.days.sum(day => day.hours.units)
   charged_days = period.days.count(day => day.is_charged())
-  paid_for = terms.included_hours.units * charged_days
+  included = terms.included_hours.units * charged_days
+  paid_for = included + period.loan.from_before.units + period.loan.from_after.units
   period.charged_days == charged_days
     and period.hours.units == hours
-    and period.included_hours.units == paid_for
+    and period.included_hours.units == included
     and (period.shift is :double) == (hours > paid_for)
     and period.rate == (if hours > paid_for { terms.double_shift_rate } else { terms.day_rate })
     and period.amount.units == period.days.sum(day => period.charge_for(day).units)
 }
 
+// Returns the hours that a period's days have spare, which is negative if they're over.
+pub fn balance_of(terms: Terms, days: [Day]) -> Hours {
+  terms.included_hours * days.count(day => day.is_charged()) - days.sum(day => day.hours)
+}
+
 // Each charged day brings its included hours, and a light day makes up for a heavy one.
-pub fn price(terms: Terms, days: [Day]) -> Period {
-  claim result.days == days and is_priced_fairly(terms, result)
+pub fn price(terms: Terms, days: [Day], loan: Loan) -> Period {
+  claim result.days == days and result.loan == loan and is_priced_fairly(terms, result)
 
   // Whatever happened, the builder pays for no more than one machine a day, and is never paid.
   claim 0 <= result.amount.units <= terms.double_shift_rate.units * days.size
@@ -38,7 +46,7 @@ pub fn price(terms: Terms, days: [Day]) -> Period {
   charged_days = days.count(day => day.is_charged())
   hours = days.sum(day => day.hours)
   included_hours = terms.included_hours * charged_days
-  shift: Shift = if hours > included_hours { :double } else { :single }
+  shift: Shift = if hours > included_hours + loan.hours() { :double } else { :single }
   rate = match shift {
     :single => terms.day_rate
     :double => terms.double_shift_rate
@@ -50,6 +58,7 @@ pub fn price(terms: Terms, days: [Day]) -> Period {
     charged_days,
     hours,
     included_hours,
+    loan,
     shift,
     rate,
     amount: rate * charged_days,

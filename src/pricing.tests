@@ -60,3 +60,16 @@ test "a swap doesn't lift a builder who works seven hours every day" {
   swaps = [swapped(each(5, 8), "A", 35, "B", 0)]
   expect amounts(Hire { ..weekly([evening(14, 35, "B")]), swaps }, as_of: 14) == [500, 500]
 }
+
+test "with borrow_hours, a light week covers a heavy one, on the same invoice or another" {
+  var hire = weekly([evening(7, each(35, 45)), evening(14, 80)])
+  hire.terms.borrow_hours = true
+  hire.terms.cycle_days = each(7, 28)
+  expect amounts(hire, as_of: 14) == [500, 500]
+}
+
+test "a free day has no hours to lend" {
+  var hire = Hire { ..weekly([evening(7, 41), evening(14, 73)]), rain_days: [june(9)] }
+  hire.terms.borrow_hours = true
+  expect amounts(hire, as_of: 14) == [750, 400]
+}

@@ -21,6 +21,7 @@ pub data Terms {
   cycle_days: DayCount = 28,      // Billing cycles are counted from the day of delivery.
   period_days: DayCount? = none,  // How often use is judged within a cycle. By default, once.
   free_weekends: Bool = false,
+  borrow_hours: Bool = false,  // A heavy period may use the spare hours of those beside it.
 
   // A return call at or before this time makes its own day free.
   return_cutoff: TimeOfDay = TimeOfDay { hour: 9, minute: 0, second: 0, ms: 0 },

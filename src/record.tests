@@ -14,6 +14,7 @@ test "a record needs only its terms and a delivery" {
     cycle_days: 28,
     period_days: none,
     free_weekends: false,
+    borrow_hours: false,
     return_cutoff: time_of("09:00"),
   }
 
