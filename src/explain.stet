@@ -21,11 +21,20 @@ pub fn day(day: Day) -> Text {
   if day.replaced is some(machine) { "{reason}; replaces {machine}" } else { reason }
 }
 
+fn hours_paid_for(period: Period) -> Text {
+  included = "the {period.included_hours} h included"
+  if period.borrowed_hours() is some(hours) {
+    "{included} and {hours} h borrowed"
+  } else {
+    included
+  }
+}
+
 pub fn period(period: Period) -> Text {
   days = "{period.charged_days.with_noun("day", "days")} at {period.rate.text().with_commas()}"
   match period.shift {
-    :single => "{days}, within the {period.included_hours} h included"
-    :double => "{days} for double shift, over the {period.included_hours} h included"
+    :single => "{days}, within {hours_paid_for(period)}"
+    :double => "{days} for double shift, over {hours_paid_for(period)}"
   }
 }
 
@@ -34,9 +43,7 @@ pub fn day_with_rate(period: Period, shown: Day) -> Text {
   reason = day(shown)
   if not shown.is_charged() { return reason }
   match period.shift {
-    :single =>
-      "{reason}; day rate for {period.hours} h, within the {period.included_hours} h included"
-    :double =>
-      "{reason}; double shift for {period.hours} h, over the {period.included_hours} h included"
+    :single => "{reason}; day rate for {period.hours} h, within {hours_paid_for(period)}"
+    :double => "{reason}; double shift for {period.hours} h, over {hours_paid_for(period)}"
   }
 }

@@ -24,6 +24,7 @@ pub data PeriodLines {
   rate: Money,
   hours: Hours,
   included_hours: Hours,
+  borrowed_hours: Hours?,  // This is left out unless the period borrowed.
   amount: Money,
   why: Text,
   days: List<DayLine>,
@@ -73,6 +74,7 @@ fn period_lines(period: Period) -> PeriodLines {
     rate: period.rate,
     hours: period.hours,
     included_hours: period.included_hours,
+    borrowed_hours: period.borrowed_hours(),
     amount: period.amount,
     why: explain.period(period),
     days: period.days.map(day => day_line(period, day)),

@@ -478,3 +478,202 @@ test "--sent exits with 2 without --as-of, or if its file can't be read" with sc
       == CommandResult { exit_code: 2, stderr: "hire: \"x\": no such file or folder\n" }
   })
 }
+
+// Returns a finished hire with borrow_hours. A reading or the collection is a day of June and a
+// meter.
+fn borrowing_with(terms: Str, readings: [(Int, Str)], collection: (Int, Str)) -> Text {
+  listed = readings.map(((day, meter)) => {
+    `{"date": "2026-06-` + day.zero_pad(2) + `", "machine": "A", "meter": ` + meter + "}"
+  })
+
+  hire_with([
+    `"readings": [` + listed.join(", ") + "]",
+    `"collection": {"date": "2026-06-`
+      + collection.0.zero_pad(2)
+      + `", "meter": `
+      + collection.1
+      + "}",
+  ]).replace(`: 8}`, `: 8, "borrow_hours": true, ` + terms + "}")
+}
+
+fn heavy_then_light() -> Text {
+  borrowing_with(`"free_weekends": true, "period_days": 7`, [(5, "1041")], (12, "1076"))
+}
+
+fn light_then_heavy() -> Text {
+  borrowing_with(`"cycle_days": 2`, [(2, "1012")], (4, "1031"))
+}
+
+fn without_borrowing(hire: Str) -> Text {
+  hire.replace(`"borrow_hours": true`, `"borrow_hours": false`)
+}
+
+test "a light week covers a heavy one" with scenarios {
+  expected = """
+    Invoice H/1 for C
+    2026-06-01 to 2026-06-12, final
+    Day             Machine  Hours    Charge  Why
+    Mon 2026-06-01  A         ~8.2    100.00  on hire
+    Tue 2026-06-02  A         ~8.2    100.00  on hire
+    Wed 2026-06-03  A         ~8.2    100.00  on hire
+    Thu 2026-06-04  A         ~8.2    100.00  on hire
+    Fri 2026-06-05  A         ~8.2    100.00  on hire
+    Sat 2026-06-06  A         ~0.0      0.00  free weekend
+    Sun 2026-06-07  A         ~0.0      0.00  free weekend
+      Subtotal                41.0    500.00  5 days at 100.00, within the 40.0 h included and 1.0 h borrowed
+    Mon 2026-06-08  A         ~7.0    100.00  on hire
+    Tue 2026-06-09  A         ~7.0    100.00  on hire
+    Wed 2026-06-10  A         ~7.0    100.00  on hire
+    Thu 2026-06-11  A         ~7.0    100.00  on hire
+    Fri 2026-06-12  A         ~7.0    100.00  on hire
+      Subtotal                35.0    500.00  5 days at 100.00, within the 40.0 h included
+    Total                           1,000.00
+
+    """
+  with_tool(() => {
+    expect run_command("", input: heavy_then_light()) == CommandResult { stdout: expected }
+  })
+}
+
+test "a period lends to both neighbors, but not a tenth more than it has spare" with scenarios {
+  readings: List<(Int, Str)> = [(2, "1015"), (4, "1034"), (6, "1046")]
+  covered = borrowing_with(`"period_days": 2`, readings, (8, "1064"))
+  short = borrowing_with(`"period_days": 2`, readings, (8, "1064.1"))
+  expected = """
+    Invoice H/1 for C
+    2026-06-01 to 2026-06-08, final
+    Day             Machine  Hours  Charge  Why
+    Mon 2026-06-01  A         ~7.5  100.00  on hire
+    Tue 2026-06-02  A         ~7.5  100.00  on hire
+      Subtotal                15.0  200.00  2 days at 100.00, within the 16.0 h included
+    Wed 2026-06-03  A         ~9.5  100.00  on hire
+    Thu 2026-06-04  A         ~9.5  100.00  on hire
+      Subtotal                19.0  200.00  2 days at 100.00, within the 16.0 h included and 3.0 h borrowed
+    Fri 2026-06-05  A         ~6.0  100.00  on hire
+    Sat 2026-06-06  A         ~6.0  100.00  on hire
+      Subtotal                12.0  200.00  2 days at 100.00, within the 16.0 h included
+    Sun 2026-06-07  A         ~9.0  100.00  on hire
+    Mon 2026-06-08  A         ~9.0  100.00  on hire
+      Subtotal                18.0  200.00  2 days at 100.00, within the 16.0 h included and 2.0 h borrowed
+    Total                           800.00
+
+    """
+  lifted = """
+    Sun 2026-06-07  A         ~9.1  150.00  on hire
+    Mon 2026-06-08  A         ~9.0  150.00  on hire
+      Subtotal                18.1  300.00  2 days at 150.00 for double shift, over the 16.0 h included
+    Total                           900.00
+
+    """
+  with_tool(() => {
+    expect run_command("", input: covered) == CommandResult { stdout: expected }
+    expect run_command("", input: short)
+      == CommandResult { stdout: expected.cut_text("Sun 2026-06-07").0 + lifted }
+  })
+}
+
+test "a period that its neighbors can't cover borrows nothing" with scenarios {
+  readings: List<(Int, Str)> = [
+    (2, "1021"),
+    (4, "1033"),
+    (6, "1053"),
+    (8, "1069.2"),
+    (10, "1085.2"),
+  ]
+  hire = borrowing_with(`"period_days": 2`, readings, (12, "1087.2"))
+  expected = """
+    Invoice H/1 for C
+    2026-06-01 to 2026-06-12, final
+    Day             Machine  Hours    Charge  Why
+    Mon 2026-06-01  A        ~10.5    150.00  on hire
+    Tue 2026-06-02  A        ~10.5    150.00  on hire
+      Subtotal                21.0    300.00  2 days at 150.00 for double shift, over the 16.0 h included
+    Wed 2026-06-03  A         ~6.0    100.00  on hire
+    Thu 2026-06-04  A         ~6.0    100.00  on hire
+      Subtotal                12.0    200.00  2 days at 100.00, within the 16.0 h included
+    Fri 2026-06-05  A        ~10.0    100.00  on hire
+    Sat 2026-06-06  A        ~10.0    100.00  on hire
+      Subtotal                20.0    200.00  2 days at 100.00, within the 16.0 h included and 4.0 h borrowed
+    Sun 2026-06-07  A         ~8.1    150.00  on hire
+    Mon 2026-06-08  A         ~8.1    150.00  on hire
+      Subtotal                16.2    300.00  2 days at 150.00 for double shift, over the 16.0 h included
+    Tue 2026-06-09  A         ~8.0    100.00  on hire
+    Wed 2026-06-10  A         ~8.0    100.00  on hire
+      Subtotal                16.0    200.00  2 days at 100.00, within the 16.0 h included
+    Thu 2026-06-11  A         ~1.0    100.00  on hire
+    Fri 2026-06-12  A         ~1.0    100.00  on hire
+      Subtotal                 2.0    200.00  2 days at 100.00, within the 16.0 h included
+    Total                           1,400.00
+
+    """
+  with_tool(() => {
+    expect run_command("", input: hire) == CommandResult { stdout: expected }
+  })
+}
+
+test "in JSON, only a period that borrows has borrowed_hours" with scenarios {
+  lender = `{"reference":"H","customer":"C","number":1,"first":"2026-06-01","last":"2026-06-02",`
+    + `"status":"final","total":200.00,"periods":[{"shift":"single","rate":100.00,"hours":12.0,`
+    + `"included_hours":16.0,"amount":200.00,`
+    + `"why":"2 days at 100.00, within the 16.0 h included","days":[`
+    + `{"date":"2026-06-01","machine":"A","hours":6.0,"is_estimated":true,"is_charged":true,`
+    + `"charge":100.00,"why":"on hire"},`
+    + `{"date":"2026-06-02","machine":"A","hours":6.0,"is_estimated":true,"is_charged":true,`
+    + `"charge":100.00,"why":"on hire"}]}]}`
+  borrower = `{"reference":"H","customer":"C","number":2,"first":"2026-06-03","last":"2026-06-04",`
+    + `"status":"final","total":200.00,"periods":[{"shift":"single","rate":100.00,"hours":19.0,`
+    + `"included_hours":16.0,"borrowed_hours":3.0,"amount":200.00,`
+    + `"why":"2 days at 100.00, within the 16.0 h included and 3.0 h borrowed","days":[`
+    + `{"date":"2026-06-03","machine":"A","hours":9.5,"is_estimated":true,"is_charged":true,`
+    + `"charge":100.00,"why":"on hire"},`
+    + `{"date":"2026-06-04","machine":"A","hours":9.5,"is_estimated":true,"is_charged":true,`
+    + `"charge":100.00,"why":"on hire"}]}]}`
+  with_tool(() => {
+    expect run_command("--json", input: light_then_heavy())
+      == CommandResult { stdout: "{lender}\n{borrower}\n" }
+  })
+}
+
+test "turning borrowing on corrects a sent invoice" with scenarios {
+  expected = """
+    Correction 1 to invoice H/1 for C
+    As of 2026-06-15
+    Day             Billed     Now   Change  Why
+    Mon 2026-06-01  150.00  100.00   -50.00  on hire; day rate for 41.0 h, within the 40.0 h included and 1.0 h borrowed
+    Tue 2026-06-02  150.00  100.00   -50.00  on hire; day rate for 41.0 h, within the 40.0 h included and 1.0 h borrowed
+    Wed 2026-06-03  150.00  100.00   -50.00  on hire; day rate for 41.0 h, within the 40.0 h included and 1.0 h borrowed
+    Thu 2026-06-04  150.00  100.00   -50.00  on hire; day rate for 41.0 h, within the 40.0 h included and 1.0 h borrowed
+    Fri 2026-06-05  150.00  100.00   -50.00  on hire; day rate for 41.0 h, within the 40.0 h included and 1.0 h borrowed
+    Total                           -250.00
+
+    """
+  with_nothing_sent(() => {
+    _ = send(without_borrowing(heavy_then_light()), "2026-06-15")
+    expect billing_run(heavy_then_light(), "2026-06-15") == CommandResult { stdout: expected }
+  })
+}
+
+test "and so does turning it off" with scenarios {
+  expected = """
+    Correction 1 to invoice H/2 for C
+    As of 2026-06-15
+    Day             Billed     Now  Change  Why
+    Wed 2026-06-03  100.00  150.00   50.00  on hire; double shift for 19.0 h, over the 16.0 h included
+    Thu 2026-06-04  100.00  150.00   50.00  on hire; double shift for 19.0 h, over the 16.0 h included
+    Total                           100.00
+
+    """
+  with_nothing_sent(() => {
+    _ = send(light_then_heavy(), "2026-06-15")
+    expect billing_run(without_borrowing(light_then_heavy()), "2026-06-15")
+      == CommandResult { stdout: expected }
+  })
+}
+
+test "borrow_hours has to be true or false" with scenarios {
+  with_tool(() => {
+    refused = run_command("", input: light_then_heavy().replace("true", `"yes"`))
+    expect refused == CommandResult { exit_code: 1, stderr: refused.stderr }
+    expect refused.stderr.contains("borrow_hours")
+  })
+}

@@ -65,6 +65,11 @@ pub fn price(terms: Terms, days: [Day], loan: Loan) -> Period {
   }
 }
 
+// Returns none unless the period borrowed.
+pub fn Period.borrowed_hours(self) -> Hours? {
+  if @loan.hours() > 0 { @loan.hours() } else { none }
+}
+
 // Returns what one of this period's days costs.
 pub fn Period.charge_for(self, day: Day) -> Money {
   // A day costs the rate once or not at all, and is free only if it's waived and wasn't worked.
