@@ -45,6 +45,7 @@ pub data Page {
 pub data Diary {
   pages: List<Page>,  // There's one for each day from June 1.
   free_weekends: Bool,
+  borrow_hours: Bool,
   cycle_days: ShortCount,
   period_days: ShortCount?,
   included: Work,  // Each day includes this much, so a period often has just what it paid for.
@@ -203,6 +204,7 @@ pub fn play(diary: Diary) -> Site {
     cycle_days: diary.cycle_days,
     period_days: diary.period_days,
     free_weekends: diary.free_weekends,
+    borrow_hours: diary.borrow_hours,
     return_cutoff: time_of(diary.cutoff.clock),
   }
 

@@ -22,6 +22,8 @@ fn expect_period(period: PeriodLines, terms: Terms, modeled: [Line]) {
     == if period.shift is :double { terms.double_shift_rate } else { terms.day_rate }
   expect period.hours.units == modeled.sum(day => day.tenths)
   expect period.included_hours == terms.included_hours * modeled.count(day => day.is_charged)
+  expect period.borrowed_hours
+    == if modeled[0].borrowed > 0 { Hours.units(modeled[0].borrowed) } else { none }
   expect period.amount.units == modeled.sum(day => day.cents)
   expect period.days.size == modeled.size
   for at, day in period.days { expect_day(day, modeled[at]) }

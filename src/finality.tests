@@ -52,10 +52,11 @@ fn Yard.enter(edit self, step: Step) {
   @was_just_read = step is :read_evening
 }
 
-fn expect_finals_stay(steps: [Step], cycle_days: Int) {
+fn expect_finals_stay(steps: [Step], cycle_days: Int, borrow_hours: Bool) {
   var yard = Yard { hire: open_hire() }, finals = List<Invoice>()
   yard.hire.delivery.machine = yard.machine
   yard.hire.terms.cycle_days = cycle_days
+  yard.hire.terms.borrow_hours = borrow_hours
   for step in steps {
     // An entry that's refused is dropped, so that the record can keep growing.
     var tried = copy yard
@@ -69,11 +70,12 @@ fn expect_finals_stay(steps: [Step], cycle_days: Int) {
 }
 
 test "no later entry changes a final invoice" (steps: List<Step>, cycle_days: ShortCount) {
-  expect_finals_stay(steps, cycle_days)
+  for borrow_hours in [false, true] { expect_finals_stay(steps, cycle_days, borrow_hours) }
 }
 
 test "nor do any three entries on the day after a cycle" {
   set_time_limit(120s)
+  borrow_hours = each(false, true)
   choices: List<Step> = [
     :read_morning,
     :read_evening,
@@ -90,12 +92,13 @@ test "nor do any three entries on the day after a cycle" {
     [:work(:heavy), :next_day],
     [:work(:heavy), :breaks, :next_day],
     [:read_evening, :work(:light)],
+    [:work(:heavy), :read_evening, :work(:light)],
   ]
   for opening in openings {
     for first in choices {
       for second in choices {
         for third in choices {
-          expect_finals_stay(opening + [first, second, third], cycle_days: 1)
+          expect_finals_stay(opening + [first, second, third], cycle_days: 1, borrow_hours)
         }
       }
     }

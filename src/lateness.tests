@@ -17,6 +17,7 @@ type Change =
   | take_out_collection
   | agree_rates(Rate, Rate)
   | agree_allowances(free_weekends: Bool, included: Work)
+  | switch_borrowing
 
 // The diary goes on after the collection, which may yet be moved or taken out.
 data Yard { diary: Diary, collected_on: Int? = none, sent: Text = "" }
@@ -34,6 +35,7 @@ fn Yard.enter(edit self, change: Change) {
       free_weekends,
       included: work,
     }
+    :switch_borrowing => @diary.borrow_hours = not @diary.borrow_hours
   }
 }
 
@@ -156,6 +158,7 @@ test "and after any three changes around the end of a cycle" {
   diary = Diary {
     pages: [page, page, page],
     free_weekends: false,
+    borrow_hours: false,
     cycle_days: 2,
     period_days: none,
     included: :light,
@@ -173,6 +176,31 @@ test "and after any three changes around the end of a cycle" {
     :collect(2),
     :take_out_collection,
     :agree_rates(0, 160),
+  ]
+  expect_books_balance(diary, [[each(choices)], [each(choices)], [each(choices)]])
+}
+
+test "and when a sent invoice borrows from a cycle that's still running" {
+  set_time_limit(120s)
+  heavy = Page { work: :heavy, limps: false, rain: false, events: [], reads: :in_evening }
+  diary = Diary {
+    pages: [Page { ..heavy, work: :included }, heavy],
+    free_weekends: false,
+    borrow_hours: true,
+    cycle_days: 2,
+    period_days: none,
+    included: :included,
+    cutoff: :nine,
+    rates: (100, 150),
+    is_collected: false,
+  }
+
+  choices: List<Change> = [
+    :next_day(heavy),
+    :next_day(Page { ..heavy, reads: :unread }),
+    :next_day(Page { ..heavy, work: :light }),
+    :collect(1),
+    :switch_borrowing,
   ]
   expect_books_balance(diary, [[each(choices)], [each(choices)], [each(choices)]])
 }

@@ -2,7 +2,7 @@
 import time { Date }
 import ./billing { Invoice }
 import ./calendar { Waiver }
-import ./diary { Diary, Event, Events, Handover, Page, Reads, Site, Work, play }
+import ./diary { Diary, Event, Events, Handover, Page, Reads, ShortCount, Site, Work, play }
 import ./explain
 import ./pricing { Shift }
 import ./record { Breakdown, Hire, Hours, Meter }
@@ -21,7 +21,30 @@ pub data Line {
   tenths: Int,
   is_charged: Bool,
   shift: Shift,
+  borrowed: Int,  // By its period, in tenths.
   cents: Int,
+}
+
+// Returns the tenths that each period borrows, given how far each is over, or under if that's
+// negative. A period takes a tenth at a time, and gives them all back if it doesn't get enough.
+fn modeled_borrowing(excesses: [Int]) -> List<Int> {
+  var spare = excesses.map(excess => max(-excess, 0)), borrowed = List.filled(excesses.size, 0)
+  for at, excess in excesses {
+    var left = copy spare, taken = 0
+    for lender in [at - 1, at + 1] {
+      while 0 <= lender < left.size and left[lender] > 0 and taken < excess {
+        left[lender] -= 1
+        taken += 1
+      }
+    }
+
+    if taken == excess {
+      spare = left
+      borrowed[at] = taken
+    }
+  }
+
+  borrowed
 }
 
 pub fn modeled_lines(diary: Diary, site: Site) -> List<Line> {
@@ -66,12 +89,22 @@ pub fn modeled_lines(diary: Diary, site: Site) -> List<Line> {
   terms = site.hire.terms
   period_days = diary.period_days else diary.cycle_days
   periods = List.filled_by(size, at => (at / diary.cycle_days, at % diary.cycle_days / period_days))
-  List.filled_by(size, at => {
+  var in_order = copy periods
+  in_order.dedup()
+  excesses = in_order.map(period => {
     var excess = 0
-    for other in 0..size {
-      if periods[other] == periods[at] and is_charged[other] { excess += tenths[other] - included }
+    for at in 0..size {
+      if periods[at] == period and is_charged[at] { excess += tenths[at] - included }
     }
 
+    excess
+  })
+
+  loans = modeled_borrowing(excesses)
+  List.filled_by(size, at => {
+    position = in_order.find(periods[at]) else panic("every period is listed")
+    borrowed = if diary.borrow_hours { loans[position] } else { 0 }
+    excess = excesses[position] - borrowed
     rate = if excess > 0 { terms.double_shift_rate } else { terms.day_rate }
     stretches = site.stretches.filter(stretch => stretch.start <= at < stretch.end)
     Line {
@@ -87,6 +120,7 @@ pub fn modeled_lines(diary: Diary, site: Site) -> List<Line> {
       tenths: tenths[at],
       is_charged: is_charged[at],
       shift: if excess > 0 { :double } else { :single },
+      borrowed,
       cents: if is_charged[at] { rate.units } else { 0 },
     }
   })
@@ -106,6 +140,7 @@ fn lines_of(invoice: Invoice) -> List<Line> {
       tenths: day.hours.units,
       is_charged: day.is_charged(),
       shift: period.shift,
+      borrowed: period.loan.hours().units,
       cents: period.charge_for(day).units,
     }))
   }
@@ -176,6 +211,7 @@ fn daily_diary(take pages: List<Page>) -> Diary {
   Diary {
     pages,
     free_weekends: false,
+    borrow_hours: false,
     cycle_days: 1,
     period_days: none,
     included: :light,
@@ -201,7 +237,8 @@ fn expect_single_shift(diary: Diary) {
     if day.waiver is not none { pages[at] = without_work(pages[at]) }
   }
 
-  var site = play(Diary { ..diary, pages })
+  // Borrowing could hide a period that went over.
+  var site = play(Diary { ..diary, pages, borrow_hours: false })
   busiest = site.days.map(day => day.tenths).max() else panic("a diary has a page")
 
   // No terms include over 24 hours, and NOTES.md excepts a machine that ran after it broke.
@@ -286,6 +323,35 @@ test "every three days of breakdowns and swaps match the model, and keep final i
       }
     }
   }
+}
+
+test "borrowing never makes a day cost more, and changes nothing but its rate" (diary: Diary) {
+  alone = invoices_for(play(Diary { ..diary, borrow_hours: false })).flat_map(lines_of)
+  lines = invoices_for(play(Diary { ..diary, borrow_hours: true })).flat_map(lines_of)
+  expect lines.size == alone.size
+  for at, line in lines {
+    expect line.cents <= alone[at].cents
+    expect Line { ..line, shift: alone[at].shift, borrowed: 0, cents: alone[at].cents } == alone[at]
+  }
+}
+
+// Generated diaries seldom have heavy and light periods side by side, with a reading between them.
+test "every five light, heavy and unread days match the model, and keep final invoices" {
+  set_time_limit(120s)
+  light = Page { work: :light, limps: false, rain: false, events: [], reads: :in_evening }
+  pages = [light, Page { ..light, work: :heavy }, Page { ..light, work: :nonstop, reads: :unread }]
+  lengths: List<(ShortCount, ShortCount)> = [(1, 1), (2, 1), (2, 9), (3, 2)]
+  (cycle_days, period_days) = each(lengths)
+  diary = Diary {
+    ..daily_diary([each(pages), each(pages), each(pages), each(pages), each(pages)]),
+    borrow_hours: true,
+    cycle_days,
+    period_days,
+    included: :included,
+  }
+
+  expect_model(diary)
+  expect_finals_stay(diary)
 }
 
 test "the order of the entries doesn't matter, apart from one day's swaps" (diary: Diary) {
