@@ -98,8 +98,8 @@ fn status_of(hire: Hire, cycle: [Day], closing: Period, first_unsettled: Int) ->
   if hire.collection is not none { return :final }
   if cycle.size < hire.terms.cycle_days { return :in_progress }
   looks_ahead =
-    hire.terms.borrow_hours and (closing.shift is :double or closing.loan.from_after > 0)
-  days_ahead = if looks_ahead { min(period_days_in(hire.terms), cycle.size) } else { 0 }
+    hire.terms.borrow_hours and closing.hours > closing.included_hours + closing.loan.from_before
+  days_ahead = if looks_ahead { min(period_days_in(hire.terms), hire.terms.cycle_days) } else { 0 }
   last_needed = cycle[cycle.size - 1].date.day_number() + days_ahead
   if last_needed < first_unsettled { :final } else { :awaiting_reading }
 }
@@ -135,6 +135,7 @@ fn invoice_for(
   proof flat_map_same(periods, period => period.days, pieces, piece => piece)
   proof chunks_are_full(cycle, period_days)
   total = periods.sum(period => period.amount)
+  prove days_in(periods) == cycle
   Invoice {
     number,
     first: cycle[0].date,

@@ -59,6 +59,12 @@ pub fn loans(balances: [Hours]) -> List<Loan> {
   var loans = List<Loan>()
   var spare_before: Hours = 0, lent_already: Hours = 0
   for at, balance in balances {
+    invariant loans.size == at and every done in 0..at { is_loan_due(balances, loans, done) }
+    invariant spare_before.units == spare_at(balances, at - 1) - lent_to_earlier(loans, at - 1)
+    invariant lent_already.units == lent_to_earlier(loans, at)
+    invariant spare_before.units >= 0 and 0 <= lent_already.units <= spare_at(balances, at)
+    invariant lend_no_hour_twice(balances, loans)
+
     spare_after = if balances.get(at + 1) is some(next) { spare(next) } else { 0 }
     loan = loan_for(-balance, spare_before, spare_after)
     loans.push(loan)
