@@ -34,6 +34,10 @@ pub spec fn days_on(invoices: [Invoice]) -> [Day] {
   invoices.flat_map(invoice => days_in(invoice.periods))
 }
 
+pub spec fn periods_on(invoices: [Invoice]) -> [Period] {
+  invoices.flat_map(invoice => invoice.periods)
+}
+
 pub spec fn adds_up(terms: Terms, invoice: Invoice) -> Bool {
   invoice.total.units == invoice.periods.sum(period => period.amount.units)
     and every period in invoice.periods { pricing.is_priced_fairly(terms, period) }
@@ -107,12 +111,28 @@ fn status_of(hire: Hire, cycle: [Day], closing: Period, first_unsettled: Int) ->
 fn period_days_in(terms: Terms) -> DayCount { terms.period_days else terms.cycle_days }
 
 fn balances_in(terms: Terms, cycle: [Day]) -> List<Hours> {
+  claim borrowing.in_tenths(result) == balances_due(terms, cycle)
+
+  proof chunks_give_balances(terms, cycle)
   cycle.chunks(period_days_in(terms)).map(days => pricing.balance_of(terms, days))
 }
 
 // Returns a loan for each period of the hire, since a neighbor may be on another invoice.
 fn loans_for(terms: Terms, days: [Day]) -> List<Loan> {
-  balances = days.chunks(terms.cycle_days).list().flat_map(cycle => balances_in(terms, cycle))
+  claim pricing.are_loans_agreed(
+    terms,
+    all_balances_due(terms, days.chunks(terms.cycle_days).remaining()),
+    result,
+  )
+
+  var balances = List<Hours>()
+  for cycle in days.chunks(terms.cycle_days) {
+    invariant borrowing.in_tenths(balances) + all_balances_due(terms, _rest.remaining())
+      == all_balances_due(terms, days.chunks(terms.cycle_days).remaining())
+
+    balances.append(balances_in(terms, cycle))
+  }
+
   if terms.borrow_hours { borrowing.loans(balances) } else { List.filled(balances.size, Loan {}) }
 }
 
@@ -126,6 +146,9 @@ fn invoice_for(
 ) -> Invoice {
   claim days_in(result.periods) == cycle and adds_up(hire.terms, result) and result.number == number
   claim is_laid_out(hire.terms, result)
+  claim pricing.balances_shown(result.periods) == balances_due(hire.terms, cycle)
+  claim result.periods.size <= loans.size
+    and pricing.loans_shown(result.periods) == loans[..result.periods.size]
   claim result.status
     == status_due(hire, result, last_day_needed(hire.terms, result) < first_unsettled)
 
@@ -134,6 +157,7 @@ fn invoice_for(
   periods = List.filled_by(pieces.size, at => pricing.price(hire.terms, pieces[at], loans[at]))
   proof flat_map_same(periods, period => period.days, pieces, piece => piece)
   proof chunks_are_full(cycle, period_days)
+  proof chunks_give_balances(hire.terms, cycle)
   total = periods.sum(period => period.amount)
   prove days_in(periods) == cycle
   Invoice {
@@ -150,21 +174,33 @@ fn invoices_for(hire: Hire, days: [Day], first_unsettled: Int) -> List<Invoice> 
   claim days_on(result) == days
   claim every invoice in result { adds_up(hire.terms, invoice) }
   claim follow_cycles(hire.terms, result)
+  claim pricing.borrow_as_agreed(hire.terms, periods_on(result))
   claim every invoice in result {
     invoice.status
       == status_due(hire, invoice, last_day_needed(hire.terms, invoice) < first_unsettled)
   }
 
+  spec balances = all_balances_due(hire.terms, days.chunks(hire.terms.cycle_days).remaining())
   loans = loans_for(hire.terms, days)
   var invoices = List<Invoice>(), periods_done = 0
   for cycle in days.chunks(hire.terms.cycle_days) {
     invariant days_on(invoices) + _rest.remaining().flat_map(part => part) == days
+
+    // Each period so far has the loan that was worked out from its own balance.
+    invariant 0 <= periods_done <= loans.size
+      and pricing.loans_shown(periods_on(invoices)) == loans[..periods_done]
+    invariant pricing.balances_shown(periods_on(invoices))
+        + all_balances_due(hire.terms, _rest.remaining())
+      == balances
 
     // Only the last cycle can be short.
     invariant _rest.remaining().size == 0
       or every invoice in invoices { days_in(invoice.periods).size == hire.terms.cycle_days }
 
     invoice = invoice_for(hire, invoices.size + 1, cycle, loans[periods_done..], first_unsettled)
+    prove periods_on(invoices + [invoice]) == periods_on(invoices) + invoice.periods
+    prove pricing.balances_shown(periods_on(invoices) + invoice.periods)
+      == pricing.balances_shown(periods_on(invoices)) + balances_due(hire.terms, cycle)
     periods_done += invoice.periods.size
     invoices.push(invoice)
   }
@@ -183,6 +219,20 @@ pub fn bill(hire: Hire, as_of: Date) -> List<Invoice> {
 
   claim if succeeds {
     follow_cycles(hire.terms, result) and every invoice in result { adds_up(hire.terms, invoice) }
+  }
+
+  // Each period borrows just what the terms allow, from neighbors on any invoice, and no spare hour
+  // is lent twice.
+  claim if succeeds { pricing.borrow_as_agreed(hire.terms, periods_on(result)) }
+
+  // No day costs more than it would if its period were judged alone.
+  claim if succeeds {
+    every invoice in result {
+      every period in invoice.periods {
+        is_over = period.hours > period.included_hours
+        period.rate <= if is_over { hire.terms.double_shift_rate } else { hire.terms.day_rate }
+      }
+    }
   }
 
   // Each day has the waiver that the record gives it, and the machine that it ended with.

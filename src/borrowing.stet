@@ -7,9 +7,12 @@ pub data Loan { from_before: Hours = 0, from_after: Hours = 0 }
 
 pub fn Loan.hours(self) -> Hours { @from_before + @from_after }
 
+// The rules below take balances in tenths.
+pub spec fn in_tenths(balances: [Hours]) -> [Int] { balances.map(balance => balance.units) }
+
 // These three are in tenths, and give 0 for a position that has no period.
-spec fn spare_at(balances: [Hours], at: Int) -> Int {
-  if 0 <= at < balances.size { max(balances[at].units, 0) } else { 0 }
+spec fn spare_at(balances: [Int], at: Int) -> Int {
+  if 0 <= at < balances.size { max(balances[at], 0) } else { 0 }
 }
 
 spec fn lent_to_earlier(loans: [Loan], at: Int) -> Int {
@@ -22,21 +25,21 @@ spec fn lent_to_later(loans: [Loan], at: Int) -> Int {
 
 // A period borrows just what it's over by, or nothing if its neighbors can't cover that. It starts
 // with what the period before has left.
-spec fn is_loan_due(balances: [Hours], loans: [Loan], at: Int) -> Bool {
+spec fn is_loan_due(balances: [Int], loans: [Loan], at: Int) -> Bool {
   if not (0 <= at < min(balances.size, loans.size)) { return false }
-  over = max(-balances[at].units, 0)
+  over = max(-balances[at], 0)
   left_before = spare_at(balances, at - 1) - lent_to_earlier(loans, at - 1)
   borrowed = if over <= left_before + spare_at(balances, at + 1) { over } else { 0 }
   loans[at].from_before.units == min(borrowed, left_before)
     and loans[at].from_before.units + loans[at].from_after.units == borrowed
 }
 
-pub spec fn are_loans_due(balances: [Hours], loans: [Loan]) -> Bool {
+pub spec fn are_loans_due(balances: [Int], loans: [Loan]) -> Bool {
   loans.size == balances.size and every at in 0..loans.size { is_loan_due(balances, loans, at) }
 }
 
 // No period lends more in all than it has spare, and nothing comes from beyond the hire's ends.
-pub spec fn lend_no_hour_twice(balances: [Hours], loans: [Loan]) -> Bool {
+pub spec fn lend_no_hour_twice(balances: [Int], loans: [Loan]) -> Bool {
   (every loan in loans { loan.from_before.units >= 0 and loan.from_after.units >= 0 })
     and every at in -1..=balances.size {
       lent_to_earlier(loans, at) + lent_to_later(loans, at) <= spare_at(balances, at)
@@ -53,17 +56,18 @@ fn loan_for(over: Hours, spare_before: Hours, spare_after: Hours) -> Loan {
 
 // Returns each period's loan, given the balances of all the hire's periods in date order.
 pub fn loans(balances: [Hours]) -> List<Loan> {
-  claim are_loans_due(balances, result)
-  claim lend_no_hour_twice(balances, result)
+  claim are_loans_due(in_tenths(balances), result)
+  claim lend_no_hour_twice(in_tenths(balances), result)
 
+  spec tenths = in_tenths(balances)
   var loans = List<Loan>()
   var spare_before: Hours = 0, lent_already: Hours = 0
   for at, balance in balances {
-    invariant loans.size == at and every done in 0..at { is_loan_due(balances, loans, done) }
-    invariant spare_before.units == spare_at(balances, at - 1) - lent_to_earlier(loans, at - 1)
+    invariant loans.size == at and every done in 0..at { is_loan_due(tenths, loans, done) }
+    invariant spare_before.units == spare_at(tenths, at - 1) - lent_to_earlier(loans, at - 1)
     invariant lent_already.units == lent_to_earlier(loans, at)
-    invariant spare_before.units >= 0 and 0 <= lent_already.units <= spare_at(balances, at)
-    invariant lend_no_hour_twice(balances, loans)
+    invariant spare_before.units >= 0 and 0 <= lent_already.units <= spare_at(tenths, at)
+    invariant lend_no_hour_twice(tenths, loans)
 
     spare_after = if balances.get(at + 1) is some(next) { spare(next) } else { 0 }
     loan = loan_for(-balance, spare_before, spare_after)

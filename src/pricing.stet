@@ -31,14 +31,43 @@ pub spec fn is_priced_fairly(terms: Terms, period: Period) -> Bool {
     and period.amount.units == period.days.sum(day => period.charge_for(day).units)
 }
 
+// These two are in tenths.
+pub spec fn balance_due(terms: Terms, days: [Day]) -> Int {
+  terms.included_hours.units * days.count(day => day.is_charged())
+    - days.sum(day => day.hours.units)
+}
+
+pub spec fn balances_shown(periods: [Period]) -> [Int] {
+  periods.map(period => period.included_hours.units - period.hours.units)
+}
+
+pub spec fn loans_shown(periods: [Period]) -> [Loan] { periods.map(period => period.loan) }
+
+pub spec fn are_loans_agreed(terms: Terms, balances: [Int], loans: [Loan]) -> Bool {
+  loans.size == balances.size
+    and if terms.borrow_hours {
+      borrowing.are_loans_due(balances, loans) and borrowing.lend_no_hour_twice(balances, loans)
+    } else {
+      every loan in loans { loan.from_before == 0 and loan.from_after == 0 }
+    }
+}
+
+// `periods` are all of a hire's, in date order.
+pub spec fn borrow_as_agreed(terms: Terms, periods: [Period]) -> Bool {
+  are_loans_agreed(terms, balances_shown(periods), loans_shown(periods))
+}
+
 // Returns the hours that a period's days have spare, which is negative if they're over.
 pub fn balance_of(terms: Terms, days: [Day]) -> Hours {
+  claim result.units == balance_due(terms, days)
+
   terms.included_hours * days.count(day => day.is_charged()) - days.sum(day => day.hours)
 }
 
 // Each charged day brings its included hours, and a light day makes up for a heavy one.
 pub fn price(terms: Terms, days: [Day], loan: Loan) -> Period {
   claim result.days == days and result.loan == loan and is_priced_fairly(terms, result)
+  claim result.included_hours.units - result.hours.units == balance_due(terms, days)
 
   // Whatever happened, the builder pays for no more than one machine a day, and is never paid.
   claim 0 <= result.amount.units <= terms.double_shift_rate.units * days.size

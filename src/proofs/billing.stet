@@ -60,3 +60,24 @@ proof fn steps_add_up(days: [Day], series: [Reading], last: Int) {
 
   if last > 0 { steps_add_up(days, series, last - 1) }
 }
+
+// The balance of each of a cycle's periods, in tenths.
+spec fn balances_due(terms: Terms, cycle: [Day]) -> [Int] {
+  decreases cycle.size
+
+  if cycle.size == 0 { return [] }
+  end = min(period_days_in(terms), cycle.size)
+  [pricing.balance_due(terms, cycle[..end])] + balances_due(terms, cycle[end..])
+}
+
+spec fn all_balances_due(terms: Terms, cycles: [[Day]]) -> [Int] {
+  cycles.flat_map(cycle => balances_due(terms, cycle))
+}
+
+proof fn chunks_give_balances(terms: Terms, cycle: [Day]) {
+  spec full = period_days_in(terms)
+  claim cycle.chunks(full).remaining().map(days => pricing.balance_due(terms, days))
+    == balances_due(terms, cycle)
+
+  if cycle.size > full { chunks_give_balances(terms, cycle[full..]) }
+}
