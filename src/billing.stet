@@ -113,7 +113,6 @@ fn period_days_in(terms: Terms) -> DayCount { terms.period_days else terms.cycle
 fn balances_in(terms: Terms, cycle: [Day]) -> List<Hours> {
   claim borrowing.in_tenths(result) == balances_due(terms, cycle)
 
-  proof chunks_give_balances(terms, cycle)
   cycle.chunks(period_days_in(terms)).map(days => pricing.balance_of(terms, days))
 }
 

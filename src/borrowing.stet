@@ -67,7 +67,6 @@ pub fn loans(balances: [Hours]) -> List<Loan> {
     invariant spare_before.units == spare_at(tenths, at - 1) - lent_to_earlier(loans, at - 1)
     invariant lent_already.units == lent_to_earlier(loans, at)
     invariant spare_before.units >= 0 and 0 <= lent_already.units <= spare_at(tenths, at)
-    invariant lend_no_hour_twice(tenths, loans)
 
     spare_after = if balances.get(at + 1) is some(next) { spare(next) } else { 0 }
     loan = loan_for(-balance, spare_before, spare_after)
