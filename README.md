@@ -67,7 +67,8 @@ In JSON, that's one line with `reference`, `customer`, `corrects`, `number`, `as
 - **Corrections.** A sent invoice is never printed again. If any day of its cycle no longer costs what
   was billed, counting earlier corrections, one correction lists just those days, even if they cancel
   out. A charged day gives its period's hours and rate. A change of hours, wording or status alone
-  needs no correction, but changed rates correct every sent invoice.
+  needs no correction, but changed rates correct every sent invoice, and so does turning `borrow_hours`
+  on or off, wherever that changes a charge.
 - **Collections.** Days that were billed beyond a late collection are credited. If it's moved later,
   the new days of a sent invoice's cycle go on its correction.
 
@@ -89,7 +90,7 @@ fields are required. Money has up to two decimal places, and hours one.
 | Field | What it holds |
 |-|-|
 | `reference`, `customer` | Text for the invoice's title |
-| `terms` | `day_rate` and `double_shift_rate` (up to a billion), and `included_hours` a day. Optionally `free_weekends` (false), `cycle_days` (28), `period_days` (the whole cycle) and `return_cutoff` ("09:00") |
+| `terms` | `day_rate` and `double_shift_rate` (up to a billion), and `included_hours` a day. Optionally `free_weekends` (false), `borrow_hours` (false), `cycle_days` (28), `period_days` (the whole cycle) and `return_cutoff` ("09:00") |
 | `delivery` | `date`, `machine` and `meter` |
 | `readings` | A list of `date`, `machine`, `meter` and `taken`, which is "morning" (before all of the day's work) or "evening" (after it, the default) |
 | `rain_days` | A list of dates |
@@ -128,7 +129,7 @@ Swaps have no time, which sets two limits:
   the real readings like any other hours. If all the days there are free, the latest is charged.
 - **Double shift.** Cycles are counted from delivery, and each is cut into periods. If a period's
   hours are more than the included hours of its charged days, all those days are at the double-shift
-  rate.
+  rate, unless it can borrow the difference (see "Borrowing hours" below).
 - **Swaps.** The day of a swap is one day, under the replacement's name, at the same terms. Both
   machines' hours count, so the even shares are adjusted where the hours between two readings fit in
   the included hours. Then no day is taken over those, and the day that a machine left gets only what
@@ -138,7 +139,30 @@ Swaps have no time, which sets two limits:
   meter has been read since. The meters read at a swap count from the next day, or from that
   evening's reading of the replacement. An evening reading of a machine that's been down since an
   earlier day also counts from the next day. Until then it's provisional, and a billing run sends it
-  on account if its cycle is over.
+  on account if its cycle is over. One that may borrow from the next cycle waits longer, as below.
+
+### Borrowing hours
+With `"borrow_hours": true` in the terms, a light period can cover a heavy one beside it, on the same
+invoice or another. So a builder who works 41 hours one week and 35 the next pays the day rate for both:
+
+      Subtotal                41.0    500.00  5 days at 100.00, within the 40.0 h included and 1.0 h borrowed
+
+- A period's spare hours are its included hours less its hours, if that's more than nothing.
+- A period that's over borrows just what it's over by: first from the period just before it, and then
+  from the one just after. Borrowed hours count as paid for, so it's charged at the day rate.
+- If those two can't cover all of it, it borrows nothing, and is double shift.
+- Periods borrow in date order, and hours that have been lent are no longer spare.
+
+Borrowing doesn't change which days are charged, or the hours on them. In JSON, a period that borrows
+has the `shift` "single", and `borrowed_hours` after its own `included_hours`. A correction names the
+borrowed hours too. A period that lends is shown like any other.
+
+**An invoice may have to wait for the next period.** If its last period is over by more than the one
+before can lend, its price depends on the first period of the next cycle. So it isn't final until that
+period is over and the meter has been read since, or the machine is collected. Meanwhile its status is
+`awaiting_reading`, and it borrows what the next period has spare so far, counting no hours for a day
+that's unread. A billing run still sends it on account when its own cycle ends, and corrects it
+whenever that changes its price, which can happen more than once.
 
 NOTES.md has the decisions on what the spec left open.
 
@@ -190,12 +214,15 @@ Proved of `billing.bill`, whenever it returns invoices:
   until it left or was last read. A machine never comes in below a meter that it left with earlier, so
   no hour is billed twice.
 - **Periods.** A period's hours, charged days, included hours and amount are what its days come to.
-  It's marked and priced as double shift exactly when the hours that it shows are over those included.
-  Those marked `~` are estimates.
+  It's marked and priced as double shift exactly when the hours that it shows are over those included
+  and borrowed. Those marked `~` are estimates.
+- **Borrowing.** With `borrow_hours`, each period borrows just what the four rules above give it, and
+  none lends more in all than it has spare, so no hour is lent twice. Without it, none borrows. No
+  period's rate is above what its own hours and included hours would make it.
 - **Invoices.** They're numbered from 1, their first and last dates are those of their lines, and
   their totals are the sums of their periods. Cycles and periods have the agreed lengths, except that
   the last may be short.
-- **Status.** An invoice is final just when "Final invoices" above says so.
+- **Status.** An invoice is final just when "Final invoices" and "Borrowing hours" above say so.
 
 It's also proved that the figures given to the JSON writer list each day of an invoice once, and that
 their days add up to the subtotals and the total. The checks for a missing repair and for a returning
@@ -211,8 +238,10 @@ Proved of `due.documents`, whenever it returns:
 - **Order.** There's at most one document for each invoice, in order, and none for a running cycle.
 
 Only tested, by examples and against a slow model on generated site diaries:
-- That a final invoice isn't changed by later entries. This is tried after every day of a diary, and
-  after every entry of a generated record. It doesn't hold for a back-dated entry (see NOTES.md).
+- That a final invoice isn't changed by later entries, with or without borrowing. This is tried after
+  every day of a diary, and after every entry of a generated record. It doesn't hold for a back-dated
+  entry (see NOTES.md).
+- That turning `borrow_hours` on leaves the same days charged, with the same hours.
 - Which days get the hours between two readings: that they're shared evenly among the charged days
   there, that the day of a swap is spared, and that the latest free days are taken first. The proof
   about double shift starts from those shares.
@@ -225,7 +254,7 @@ Only tested, by examples and against a slow model on generated site diaries:
 - The other figures in the JSON, and all of those in the text.
 - That a billing run's JSON is accepted and read back as it was meant, so that nothing is due once it's
   appended, and that corrections are numbered in turn. This is tried while a diary grows, its past is
-  rewritten, its collection moves and its rates change.
+  rewritten, its collection moves, its rates change and borrowing is turned on and off.
 
 Reading the record, its defaults, the other refusals, including those of sent lines, and the wording
 of refusals, invoices and corrections are tested by examples. Ranges of numbers are checked at run
