@@ -43,6 +43,16 @@ pub spec fn adds_up(terms: Terms, invoice: Invoice) -> Bool {
     and every period in invoice.periods { pricing.is_priced_fairly(terms, period) }
 }
 
+// No period's rate is above what its own hours and included hours would make it.
+pub spec fn costs_no_more_than_alone(terms: Terms, invoices: [Invoice]) -> Bool {
+  every invoice in invoices {
+    every period in invoice.periods {
+      is_over = period.hours > period.included_hours
+      period.rate <= if is_over { terms.double_shift_rate } else { terms.day_rate }
+    }
+  }
+}
+
 // Returns true if the piece at a position has `full` days, as all but the last one must.
 pub spec fn is_cut_to(full: Int, size: Int, at: Int, pieces: Int) -> Bool {
   1 <= size <= full and (size == full or at == pieces - 1)
@@ -174,6 +184,7 @@ fn invoices_for(hire: Hire, days: [Day], first_unsettled: Int) -> List<Invoice> 
   claim every invoice in result { adds_up(hire.terms, invoice) }
   claim follow_cycles(hire.terms, result)
   claim pricing.borrow_as_agreed(hire.terms, periods_on(result))
+  claim costs_no_more_than_alone(hire.terms, result) by { loans_raise_no_rate(hire.terms, result) }
   claim every invoice in result {
     invoice.status
       == status_due(hire, invoice, last_day_needed(hire.terms, invoice) < first_unsettled)
@@ -225,14 +236,7 @@ pub fn bill(hire: Hire, as_of: Date) -> List<Invoice> {
   claim if succeeds { pricing.borrow_as_agreed(hire.terms, periods_on(result)) }
 
   // No day costs more than it would if its period were judged alone.
-  claim if succeeds {
-    every invoice in result {
-      every period in invoice.periods {
-        is_over = period.hours > period.included_hours
-        period.rate <= if is_over { hire.terms.double_shift_rate } else { hire.terms.day_rate }
-      }
-    }
-  }
+  claim if succeeds { costs_no_more_than_alone(hire.terms, result) }
 
   // Each day has the waiver that the record gives it, and the machine that it ended with.
   claim if succeeds {
