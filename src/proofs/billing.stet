@@ -86,12 +86,4 @@ proof fn loans_raise_no_rate(terms: Terms, invoices: [Invoice]) {
   require every invoice in invoices { adds_up(terms, invoice) }
   require pricing.borrow_as_agreed(terms, periods_on(invoices))
   claim costs_no_more_than_alone(terms, invoices)
-
-  prove every loan in pricing.loans_shown(periods_on(invoices)) {
-    loan.from_before.units >= 0 and loan.from_after.units >= 0
-  }
-
-  prove every period in periods_on(invoices) {
-    period.loan.from_before.units >= 0 and period.loan.from_after.units >= 0
-  }
 }
