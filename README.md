@@ -199,23 +199,25 @@ fn lines_to_append(hire: Hire, as_of: Date, sent: [u8]) -> Text {
 Proved of `billing.bill`, whenever it returns invoices:
 - **Days.** Each date of the hire is on exactly one line of one invoice, under the machine that ended
   the day, and costs one rate or nothing. So a swap can't bill two machines for a day.
-- **Free days.** A day has a waiver just when the return call, a breakdown, a free weekend or a
-  reported rain day gives it one, and it shows the first of those. A day with no waiver is charged.
-- **Work is charged.** Between any two readings from one machine's stay, the charged days could hold
-  what its meter gained, at 24 hours each.
+- **Free days.** A day counts as free just when the return call, a breakdown, a free weekend or a
+  reported rain day makes it so, and its reason is the first of those. Every other day is charged.
+- **Work is charged.** Between any two readings from one stay of a machine, the charged days could
+  hold what its meter gained, at 24 hours each. A machine that leaves and returns begins a new stay.
+  If that's within a day, it can be allowed over 24 hours in that day, so a worked free day can go
+  uncharged (see REVIEWS.md).
 - **Otherwise free days stay free.** One is charged only if it lies between two readings in a row
-  whose hours the ordinary days couldn't hold. No more are charged in all than such pairs need. A
-  machine that left broken may count as read on the evening it broke, with the meter it left with,
-  but only if that's over half an hour more than the reading before.
-- **Repairs.** No stay has a missing repair, as described above.
-- **Guesses.** Each stretch of hours that's shared among the days lies between two readings in the
-  record, or else is marked as a guess. Putting that mark into words is only tested.
-- **Hours.** The hours on the invoices add up to what each machine's meter gained, from when it came
-  until it left or was last read. A machine never comes in below a meter that it left with earlier, so
-  no hour is billed twice.
+  whose hours the ordinary days couldn't hold. No more are charged in all than those pairs of readings
+  need, counting each pair by itself.
+- **Guesses.** The only reading that's ever guessed is for a machine that left broken: the meter that
+  it left with, dated the evening it broke. That has to be over half an hour more than the reading
+  before. Hours that rest on a guess are marked as such before they're shared among the days.
+- **Repairs.** A record with a missing repair, as described above, is never billed.
+- **Hours.** The hours on all the invoices together are what the meters gained, from when each machine
+  came until it left or was last read. A machine never comes in below a meter that it left with
+  earlier, so no hour is billed twice.
 - **Periods.** A period's hours, charged days, included hours and amount are what its days come to.
-  It's marked and priced as double shift exactly when the hours that it shows are over those included
-  and borrowed. Those marked `~` are estimates.
+  It's marked and priced as double shift exactly when the hours that it shows, estimates included, are
+  over those included and borrowed.
 - **Borrowing.** With `borrow_hours`, each period borrows just what the four rules above give it, and
   none lends more in all than it has spare, so no hour is lent twice. Without it, none borrows. No
   period's rate is above what its own hours and included hours would make it.
@@ -237,18 +239,22 @@ Proved of `due.documents`, whenever it returns:
   shows what was billed, what it costs and the difference, and those differences make its total.
 - **Order.** There's at most one document for each invoice, in order, and none for a running cycle.
 
+Those three start from what's read from the sent file. Adding up each day's amounts there is proved.
+Reading each line, and counting which invoices and corrections were sent, are only tested.
+
 Only tested, by examples and against a slow model on generated site diaries:
 - That a final invoice isn't changed by later entries, with or without borrowing. This is tried after
   every day of a diary, and after every entry of a generated record. It doesn't hold for a back-dated
   entry (see NOTES.md).
 - That turning `borrow_hours` on leaves the same days charged, with the same hours.
-- Which days get the hours between two readings: that they're shared evenly among the charged days
-  there, that the day of a swap is spared, and that the latest free days are taken first. The proof
-  about double shift starts from those shares.
+- Which days get the hours between two readings: that they stay between those readings, that they're
+  shared evenly among the charged days there, that the day of a swap is spared, and that the latest
+  free days are taken first. The proofs about double shift and borrowing start from those shares.
 - That a builder who keeps to each day's included hours, and rests on free days, never pays double
   shift. It may not hold if a machine ran after it broke (see NOTES.md).
-- That over half an hour on a broken machine is put down to before it broke whenever it should be,
-  and that just those hours are cited as going by the breakdown report.
+- That over half an hour on a broken machine is put down to before it broke whenever it should be.
+- That each day's line cites the right readings, says "going by the breakdown report" just for a
+  guess, and has `~` or `?` when it should.
 - That one day's swaps are taken in the order given.
 - That a consistent record is accepted. The proofs say nothing of a call that fails or panics.
 - The other figures in the JSON, and all of those in the text.
