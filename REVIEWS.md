@@ -62,3 +62,45 @@ None of these is counted as a bug. They use the terms and the delivery above.
    that evening, the line says "free weekend, but A ran 40.0 h from 2026-06-01 to 2026-06-07 and B ran
    2.0 h that day", though A's hours prove nothing. If A read 40 on Saturday and B is unread, it shows
    `0.0` hours, and not `?`.
+
+## 2027-01-07, a second look, at 3cad742
+
+No new bug was found. The code is as it was, so the bug above still stands.
+
+### What was tried
+- 8,000 generated untidy records, with repeated fault reports, repairs that were booked ahead or made
+  after the machine left, machines swapped for themselves, and 0 to 24 included hours. The charged days
+  matched a brute-force search for the fewest that explain the meters. No final invoice changed, and
+  doubling or shuffling readings, rain days and breakdowns changed nothing. In 1,792 of them a missing
+  repair was refused, and the record was checked up to that entry.
+- The same records without `borrow_hours`, against a build from before borrowing (433d17c). Invoices
+  and corrections were the same byte for byte, as text and as JSON.
+- Credits from a cent to a billion, read back. Nulls, wrong encodings, two records in one file, and
+  names with control characters or wide letters. Other time zones, leap days and the largest meter.
+- README.md's billing run and its two library examples, a sent file from a pipe, two runs at once, and
+  30 years of daily invoices that were each corrected five times, in under a second a run.
+
+### For the owner to decide
+None of these is counted as a bug. They use the terms and the delivery of the first review.
+1. **A guess can set the whole bill, and no invoice says so.** A breaks on June 8 and is mended on June
+   9, but the repair is never entered. It's collected on June 19 at 112. All 112 hours go into the
+   first week, at `~22.4` a day, and June 9 to 19 show a plain `0.0`. The final invoices come to 750.00,
+   or 1,400.00 with the repair. No line says "going by the breakdown report", since only a charged free
+   day does. It can go against the builder too: break A on June 5 and swap it on June 8 at 33, and the
+   week is double shift, again with no word of the guess. You decided that the Hours column needn't
+   mark a guess, but is this within rule 8 of NOTES.md?
+2. **Calling a machine off and then using it is cheap.** The builder works 8 hours each weekday, and A
+   is collected on June 19 at 120, for 1,500.00. With a return call at 17:00 on June 5, it's 750.00, as
+   the first five days could hold 120 hours. A reading of 40 that evening only makes it 1,100.00.
+3. **A workshop repair on the day of the swap hides a weekend's work.** Read 40 on June 5. A breaks on
+   Saturday, and is swapped on Monday, June 8, at 46. Invoice 1 is 600.00 with no repair or one on June
+   9, but 500.00 with one on June 8. The six hours then move to Monday, and can lift that week.
+4. **What's recorded as sent may not be what was sent.** README.md prints the text in one run, and
+   appends the JSON in another. Read 30 on June 7, and enter rain for June 3 between the two runs. The
+   builder has an invoice for 500.00, the sent file says 400.00, and no credit is ever due.
+5. **An invoice to the wrong customer is never sent to the right one.** Send invoice 1 to Ann, and then
+   change `customer` to Bob. Nothing is due. A late rain day credits Bob 100.00 of what Ann was billed.
+6. **Repeating an old run can take back a credit.** With borrowing, read 41 on June 7. Runs as of June
+   7 and 8 send 750.00 and -250.00. Repeat the June 7 run, and it sends correction 2, for +250.00.
+7. **Two runs at once can both send the same invoices,** as they did in 13 of 50 tries. Both append
+   them, and later runs are refused as "out of turn" until the file is mended by hand.
