@@ -677,3 +677,56 @@ test "borrow_hours has to be true or false" with scenarios {
     expect refused.stderr.contains("borrow_hours")
   })
 }
+
+// Returns a weekly hire with borrow_hours that's still out, with A read on these days of June.
+fn borrowing_weekly(readings: [(Int, Str)]) -> Text {
+  listed = readings.map(((day, meter)) => {
+    `{"date": "2026-06-` + day.zero_pad(2) + `", "machine": "A", "meter": ` + meter + "}"
+  })
+
+  weekly_with([`"readings": [` + listed.join(", ") + "]"])
+    .replace(`"cycle_days": 7`, `"cycle_days": 7, "borrow_hours": true`)
+}
+
+test "a week that isn't over and read earns a sent invoice no credit" with scenarios {
+  with_nothing_sent(() => {
+    expect send(borrowing_weekly([(7, "1046")]), "2026-06-07").contains(`"total":750.00`)
+    expect billing_run(borrowing_weekly([(7, "1046")]), "2026-06-08") == CommandResult {}
+    expect billing_run(borrowing_weekly([(7, "1046"), (12, "1092")]), "2026-06-12")
+      == CommandResult {}
+  })
+}
+
+test "the credit comes once it is" with scenarios {
+  why = "on hire; day rate for 46.0 h, within the 40.0 h included and 6.0 h borrowed"
+  expected = """
+    Correction 1 to invoice H/1 for C
+    As of 2026-06-14
+    Day             Billed     Now   Change  Why
+    Mon 2026-06-01  150.00  100.00   -50.00  {why}
+    Tue 2026-06-02  150.00  100.00   -50.00  {why}
+    Wed 2026-06-03  150.00  100.00   -50.00  {why}
+    Thu 2026-06-04  150.00  100.00   -50.00  {why}
+    Fri 2026-06-05  150.00  100.00   -50.00  {why}
+    Total                           -250.00
+
+    Invoice H/2 for C
+    2026-06-08 to 2026-06-14, final
+    Day             Machine  Hours  Charge  Why
+    Mon 2026-06-08  A         ~6.0  100.00  on hire
+    Tue 2026-06-09  A         ~6.0  100.00  on hire
+    Wed 2026-06-10  A         ~6.0  100.00  on hire
+    Thu 2026-06-11  A         ~6.0  100.00  on hire
+    Fri 2026-06-12  A         ~6.0  100.00  on hire
+    Sat 2026-06-13  A         ~0.0    0.00  free weekend
+    Sun 2026-06-14  A         ~0.0    0.00  free weekend
+      Subtotal                30.0  500.00  5 days at 100.00, within the 40.0 h included
+    Total                           500.00
+
+    """
+  with_nothing_sent(() => {
+    _ = send(borrowing_weekly([(7, "1046")]), "2026-06-07")
+    expect billing_run(borrowing_weekly([(7, "1046"), (14, "1076")]), "2026-06-14")
+      == CommandResult { stdout: expected }
+  })
+}
