@@ -53,6 +53,11 @@ pub spec fn costs_no_more_than_alone(terms: Terms, invoices: [Invoice]) -> Bool 
   }
 }
 
+// Only an invoice's last period has a neighbor on a later one.
+pub spec fn borrows_from_later(invoice: Invoice) -> Bool {
+  invoice.periods.last() is some(period) and period.loan.from_after != 0
+}
+
 // Returns true if the piece at a position has `full` days, as all but the last one must.
 pub spec fn is_cut_to(full: Int, size: Int, at: Int, pieces: Int) -> Bool {
   1 <= size <= full and (size == full or at == pieces - 1)
@@ -234,6 +239,11 @@ pub fn bill(hire: Hire, as_of: Date) -> List<Invoice> {
   // Each period borrows just what the terms allow, from neighbors on any invoice, and no spare hour
   // is lent twice.
   claim if succeeds { pricing.borrow_as_agreed(hire.terms, periods_on(result)) }
+
+  // An invoice that isn't final has borrowed nothing from a later one, which could want it back.
+  claim if succeeds {
+    every invoice in result { invoice.status is :final or not borrows_from_later(invoice) }
+  }
 
   // No day costs more than it would if its period were judged alone.
   claim if succeeds { costs_no_more_than_alone(hire.terms, result) }

@@ -335,6 +335,26 @@ test "borrowing never makes a day cost more, and changes nothing but its rate" (
   }
 }
 
+// A cycle's own days are settled when its invoice would be final without borrowing.
+fn expect_no_credit_taken_back(diary: Diary) {
+  var settled = List<Invoice>()
+  for size in 1..=diary.pages.size {
+    so_far = Diary { ..diary, pages: copy diary.pages[..size], is_collected: false }
+    invoices = invoices_for(play(Diary { ..so_far, borrow_hours: true }))
+    for at, was in settled {
+      now = invoices[at]
+      expect if now.status is :final { now.total <= was.total } else { now.total == was.total }
+    }
+
+    alone = invoices_for(play(Diary { ..so_far, borrow_hours: false }))
+    settled = copy invoices[..alone.count(invoice => invoice.status is :final)]
+  }
+}
+
+test "once a cycle is read, its price can only fall, as its invoice becomes final" (diary: Diary) {
+  expect_no_credit_taken_back(diary)
+}
+
 // Generated diaries seldom have heavy and light periods side by side, with a reading between them.
 test "every five light, heavy and unread days match the model, and keep final invoices" {
   set_time_limit(120s)
@@ -352,6 +372,7 @@ test "every five light, heavy and unread days match the model, and keep final in
 
   expect_model(diary)
   expect_finals_stay(diary)
+  expect_no_credit_taken_back(diary)
 }
 
 test "the order of the entries doesn't matter, apart from one day's swaps" (diary: Diary) {
