@@ -1,14 +1,7 @@
 # Notes
 
 ## Open questions about the spec
-- **May borrowing keep an invoice provisional for one more period?** A cycle's last period can borrow
-  from the next cycle's first, which would change a final invoice, against rule 7. So that invoice stays
-  `awaiting_reading` until the next period is over and read, and a billing run sends it on account. The
-  other way to keep the rule is never to borrow from a later invoice, but then a weekly invoice for 41
-  hours would be double shift, however light the next week was.
-- **Should a period lend before it's over and read?** It does, going by its days so far, and an unread
-  day has no hours. So an invoice that's sent at double shift can be credited on the next day, and
-  charged again once the meter shows that the hours weren't spare.
+None.
 
 ## Rules that must always hold
 1. Every chargeable day appears on exactly one invoice. An invoice's corrections count as part of it.
@@ -29,6 +22,7 @@
 11. No spare hour is lent twice.
 12. Borrowing never makes a day cost more, or changes which days are charged or the hours on them.
 13. Without `borrow_hours`, nothing is borrowed, and no invoice waits for the next period.
+14. An invoice that isn't final has borrowed nothing from a later one.
 
 ## Other rules
 The owner has decided these:
@@ -56,6 +50,8 @@ The owner has decided these:
 - **Loading counts toward double shift,** like any other hours, so half an hour can lift a period.
 - **No document cancels an invoice.** If a sent one has the wrong delivery date or cycle length, the
   yard cancels it by hand, and bills afresh under a new reference.
+- **Borrowing may keep an invoice provisional for one more period.** It's sent on account at double
+  shift, and credited if the next period, once it's over and read, can cover it.
 
 These follow from the program:
 - An entry is back-dated if it's dated before the day of the last bill, or on a day that an evening
@@ -66,6 +62,8 @@ These follow from the program:
 - An invoice that waits for the next period does so even if it's over by more than that could ever
   lend. Its heading is still "provisional until the meter is next read", though only a reading from the
   end of that period or later will do.
+- Hours that a period can't yet lend to an earlier invoice are still spare, so the period after it may
+  borrow them until then.
 - If a sent invoice's cycle is running again, because its collection was taken out or the cycle was
   lengthened, its correction waits until the cycle ends.
 - A line of the sent file isn't an invoice or a correction if it's blank, has an unknown field, lists

@@ -160,9 +160,8 @@ borrowed hours too. A period that lends is shown like any other.
 **An invoice may have to wait for the next period.** If its last period is over by more than the one
 before can lend, its price depends on the first period of the next cycle. So it isn't final until that
 period is over and the meter has been read since, or the machine is collected. Meanwhile its status is
-`awaiting_reading`, and it borrows what the next period has spare so far, counting no hours for a day
-that's unread. A billing run still sends it on account when its own cycle ends, and corrects it
-whenever that changes its price, which can happen more than once.
+`awaiting_reading`, and its last period borrows nothing and is double shift. A billing run still sends
+it on account when its own cycle ends, and credits it if the next period turns out to cover it.
 
 NOTES.md has the decisions on what the spec left open.
 
@@ -218,9 +217,11 @@ Proved of `billing.bill`, whenever it returns invoices:
 - **Periods.** A period's hours, charged days, included hours and amount are what its days come to.
   It's marked and priced as double shift exactly when the hours that it shows, estimates included, are
   over those included and borrowed.
-- **Borrowing.** With `borrow_hours`, each period borrows just what the four rules above give it, and
-  none lends more in all than it has spare, so no hour is lent twice. Without it, none borrows. No
-  period's rate is above what its own hours and included hours would make it.
+- **Borrowing.** With `borrow_hours`, each period borrows just what the four rules above give it, except
+  that a period lends to an earlier invoice only once it's over and read, or the machine is collected.
+  An invoice that isn't final has borrowed nothing from a later one. No period lends more in all than it
+  has spare, so no hour is lent twice. Without `borrow_hours`, none borrows. No period's rate is above
+  what its own hours and included hours would make it.
 - **Invoices.** They're numbered from 1, their first and last dates are those of their lines, and
   their totals are the sums of their periods. Cycles and periods have the agreed lengths, except that
   the last may be short.
@@ -246,6 +247,7 @@ Only tested, by examples and against a slow model on generated site diaries:
 - That a final invoice isn't changed by later entries, with or without borrowing. This is tried after
   every day of a diary, and after every entry of a generated record. It doesn't hold for a back-dated
   entry (see NOTES.md).
+- That once a cycle's own days are read, borrowing changes its price at most once, and only lowers it.
 - That turning `borrow_hours` on leaves the same days charged, with the same hours.
 - Which days get the hours between two readings: that they stay between those readings, that they're
   shared evenly among the charged days there, that the day of a swap is spared, and that the latest

@@ -94,13 +94,50 @@ pub spec fn is_paid_for(days: [Day], before: Reading, after: Reading) -> Bool {
     <= 240 * charged_between(days, meter.day_after(before), meter.day_after(after))
 }
 
+pub spec fn pays_for_each_stint(
+  days: [Day],
+  stints: [machines.Stint],
+  readings: [Reading],
+) -> Bool {
+  every at in 0..stints.size {
+    every before: Reading {
+      every after: Reading {
+        if meter.was_read(before, stints, at, readings)
+            and meter.was_read(after, stints, at, readings) {
+          is_paid_for(days, before, after)
+        }
+      }
+    }
+  }
+}
+
+// Returns how long the first period of a cycle is.
+pub spec fn opening_days(terms: Terms) -> Int {
+  min(terms.period_days else terms.cycle_days, terms.cycle_days)
+}
+
 // Returns the number of the last day that an invoice depends on. That's its own last day, unless
 // its last period needs hours that the one before didn't lend it. Then it's the next period's.
 pub spec fn last_day_needed(terms: Terms, invoice: Invoice) -> Int {
   is_short = invoice.periods.last() is some(period)
     and period.hours.units > period.included_hours.units + period.loan.from_before.units
-  next_period = min(terms.period_days else terms.cycle_days, terms.cycle_days)
-  invoice.last.day_number() + if terms.borrow_hours and is_short { next_period } else { 0 }
+  invoice.last.day_number() + if terms.borrow_hours and is_short { opening_days(terms) } else { 0 }
+}
+
+// Says which of a cycle's periods can't yet borrow from the one after. That's just the last, until
+// the machine is collected or the next cycle's first period is over and read.
+pub spec fn waits_due(hire: Hire, cycle: [Day], periods: Int, first_unsettled: Int) -> [Bool] {
+  is_next_read = cycle.size >= hire.terms.cycle_days
+    and cycle.last() is some(day)
+    and day.date.day_number() + opening_days(hire.terms) < first_unsettled
+  range_list(0, periods)
+    .map(at => at == periods - 1 and hire.collection is none and not is_next_read)
+}
+
+pub spec fn waits_on(hire: Hire, invoices: [Invoice], first_unsettled: Int) -> [Bool] {
+  invoices.flat_map(invoice => {
+    waits_due(hire, days_in(invoice.periods), invoice.periods.size, first_unsettled)
+  })
 }
 
 // Says when an invoice is final, given whether the meter has been read since the last day it needs.
@@ -118,9 +155,18 @@ fn status_of(hire: Hire, cycle: [Day], closing: Period, first_unsettled: Int) ->
   if cycle.size < hire.terms.cycle_days { return :in_progress }
   looks_ahead =
     hire.terms.borrow_hours and closing.hours > closing.included_hours + closing.loan.from_before
-  days_ahead = if looks_ahead { min(period_days_in(hire.terms), hire.terms.cycle_days) } else { 0 }
-  last_needed = cycle[cycle.size - 1].date.day_number() + days_ahead
+  last_needed = if looks_ahead {
+    end_of_next_period(hire.terms, cycle)
+  } else {
+    cycle[cycle.size - 1].date.day_number()
+  }
+
   if last_needed < first_unsettled { :final } else { :awaiting_reading }
+}
+
+// Returns the number of the last day of the period that follows a whole cycle.
+fn end_of_next_period(terms: Terms, cycle: [Day]) -> Int {
+  cycle[cycle.size - 1].date.day_number() + min(period_days_in(terms), terms.cycle_days)
 }
 
 fn period_days_in(terms: Terms) -> DayCount { terms.period_days else terms.cycle_days }
@@ -131,23 +177,41 @@ fn balances_in(terms: Terms, cycle: [Day]) -> List<Hours> {
   cycle.chunks(period_days_in(terms)).map(days => pricing.balance_of(terms, days))
 }
 
+// An unread day looks spare, so a period lends to an earlier invoice only once its hours are
+// settled. Otherwise a credit could be sent, and then taken back.
+fn waits_in(hire: Hire, cycle: [Day], periods: Size, first_unsettled: Int) -> List<Bool> {
+  claim result == waits_due(hire, cycle, periods, first_unsettled)
+
+  is_next_settled = hire.collection is not none
+    or (cycle.size >= hire.terms.cycle_days
+      and end_of_next_period(hire.terms, cycle) < first_unsettled)
+  List.filled_by(periods, at => at == periods - 1 and not is_next_settled)
+}
+
 // Returns a loan for each period of the hire, since a neighbor may be on another invoice.
-fn loans_for(terms: Terms, days: [Day]) -> List<Loan> {
+fn loans_for(hire: Hire, days: [Day], first_unsettled: Int) -> List<Loan> {
+  spec cycles = days.chunks(hire.terms.cycle_days).remaining()
   claim pricing.are_loans_agreed(
-    terms,
-    all_balances_due(terms, days.chunks(terms.cycle_days).remaining()),
+    hire.terms,
+    all_balances_due(hire.terms, cycles),
+    all_waits_due(hire, cycles, first_unsettled),
     result,
   )
 
-  var balances = List<Hours>()
-  for cycle in days.chunks(terms.cycle_days) {
-    invariant borrowing.in_tenths(balances) + all_balances_due(terms, _rest.remaining())
-      == all_balances_due(terms, days.chunks(terms.cycle_days).remaining())
+  var balances = List<Hours>(), waits = List<Bool>()
+  for cycle in days.chunks(hire.terms.cycle_days) {
+    invariant borrowing.in_tenths(balances) + all_balances_due(hire.terms, _rest.remaining())
+      == all_balances_due(hire.terms, cycles)
+    invariant waits + all_waits_due(hire, _rest.remaining(), first_unsettled)
+      == all_waits_due(hire, cycles, first_unsettled)
 
-    balances.append(balances_in(terms, cycle))
+    own = balances_in(hire.terms, cycle)
+    waits.append(waits_in(hire, cycle, own.size, first_unsettled))
+    balances.append(own)
   }
 
-  if terms.borrow_hours { borrowing.loans(balances) } else { List.filled(balances.size, Loan {}) }
+  if not hire.terms.borrow_hours { return List.filled(balances.size, Loan {}) }
+  borrowing.loans(balances, waits)
 }
 
 // `loans` begins with that of the cycle's first period.
@@ -188,15 +252,24 @@ fn invoices_for(hire: Hire, days: [Day], first_unsettled: Int) -> List<Invoice> 
   claim days_on(result) == days
   claim every invoice in result { adds_up(hire.terms, invoice) }
   claim follow_cycles(hire.terms, result)
-  claim pricing.borrow_as_agreed(hire.terms, periods_on(result))
-  claim costs_no_more_than_alone(hire.terms, result) by { loans_raise_no_rate(hire.terms, result) }
+  claim pricing.borrow_as_agreed(
+    hire.terms,
+    periods_on(result),
+    waits_on(hire, result, first_unsettled),
+  )
+  claim costs_no_more_than_alone(hire.terms, result) by {
+    loans_raise_no_rate(hire.terms, result, waits_on(hire, result, first_unsettled))
+  }
+
+  claim every invoice in result { invoice.status is :final or not borrows_from_later(invoice) }
   claim every invoice in result {
     invoice.status
       == status_due(hire, invoice, last_day_needed(hire.terms, invoice) < first_unsettled)
   }
 
   spec balances = all_balances_due(hire.terms, days.chunks(hire.terms.cycle_days).remaining())
-  loans = loans_for(hire.terms, days)
+  spec waits = all_waits_due(hire, days.chunks(hire.terms.cycle_days).remaining(), first_unsettled)
+  loans = loans_for(hire, days, first_unsettled)
   var invoices = List<Invoice>(), periods_done = 0
   for cycle in days.chunks(hire.terms.cycle_days) {
     invariant days_on(invoices) + _rest.remaining().flat_map(part => part) == days
@@ -207,6 +280,10 @@ fn invoices_for(hire: Hire, days: [Day], first_unsettled: Int) -> List<Invoice> 
     invariant pricing.balances_shown(periods_on(invoices))
         + all_balances_due(hire.terms, _rest.remaining())
       == balances
+    invariant waits_on(hire, invoices, first_unsettled).size == periods_done
+      and waits_on(hire, invoices, first_unsettled)
+          + all_waits_due(hire, _rest.remaining(), first_unsettled)
+        == waits
 
     // Only the last cycle can be short.
     invariant _rest.remaining().size == 0
@@ -216,6 +293,8 @@ fn invoices_for(hire: Hire, days: [Day], first_unsettled: Int) -> List<Invoice> 
     prove periods_on(invoices + [invoice]) == periods_on(invoices) + invoice.periods
     prove pricing.balances_shown(periods_on(invoices) + invoice.periods)
       == pricing.balances_shown(periods_on(invoices)) + balances_due(hire.terms, cycle)
+    prove invoice.status is :final or waits[periods_done + invoice.periods.size - 1]
+    prove invoice.status is :final or not borrows_from_later(invoice)
     periods_done += invoice.periods.size
     invoices.push(invoice)
   }
@@ -238,7 +317,11 @@ pub fn bill(hire: Hire, as_of: Date) -> List<Invoice> {
 
   // Each period borrows just what the terms allow, from neighbors on any invoice, and no spare hour
   // is lent twice.
-  claim if succeeds { pricing.borrow_as_agreed(hire.terms, periods_on(result)) }
+  claim if succeeds {
+    metering = meter.measure(machines.stints_of(hire, hire.last_day(as_of)), hire.readings)
+    waits = waits_on(hire, result, metering.first_unsettled)
+    pricing.borrow_as_agreed(hire.terms, periods_on(result), waits)
+  }
 
   // An invoice that isn't final has borrowed nothing from a later one, which could want it back.
   claim if succeeds {
@@ -288,16 +371,7 @@ pub fn bill(hire: Hire, as_of: Date) -> List<Invoice> {
   // No two readings of a machine's meter, however far apart, show work that isn't charged.
   claim if succeeds {
     stints = machines.stints_of(hire, hire.last_day(as_of))
-    every at in 0..stints.size {
-      every before: Reading {
-        every after: Reading {
-          if meter.was_read(before, stints, at, hire.readings)
-              and meter.was_read(after, stints, at, hire.readings) {
-            is_paid_for(days_on(result), before, after)
-          }
-        }
-      }
-    }
+    pays_for_each_stint(days_on(result), stints, hire.readings)
   }
 
   // A free day stays free unless the readings in the record prove work.
@@ -346,5 +420,7 @@ pub fn bill(hire: Hire, as_of: Date) -> List<Invoice> {
     series_is_paid_for(days, hire.delivery.date, metering.runs, series)
   }
 
+  proof stints_are_paid_for(days, metering, stints, hire.readings)
+  proof meter.settled_before(metering.first_unsettled, stints, hire.readings)
   invoices_for(hire, days, metering.first_unsettled)
 }

@@ -172,11 +172,11 @@ test "an invoice that needs the next period's hours waits until that's over and 
   hire =
     borrowing_hire([evening(7, 41)], cycle_days: 7, period_days: each(none, 7, Int.max_value()))
   expect first_invoice(hire, as_of: 7) == (750, :awaiting_reading)
-  expect first_invoice(hire, as_of: 8) == (500, :awaiting_reading)
-  expect first_invoice(hire, as_of: 30) == (500, :awaiting_reading)
+  expect first_invoice(hire, as_of: 8) == (750, :awaiting_reading)
+  expect first_invoice(hire, as_of: 30) == (750, :awaiting_reading)
 
   read_on = [evening(7, 41), evening(13, 76)]
-  expect first_invoice(Hire { ..hire, readings: read_on }, as_of: 14) == (500, :awaiting_reading)
+  expect first_invoice(Hire { ..hire, readings: read_on }, as_of: 14) == (750, :awaiting_reading)
   expect first_invoice(Hire { ..hire, readings: read_on + [evening(14, 76)] }, as_of: 14)
     == (500, :final)
   expect first_invoice(Hire { ..hire, readings: [evening(7, 41), evening(14, 80.1)] }, as_of: 14)
@@ -188,6 +188,11 @@ test "it waits for that period, and not for the rest of its cycle" {
   readings = [evening(7, 40), evening(14, 81), evening(21, 116)]
   expect first_invoice(borrowing_hire(readings, cycle_days: 14, period_days: 7), as_of: 21)
     == (1000, :final)
+}
+
+test "a period that's still running lends within its own invoice" {
+  hire = borrowing_hire([evening(7, 41)], cycle_days: 14, period_days: 7)
+  expect first_invoice(hire, as_of: 8) == (600, :in_progress)
 }
 
 test "it doesn't wait if its last period is within its hours, or the one before covers it" {

@@ -1,6 +1,7 @@
 // Returns what each period borrows from the one before it, and from the one after.
-fn borrowed(balances: [Hours]) -> List<(Hours, Hours)> {
-  loans(balances).map(loan => (loan.from_before, loan.from_after))
+fn borrowed(balances: [Hours], waiting: Int? = none) -> List<(Hours, Hours)> {
+  waits = List.filled_by(balances.size, at => waiting == at)
+  loans(balances, waits).map(loan => (loan.from_before, loan.from_after))
 }
 
 test "a period borrows just what it's over by, from the one before and then the one after" {
@@ -25,4 +26,9 @@ test "only a neighbor lends, and one that's over takes nothing from the other's 
   expect borrowed([-9, -1, 1]) == [(0, 0), (0, 1), (0, 0)]
   expect borrowed([-1]) == [(0, 0)]
   expect borrowed([]) == []
+}
+
+test "a period that waits for the next borrows only if the one before covers it all" {
+  expect borrowed([3, -3, 5], waiting: 1) == [(0, 0), (3, 0), (0, 0)]
+  expect borrowed([1, -3, 5, -5], waiting: 1) == [(0, 0), (0, 0), (0, 0), (5, 0)]
 }

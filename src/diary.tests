@@ -76,6 +76,7 @@ pub data Site {
   unread_tenths: Int = 0,
   unread_from: Int = 0,
   broke_at: Int? = none,
+  settled: Int = 0,  // How many days are over and read, as a final invoice needs them to be.
 
   // This is set if hours that a machine ran while broken were put down to the days before it broke.
   has_misdated_work: Bool = false,
@@ -155,6 +156,8 @@ fn Site.live(edit self, page: Page, cutoff: Hour, is_collected: Bool) {
     @close_stretch(at)
   }
 
+  // Yesterday's swaps and readings all count by now.
+  @settled = @unread_from
   for event in page.events {
     if event is :swap(handover) { @swap(at, handover, page.limps) }
   }
@@ -184,6 +187,7 @@ fn Site.live(edit self, page: Page, cutoff: Hour, is_collected: Bool) {
   if page.reads is :in_evening {
     @hire.readings.push(evening(day, @shown(), @machine))
     @close_stretch(at + 1)
+    if not (@broke_at is some(broke_at) and broke_at < at) { @settled = at + 1 }
   }
 
   @days[at].machine = @machine

@@ -180,7 +180,7 @@ test "and after any three changes around the end of a cycle" {
   expect_books_balance(diary, [[each(choices)], [each(choices)], [each(choices)]])
 }
 
-test "and when a sent invoice borrows from a cycle that's still running" {
+test "and when a sent invoice needs hours from a cycle that's still running" {
   set_time_limit(120s)
   heavy = Page { work: :heavy, limps: false, rain: false, events: [], reads: :in_evening }
   diary = Diary {

@@ -27,11 +27,12 @@ pub data Line {
 
 // Returns the tenths that each period borrows, given how far each is over, or under if that's
 // negative. A period takes a tenth at a time, and gives them all back if it doesn't get enough.
-fn modeled_borrowing(excesses: [Int]) -> List<Int> {
+fn modeled_borrowing(excesses: [Int], may_lend_back: [Bool]) -> List<Int> {
   var spare = excesses.map(excess => max(-excess, 0)), borrowed = List.filled(excesses.size, 0)
   for at, excess in excesses {
     var left = copy spare, taken = 0
     for lender in [at - 1, at + 1] {
+      if lender > at and may_lend_back.get(lender) == false { continue }
       while 0 <= lender < left.size and left[lender] > 0 and taken < excess {
         left[lender] -= 1
         taken += 1
@@ -100,7 +101,13 @@ pub fn modeled_lines(diary: Diary, site: Site) -> List<Line> {
     excess
   })
 
-  loans = modeled_borrowing(excesses)
+  // A cycle's first period lends to the invoice before only once it's over and read.
+  may_lend_back = in_order.map(((cycle, period)) => {
+    end = cycle * diary.cycle_days + min(period_days, diary.cycle_days)
+    period > 0 or diary.is_collected or end <= site.settled
+  })
+
+  loans = modeled_borrowing(excesses, may_lend_back)
   List.filled_by(size, at => {
     position = in_order.find(periods[at]) else panic("every period is listed")
     borrowed = if diary.borrow_hours { loans[position] } else { 0 }

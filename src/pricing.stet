@@ -43,18 +43,19 @@ pub spec fn balances_shown(periods: [Period]) -> [Int] {
 
 pub spec fn loans_shown(periods: [Period]) -> [Loan] { periods.map(period => period.loan) }
 
-pub spec fn are_loans_agreed(terms: Terms, balances: [Int], loans: [Loan]) -> Bool {
+pub spec fn are_loans_agreed(terms: Terms, balances: [Int], waits: [Bool], loans: [Loan]) -> Bool {
   loans.size == balances.size
     and if terms.borrow_hours {
-      borrowing.are_loans_due(balances, loans) and borrowing.lend_no_hour_twice(balances, loans)
+      borrowing.are_loans_due(balances, waits, loans)
+        and borrowing.lend_no_hour_twice(balances, loans)
     } else {
       every loan in loans { loan.from_before == 0 and loan.from_after == 0 }
     }
 }
 
 // `periods` are all of a hire's, in date order.
-pub spec fn borrow_as_agreed(terms: Terms, periods: [Period]) -> Bool {
-  are_loans_agreed(terms, balances_shown(periods), loans_shown(periods))
+pub spec fn borrow_as_agreed(terms: Terms, periods: [Period], waits: [Bool]) -> Bool {
+  are_loans_agreed(terms, balances_shown(periods), waits, loans_shown(periods))
 }
 
 // Returns the hours that a period's days have spare, which is negative if they're over.

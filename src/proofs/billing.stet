@@ -16,6 +16,17 @@ spec fn is_all_paid_for(days: [Day], series: [Reading]) -> Bool {
   }
 }
 
+proof fn stints_are_paid_for(
+  days: [Day],
+  metering: meter.Metering,
+  stints: [machines.Stint],
+  readings: [Reading],
+) {
+  require metering.follows(stints, readings)
+  require every series in metering.series { is_all_paid_for(days, series) }
+  claim pays_for_each_stint(days, stints, readings)
+}
+
 spec fn are_consecutive(days: [Day], start: Date) -> Bool {
   every at, day in days { day.date.day_number() == start.day_number() + at }
 }
@@ -74,6 +85,12 @@ spec fn all_balances_due(terms: Terms, cycles: [[Day]]) -> [Int] {
   cycles.flat_map(cycle => balances_due(terms, cycle))
 }
 
+spec fn all_waits_due(hire: Hire, cycles: [[Day]], first_unsettled: Int) -> [Bool] {
+  cycles.flat_map(cycle => {
+    waits_due(hire, cycle, balances_due(hire.terms, cycle).size, first_unsettled)
+  })
+}
+
 proof fn chunks_give_balances(terms: Terms, cycle: [Day]) {
   spec full = period_days_in(terms)
   claim cycle.chunks(full).remaining().map(days => pricing.balance_due(terms, days))
@@ -82,8 +99,8 @@ proof fn chunks_give_balances(terms: Terms, cycle: [Day]) {
   if cycle.size > full { chunks_give_balances(terms, cycle[full..]) }
 }
 
-proof fn loans_raise_no_rate(terms: Terms, invoices: [Invoice]) {
+proof fn loans_raise_no_rate(terms: Terms, invoices: [Invoice], waits: [Bool]) {
   require every invoice in invoices { adds_up(terms, invoice) }
-  require pricing.borrow_as_agreed(terms, periods_on(invoices))
+  require pricing.borrow_as_agreed(terms, periods_on(invoices), waits)
   claim costs_no_more_than_alone(terms, invoices)
 }

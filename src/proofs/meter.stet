@@ -109,3 +109,9 @@ proof fn gain_before(stints: [Stint], hire: Hire, last: Date, count: Int) {
 
   if count > 0 { gain_before(stints, hire, last, count - 1) }
 }
+
+pub proof fn settled_before(first: Int, stints: [Stint], readings: [Reading]) {
+  claim if is_first_unsettled(first, stints, readings) {
+    every day: Int { is_settled(day, stints, readings) == (day < first) }
+  }
+}
