@@ -730,3 +730,74 @@ test "the credit comes once it is" with scenarios {
       == CommandResult { stdout: expected }
   })
 }
+
+const swapped_broken = `"breakdowns": [{"date": "2026-06-05", "machine": "A"}], `
+  + `"swaps": [{"date": "2026-06-08", "old_machine": "A", "old_meter": 1033, `
+  + `"new_machine": "B", "new_meter": 0}]`
+
+test "each subtotal between the readings around a guess names the breakdown report" with scenarios {
+  hire = weekly_with([swapped_broken, `"collection": {"date": "2026-06-15", "meter": 42}`])
+  lifted = "4 days at 150.00 for double shift, over the 32.0 h included"
+    + " (hours going by the breakdown report)"
+  expected = """
+    Invoice H/1 for C
+    2026-06-01 to 2026-06-07, final
+    Day             Machine  Hours  Charge  Why
+    Mon 2026-06-01  A         ~8.3  150.00  on hire
+    Tue 2026-06-02  A         ~8.3  150.00  on hire
+    Wed 2026-06-03  A         ~8.2  150.00  on hire
+    Thu 2026-06-04  A         ~8.2  150.00  on hire
+    Fri 2026-06-05  A         ~0.0    0.00  broken down
+    Sat 2026-06-06  A          0.0    0.00  broken down
+    Sun 2026-06-07  A          0.0    0.00  broken down
+      Subtotal                33.0  600.00  {lifted}
+    Total                           600.00
+
+    Invoice H/2 for C
+    2026-06-08 to 2026-06-14, final
+    Day             Machine  Hours  Charge  Why
+    Mon 2026-06-08  B         ~7.0  100.00  on hire; replaces A
+    Tue 2026-06-09  B         ~7.0  100.00  on hire
+    Wed 2026-06-10  B         ~7.0  100.00  on hire
+    Thu 2026-06-11  B         ~7.0  100.00  on hire
+    Fri 2026-06-12  B         ~7.0  100.00  on hire
+    Sat 2026-06-13  B         ~0.0    0.00  free weekend
+    Sun 2026-06-14  B         ~0.0    0.00  free weekend
+      Subtotal                35.0  500.00  5 days at 100.00, within the 40.0 h included (hours going by the breakdown report)
+    Total                           500.00
+
+    Invoice H/3 for C
+    2026-06-15 to 2026-06-15, final
+    Day             Machine  Hours  Charge  Why
+    Mon 2026-06-15  B         ~7.0  100.00  on hire
+      Subtotal                 7.0  100.00  1 day at 100.00, within the 8.0 h included
+    Total                           100.00
+
+    """
+  with_tool(() => {
+    expect run_command("", input: hire) == CommandResult { stdout: expected }
+    expect run_command("--json", input: hire).stdout.contains(`"why":"` + lifted + `"`)
+  })
+}
+
+test "and so does each of their charged days on a correction" with scenarios {
+  why = "on hire; double shift for 33.0 h, over the 32.0 h included"
+    + " (hours going by the breakdown report)"
+  expected = """
+    Correction 1 to invoice H/1 for C
+    As of 2026-06-09
+    Day             Billed     Now   Change  Why
+    Mon 2026-06-01  100.00  150.00    50.00  {why}
+    Tue 2026-06-02  100.00  150.00    50.00  {why}
+    Wed 2026-06-03  100.00  150.00    50.00  {why}
+    Thu 2026-06-04  100.00  150.00    50.00  {why}
+    Fri 2026-06-05  100.00    0.00  -100.00  broken down
+    Total                            100.00
+
+    """
+  with_nothing_sent(() => {
+    _ = send(weekly_with([`"readings": []`]), "2026-06-07")
+    expect billing_run(weekly_with([swapped_broken]), "2026-06-09")
+      == CommandResult { stdout: expected }
+  })
+}
