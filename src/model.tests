@@ -4,7 +4,7 @@ import ./billing { Invoice }
 import ./calendar { Waiver }
 import ./diary { Diary, Event, Events, Handover, Page, Reads, ShortCount, Site, Work, play }
 import ./explain
-import ./pricing { Shift }
+import ./pricing { Period, Shift }
 import ./record { Breakdown, Hire, Hours, Meter }
 import ./samples {
   billed_days, broke, called_off, collected, evening, june, morning, open_hire, swapped,
@@ -172,6 +172,28 @@ fn expect_honest_evidence(site: Site) {
   }
 }
 
+// Returns true if a date is between the two real readings around one that nobody took.
+fn is_beside_guess(site: Site, date: Date) -> Bool {
+  for at, stretch in site.stretches {
+    if not stretch.was_read
+        and june(stretch.start + 1) <= date <= june(site.stretches[at + 1].end) {
+      return true
+    }
+  }
+
+  false
+}
+
+// Wherever a period's hours are given, they name the breakdown report just if they rest on it.
+fn expect_honest_hours(site: Site, period: Period) {
+  note = " (hours going by the breakdown report)"
+  is_guessed = period.days.any(day => is_beside_guess(site, day.date))
+  expect explain.period(period).ends_with(note) == is_guessed
+  for day in period.days {
+    expect explain.day_with_rate(period, day).ends_with(note) == (is_guessed and day.is_charged())
+  }
+}
+
 fn expect_model(diary: Diary) {
   site = play(diary)
   expect_honest_evidence(site)
@@ -179,6 +201,7 @@ fn expect_model(diary: Diary) {
   expect invoices.flat_map(lines_of) == modeled_lines(diary, site)
   for invoice in invoices {
     expect invoice.total.units == lines_of(invoice).sum(line => line.cents)
+    for period in invoice.periods { expect_honest_hours(site, period) }
   }
 }
 
