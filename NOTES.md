@@ -15,7 +15,8 @@ None.
    Borrowed hours count as paid for.
 6. An invoice's total is the sum of the days that it shows, and so is a correction's.
 7. Once an invoice is final, nothing that happens later changes it.
-8. An invoice never passes off a guess from a breakdown report as something the meter showed.
+8. An invoice never passes off a guess from a breakdown report as something the meter showed, on
+   a day's line or in a subtotal. Nor does a correction.
 9. Once what's due is sent, the documents for each ended cycle add up, day by day, to what the record
    now says it costs, however late the entries came.
 10. Nothing is sent twice: append a billing run's output, run it again, and nothing is due.
@@ -46,7 +47,7 @@ The owner has decided these:
 - **A machine that breaks, leaves and returns within a day needs its repair entered.**
 - **A swap after an evening reading is back-dated,** and invoices aren't delayed for it.
 - **The Hours column needn't mark a guess.** Hours that are put down to the day of a breakdown alone
-  show no `~`, and `is_estimated` is false. Only the explanation names the breakdown report.
+  show no `~`, and `is_estimated` is false. Only the explanations name the breakdown report.
 - **Loading counts toward double shift,** like any other hours, so half an hour can lift a period.
 - **No document cancels an invoice.** If a sent one has the wrong delivery date or cycle length, the
   yard cancels it by hand, and bills afresh under a new reference.
@@ -75,6 +76,7 @@ These follow from the program:
 - An unreadable file is reported before a bad record, and a bad record before a bad sent line.
 - A repair ends only its own breakdown. For a machine that's still out, one that's dated after
   `--as-of` still shows that another breakdown's repair is missing.
+- A period that only borrows from one whose hours are guessed doesn't name the breakdown report.
 - The half hour is all that the meter gained since it was last read, including any work before the
   breakdown.
 - The weekend is Saturday and Sunday. Dates and times are the site's own, with no time zone.

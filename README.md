@@ -31,7 +31,7 @@ The first invoice of that example is:
     Fri 2026-06-12  EX-22    ~10.6    270.00  on hire
     Sat 2026-06-13  EX-22     ~0.0      0.00  free weekend
     Sun 2026-06-14  EX-22     ~0.0      0.00  free weekend
-      Subtotal                42.0  1,080.00  4 days at 270.00 for double shift, over the 32.0 h included
+      Subtotal                42.0  1,080.00  4 days at 270.00 for double shift, over the 32.0 h included (hours going by the breakdown report)
     Total                           1,980.00
 
 `~` marks a share of hours that were metered over several days, and `?` a day that hasn't been read
@@ -110,6 +110,9 @@ while its machine is on site. It's also refused in these cases:
   An equal or higher meter is fine, and hours run elsewhere aren't billed. If a meter is replaced, swap
   the machine in under a new name.
 
+**Enter every repair.** One that's never entered keeps the machine down until it leaves. Those days are
+free unless the meter proves work, and the hours that it ran on them may be put down to before it broke.
+
 Swaps have no time, which sets two limits:
 - A machine that breaks, leaves and returns within a day needs its repair entered, or it stays down.
 - A swap after that day's evening reading is back-dated, so it can change a final invoice.
@@ -125,8 +128,10 @@ Swaps have no time, which sets two limits:
 - **A machine that leaves broken.** If its meter gained more than half an hour since it was last read
   before it broke, those hours are put down to the days up to and including the breakdown, unless the
   meter shows that they ran later. A day that cites them adds "(going by the breakdown report)", unless
-  the machine left on the day it broke. Half an hour or less may be only loading, so it stays between
-  the real readings like any other hours. If all the days there are free, the latest is charged.
+  the machine left on the day it broke. So does every period with a day between the two real readings
+  around them: its subtotal, and its charged days on a correction, end "(hours going by the breakdown
+  report)". Half an hour or less may be only loading, so it stays between the real readings like any
+  other hours. If all the days there are free, the latest is charged.
 - **Double shift.** Cycles are counted from delivery, and each is cut into periods. If a period's
   hours are more than the included hours of its charged days, all those days are at the double-shift
   rate, unless it can borrow the difference (see "Borrowing hours" below).
@@ -257,6 +262,8 @@ Only tested, by examples and against a slow model on generated site diaries:
 - That over half an hour on a broken machine is put down to before it broke whenever it should be.
 - That each day's line cites the right readings, says "going by the breakdown report" just for a
   guess, and has `~` or `?` when it should.
+- That a subtotal, or a charged day on a correction, names the breakdown report just when its period
+  has a day between the real readings around a guess.
 - That one day's swaps are taken in the order given.
 - That a consistent record is accepted. The proofs say nothing of a call that fails or panics.
 - The other figures in the JSON, and all of those in the text.

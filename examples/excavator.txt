@@ -16,7 +16,7 @@ Thu 2026-06-11  EX-22    ~10.7    270.00  on hire
 Fri 2026-06-12  EX-22    ~10.6    270.00  on hire
 Sat 2026-06-13  EX-22     ~0.0      0.00  free weekend
 Sun 2026-06-14  EX-22     ~0.0      0.00  free weekend
-  Subtotal                42.0  1,080.00  4 days at 270.00 for double shift, over the 32.0 h included
+  Subtotal                42.0  1,080.00  4 days at 270.00 for double shift, over the 32.0 h included (hours going by the breakdown report)
 Total                           1,980.00
 
 Invoice H-1042/2 for Okafor Groundworks

@@ -39,7 +39,7 @@ test "a changed day still names the breakdown report, and a swap" {
     collection: collected(2, meter: 4),
   }
 
-  figures = "day rate for 7.0 h, within the 16.0 h included"
+  figures = "day rate for 7.0 h, within the 16.0 h included (hours going by the breakdown report)"
   expect changes(hire, [(1, 0), (2, 0)]) == [
     "1: 0.00 to 100.00 is 100.00, broken down, but A ran 3.0 h that day "
       + "(going by the breakdown report); {figures}",

@@ -21,20 +21,19 @@ pub fn day(day: Day) -> Text {
   if day.replaced is some(machine) { "{reason}; replaces {machine}" } else { reason }
 }
 
-fn hours_paid_for(period: Period) -> Text {
-  included = "the {period.included_hours} h included"
-  if period.borrowed_hours() is some(hours) {
-    "{included} and {hours} h borrowed"
-  } else {
-    included
-  }
+// Says how a period's hours compare with those paid for, and whether they rest on a guess.
+fn hours_verdict(period: Period) -> Text {
+  comparison = if period.shift is :double { "over" } else { "within" }
+  borrowed = if period.borrowed_hours() is some(hours) { " and {hours} h borrowed" } else { "" }
+  source = if period.is_guessed { " (hours going by the breakdown report)" } else { "" }
+  "{comparison} the {period.included_hours} h included{borrowed}{source}"
 }
 
 pub fn period(period: Period) -> Text {
   days = "{period.charged_days.with_noun("day", "days")} at {period.rate.text().with_commas()}"
   match period.shift {
-    :single => "{days}, within {hours_paid_for(period)}"
-    :double => "{days} for double shift, over {hours_paid_for(period)}"
+    :single => "{days}, {hours_verdict(period)}"
+    :double => "{days} for double shift, {hours_verdict(period)}"
   }
 }
 
@@ -43,7 +42,7 @@ pub fn day_with_rate(period: Period, shown: Day) -> Text {
   reason = day(shown)
   if not shown.is_charged() { return reason }
   match period.shift {
-    :single => "{reason}; day rate for {period.hours} h, within {hours_paid_for(period)}"
-    :double => "{reason}; double shift for {period.hours} h, over {hours_paid_for(period)}"
+    :single => "{reason}; day rate for {period.hours} h, {hours_verdict(period)}"
+    :double => "{reason}; double shift for {period.hours} h, {hours_verdict(period)}"
   }
 }

@@ -152,7 +152,7 @@ test "a machine may break again on the day of its repair" with scenarios {
     Wed 2026-06-03  A         ~0.0    0.00  broken down
     Thu 2026-06-04  A         ~6.0  100.00  broken down, but A ran 6.0 h from 2026-06-02 to 2026-06-04 (going by the breakdown report)
     Fri 2026-06-05  B          7.0  100.00  on hire; replaces A
-      Subtotal                20.0  300.00  3 days at 100.00, within the 24.0 h included
+      Subtotal                20.0  300.00  3 days at 100.00, within the 24.0 h included (hours going by the breakdown report)
     Total                           300.00
 
     """
@@ -270,7 +270,7 @@ test "more than half an hour is cited as going by the breakdown report" with sce
     Wed 2026-06-03  A          0.0    0.00  broken down
     Thu 2026-06-04  B         ~7.0  100.00  on hire; replaces A
     Fri 2026-06-05  B         ~7.0  100.00  on hire
-      Subtotal                21.6  400.00  4 days at 100.00, within the 32.0 h included
+      Subtotal                21.6  400.00  4 days at 100.00, within the 32.0 h included (hours going by the breakdown report)
     Total                           400.00
 
     """

@@ -9,6 +9,7 @@ pub data Period {
   days: List<Day>,
   charged_days: Int,
   hours: Hours,
+  is_guessed: Bool,       // It has a day between the real readings around one that nobody took.
   included_hours: Hours,  // These are its own, whatever it borrows or lends.
   loan: Loan,
   shift: Shift,
@@ -87,6 +88,7 @@ pub fn price(terms: Terms, days: [Day], loan: Loan) -> Period {
     days: copy days,
     charged_days,
     hours,
+    is_guessed: days.any(day => day.runs.any(run => run.is_guessed)),
     included_hours,
     loan,
     shift,
