@@ -801,3 +801,35 @@ test "and so does each of their charged days on a correction" with scenarios {
       == CommandResult { stdout: expected }
   })
 }
+
+test "an invoice that waits for the next period gives that period's last day" with scenarios {
+  hire = borrowing_weekly([(7, "1046"), (9, "1055")])
+  expected = """
+    Invoice H/1 for C
+    2026-06-01 to 2026-06-07, provisional until the hours to 2026-06-14 are read
+    Day             Machine  Hours  Charge  Why
+    Mon 2026-06-01  A         ~9.2  150.00  on hire
+    Tue 2026-06-02  A         ~9.2  150.00  on hire
+    Wed 2026-06-03  A         ~9.2  150.00  on hire
+    Thu 2026-06-04  A         ~9.2  150.00  on hire
+    Fri 2026-06-05  A         ~9.2  150.00  on hire
+    Sat 2026-06-06  A         ~0.0    0.00  free weekend
+    Sun 2026-06-07  A         ~0.0    0.00  free weekend
+      Subtotal                46.0  750.00  5 days at 150.00 for double shift, over the 40.0 h included
+    Total                           750.00
+
+    Invoice H/2 for C
+    2026-06-08 to 2026-06-09, provisional until the cycle ends
+    Day             Machine  Hours  Charge  Why
+    Mon 2026-06-08  A         ~4.5  100.00  on hire
+    Tue 2026-06-09  A         ~4.5  100.00  on hire
+      Subtotal                 9.0  200.00  2 days at 100.00, within the 16.0 h included
+    Total                           200.00
+
+    """
+  with_nothing_sent(() => {
+    expect run_command("", input: hire) == CommandResult { stdout: expected }
+    expect billing_run(hire, "2026-06-09").stdout.contains("2026-06-07, on account\n")
+    expect send(hire, "2026-06-09").contains(`"status":"awaiting_reading"`)
+  })
+}
