@@ -1,7 +1,7 @@
-import ./diary { Diary, play }
+import ./diary { Diary, Page, play }
 import ./model { Line, invoices_for, modeled_lines }
 import ./record { Hours }
-import ./samples { open_hire, sample_correction }
+import ./samples { june, open_hire, sample_correction }
 
 fn amount_of(lines: [Line]) -> Money { Money.units(lines.sum(line => line.cents)) }
 
@@ -39,6 +39,31 @@ test "every figure in the text matches the model" (diary: Diary) {
     expect rows[0] == "Invoice H-1/{at + 1} for Ann"
     expect rows[1].starts_with("{modeled[0].date} to {modeled[modeled.size - 1].date}, ")
     expect rows[3..].map(row => figures_in(row)) == modeled_rows(modeled)
+  }
+}
+
+// Returns what each heading says of its invoice, if the machine stands idle after the diary ends,
+// and is read on the morning of a later day.
+fn statuses_on(diary: Diary, day: Int) -> List<Text> {
+  idle = Page { work: :idle, limps: false, rain: false, events: [], reads: :unread }
+  waiting = List.filled(day - 1 - diary.pages.size, idle) + [Page { ..idle, reads: :in_morning }]
+  site = play(Diary { ..diary, pages: diary.pages + waiting, is_collected: false })
+  invoices_for(site).map(invoice => {
+    text(site.hire, invoice).lines()[1].trim_prefix("{invoice.first} to {invoice.last}, ")
+  })
+}
+
+test "a heading asks for just the reading that will make its invoice final" (diary: Diary) {
+  set_time_limit(120s)
+  tomorrow = diary.pages.size + 1
+  ended = diary.pages.size / diary.cycle_days
+  for at, status in statuses_on(diary, tomorrow)[..ended] {
+    if status == "final" { continue }
+    last =
+      (at + 1) * diary.cycle_days + min(diary.period_days else diary.cycle_days, diary.cycle_days)
+    expect status == "provisional until the hours to {june(last)} are read"
+    expect statuses_on(diary, last)[at] == status
+    expect statuses_on(diary, last + 1)[at] == "final"
   }
 }
 
