@@ -61,8 +61,8 @@ These follow from the program:
   that shares the hours between two readings with it, or whose borrowing that upsets. If it was sent,
   the next billing run corrects it.
 - An invoice that waits for the next period does so even if it's over by more than that could ever
-  lend. Its heading is still "provisional until the meter is next read", though only a reading from the
-  end of that period or later will do.
+  lend, and its heading gives that period's last day even before its own days are read. If that would be
+  after the year 9999, it says "provisional until the machine is collected".
 - Hours that a period can't yet lend to an earlier invoice are still spare, so the period after it may
   borrow them until then.
 - If a sent invoice's cycle is running again, because its collection was taken out or the cycle was

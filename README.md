@@ -165,7 +165,8 @@ borrowed hours too. A period that lends is shown like any other.
 **An invoice may have to wait for the next period.** If its last period is over by more than the one
 before can lend, its price depends on the first period of the next cycle. So it isn't final until that
 period is over and the meter has been read since, or the machine is collected. Meanwhile its status is
-`awaiting_reading`, and its last period borrows nothing and is double shift. A billing run still sends
+`awaiting_reading`, its last period borrows nothing and is double shift, and its heading gives the next
+period's last day, as in "provisional until the hours to 2026-06-14 are read". A billing run still sends
 it on account when its own cycle ends, and credits it if the next period turns out to cover it.
 
 NOTES.md has the decisions on what the spec left open.
@@ -264,6 +265,7 @@ Only tested, by examples and against a slow model on generated site diaries:
   guess, and has `~` or `?` when it should.
 - That a subtotal, or a charged day on a correction, names the breakdown report just when its period
   has a day between the real readings around a guess.
+- That a provisional invoice's heading asks for the reading that will make it final.
 - That one day's swaps are taken in the order given.
 - That a consistent record is accepted. The proofs say nothing of a call that fails or panics.
 - The other figures in the JSON, and all of those in the text.

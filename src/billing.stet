@@ -22,6 +22,7 @@ pub data Invoice {
   first: Date,
   last: Date,
   status: Status,
+  days_awaited: Int,  // How many days after `last` have to be over and read for it to be final.
   periods: List<Period>,
   total: Money,
 }
@@ -147,27 +148,24 @@ pub spec fn status_due(hire: Hire, invoice: Invoice, is_read_since: Bool) -> Sta
   if is_over { :awaiting_reading } else { :in_progress }
 }
 
+// The next period's hours decide a cycle's price if its `closing` period still needs some of them.
+fn days_awaited(terms: Terms, closing: Period) -> Int {
+  is_short = closing.hours > closing.included_hours + closing.loan.from_before
+  if terms.borrow_hours and is_short { next_period_days(terms) } else { 0 }
+}
+
 // A reading may yet prove work on a free day or lift a period, so an invoice isn't final without
-// one. Nor is it while the next period's hours could change what its `closing` period borrows. If
-// it's sent sooner, that charge needs a correction.
-fn status_of(hire: Hire, cycle: [Day], closing: Period, first_unsettled: Int) -> Status {
+// one, for its own days and for `days_after` more. If it's sent sooner, that charge needs a
+// correction.
+fn status_of(hire: Hire, cycle: [Day], days_after: Int, first_unsettled: Int) -> Status {
   if hire.collection is not none { return :final }
   if cycle.size < hire.terms.cycle_days { return :in_progress }
-  looks_ahead =
-    hire.terms.borrow_hours and closing.hours > closing.included_hours + closing.loan.from_before
-  last_needed = if looks_ahead {
-    end_of_next_period(hire.terms, cycle)
-  } else {
-    cycle[cycle.size - 1].date.day_number()
-  }
-
+  last_needed = cycle[cycle.size - 1].date.day_number() + days_after
   if last_needed < first_unsettled { :final } else { :awaiting_reading }
 }
 
-// Returns the number of the last day of the period that follows a whole cycle.
-fn end_of_next_period(terms: Terms, cycle: [Day]) -> Int {
-  cycle[cycle.size - 1].date.day_number() + min(period_days_in(terms), terms.cycle_days)
-}
+// Returns the length of the period that follows a whole cycle.
+fn next_period_days(terms: Terms) -> DayCount { min(period_days_in(terms), terms.cycle_days) }
 
 fn period_days_in(terms: Terms) -> DayCount { terms.period_days else terms.cycle_days }
 
@@ -182,9 +180,7 @@ fn balances_in(terms: Terms, cycle: [Day]) -> List<Hours> {
 fn waits_in(hire: Hire, cycle: [Day], periods: Size, first_unsettled: Int) -> List<Bool> {
   claim result == waits_due(hire, cycle, periods, first_unsettled)
 
-  is_next_settled = hire.collection is not none
-    or (cycle.size >= hire.terms.cycle_days
-      and end_of_next_period(hire.terms, cycle) < first_unsettled)
+  is_next_settled = status_of(hire, cycle, next_period_days(hire.terms), first_unsettled) is :final
   List.filled_by(periods, at => at == periods - 1 and not is_next_settled)
 }
 
@@ -227,6 +223,7 @@ fn invoice_for(
   claim pricing.balances_shown(result.periods) == balances_due(hire.terms, cycle)
   claim result.periods.size <= loans.size
     and pricing.loans_shown(result.periods) == loans[..result.periods.size]
+  claim result.last.day_number() + result.days_awaited == last_day_needed(hire.terms, result)
   claim result.status
     == status_due(hire, result, last_day_needed(hire.terms, result) < first_unsettled)
 
@@ -237,12 +234,14 @@ fn invoice_for(
   proof chunks_are_full(cycle, period_days)
   proof chunks_give_balances(hire.terms, cycle)
   total = periods.sum(period => period.amount)
+  awaited = days_awaited(hire.terms, periods[periods.size - 1])
   prove days_in(periods) == cycle
   Invoice {
     number,
     first: cycle[0].date,
     last: cycle[cycle.size - 1].date,
-    status: status_of(hire, cycle, periods[periods.size - 1], first_unsettled),
+    status: status_of(hire, cycle, awaited, first_unsettled),
+    days_awaited: awaited,
     periods,
     total,
   }

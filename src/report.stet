@@ -42,9 +42,20 @@ fn invoice_text(hire: Hire, invoice: Invoice, status: Str) -> Text {
   "{printf.replace_control_chars(title)}\n{cycle}\n{lines}"
 }
 
+fn status_text(invoice: Invoice) -> Text {
+  if invoice.status is not :awaiting_reading or invoice.days_awaited == 0 {
+    return invoice.status.phrase
+  }
+
+  // A period that would run past the calendar's last day is never over.
+  date = invoice.last.plus_days(invoice.days_awaited)
+    else return "provisional until the machine is collected"
+  "provisional until the hours to {date} are read"
+}
+
 // Returns the invoice as text, with a line for each day.
 pub fn text(hire: Hire, invoice: Invoice) -> Text {
-  invoice_text(hire, invoice, invoice.status.phrase)
+  invoice_text(hire, invoice, status_text(invoice))
 }
 
 // Returns the invoice as a billing run sends it, which doesn't wait for a reading.

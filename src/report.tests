@@ -1,6 +1,6 @@
 import ./diary { Diary, Page, play }
 import ./model { Line, invoices_for, modeled_lines }
-import ./record { Hours }
+import ./record { Hours, Reading }
 import ./samples { june, open_hire, sample_correction }
 
 fn amount_of(lines: [Line]) -> Money { Money.units(lines.sum(line => line.cents)) }
@@ -43,10 +43,10 @@ test "every figure in the text matches the model" (diary: Diary) {
 }
 
 // Returns what each heading says of its invoice, if the machine stands idle after the diary ends,
-// and is read on the morning of a later day.
+// and is read each morning up to a later day.
 fn statuses_on(diary: Diary, day: Int) -> List<Text> {
-  idle = Page { work: :idle, limps: false, rain: false, events: [], reads: :unread }
-  waiting = List.filled(day - 1 - diary.pages.size, idle) + [Page { ..idle, reads: :in_morning }]
+  idle = Page { work: :idle, limps: false, rain: false, events: [], reads: :in_morning }
+  waiting = List.filled(day - diary.pages.size, idle)
   site = play(Diary { ..diary, pages: diary.pages + waiting, is_collected: false })
   invoices_for(site).map(invoice => {
     text(site.hire, invoice).lines()[1].trim_prefix("{invoice.first} to {invoice.last}, ")
@@ -65,6 +65,17 @@ test "a heading asks for just the reading that will make its invoice final" (dia
     expect statuses_on(diary, last)[at] == status
     expect statuses_on(diary, last + 1)[at] == "final"
   }
+}
+
+test "a period that would end after the year 9999 has no last day to give" {
+  var hire = open_hire()
+  hire.terms.borrow_hours = true
+  hire.terms.cycle_days = 7
+  last = Date { year: 9999, month: 12, day: 27 }
+  hire.delivery.date = last.with_day(21)
+  hire.readings = [Reading { date: last, machine: "A", meter: 46 }]
+  expect text(hire, billing.bill(hire, last)[0]).lines()[1]
+    == "9999-12-21 to 9999-12-27, provisional until the machine is collected"
 }
 
 test "a correction shows credits with a minus sign" {
