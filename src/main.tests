@@ -833,3 +833,27 @@ test "an invoice that waits for the next period gives that period's last day" wi
     expect send(hire, "2026-06-09").contains(`"status":"awaiting_reading"`)
   })
 }
+
+test "the workshop's repair of a machine that was swapped doesn't extend the bill" with scenarios {
+  hire = weekly_with([
+    `"readings": [{"date": "2026-06-01", "machine": "A", "meter": 1008}`,
+    `{"date": "2026-06-03", "machine": "B", "meter": 7}]`,
+    `"breakdowns": [{"date": "2026-06-02", "machine": "A", "repaired": "2026-07-31"}]`,
+    `"swaps": [{"date": "2026-06-03", "old_machine": "A", "old_meter": 1008`,
+    `"new_machine": "B", "new_meter": 0}]`,
+  ])
+  expected = """
+    Invoice H/1 for C
+    2026-06-01 to 2026-06-03, provisional until the cycle ends
+    Day             Machine  Hours  Charge  Why
+    Mon 2026-06-01  A          8.0  100.00  on hire
+    Tue 2026-06-02  A          0.0    0.00  broken down
+    Wed 2026-06-03  B          7.0  100.00  on hire; replaces A
+      Subtotal                15.0  200.00  2 days at 100.00, within the 16.0 h included
+    Total                           200.00
+
+    """
+  with_tool(() => {
+    expect run_command("", input: hire) == CommandResult { stdout: expected }
+  })
+}
