@@ -433,6 +433,18 @@ test "a second entry of a breakdown, with no repair, never changes a bill" (diar
   }
 }
 
+test "a late repair is the latest date just if its machine is still down on site" (diary: Diary) {
+  site = play(Diary { ..diary, is_collected: false })
+  later = june(site.days.size + 30)
+  for at, report in site.hire.breakdowns {
+    if report.repaired is not none { continue }
+    var hire = copy site.hire
+    hire.breakdowns[at].repaired = later
+    is_on_site = site.broke_at is some(day) and report == broke(day + 1, machine: site.machine)
+    expect hire.latest_date() == if is_on_site { later } else { site.hire.latest_date() }
+  }
+}
+
 // Unlike a diary's, these entries may contradict each other.
 type NearDay = Int where 0 <= it <= 9
 type Plate = a | b
