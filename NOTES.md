@@ -76,6 +76,8 @@ These follow from the program:
 - An unreadable file is reported before a bad record, and a bad record before a bad sent line.
 - A repair ends only its own breakdown. For a machine that's still out, one that's dated after
   `--as-of` still shows that another breakdown's repair is missing.
+- A repair of a breakdown that a swap ended doesn't count toward the record's latest date, even if the
+  machine has since come back.
 - A period that only borrows from one whose hours are guessed doesn't name the breakdown report.
 - The half hour is all that the meter gained since it was last read, including any work before the
   breakdown.

@@ -37,6 +37,7 @@ The first invoice of that example is:
 `~` marks a share of hours that were metered over several days, and `?` a day that hasn't been read
 yet. `--json` prints each invoice as one line of JSON. With no file, the record is read from standard
 input. A machine that's still out is billed up to `--as-of DATE`, or else the record's latest date.
+A repair doesn't count toward that if a swap had already taken its machine away.
 
 The exit code is 1 if the record is invalid or contradicts itself or a sent line is refused, 2 for a
 bad command line or an unreadable file, and 3 if the output couldn't be written.

@@ -93,15 +93,23 @@ fn Hire.entries(self) -> List<(Entry, Date)> {
   entries
 }
 
-// Returns the date of the last thing that the record says has happened.
+// Returns the date of the last thing that the record says has happened on site.
 pub fn Hire.latest_date(self) -> Date {
   var latest = @delivery.date
   for (_, date) in @entries() {
     if date > latest { latest = date }
   }
 
+  // An earlier stay's repair was made by the day of a swap, or else in the workshop.
+  last_swap = @swaps.sorted_by(swap => swap.date).last()
   for breakdown in @breakdowns {
-    if breakdown.repaired is some(date) and date > latest { latest = date }
+    is_in_last_stay = if last_swap is some(swap) {
+      breakdown.machine == swap.new_machine and breakdown.date >= swap.date
+    } else {
+      true
+    }
+
+    if is_in_last_stay and breakdown.repaired is some(date) and date > latest { latest = date }
   }
 
   latest
