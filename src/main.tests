@@ -857,3 +857,37 @@ test "the workshop's repair of a machine that was swapped doesn't extend the bil
     expect run_command("", input: hire) == CommandResult { stdout: expected }
   })
 }
+
+test "a machine that's back within a day still proves a weekend's work" with scenarios {
+  readings = `"readings": [`
+    + `{"date": "2026-06-05", "machine": "A", "meter": 1032, "taken": "morning"}, `
+    + `{"date": "2026-06-08", "machine": "A", "meter": 1058, "taken": "morning"}]`
+  swapped = weekly_with([
+    readings,
+    `"swaps": [{"date": "2026-06-05", "old_machine": "A", "old_meter": 1038`,
+    `"new_machine": "B", "new_meter": 500}`,
+    `{"date": "2026-06-05", "old_machine": "B", "old_meter": 500`,
+    `"new_machine": "A", "new_meter": 1038}]`,
+  ])
+
+  // Each day costs what it does without the swaps, so there's nothing to correct.
+  with_nothing_sent(() => {
+    expect send(weekly_with([readings]), "2026-06-08").contains(`"status":"final","total":900.00`)
+    expect billing_run(swapped, "2026-06-08") == CommandResult {}
+  })
+}
+
+test "a machine that's swapped for itself can't run 48 hours in a day" with scenarios {
+  hire = weekly_with([
+    `"readings": [{"date": "2026-06-01", "machine": "A", "meter": 1048}]`,
+    `"swaps": [{"date": "2026-06-01", "old_machine": "A", "old_meter": 1024`,
+    `"new_machine": "A", "new_meter": 1024}]`,
+  ])
+  with_tool(() => {
+    expect run_command("", input: hire) == CommandResult {
+      exit_code: 1,
+      stderr: "hire: A read 1000.0 on 2026-06-01 and then 1048.0 on 2026-06-01, "
+        + "but that's more than 24 hours a day\n",
+    }
+  })
+}
