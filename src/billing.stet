@@ -373,6 +373,12 @@ pub fn bill(hire: Hire, as_of: Date) -> List<Invoice> {
     pays_for_each_stint(days_on(result), stints, hire.readings)
   }
 
+  // Nor do a machine's stays together, even if it leaves and returns within a day.
+  claim if succeeds {
+    runs = meter.measure(machines.stints_of(hire, hire.last_day(as_of)), hire.readings).runs
+    usage.hold_each_machine(days_on(result), hire.delivery.date, runs)
+  }
+
   // A free day stays free unless the readings in the record prove work.
   claim if succeeds {
     stints = machines.stints_of(hire, hire.last_day(as_of))

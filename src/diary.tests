@@ -67,6 +67,25 @@ pub data Stretch {
   was_read: Bool,  // This is false if nobody looked at the meter at its end.
 }
 
+// Returns true if the stretches could all have been worked on the open days, at 24 hours a day for
+// each machine. Each is poured into the earliest of its days that have room.
+pub fn fit(stretches: [Stretch], is_open: [Bool]) -> Bool {
+  var used = Map<Text, List<Int>>()
+  for stretch in stretches {
+    edit days = used.get_or_insert_by(stretch.machine, () => List.filled(is_open.size, 0))
+    var left = stretch.tenths
+    for at in stretch.start..stretch.end {
+      poured = if is_open[at] { min(left, 240 - days[at]) } else { 0 }
+      days[at] += poured
+      left -= poured
+    }
+
+    if left > 0 { return false }
+  }
+
+  true
+}
+
 pub data Site {
   hire: Hire,
   days: List<TrueDay> = [],

@@ -3,7 +3,7 @@
 import time { Date }
 import ./calendar { Day }
 import ./meter { Run, full_day }
-import ./record { DailyHours, Hours }
+import ./record { DailyHours, Hours, Machine }
 
 pub spec fn total_tenths(days: [Day]) -> Int { days.sum(day => day.hours.units) }
 
@@ -131,6 +131,27 @@ pub spec fn days_under(days: [Day], start: Date, run: Run) -> [Day] {
 // Returns true if the charged days could hold the run's hours by working around the clock.
 pub spec fn is_explained(days: [Day], start: Date, run: Run) -> Bool {
   run.hours.units <= 240 * charged_count(days_under(days, start, run))
+}
+
+// Returns the tenths in a machine's runs that lie within the days from one position up to another.
+pub spec fn tenths_within(runs: [Run], start: Date, machine: Machine, first: Int, end: Int) -> Int {
+  runs.sum(run => {
+    is_within =
+      first <= time.days_between(start, run.first) and time.days_between(start, run.last) < end
+    if run.machine == machine and is_within { run.hours.units } else { 0 }
+  })
+}
+
+// In any range of days, the charged ones could hold all that each machine ran there, at 24 hours
+// each, however many runs and stays that's in.
+pub spec fn hold_each_machine(days: [Day], start: Date, runs: [Run]) -> Bool {
+  every machine: Machine {
+    every end in 0..=days.size {
+      every first in 0..=end {
+        tenths_within(runs, start, machine, first, end) <= 240 * charged_count(days[first..end])
+      }
+    }
+  }
 }
 
 pub spec fn covers(run: Run, start: Date, at: Int) -> Bool {
