@@ -85,7 +85,8 @@ These follow from the program:
 - A day with several reasons to be free shows the first of: called off, broken down, weekend, rain.
 - Entries may be in any order, and readings and rain days may repeat. Swaps on the same day are taken
   in the order given.
-- On the day of a swap, each machine may have run for up to 24 hours.
+- On the day of a swap, each machine may have run for up to 24 hours on site in all. Hours that it ran
+  elsewhere that day don't count against those.
 - If a machine leaves and comes back within a day, its morning reading is from before it left, and
   its evening reading and any breakdown are from after it came back.
 - If only the replacement's meter proves work on a free swap day, the old machine's hours stay on its

@@ -102,7 +102,8 @@ fields are required. Money has up to two decimal places, and hours one.
 
 A record is refused if an entry is dated outside the hire or names a machine that wasn't there, or if
 a meter runs backward, gains over 24 hours a day, or moves between an evening and the next morning
-while its machine is on site. It's also refused in these cases:
+while its machine is on site. A machine gets no more hours by leaving and returning within a day. A
+record is also refused in these cases:
 - **A repair is missing.** One stay of a machine has a breakdown with no repair, and another that was
   repaired by the day the machine left, or at any time if it's still out. A fresh breakdown is fine:
   one dated after the other, and no earlier than its repair. So if a machine breaks, is repaired and

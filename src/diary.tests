@@ -94,6 +94,7 @@ pub data Site {
   meter: Int = 0,
   unread_tenths: Int = 0,
   unread_from: Int = 0,
+  ran_today: Map<Text, Int> = Map(),  // Each machine's tenths.
   broke_at: Int? = none,
   settled: Int = 0,  // How many days are over and read, as a final invoice needs them to be.
 
@@ -105,14 +106,29 @@ pub data Site {
 fn Site.shown(self) -> Hours { Hours.units(@meter) }
 
 fn Site.work(edit self, work: Work, limps: Bool) {
-  if @broke_at is not none {
-    if not limps { return }
-    if work.tenths > 0 { @has_limped = true }
+  if @broke_at is not none and not limps { return }
+
+  // A machine that's back within a day has only what's left of its 24 hours.
+  edit ran = @ran_today.get_or_insert(@machine, 0)
+  tenths = min(work.tenths, 240 - ran)
+  ran += tenths
+  if @broke_at is not none and tenths > 0 { @has_limped = true }
+  @meter += tenths
+  @unread_tenths += tenths
+  @days[@days.size - 1].tenths += tenths
+}
+
+// Returns true if the unread hours could all have been worked before the day at a position.
+fn Site.could_be_done(self, end: Int) -> Bool {
+  unread = Stretch {
+    machine: @machine,
+    start: @unread_from,
+    end,
+    tenths: @unread_tenths,
+    was_read: false,
   }
 
-  @meter += work.tenths
-  @unread_tenths += work.tenths
-  @days[@days.size - 1].tenths += work.tenths
+  fit(@stretches + [unread], List.filled(@days.size, true))
 }
 
 fn Site.close_stretch(edit self, end: Int, was_read: Bool = true) {
@@ -144,7 +160,8 @@ fn Site.send_back(edit self, at: Int) {
   // over half an hour, and fits.
   if @broke_at is some(broke_at)
       and @unread_from <= broke_at < at
-      and 5 < @unread_tenths <= 240 * (broke_at + 1 - @unread_from) {
+      and @unread_tenths > 5
+      and @could_be_done(broke_at + 1) {
     if @has_limped { @has_misdated_work = true }
     @close_stretch(broke_at + 1, was_read: false)
   }
@@ -169,6 +186,7 @@ fn Site.swap(edit self, at: Int, handover: Handover, limps: Bool) {
 fn Site.live(edit self, page: Page, cutoff: Hour, is_collected: Bool) {
   (at, day) = (@days.size, @days.size + 1)
   @days.push(TrueDay { machine: @machine, waiver: none, tenths: 0 })
+  @ran_today = Map()
   if page.rain { @hire.rain_days.push(june(day)) }
   if page.reads is :in_morning {
     @hire.readings.push(morning(day, @shown(), @machine))

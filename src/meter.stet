@@ -17,7 +17,7 @@ pub data Run {
   is_guessed: Bool = false,  // Nobody took one of its readings, which goes by a breakdown report.
 }
 
-// Two readings in a row that no meter could have given.
+// Two readings that no meter could have given.
 pub data BadReadings { before: Reading, after: Reading, fault: Fault }
 
 pub table Fault  | phrase: Str {
@@ -110,11 +110,31 @@ fn check_returns(stints: [Stint]) {
   }
 }
 
+// Returns when a reading was taken, in hours from the start of day number 0.
+fn hour_of(reading: Reading) -> Hours { full_day * next_day(reading) }
+
+// The soonest that a machine could have done its work so far, by never stopping after a reading.
+// The meters at a swap count as read in the morning as a machine comes and in the evening as it
+// leaves, so without this, each return within a day would give it another 24 hours.
+data Pace { since: Reading, done_at: Hours }
+
+fn Pace.new(since: Reading) -> Pace { Pace { since, done_at: hour_of(since) } }
+
+// Adds the work in one of the machine's stints. Fails if it couldn't have been done in time.
+fn Pace.keep_up(edit self, series: [Reading]) {
+  for at in 1..series.size {
+    (before, after) = (series[at - 1], series[at])
+    if @done_at <= hour_of(before) { self = Pace(before) }
+    @done_at += after.meter - before.meter
+    if @done_at > hour_of(after) { fail BadReadings { before: @since, after, fault: :too_fast } }
+  }
+}
+
 // A machine that leaves broken did its last work on the day it broke, so its closing meter also
 // stands for that evening. Otherwise the day of the swap would hide a weekend's work before it.
 // Returns none if the meter itself shows that the machine ran later, or if loading it could explain
 // the hours.
-fn reading_at_breakdown(stint: Stint, latest: Reading) -> Reading? {
+fn reading_at_breakdown(stint: Stint, latest: Reading, pace: Pace) -> Reading? {
   reading = Reading {
     date: try stint.broken_since,
     machine: stint.machine,
@@ -123,8 +143,8 @@ fn reading_at_breakdown(stint: Stint, latest: Reading) -> Reading? {
   }
 
   if reading.date == stint.last { return none }  // Its meter was really read that day.
-  days = next_day(reading) - next_day(latest)
-  if max_loading < reading.meter - latest.meter <= full_day * days { reading } else { none }
+  room = hour_of(reading) - max(hour_of(latest), pace.done_at)
+  if max_loading < reading.meter - latest.meter <= room { reading } else { none }
 }
 
 // Returns the readings of each stint in order, beginning with the one taken as its machine came.
@@ -177,7 +197,7 @@ fn before_last_day(series: [Reading], stint: Stint) -> Int {
 
 // Adds the readings that a stint's closing meter stands for, if its machine has left. Returns the
 // one that nobody took, if there is one.
-fn close(edit series: List<Reading>, stint: Stint) -> Reading? {
+fn close(edit series: List<Reading>, stint: Stint, pace: Pace) -> Reading? {
   claim is_closed(old series, series, stint)
   claim every reading in series {
     (old series).has(reading) or is_closing_on(reading, stint, stint.last) or result == reading
@@ -189,7 +209,7 @@ fn close(edit series: List<Reading>, stint: Stint) -> Reading? {
   // record will be refused, and the reason mustn't cite a reading that nobody took.
   at = before_last_day(series, stint)
   is_consistent = series[at + 1..].all(reading => reading.meter == closing.meter)
-  guess = if is_consistent { reading_at_breakdown(stint, series[at]) } else { none }
+  guess = if is_consistent { reading_at_breakdown(stint, series[at], pace) } else { none }
   if guess is some(reading) { series.insert(at + 1, reading) }
   series.push(closing)
   guess
@@ -289,7 +309,7 @@ pub fn measure(stints: [Stint], readings: [Reading]) -> Metering {
   }
 
   check_returns(stints)
-  var runs = List<Run>()
+  var runs = List<Run>(), paces = Map<Machine, Pace>()
   var by_stint = readings_by_stint(stints, readings)
   unsettled = first_unsettled(stints, by_stint, proof_only(readings))
   for number, stint in stints {
@@ -306,8 +326,10 @@ pub fn measure(stints: [Stint], readings: [Reading]) -> Metering {
     invariant every run in runs { run.is_guessed or was_metered(run, stints, readings) }
 
     spec log = by_stint[number]
-    guess = close(edit by_stint[number], stint)
+    edit pace = paces.get_or_insert(stint.machine, Pace(opening_reading(stint)))
+    guess = close(edit by_stint[number], stint, pace)
     add_runs(edit runs, by_stint[number], guess)
+    pace.keep_up(by_stint[number])
     proof ends_give_gain(log, by_stint[number], stints, number, readings)
     proof closing_completes(log, by_stint[number], stints, number, readings)
   }

@@ -94,3 +94,25 @@ test "a machine that comes back twice is held to the meter that it last left wit
     fault: :backward,
   }
 }
+
+test "a machine has 24 hours a day on site, however often it leaves and returns" {
+  swaps = [
+    swapped(2, "A", 30, "A", 100),
+    swapped(2, "A", 110, "B", 0),
+    swapped(2, "B", 24, "A", 110),
+  ]
+  hire = Hire { ..open_hire(), swaps }
+  expect charges(Hire { ..hire, readings: [evening(3, 142)] }, as_of: 3) == "$$$"
+  expect charges(Hire { ..hire, readings: [evening(3, 142.1)] }, as_of: 3) fails BadReadings {
+    before: morning(1, 0),
+    after: evening(3, 142.1),
+    fault: :too_fast,
+  }
+}
+
+test "hours aren't put down to the day of a breakdown if it's too full from before a return" {
+  hire = Hire { ..open_hire(), swaps: [swapped(1, "A", 20, "A", 20)], breakdowns: [broke(1)] }
+  (meter, is_guessed) = each((Hours.units(240), true), (Hours.units(241), false))
+  stints = machines.stints_of(Hire { ..hire, collection: collected(3, meter) }, june(3))
+  expect measure(stints, []).runs.any(run => run.is_guessed) == is_guessed
+}
