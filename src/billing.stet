@@ -335,6 +335,9 @@ pub fn bill(hire: Hire, as_of: Date) -> List<Invoice> {
     every day in days_on(result) { calendar.follows_record(day, hire) }
   }
 
+  // A day that shows any hours is charged.
+  claim if succeeds { usage.charge_all_work(days_on(result)) }
+
   // A breakdown with no repair never keeps a machine down that the record says was repaired.
   claim if succeeds {
     machines.repairs_agree(machines.stints_of(hire, hire.last_day(as_of)), hire.breakdowns)

@@ -17,12 +17,13 @@ pub data Day {
   machine: Machine,    // The one that the builder had at the end of the day.
   replaced: Machine?,  // On the day of a swap, the one that they had at its start.
   waiver: Waiver?,
-  hours: Worked = 0,     // This day's share of its runs.
-  runs: List<Run> = [],  // The runs that cover it. There are none until the meter is next read.
+  is_worked: Bool = false,  // The meter proves work on it, in spite of its waiver.
+  hours: Worked = 0,        // This day's share of its runs.
+  runs: List<Run> = [],     // The runs that cover it. There are none until the meter is next read.
 }
 
 // Work cancels any waiver.
-pub fn Day.is_charged(self) -> Bool { @waiver is none or @hours > 0 }
+pub fn Day.is_charged(self) -> Bool { @waiver is none or @is_worked }
 
 // Returns true if `hours` is a share of what the meter gained over several days.
 pub fn Day.is_estimated(self) -> Bool { @runs.any(run => run.hours > 0 and run.first != run.last) }
@@ -155,7 +156,9 @@ pub fn days_of(hire: Hire, stints: [Stint], last: Date) -> List<Day> {
   }
 
   claim if succeeds {
-    every day in result { day.hours == 0 and follows_record(day, hire) }
+    every day in result {
+      day.hours == 0 and not day.is_worked and follows_record(day, hire)
+    }
   }
 
   down = down_days(hire, stints, last)

@@ -105,7 +105,7 @@ pub fn Period.borrowed_hours(self) -> Hours? {
 // Returns what one of this period's days costs.
 pub fn Period.charge_for(self, day: Day) -> Money {
   // A day costs the rate once or not at all, and is free only if it's waived and wasn't worked.
-  claim result == if day.waiver is not none and day.hours == 0 { 0 } else { @rate }
+  claim result == if day.waiver is not none and not day.is_worked { 0 } else { @rate }
 
   if day.is_charged() { @rate } else { 0 }
 }

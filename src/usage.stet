@@ -11,55 +11,68 @@ pub spec fn charged_count(days: [Day]) -> Int { days.count(day => day.is_charged
 
 pub spec fn ordinary_count(days: [Day]) -> Int { days.count(day => day.waiver is none) }
 
-spec fn has_gained_at_most_a_day(before: Day, after: Day) -> Bool {
-  after == Day { ..before, hours: after.hours }
-    and 0 <= after.hours.units - before.hours.units <= 240
+// A free day has no hours.
+pub spec fn charge_all_work(days: [Day]) -> Bool {
+  every day in days { day.is_charged() or day.hours == 0 }
 }
 
-// Shares `hours` evenly among the days that are charged. If those couldn't hold them even by
-// working around the clock, then the machine must have worked on free days, and the fewest that can
-// explain the hours get a share too.
-fn share_hours(edit days: [Day], hours: Hours) {
-  require 0 <= hours <= full_day * days.size
+spec fn has_gained_at_most_a_day(before: Day, after: Day) -> Bool {
+  after == Day { ..before, hours: after.hours }
+    and 0 <= after.hours.units - before.hours.units <= if before.is_charged() { 240 } else { 0 }
+}
+
+// Charges free days until `count` days are charged. The latest are taken first, so that a day in
+// doubt is billed as late as it can be.
+fn charge_free_days(edit days: [Day], count: Int) {
+  require count <= days.size
+  claim charged_count(days) == max(charged_count(old days), count)
+  claim total_tenths(days) == total_tenths(old days)
+  claim every at, day in days {
+    day == (old days)[at] or day == Day { ..(old days)[at], is_worked: true }
+  }
+
+  var missing = max(count - days.count(day => day.is_charged()), 0)
+  spec before = days
+  for at in reverse 0..days.size {
+    invariant every i in 0..at { days[i] == before[i] }
+    invariant every i in at..days.size {
+      days[i] == before[i] or days[i] == Day { ..before[i], is_worked: true }
+    }
+
+    invariant total_tenths(days) == total_tenths(before)
+    invariant charged_count(days) + missing == max(charged_count(before), count)
+    invariant 0 <= missing <= at - charged_count(before[..at])
+
+    if missing > 0 and not days[at].is_charged() {
+      days[at].is_worked = true
+      missing -= 1
+    }
+  }
+}
+
+// Shares `hours` evenly among the days that are charged.
+fn share_evenly(edit days: [Day], hours: Hours) {
+  require 0 <= hours <= full_day * days.count(day => day.is_charged())
 
   // No hour is lost or made up, and no day is given more than it could hold.
   claim total_tenths(days) == total_tenths(old days) + hours.units
   claim every at, day in days { has_gained_at_most_a_day((old days)[at], day) }
 
-  // Enough days are charged to hold the hours, and no free day is lost unless it takes that many.
-  claim hours.units <= 240 * charged_count(days)
-  claim charged_count(days) == charged_count(old days)
-    or hours.units > 240 * (charged_count(days) - 1)
-
-  charged = days.count(day => day.is_charged())
-  var sharers = max(charged, hours.units.ceil_div(full_day.units))
-  var free_days_needed = sharers - charged, tenths_left = hours.units
-
-  // The latest free days are taken first, so that a day in doubt is billed as late as it can be.
+  var sharers = days.count(day => day.is_charged()), tenths_left = hours.units
   spec before = days
-  spec all_sharers = sharers
   for at in reverse 0..days.size {
     invariant every i in 0..at { days[i] == before[i] }
     invariant every i in at..days.size { has_gained_at_most_a_day(before[i], days[i]) }
     invariant total_tenths(days) + tenths_left == total_tenths(before) + hours.units
-    invariant charged_count(days) + free_days_needed == all_sharers
 
-    // `sharers` counts the days still to get a share. They can hold what's left, and there's enough
-    // left for a free day's share to be more than zero.
-    invariant sharers == charged_count(before[..at]) + free_days_needed
-    invariant 0 <= free_days_needed and sharers <= at
+    // `sharers` counts the days still to get a share, and they can hold what's left.
+    invariant sharers == charged_count(before[..at])
     invariant 0 <= tenths_left <= 240 * sharers
-    invariant free_days_needed == 0 or tenths_left >= sharers
 
-    if not days[at].is_charged() {
-      if free_days_needed == 0 { continue }
-      free_days_needed -= 1
-    }
-
+    if not days[at].is_charged() { continue }
     share = tenths_left / sharers
     prove 0 <= share <= 240 and share <= tenths_left
     prove tenths_left - share <= 240 * (sharers - 1)
-    prove if tenths_left >= sharers { share >= 1 and tenths_left - share >= sharers - 1 }
     days[at].hours += Hours.units(share)
     tenths_left -= share
     sharers -= 1
@@ -86,9 +99,6 @@ fn share_within_included(edit days: [Day], hours: Hours, included: DailyHours) {
       and day.hours.units - (old days)[at].hours.units <= room_in((old days)[at], included)
   }
 
-  // No free day is lost.
-  claim charged_count(days) == charged_count(old days) and hours.units <= 240 * charged_count(days)
-
   var sharers = days.count(day => day.is_charged())
   if days.last() is some(day) and day.is_charged() and day.replaced is not none { sharers -= 1 }
   var tenths_left = hours.units, room_after = room_in_all(days, included)
@@ -103,9 +113,6 @@ fn share_within_included(edit days: [Day], hours: Hours, included: DailyHours) {
     }
 
     invariant total_tenths(days) + tenths_left == total_tenths(before) + hours.units
-
-    // A free day has no room, so it stays free.
-    invariant charged_count(days) == charged_count(before)
 
     // The days still to come have room for what's left.
     invariant room_after == room_in_all(before[at..], included)
@@ -174,18 +181,50 @@ pub spec fn keeps_free_days(days: [Day], start: Date, runs: [Run]) -> Bool {
     }
 }
 
+// The days are the same apart from their hours, and none that was charged has become free.
 pub spec fn has_only_gained(before: [Day], after: [Day]) -> Bool {
   after.size == before.size and every at in 0..after.size {
     after[at].date == before[at].date
       and after[at].machine == before[at].machine
       and after[at].waiver == before[at].waiver
-      and after[at].hours >= before[at].hours
+      and (after[at].is_worked or not before[at].is_worked)
   }
 }
 
+// Adds a run to the days that it covers, of which at least `needed` are then charged.
+fn cover(edit days: [Day], run: Run, needed: Int, included: DailyHours) {
+  claim has_only_gained(old days, days)
+  claim total_tenths(days) == total_tenths(old days) + run.hours.units
+  claim charged_count(days) == max(charged_count(old days), needed)
+  claim if charge_all_work(old days) { charge_all_work(days) }
+
+  is_within_included = run.hours.units <= room_in_all(days, included)
+  charge_free_days(edit days, needed)
+  spec charged = days
+  if is_within_included {
+    share_within_included(edit days, run.hours, included)
+  } else {
+    share_evenly(edit days, run.hours)
+  }
+
+  spec shared = days
+  for at in 0..days.size {
+    invariant every i in 0..days.size { days[i] == Day { ..shared[i], runs: days[i].runs } }
+    invariant total_tenths(days) == total_tenths(shared)
+
+    days[at].runs.push(run)
+  }
+
+  proof charges_stay(charged, days)
+  proof charges_stay(days, charged)
+}
+
+// If the charged days couldn't hold a run even by working around the clock, then the machine must
+// have worked on free days, and the fewest that can explain the hours are charged too.
 fn add_run(edit days: [Day], start: Date, run: Run, included: DailyHours) {
   claim has_only_gained(old days, days)
   claim total_tenths(days) == total_tenths(old days) + run.hours.units
+  claim if charge_all_work(old days) { charge_all_work(days) }
   claim is_explained(days, start, run)
   claim charged_count(days) <= charged_count(old days) + days_proved(old days, start, run)
   claim every at, day in days {
@@ -196,28 +235,13 @@ fn add_run(edit days: [Day], start: Date, run: Run, included: DailyHours) {
 
   (first, end) = (time.days_between(start, run.first), time.days_between(start, run.last) + 1)
   spec before = days
-  if run.hours.units <= room_in_all(days[first..end], included) {
-    share_within_included(edit days[first..end], run.hours, included)
-  } else {
-    share_hours(edit days[first..end], run.hours)
-  }
-
+  cover(edit days[first..end], run, run.hours.units.ceil_div(full_day.units), included)
   prove days == before[..first] + days[first..end] + before[end..]
   prove before == before[..first] + before[first..end] + before[end..]
   prove total_tenths(days) == total_tenths(before) + run.hours.units
   proof charges_stay(before[first..end], days[first..end])
   prove ordinary_count(before[first..end]) <= charged_count(before[first..end])
   prove charged_count(days) <= charged_count(before) + days_proved(before, start, run)
-  spec shared = days
-  for at in first..end {
-    invariant every i in 0..days.size { days[i] == Day { ..shared[i], runs: days[i].runs } }
-    invariant total_tenths(days) == total_tenths(shared)
-    invariant charged_count(days) == charged_count(shared)
-
-    days[at].runs.push(run)
-  }
-
-  proof charges_stay(shared[first..end], days[first..end])
 }
 
 // Adds each run to the days that it covers. `days` has to be consecutive from `start`, and include
@@ -229,6 +253,7 @@ pub fn add_runs(edit days: [Day], start: Date, runs: [Run], included: DailyHours
 
   // Work that the meter proves is always charged.
   claim every run in runs { is_explained(days, start, run) }
+  claim if charge_all_work(old days) { charge_all_work(days) }
 
   // A free day is lost only to a run over it that the other days can't explain.
   claim every at, day in days {
@@ -239,7 +264,7 @@ pub fn add_runs(edit days: [Day], start: Date, runs: [Run], included: DailyHours
     }
   }
 
-  claim if (every day in old days { day.hours == 0 }) { keeps_free_days(days, start, runs) }
+  claim if (every day in old days { not day.is_worked }) { keeps_free_days(days, start, runs) }
 
   spec original = days
   for at, run in runs {
@@ -265,12 +290,12 @@ pub fn add_runs(edit days: [Day], start: Date, runs: [Run], included: DailyHours
     run => days_proved(original, start, run),
   )
   proof waivers_stay(original, days)
-  prove if (every day in original { day.hours == 0 }) {
+  prove if (every day in original { not day.is_worked }) {
     charged_count(original) == ordinary_count(original)
   }
 }
 
-// Adding hours never frees a day, so an unchanged count means that the same days are charged.
+// Adding a run never frees a day, so an unchanged count means that the same days are charged.
 proof fn charges_stay(before: [Day], after: [Day]) {
   require has_only_gained(before, after)
   claim charged_count(before) <= charged_count(after)
