@@ -145,8 +145,10 @@ Swaps have no time, which sets two limits:
 - **Final invoices.** An invoice is final once the machine is collected, or its cycle is over and the
   meter has been read since. The meters read at a swap count from the next day, or from that
   evening's reading of the replacement. An evening reading of a machine that's been down since an
-  earlier day also counts from the next day. Until then it's provisional, and a billing run sends it
-  on account if its cycle is over. One that may borrow from the next cycle waits longer, as below.
+  earlier day also counts from the next day. If a machine leaves and is back that day, the meters at
+  those swaps don't count until it's next read, or another takes its place, since its later hours may
+  prove work on an earlier day. Until then the invoice is provisional, and a billing run sends it on
+  account if its cycle is over. One that may borrow from the next cycle waits longer, as below.
 
 ### Borrowing hours
 With `"borrow_hours": true` in the terms, a light period can cover a heavy one beside it, on the same

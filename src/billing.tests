@@ -1,4 +1,4 @@
-import ./record { Entry, Misdated, MisdatedReason }
+import ./record { Entry, Misdated, MisdatedReason, Swap }
 import ./samples { broke, called_off, collected, evening, june, morning, open_hire, swapped }
 
 fn totals(hire: Hire, as_of: Int) -> List<Money> {
@@ -113,6 +113,22 @@ test "a swap doesn't make an earlier cycle final until its own day is over" {
   expect weekly_statuses(Hire { ..hire, readings: [evening(8, 0, "B")] }, as_of: 8)
     == [:final, :in_progress]
   expect weekly_statuses(Hire { ..hire, readings: [morning(8, 48)] }, as_of: 8)
+    == [:final, :in_progress]
+}
+
+test "nor does one that the machine is back from that day, until it's read or leaves for good" {
+  stand_in = each("A", "B")
+  swaps: List<Swap> = [swapped(8, "A", 48, stand_in, 48), swapped(8, stand_in, 48, "A", 48)]
+  hire = Hire { ..open_hire(), swaps }
+  expect weekly_statuses(hire, as_of: 10) == [:awaiting_reading, :in_progress]
+  expect weekly_statuses(Hire { ..hire, swaps: swaps + [swapped(9, "A", 50, "A", 50)] }, as_of: 10)
+    == [:awaiting_reading, :in_progress]
+
+  expect weekly_statuses(Hire { ..hire, readings: [morning(9, 50)] }, as_of: 9)
+    == [:final, :in_progress]
+  expect weekly_statuses(Hire { ..hire, readings: [morning(8, 48)] }, as_of: 9)
+    == [:final, :in_progress]
+  expect weekly_statuses(Hire { ..hire, swaps: swaps + [swapped(9, "A", 50, "C", 0)] }, as_of: 10)
     == [:final, :in_progress]
 }
 

@@ -94,6 +94,7 @@ pub data Site {
   meter: Int = 0,
   unread_tenths: Int = 0,
   unread_from: Int = 0,
+  doubt_from: Int = 0,  // This is `unread_from`, but passes over swaps on a day that it came back.
   ran_today: Map<Text, Int> = Map(),  // Each machine's tenths.
   broke_at: Int? = none,
   settled: Int = 0,  // How many days are over and read, as a final invoice needs them to be.
@@ -191,13 +192,16 @@ fn Site.live(edit self, page: Page, cutoff: Hour, is_collected: Bool) {
   if page.reads is :in_morning {
     @hire.readings.push(morning(day, @shown(), @machine))
     @close_stretch(at)
+    @doubt_from = at
   }
 
   // Yesterday's swaps and readings all count by now.
-  @settled = @unread_from
+  @settled = @doubt_from
   for event in page.events {
     if event is :swap(handover) { @swap(at, handover, page.limps) }
   }
+
+  if @machine != @days[at].machine { @doubt_from = at }
 
   if page.events.has(:repair) and @broke_at is some(broke_at) {
     report =
@@ -224,6 +228,7 @@ fn Site.live(edit self, page: Page, cutoff: Hour, is_collected: Bool) {
   if page.reads is :in_evening {
     @hire.readings.push(evening(day, @shown(), @machine))
     @close_stretch(at + 1)
+    @doubt_from = at + 1
     if not (@broke_at is some(broke_at) and broke_at < at) { @settled = at + 1 }
   }
 

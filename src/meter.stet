@@ -218,7 +218,8 @@ fn close(edit series: List<Reading>, stint: Stint, pace: Pace) -> Reading? {
 // The last day may get more entries, until an evening reading closes it. Rain, a breakdown or a
 // repair would then move the hours of a machine that was swapped that day, so they aren't settled.
 // A machine that's been down since an earlier day may still leave after its evening reading, which
-// would move its hours to before it broke.
+// would move its hours to before it broke. And one that left and returned within a day may turn out
+// to have filled that day afterward, which would push its earlier hours off it.
 fn first_unsettled(
   stints: [Stint],
   by_stint: [List<Reading>],
@@ -237,17 +238,28 @@ fn first_unsettled(
   is_still_down = stints[stints.size - 1].broken_since is some(date) and date < today
   if next_day(latest) > today.day_number() and not is_still_down { return next_day(latest) }
 
-  (at, _) = machines.range_on(stints, today)
+  var at = machines.range_on(stints, today).0
   prove stints.find_where(stint => stint.last >= today) == at and stints[at].last == today
-  reading = by_stint[at][before_last_day(by_stint[at], stints[at])]
-  prove settles(reading, stints, at, readings)
-  prove every other: Reading {
-    if was_read(other, stints, at, readings) and day_after(other) <= today.day_number() {
-      by_stint[at].has(other)
-    }
-  }
+  spec began_today = at
+  loop {
+    invariant 0 <= at < stints.size
+    invariant settling_stint(stints, at, readings) == settling_stint(stints, began_today, readings)
 
-  next_day(reading)
+    stint = stints[at]
+    position = before_last_day(by_stint[at], stint)
+    reading = by_stint[at][position]
+    proof latest_before_last_day(by_stint[at], stints, at, readings, position)
+    (earlier, _) = machines.range_on(stints, stint.first)
+    prove stints.find_where(other => other.last >= stint.first) == earlier
+    is_back = earlier < at and stints[earlier].machine == stint.machine
+    if not is_back or next_day(reading) > stint.first.day_number() {
+      prove settling_stint(stints, at, readings) == at
+      prove settles(reading, stints, at, readings)
+      return next_day(reading)
+    }
+
+    at = earlier
+  }
 }
 
 // Adds a run for each two readings in a row that have a day between them.

@@ -57,6 +57,27 @@ proof fn latest_is_last(series: [Reading], stints: [Stint], at: Int, readings: [
   }
 }
 
+proof fn latest_before_last_day(
+  series: [Reading],
+  stints: [Stint],
+  at: Int,
+  readings: [Reading],
+  position: Int,
+) {
+  require is_log_of(series, stints, at, readings), is_in_time_order(series)
+  require 0 <= position < series.size
+  require every i, reading in series {
+    (i <= position) == (day_after(reading) <= stints[at].last.day_number())
+  }
+
+  claim was_read(series[position], stints, at, readings)
+  claim every other: Reading {
+    if was_read(other, stints, at, readings) and day_after(other) <= stints[at].last.day_number() {
+      day_after(other) <= day_after(series[position])
+    }
+  }
+}
+
 proof fn ends_give_gain(
   log: [Reading],
   series: [Reading],
