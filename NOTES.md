@@ -7,7 +7,8 @@ None.
 1. Every chargeable day appears on exactly one invoice. An invoice's corrections count as part of it.
 2. A swap never bills two machines for one day.
 3. A rain day or free weekend is charged if the meter proves that the machine worked, and is free
-   if it doesn't. The one exception is under "Breakdown reports" below.
+   if it doesn't, even when a machine leaves and returns. The one exception is under "Breakdown
+   reports" below.
 4. No engine hour is lost, made up or billed twice, even when a machine comes back.
 5. Nobody pays the double-shift rate while they stay within the hours that they've paid for, and
    everybody who goes over does. Between readings, that's judged by each day's share of the hours.

@@ -127,6 +127,9 @@ Swaps have no time, which sets two limits:
   more than the charged days between them could hold, at 24 a day. The fewest free days that explain
   the hours are charged, latest first. So six hours from Friday evening to Monday morning cost one
   day, but by Monday evening they prove nothing. The hours are shared evenly among the charged days.
+- **A machine that's back within a day** still has only 24 hours in that day. The fewest free days
+  that let all its hours on site fit are charged, latest first. So 6 hours before it leaves on Friday,
+  and 20 more by Monday morning, cost Sunday.
 - **A machine that leaves broken.** If its meter gained more than half an hour since it was last read
   before it broke, those hours are put down to the days up to and including the breakdown, unless the
   meter shows that they ran later. A day that cites them adds "(going by the breakdown report)", unless

@@ -2,7 +2,9 @@
 import time { Date }
 import ./billing { Invoice }
 import ./calendar { Waiver }
-import ./diary { Diary, Event, Events, Handover, Page, Reads, ShortCount, Site, Work, play }
+import ./diary {
+  Diary, Event, Events, Handover, Page, Reads, ShortCount, Site, Stretch, Work, fit, play,
+}
 import ./explain
 import ./pricing { Period, Shift }
 import ./record { Breakdown, Hire, Hours, Meter }
@@ -48,11 +50,20 @@ fn modeled_borrowing(excesses: [Int], may_lend_back: [Bool]) -> List<Int> {
   borrowed
 }
 
+// Returns true if the charged days could hold the machine's hours up to the end of a stretch, and
+// leave room for its later ones, which may yet have every day from that stretch's last.
+fn has_room(stretches: [Stretch], number: Int, is_charged: [Bool]) -> Bool {
+  stretch = stretches[number]
+  could_be = List.filled_by(is_charged.size, at => is_charged[at] or at >= stretch.end - 1)
+  fit(stretches[..number + 1], is_charged)
+    and fit(stretches.filter(other => other.machine == stretch.machine), could_be)
+}
+
 pub fn modeled_lines(diary: Diary, site: Site) -> List<Line> {
   size = site.days.size
   var is_charged = site.days.map(day => day.waiver is none), tenths = List.filled(size, 0)
   included = diary.included.tenths
-  for stretch in site.stretches {
+  for number, stretch in site.stretches {
     var spare = 0
     for at in stretch.start..stretch.end {
       if is_charged[at] and tenths[at] < included { spare += included - tenths[at] }
@@ -60,8 +71,8 @@ pub fn modeled_lines(diary: Diary, site: Site) -> List<Line> {
 
     fits = stretch.tenths <= spare
     for at in reverse stretch.start..stretch.end {
-      room = 240 * is_charged[stretch.start..stretch.end].count(charged => charged)
-      if room < stretch.tenths { is_charged[at] = true }
+      if has_room(site.stretches, number, is_charged) { break }
+      is_charged[at] = true
     }
 
     var sharers = List<Int>()

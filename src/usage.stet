@@ -4,6 +4,7 @@ import time { Date }
 import ./calendar { Day }
 import ./meter { Run, full_day }
 import ./record { DailyHours, Hours, Machine }
+import ./returns { Needs, Taken }
 
 pub spec fn total_tenths(days: [Day]) -> Int { days.sum(day => day.hours.units) }
 
@@ -219,9 +220,10 @@ fn cover(edit days: [Day], run: Run, needed: Int, included: DailyHours) {
   proof charges_stay(days, charged)
 }
 
-// If the charged days couldn't hold a run even by working around the clock, then the machine must
-// have worked on free days, and the fewest that can explain the hours are charged too.
-fn add_run(edit days: [Day], start: Date, run: Run, included: DailyHours) {
+// If the charged days couldn't hold a run even by working around the clock, beside what's taken of
+// them, then the machine must have worked on free days, and the fewest that can explain the hours
+// are charged too. Returns the least that the machine's runs so far need of this one's last day.
+fn add_run(edit days: [Day], start: Date, run: Run, taken: Taken, included: DailyHours) -> Int {
   claim has_only_gained(old days, days)
   claim total_tenths(days) == total_tenths(old days) + run.hours.units
   claim if charge_all_work(old days) { charge_all_work(days) }
@@ -235,13 +237,15 @@ fn add_run(edit days: [Day], start: Date, run: Run, included: DailyHours) {
 
   (first, end) = (time.days_between(start, run.first), time.days_between(start, run.last) + 1)
   spec before = days
-  cover(edit days[first..end], run, run.hours.units.ceil_div(full_day.units), included)
+  cover(edit days[first..end], run, returns.days_needed(days[first..end], run, taken), included)
   prove days == before[..first] + days[first..end] + before[end..]
   prove before == before[..first] + before[first..end] + before[end..]
   prove total_tenths(days) == total_tenths(before) + run.hours.units
   proof charges_stay(before[first..end], days[first..end])
   prove ordinary_count(before[first..end]) <= charged_count(before[first..end])
   prove charged_count(days) <= charged_count(before) + days_proved(before, start, run)
+  earlier_days = days[first..end - 1].count(day => day.is_charged())
+  returns.left_over(taken.before + run.hours.units, earlier_days)
 }
 
 // Adds each run to the days that it covers. `days` has to be consecutive from `start`, and include
@@ -267,13 +271,16 @@ pub fn add_runs(edit days: [Day], start: Date, runs: [Run], included: DailyHours
   claim if (every day in old days { not day.is_worked }) { keeps_free_days(days, start, runs) }
 
   spec original = days
+  taken_after = returns.taken_after(runs)
+  var needs = Needs()
   for at, run in runs {
     invariant charged_count(days)
       <= charged_count(original) + runs[..at].sum(done => days_proved(original, start, done))
 
     spec before = days
     proof proves_the_same(original, before, start, run)
-    add_run(edit days, start, run, included)
+    taken = Taken { before: returns.need_of(needs, run.machine, run.first), after: taken_after[at] }
+    needs[(run.machine, run.last)] = add_run(edit days, start, run, taken, included)
     proof stays_explained(original, before, start, run)
   }
 
