@@ -1,7 +1,10 @@
 # Notes
 
 ## Open questions about the spec
-None.
+- **Should an estimate of over 24 hours move to another period, if that changes a price?** A runs 48
+  hours from Monday, June 1, is swapped for itself on the 8th, and runs 20 more that day. The hours fit
+  in the charged days, so the charges stay as they were: week 1 shows 40.0 hours at the day rate, and
+  June 8 shows `~28.0`. But the meter proves at least 44 in week 1, which would be double shift.
 
 ## Rules that must always hold
 1. Every chargeable day appears on exactly one invoice. An invoice's corrections count as part of it.
@@ -25,6 +28,8 @@ None.
 12. Borrowing never makes a day cost more, or changes which days are charged or the hours on them.
 13. Without `borrow_hours`, nothing is borrowed, and no invoice waits for the next period.
 14. An invoice that isn't final has borrowed nothing from a later one.
+15. A machine has 24 hours a day, however often it leaves and returns: the charged days can always
+    hold its hours on site at that rate.
 
 ## Other rules
 The owner has decided these:
@@ -91,7 +96,10 @@ These follow from the program:
 - If a machine leaves and comes back within a day, its morning reading is from before it left, and
   its evening reading and any breakdown are from after it came back.
 - If only the replacement's meter proves work on a free swap day, the old machine's hours stay on its
-  other days.
+  other days. So if they don't fit there, its own meter proves that day too, and they're shared with it.
+- Where a machine's return costs a free day, all its hours from the reading before the swaps to the one
+  after are cited together. If any of those go by a breakdown report, all their periods say so.
+- An invoice waits for a machine that's back within a day even if no reading could change it.
 - When hours don't divide evenly, the earlier days get the odd tenths.
 - A cycle with no chargeable day still has an invoice, for 0.00.
 - Amounts have no currency and no tax.

@@ -129,7 +129,10 @@ Swaps have no time, which sets two limits:
   day, but by Monday evening they prove nothing. The hours are shared evenly among the charged days.
 - **A machine that's back within a day** still has only 24 hours in that day. The fewest free days
   that let all its hours on site fit are charged, latest first. So 6 hours before it leaves on Friday,
-  and 20 more by Monday morning, cost Sunday.
+  and 20 more by Monday morning, cost Sunday, whose line cites all 26. If the shares give it over 24
+  hours of a day, the excess goes to its nearest charged days. Where its hours fit without another free
+  day, they only move within a period, so that no price changes. If that period has no room, the day
+  still shows an estimate of over 24.
 - **A machine that leaves broken.** If its meter gained more than half an hour since it was last read
   before it broke, those hours are put down to the days up to and including the breakdown, unless the
   meter shows that they ran later. A day that cites them adds "(going by the breakdown report)", unless

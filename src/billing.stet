@@ -4,6 +4,7 @@ import ./borrowing { Loan }
 import ./calendar { Day }
 import ./machines
 import ./meter
+import ./overflow
 import ./pricing { Period }
 import ./record { DayCount, Hire, Hours, Money, Reading, Terms }
 import ./usage
@@ -419,7 +420,8 @@ pub fn bill(hire: Hire, as_of: Date) -> List<Invoice> {
   var days = calendar.days_of(hire, stints, last)
   metering = meter.measure(stints, hire.readings)
   proof meter.gain_of_finished_hire(stints, hire, last)
-  usage.add_runs(edit days, hire.delivery.date, metering.runs, hire.terms.included_hours)
+  sharings = usage.add_runs(edit days, hire.delivery.date, metering.runs, hire.terms.included_hours)
+  overflow.spread(edit days, hire.delivery.date, sharings, hire.terms)
   prove every at, day in days {
     day.date.day_number() == hire.delivery.date.day_number() + at
   }

@@ -104,3 +104,29 @@ test "nor do any three entries on the day after a cycle" {
     }
   }
 }
+
+test "nor do any four steps after a machine is back on the day after a free one" {
+  set_time_limit(120s)
+  choices: List<Step> = [
+    :next_day,
+    :work(:nonstop),
+    :read_morning,
+    :read_evening,
+    :rain,
+    :breaks,
+    :swap(:a),
+    :swap(:b),
+    :collect,
+  ]
+  opening: List<Step> = [:rain, :next_day, :work(:heavy), :swap(each(Plate.a, :b)), :swap(:a)]
+  for first in choices {
+    for second in choices {
+      for third in choices {
+        for fourth in choices {
+          steps = opening + [first, second, third, fourth, :read_evening]
+          expect_finals_stay(steps, cycle_days: 1, borrow_hours: false)
+        }
+      }
+    }
+  }
+}

@@ -59,25 +59,49 @@ fn has_room(stretches: [Stretch], number: Int, is_charged: [Bool]) -> Bool {
     and fit(stretches.filter(other => other.machine == stretch.machine), could_be)
 }
 
-pub fn modeled_lines(diary: Diary, site: Site) -> List<Line> {
+// Returns true if one of the machine's later stretches needs a day even by itself.
+fn is_proved_later(site: Site, number: Int, at: Int) -> Bool {
+  other_days = List.filled_by(site.days.size, day => day != at)
+  site.stretches[number + 1..].any(later => {
+    later.machine == site.stretches[number].machine and not fit([later], other_days)
+  })
+}
+
+// A stretch, with the tenths that it gave each day.
+data Hand {
+  stretch: Stretch,
+  dealt: List<Int>,
+  was_charged: List<Bool>,
+  is_crowded: Bool,  // It took a free day that no stretch of its machine would alone.
+}
+
+fn modeled_hands(diary: Diary, site: Site) -> List<Hand> {
   size = site.days.size
   var is_charged = site.days.map(day => day.waiver is none), tenths = List.filled(size, 0)
+  var hands = List<Hand>()
   included = diary.included.tenths
   for number, stretch in site.stretches {
     var spare = 0
     for at in stretch.start..stretch.end {
-      if is_charged[at] and tenths[at] < included { spare += included - tenths[at] }
+      if (site.days[at].waiver is none or tenths[at] > 0) and tenths[at] < included {
+        spare += included - tenths[at]
+      }
     }
 
     fits = stretch.tenths <= spare
+    var is_crowded = false, charged_for_later: Int? = none
     for at in reverse stretch.start..stretch.end {
-      if has_room(site.stretches, number, is_charged) { break }
+      if is_charged[at] or has_room(site.stretches, number, is_charged) { continue }
+      if fit([stretch], is_charged) {
+        if is_proved_later(site, number, at) { charged_for_later = at } else { is_crowded = true }
+      }
+
       is_charged[at] = true
     }
 
     var sharers = List<Int>()
     for at in stretch.start..stretch.end {
-      if is_charged[at] { sharers.push(at) }
+      if is_charged[at] and (is_crowded or charged_for_later != at) { sharers.push(at) }
     }
 
     // The hours are dealt out like cards, a tenth at a time. If they fit in the included hours, a
@@ -96,11 +120,87 @@ pub fn modeled_lines(diary: Diary, site: Site) -> List<Line> {
       dealt[next] += 1
       tenths[next] += 1
     }
+
+    hands.push(Hand { stretch, dealt, was_charged: is_charged, is_crowded })
   }
 
+  hands
+}
+
+// Groups the hands with any work. A machine's are together if they meet on a charged day.
+fn spells_of(hands: [Hand]) -> List<List<Hand>> {
+  var spells = List<List<Hand>>()
+  for hand in hands.filter(hand => hand.stretch.tenths > 0) {
+    met = spells.find_where(spell => spell.any(other => {
+      other.stretch.machine == hand.stretch.machine
+        and other.stretch.end == hand.stretch.start + 1
+        and hand.was_charged[hand.stretch.start]
+    }))
+
+    if met is some(at) { spells[at].push(hand) } else { spells.push([hand]) }
+  }
+
+  spells
+}
+
+fn tenths_on(hands: [Hand], at: Int) -> Int { hands.sum(hand => hand.dealt[at]) }
+
+// Moves a tenth at a time off a day that has over 24 hours, while a stretch over both days has one.
+fn shift(edit spell: [Hand], from: Int, to: Int) {
+  while tenths_on(spell, from) > 240
+      and spell.find_where(
+        hand => hand.dealt[from] > 0 and hand.stretch.start <= to < hand.stretch.end
+      ) is some(at) {
+    spell[at].dealt[from] -= 1
+    spell[at].dealt[to] += 1
+  }
+}
+
+// Keeps a spell to 24 hours a day if it can. Unless it's crowded, hours stay in their periods.
+fn leveled(take spell: List<Hand>, periods: [(Int, Int)]) -> List<Hand> {
+  is_crowded = spell.any(hand => hand.is_crowded)
+  open = List.filled_by(periods.size, at => at).filter(at => {
+    spell.any(hand => hand.stretch.start <= at < hand.stretch.end and hand.was_charged[at])
+  })
+
+  for days in open.chunks_by(at => if is_crowded { (0, 0) } else { periods[at] }) {
+    var tried = copy spell
+    for i in 1..days.size { shift(edit tried, days[i - 1], days[i]) }
+    for i in reverse 1..days.size { shift(edit tried, days[i], days[i - 1]) }
+    if days.all(at => tenths_on(tried, at) <= 240) { spell = tried }
+  }
+
+  spell
+}
+
+// Returns the work that the invoices cite, in which a crowded spell is one stretch.
+fn modeled_evidence(diary: Diary, site: Site) -> List<Stretch> {
+  var evidence = site.stretches.filter(stretch => stretch.tenths > 0)
+  for spell in spells_of(modeled_hands(diary, site)) {
+    if not spell.any(hand => hand.is_crowded) { continue }
+    parts = spell.map(hand => hand.stretch)
+    at = evidence.find(parts[0]) else panic("it has work")
+    evidence.retain(stretch => not parts.has(stretch))
+    evidence.insert(at, Stretch {
+      ..parts[0],
+      end: parts[parts.size - 1].end,
+      tenths: parts.sum(stretch => stretch.tenths),
+      was_read: parts.all(stretch => stretch.was_read),
+    })
+  }
+
+  evidence
+}
+
+pub fn modeled_lines(diary: Diary, site: Site) -> List<Line> {
+  size = site.days.size
   terms = site.hire.terms
+  included = diary.included.tenths
   period_days = diary.period_days else diary.cycle_days
   periods = List.filled_by(size, at => (at / diary.cycle_days, at % diary.cycle_days / period_days))
+  hands = spells_of(modeled_hands(diary, site)).flat_map(spell => leveled(spell, periods))
+  tenths = List.filled_by(size, at => tenths_on(hands, at))
+  is_charged = List.filled_by(size, at => site.days[at].waiver is none or tenths[at] > 0)
   var in_order = copy periods
   in_order.dedup()
   excesses = in_order.map(period => {
@@ -169,12 +269,11 @@ fn lines_of(invoice: Invoice) -> List<Line> {
 pub fn invoices_for(site: Site) -> List<Invoice> { billing.bill(site.hire, june(site.days.size)) }
 
 // Each piece of evidence names the breakdown report just if nobody read the meter for it.
-fn expect_honest_evidence(site: Site) {
+fn expect_honest_evidence(site: Site, evidence: [Stretch]) {
   for at, day in billed_days(site.hire, site.days.size) {
     if day.waiver is none or not day.is_charged() { continue }
     cited = explain.day(day).cut(';').0.split_text(" and ").list()
-    worked =
-      site.stretches.filter(stretch => stretch.start <= at < stretch.end and stretch.tenths > 0)
+    worked = evidence.filter(stretch => stretch.start <= at < stretch.end)
     expect cited.size == worked.size
     for i, stretch in worked {
       expect cited[i].contains("{stretch.machine} ran {Hours.units(stretch.tenths)} h")
@@ -183,8 +282,9 @@ fn expect_honest_evidence(site: Site) {
   }
 }
 
-// Returns true if a date is between the two real readings around one that nobody took.
-fn is_beside_guess(site: Site, date: Date) -> Bool {
+// Returns true if a date is between the two real readings around one that nobody took, or its hours
+// are cited together with those.
+fn is_beside_guess(site: Site, evidence: [Stretch], date: Date) -> Bool {
   for at, stretch in site.stretches {
     if not stretch.was_read
         and june(stretch.start + 1) <= date <= june(site.stretches[at + 1].end) {
@@ -192,13 +292,15 @@ fn is_beside_guess(site: Site, date: Date) -> Bool {
     }
   }
 
-  false
+  evidence.any(
+    stretch => not stretch.was_read and june(stretch.start + 1) <= date <= june(stretch.end)
+  )
 }
 
 // Wherever a period's hours are given, they name the breakdown report just if they rest on it.
-fn expect_honest_hours(site: Site, period: Period) {
+fn expect_honest_hours(site: Site, evidence: [Stretch], period: Period) {
   note = " (hours going by the breakdown report)"
-  is_guessed = period.days.any(day => is_beside_guess(site, day.date))
+  is_guessed = period.days.any(day => is_beside_guess(site, evidence, day.date))
   expect explain.period(period).ends_with(note) == is_guessed
   for day in period.days {
     expect explain.day_with_rate(period, day).ends_with(note) == (is_guessed and day.is_charged())
@@ -207,12 +309,13 @@ fn expect_honest_hours(site: Site, period: Period) {
 
 fn expect_model(diary: Diary) {
   site = play(diary)
-  expect_honest_evidence(site)
+  evidence = modeled_evidence(diary, site)
+  expect_honest_evidence(site, evidence)
   invoices = invoices_for(site)
   expect invoices.flat_map(lines_of) == modeled_lines(diary, site)
   for invoice in invoices {
     expect invoice.total.units == lines_of(invoice).sum(line => line.cents)
-    for period in invoice.periods { expect_honest_hours(site, period) }
+    for period in invoice.periods { expect_honest_hours(site, evidence, period) }
   }
 }
 
@@ -364,6 +467,32 @@ test "every three days of breakdowns and swaps match the model, and keep final i
       }
     }
   }
+}
+
+// Nor do they often fill a day that a machine comes back on.
+test "so do every four days of long work, rain, breakdowns and returns" {
+  set_time_limit(120s)
+  heavy = Page { work: :heavy, limps: true, rain: false, events: [], reads: :unread }
+  back = Handover { work: :heavy, breaks: false, replacement: :a }
+  pages = [
+    heavy,
+    Page { ..heavy, rain: true },
+    Page { ..heavy, work: :nonstop, reads: :in_evening },
+    Page { ..heavy, work: :nonstop, events: [:swap(back)] },
+    Page { ..heavy, work: :nonstop, events: [:swap(back), :breaks] },
+    Page { ..heavy, rain: true, events: [:swap(Handover { ..back, replacement: :b })] },
+  ]
+  (cycle_days, borrow_hours) = each((1, false), (2, true))
+  diary = Diary {
+    ..daily_diary([each(pages), each(pages), each(pages), each(pages)]),
+    cycle_days,
+    borrow_hours,
+    included: :heavy,
+  }
+
+  expect_model(diary)
+  expect_finals_stay(diary)
+  expect_free_days_kept(diary)
 }
 
 test "borrowing never makes a day cost more, and changes nothing but its rate" (diary: Diary) {

@@ -3,7 +3,7 @@
 import ./billing
 import ./diary { Stretch, fit }
 import ./meter { BadReadings }
-import ./record { Hire, Hours }
+import ./record { Hire, Hours, Money }
 import ./samples { billed_days, collected, enter_swap, evening, june, open_hire }
 
 table Work | tenths: Int {
@@ -65,10 +65,58 @@ fn best_choice(sheets: [Sheet], stretches: [Stretch]) -> List<Bool>? {
     .min_by(choice => (choice.count(is_charged => is_charged), choice))
 }
 
+// With one period, nothing stops an estimate from moving to a day that has room.
+fn expect_possible_days(take hire: Hire, size: Int) {
+  hire.terms.cycle_days = size
+  for day in billed_days(hire, as_of: size) {
+    machines = Set.of(day.runs.filter(run => run.hours > 0).map(run => run.machine))
+    expect day.hours.units <= 240 * machines.size
+    expect day.is_charged() == (day.waiver is none or day.hours > 0)
+  }
+}
+
+// Gives the machine a new name at every swap, so that each stay has its own 24 hours a day.
+fn without_returns(take hire: Hire) -> Hire {
+  var machine = hire.delivery.machine
+  for at, edit swap in hire.swaps {
+    swap.old_machine = machine
+    machine = "M{at}"
+    swap.new_machine = machine
+  }
+
+  for edit reading in hire.readings {
+    reading.machine = hire.swaps.last_where(swap => swap.date <= reading.date)?.new_machine else "A"
+  }
+
+  hire
+}
+
+fn totals(hire: Hire, size: Int) -> List<Money> {
+  billing.bill(hire, june(size)).map(invoice => invoice.total)
+}
+
+// A free day that two machines may have worked is left out, since the old one's hours don't count
+// as fitting there if only the replacement proves it (see NOTES.md).
+fn expect_charges_kept(sheets: [Sheet], hire: Hire, stretches: [Stretch]) {
+  apart = without_returns(hire)
+  days = billed_days(apart, as_of: sheets.size)
+  was_open = List.filled_by(days.size, at => {
+    worked = stretches.filter(stretch => stretch.start <= at < stretch.end and stretch.tenths > 0)
+    days[at].waiver is none
+      or (days[at].is_charged() and worked.all(stretch => stretch.machine == worked[0].machine))
+  })
+
+  if fit(stretches, was_open) {
+    expect totals(hire, sheets.size) == totals(apart, sheets.size)
+  }
+}
+
 fn expect_best_choice(sheets: [Sheet]) {
   (hire, stretches) = hire_from(sheets)
   if best_choice(sheets, stretches) is some(choice) {
     expect billed_days(hire, as_of: sheets.size).map(day => day.is_charged()) == choice
+    expect_possible_days(hire, sheets.size)
+    expect_charges_kept(sheets, hire, stretches)
   } else {
     expect billing.bill(hire, june(sheets.size)) fails BadReadings { fault: :too_fast, .. }
   }

@@ -4,7 +4,7 @@ import time { Date }
 import ./calendar { Day }
 import ./meter { Run, full_day }
 import ./record { DailyHours, Hours, Machine }
-import ./returns { Needs, Taken }
+import ./returns { Later, Needs }
 
 pub spec fn total_tenths(days: [Day]) -> Int { days.sum(day => day.hours.units) }
 
@@ -192,15 +192,37 @@ pub spec fn has_only_gained(before: [Day], after: [Day]) -> Bool {
   }
 }
 
+// How a run was added to the days that it covers.
+pub data Sharing {
+  run: Run,
+  shares: List<Hours?>,  // Its hours on each of them, or none if the day was left free.
+  is_crowded: Bool,      // It took a free day only because of the machine's other runs.
+}
+
 // Adds a run to the days that it covers, of which at least `needed` are then charged.
-fn cover(edit days: [Day], run: Run, needed: Int, included: DailyHours) {
+fn cover(
+  edit days: [Day],
+  run: Run,
+  needed: Int,
+  is_crowded: Bool,
+  included: DailyHours,
+) -> Sharing {
   claim has_only_gained(old days, days)
   claim total_tenths(days) == total_tenths(old days) + run.hours.units
   claim charged_count(days) == max(charged_count(old days), needed)
   claim if charge_all_work(old days) { charge_all_work(days) }
 
-  is_within_included = run.hours.units <= room_in_all(days, included)
-  charge_free_days(edit days, needed)
+  had = days.map(day => day.hours)
+
+  // Unless it's crowded, a run is shared just as if the machine had no others. So a day that's
+  // charged only for their sake neither gets a share nor counts as room.
+  room =
+    days.sum(day => if day.waiver is none or day.hours > 0 { room_in(day, included) } else { 0 })
+  is_within_included = run.hours.units <= room
+  charge_free_days(
+    edit days,
+    if is_crowded { needed } else { returns.days_needed_alone(days, run) },
+  )
   spec charged = days
   if is_within_included {
     share_within_included(edit days, run.hours, included)
@@ -208,6 +230,9 @@ fn cover(edit days: [Day], run: Run, needed: Int, included: DailyHours) {
     share_evenly(edit days, run.hours)
   }
 
+  proof charges_stay(charged, days)
+  proof charges_stay(days, charged)
+  charge_free_days(edit days, needed)
   spec shared = days
   for at in 0..days.size {
     invariant every i in 0..days.size { days[i] == Day { ..shared[i], runs: days[i].runs } }
@@ -216,14 +241,28 @@ fn cover(edit days: [Day], run: Run, needed: Int, included: DailyHours) {
     days[at].runs.push(run)
   }
 
-  proof charges_stay(charged, days)
-  proof charges_stay(days, charged)
+  proof charges_stay(shared, days)
+  proof charges_stay(days, shared)
+  shares = List.filled_by(days.size, at => if days[at].is_charged() {
+    some(days[at].hours - had[at])
+  } else {
+    none
+  })
+
+  Sharing { run, shares, is_crowded }
 }
 
 // If the charged days couldn't hold a run even by working around the clock, beside what's taken of
 // them, then the machine must have worked on free days, and the fewest that can explain the hours
-// are charged too. Returns the least that the machine's runs so far need of this one's last day.
-fn add_run(edit days: [Day], start: Date, run: Run, taken: Taken, included: DailyHours) -> Int {
+// are charged too.
+fn add_run(
+  edit days: [Day],
+  start: Date,
+  run: Run,
+  earlier: Int,
+  later: Later,
+  included: DailyHours,
+) -> Sharing {
   claim has_only_gained(old days, days)
   claim total_tenths(days) == total_tenths(old days) + run.hours.units
   claim if charge_all_work(old days) { charge_all_work(days) }
@@ -237,20 +276,21 @@ fn add_run(edit days: [Day], start: Date, run: Run, taken: Taken, included: Dail
 
   (first, end) = (time.days_between(start, run.first), time.days_between(start, run.last) + 1)
   spec before = days
-  cover(edit days[first..end], run, returns.days_needed(days[first..end], run, taken), included)
+  needed = returns.days_needed(days[first..end], run, earlier, later)
+  is_crowded = returns.is_crowded(days[first..end], run, needed, later)
+  sharing = cover(edit days[first..end], run, needed, is_crowded, included)
   prove days == before[..first] + days[first..end] + before[end..]
   prove before == before[..first] + before[first..end] + before[end..]
   prove total_tenths(days) == total_tenths(before) + run.hours.units
   proof charges_stay(before[first..end], days[first..end])
   prove ordinary_count(before[first..end]) <= charged_count(before[first..end])
   prove charged_count(days) <= charged_count(before) + days_proved(before, start, run)
-  earlier_days = days[first..end - 1].count(day => day.is_charged())
-  returns.left_over(taken.before + run.hours.units, earlier_days)
+  sharing
 }
 
 // Adds each run to the days that it covers. `days` has to be consecutive from `start`, and include
 // all of those.
-pub fn add_runs(edit days: [Day], start: Date, runs: [Run], included: DailyHours) {
+pub fn add_runs(edit days: [Day], start: Date, runs: [Run], included: DailyHours) -> List<Sharing> {
   // No hour is lost, made up or counted twice.
   claim has_only_gained(old days, days)
   claim total_tenths(days) == total_tenths(old days) + runs.sum(run => run.hours.units)
@@ -271,16 +311,19 @@ pub fn add_runs(edit days: [Day], start: Date, runs: [Run], included: DailyHours
   claim if (every day in old days { not day.is_worked }) { keeps_free_days(days, start, runs) }
 
   spec original = days
-  taken_after = returns.taken_after(runs)
-  var needs = Needs()
+  later = returns.later_needs(runs)
+  var needs = Needs(), sharings = List<Sharing>()
   for at, run in runs {
     invariant charged_count(days)
       <= charged_count(original) + runs[..at].sum(done => days_proved(original, start, done))
 
     spec before = days
     proof proves_the_same(original, before, start, run)
-    taken = Taken { before: returns.need_of(needs, run.machine, run.first), after: taken_after[at] }
-    needs[(run.machine, run.last)] = add_run(edit days, start, run, taken, included)
+    earlier = returns.need_of(needs, run.machine, run.first)
+    sharings.push(add_run(edit days, start, run, earlier, later[at], included))
+    others = days[time.days_between(start, run.first)..time.days_between(start, run.last)]
+    needs[(run.machine, run.last)] =
+      returns.left_over(earlier + run.hours.units, others.count(day => day.is_charged()))
     proof stays_explained(original, before, start, run)
   }
 
@@ -300,6 +343,8 @@ pub fn add_runs(edit days: [Day], start: Date, runs: [Run], included: DailyHours
   prove if (every day in original { not day.is_worked }) {
     charged_count(original) == ordinary_count(original)
   }
+
+  sharings
 }
 
 // Adding a run never frees a day, so an unchanged count means that the same days are charged.
