@@ -421,7 +421,9 @@ pub fn bill(hire: Hire, as_of: Date) -> List<Invoice> {
   metering = meter.measure(stints, hire.readings)
   proof meter.gain_of_finished_hire(stints, hire, last)
   sharings = usage.add_runs(edit days, hire.delivery.date, metering.runs, hire.terms.included_hours)
+  spec shared = days
   overflow.spread(edit days, hire.delivery.date, sharings, hire.terms)
+  proof usage.stay_charged_for(shared, days, hire.delivery.date, metering.runs)
   prove every at, day in days {
     day.date.day_number() == hire.delivery.date.day_number() + at
   }

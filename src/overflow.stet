@@ -6,6 +6,14 @@ import ./meter { Run, full_day }
 import ./record { Hours, Machine, Terms }
 import ./usage { Sharing }
 
+// The same days are charged, for the same hours in all.
+pub spec fn moves_only_hours(before: [Day], after: [Day]) -> Bool {
+  usage.has_only_gained(before, after)
+    and usage.has_only_gained(after, before)
+    and usage.total_tenths(after) == usage.total_tenths(before)
+    and (usage.charge_all_work(after) or not usage.charge_all_work(before))
+}
+
 // Returns the positions of each spell: two or more runs of a machine that meet on charged days.
 fn spells_in(sharings: [Sharing]) -> List<List<Int>> {
   var spells = List<List<Int>>(), ending = Map<(Machine, Date), Int>()
@@ -54,6 +62,8 @@ fn slots_of(spell: [Sharing], start: Date) -> List<Slot> {
 
 // Moves hours from the slot at a position to the next, or back if they're negative.
 fn pass_on(edit slots: [Slot], at: Int, hours: Hours) {
+  claim slots.sum(slot => slot.hours.units) == (old slots).sum(slot => slot.hours.units)
+
   slots[at].hours -= hours
   slots[at].run_so_far -= hours
   slots[at].run_to_come += hours
@@ -65,6 +75,9 @@ fn Slot.excess(self) -> Hours { max(@hours - full_day, 0) }
 // Moves what's over 24 hours to later days, and then what's still over to earlier ones. If that
 // leaves a day over, nothing can help, and the days stay as they are.
 fn level(edit days: [Day], slots: [Slot]) {
+  require slots.all(slot => days.get(slot.at) is some(day) and day.is_charged())
+  claim moves_only_hours(old days, days)
+
   var leveled = copy slots
   for at in 0..slots.size - 1 {
     pass_on(edit leveled, at, min(leveled[at].excess(), leveled[at].run_so_far))
@@ -75,11 +88,22 @@ fn level(edit days: [Day], slots: [Slot]) {
   }
 
   if leveled.any(slot => slot.excess() > 0) { return }
-  for at, slot in slots { days[slot.at].hours += leveled[at].hours - slot.hours }
+  spec before = days
+  for at, slot in slots {
+    invariant usage.total_tenths(days) + slots[..at].sum(done => done.hours.units)
+      == usage.total_tenths(before) + leveled[..at].sum(done => done.hours.units)
+    invariant every i, day in days {
+      day == if before[i].is_charged() { Day { ..before[i], hours: day.hours } } else { before[i] }
+    }
+
+    days[slot.at].hours += leveled[at].hours - slot.hours
+  }
 }
 
 // Has a spell's days cite it as one run, since none of its runs proves the work by itself.
 fn cite_whole(edit days: [Day], start: Date, spell: [Sharing]) {
+  claim moves_only_hours(old days, days)
+
   whole = Run {
     ..spell[0].run,
     last: spell[spell.size - 1].run.last,
@@ -87,12 +111,15 @@ fn cite_whole(edit days: [Day], start: Date, spell: [Sharing]) {
     is_guessed: spell.any(sharing => sharing.run.is_guessed),
   }
 
-  for edit day in days[
-    time.days_between(start, whole.first)..=time.days_between(start, whole.last)
-  ] {
-    at = day.runs.find_where(run => is_part_of(run, whole)) else panic("a spell has no gap")
-    day.runs.retain(run => not is_part_of(run, whole))
-    day.runs.insert(at, whole)
+  spec before = days
+  for at in time.days_between(start, whole.first)..time.days_between(start, whole.last) + 1 {
+    invariant every i, day in days { day == Day { ..before[i], runs: day.runs } }
+    invariant usage.total_tenths(days) == usage.total_tenths(before)
+
+    edit runs = days[at].runs
+    position = runs.find_where(run => is_part_of(run, whole)) else panic("a spell has no gap")
+    runs.retain(run => not is_part_of(run, whole))
+    runs.insert(position, whole)
   }
 }
 
@@ -105,6 +132,8 @@ fn is_part_of(run: Run, whole: Run) -> Bool {
 
 // `days` are all of a hire's, from `start`, and `sharings` says how its runs were added to them.
 pub fn spread(edit days: [Day], start: Date, sharings: [Sharing], terms: Terms) {
+  claim moves_only_hours(old days, days)
+
   period_days = terms.period_days else terms.cycle_days
   for positions in spells_in(sharings) {
     spell = positions.map(at => sharings[at])

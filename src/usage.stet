@@ -4,7 +4,9 @@ import time { Date }
 import ./calendar { Day }
 import ./meter { Run, full_day }
 import ./record { DailyHours, Hours, Machine }
-import ./returns { Later, Needs }
+import ./returns { Later, Need, Needs, Plan }
+
+part proofs/usage
 
 pub spec fn total_tenths(days: [Day]) -> Int { days.sum(day => day.hours.units) }
 
@@ -166,20 +168,35 @@ pub spec fn covers(run: Run, start: Date, at: Int) -> Bool {
   time.days_between(start, run.first) <= at <= time.days_between(start, run.last)
 }
 
-// Returns how many free days a run proves were worked: those that it takes to hold its hours, when
-// each of its ordinary days has been filled.
-pub spec fn days_proved(days: [Day], start: Date, run: Run) -> Int {
-  max(0, run.hours.units.ceil_div(240) - ordinary_count(days_under(days, start, run)))
+// Returns how many of the free days under a run it takes to hold some tenths, when each of its
+// ordinary days has been filled.
+pub spec fn days_taken(days: [Day], start: Date, run: Run, tenths: Int) -> Int {
+  max(0, tenths.ceil_div(240) - ordinary_count(days_under(days, start, run)))
+}
+
+// Returns the most free days that a run can prove were worked. Its hours count together with those
+// of any other runs that its machine has on the same days, as it does if it's back within a day.
+pub spec fn days_proved(days: [Day], start: Date, runs: [Run], run: Run) -> Int {
+  days_taken(days, start, run, returns.tenths_over(runs, run.machine, run.first, run.last))
 }
 
 // A free day is lost only to a run over it that proves work, and no more are lost than were proved.
 pub spec fn keeps_free_days(days: [Day], start: Date, runs: [Run]) -> Bool {
-  charged_count(days) <= ordinary_count(days) + runs.sum(run => days_proved(days, start, run))
+  charged_count(days) <= ordinary_count(days) + runs.sum(run => days_proved(days, start, runs, run))
     and every at, day in days {
       if day.waiver is not none and day.is_charged() {
-        any run in runs { covers(run, start, at) and days_proved(days, start, run) > 0 }
+        any run in runs {
+          covers(run, start, at) and days_proved(days, start, runs, run) > 0
+        }
       }
     }
+}
+
+// The charged days are enough for the runs, and no more than they prove.
+pub spec fn are_charged_for(days: [Day], start: Date, runs: [Run]) -> Bool {
+  (every run in runs { is_explained(days, start, run) })
+    and hold_each_machine(days, start, runs)
+    and keeps_free_days(days, start, runs)
 }
 
 // The days are the same apart from their hours, and none that was charged has become free.
@@ -199,32 +216,21 @@ pub data Sharing {
   is_crowded: Bool,      // It took a free day only because of the machine's other runs.
 }
 
-// Adds a run to the days that it covers, of which at least `needed` are then charged.
-fn cover(
-  edit days: [Day],
-  run: Run,
-  needed: Int,
-  is_crowded: Bool,
-  included: DailyHours,
-) -> Sharing {
+// Adds a run to the days that it covers, and charges as many of them as the plan says.
+fn cover(edit days: [Day], run: Run, plan: Plan, included: DailyHours) -> Sharing {
   claim has_only_gained(old days, days)
   claim total_tenths(days) == total_tenths(old days) + run.hours.units
-  claim charged_count(days) == max(charged_count(old days), needed)
+  claim charged_count(days) == max(charged_count(old days), max(plan.sharers, plan.charged))
   claim if charge_all_work(old days) { charge_all_work(days) }
 
   had = days.map(day => day.hours)
 
-  // Unless it's crowded, a run is shared just as if the machine had no others. So a day that's
-  // charged only for their sake neither gets a share nor counts as room.
+  // A free day that's been charged but has no hours yet is this run's to prove, so it isn't room.
   room =
     days.sum(day => if day.waiver is none or day.hours > 0 { room_in(day, included) } else { 0 })
-  is_within_included = run.hours.units <= room
-  charge_free_days(
-    edit days,
-    if is_crowded { needed } else { returns.days_needed_alone(days, run) },
-  )
+  charge_free_days(edit days, plan.sharers)
   spec charged = days
-  if is_within_included {
+  if run.hours.units <= room {
     share_within_included(edit days, run.hours, included)
   } else {
     share_evenly(edit days, run.hours)
@@ -232,7 +238,7 @@ fn cover(
 
   proof charges_stay(charged, days)
   proof charges_stay(days, charged)
-  charge_free_days(edit days, needed)
+  charge_free_days(edit days, plan.charged)
   spec shared = days
   for at in 0..days.size {
     invariant every i in 0..days.size { days[i] == Day { ..shared[i], runs: days[i].runs } }
@@ -249,135 +255,88 @@ fn cover(
     none
   })
 
-  Sharing { run, shares, is_crowded }
+  Sharing { run, shares, is_crowded: plan.is_crowded }
 }
 
-// If the charged days couldn't hold a run even by working around the clock, beside what's taken of
-// them, then the machine must have worked on free days, and the fewest that can explain the hours
-// are charged too.
+// If the charged days couldn't hold a run even by working around the clock, beside what its
+// machine's other runs need of them, then it must have worked on free days, and the fewest that can
+// explain the hours are charged too.
 fn add_run(
   edit days: [Day],
   start: Date,
   run: Run,
-  earlier: Int,
+  earlier: Need,
   later: Later,
   included: DailyHours,
 ) -> Sharing {
+  spec taken = days_taken(old days, start, run, earlier + run.hours.units + later.tenths)
   claim has_only_gained(old days, days)
   claim total_tenths(days) == total_tenths(old days) + run.hours.units
   claim if charge_all_work(old days) { charge_all_work(days) }
-  claim is_explained(days, start, run)
-  claim charged_count(days) <= charged_count(old days) + days_proved(old days, start, run)
+  claim 0 <= time.days_between(start, run.first) and time.days_between(start, run.last) < days.size
+  claim earlier + run.hours.units <= 240 * charged_count(days_under(days, start, run))
+  claim charged_count(days) <= charged_count(old days) + taken
   claim every at, day in days {
-    if day.is_charged() and not (old days)[at].is_charged() {
-      covers(run, start, at) and not is_explained(old days, start, run)
-    }
+    if day.is_charged() and not (old days)[at].is_charged() { covers(run, start, at) and taken > 0 }
   }
 
   (first, end) = (time.days_between(start, run.first), time.days_between(start, run.last) + 1)
   spec before = days
-  needed = returns.days_needed(days[first..end], run, earlier, later)
-  is_crowded = returns.is_crowded(days[first..end], run, needed, later)
-  sharing = cover(edit days[first..end], run, needed, is_crowded, included)
+  plan = returns.plan(days[first..end], run, earlier, later)
+  sharing = cover(edit days[first..end], run, plan, included)
   prove days == before[..first] + days[first..end] + before[end..]
   prove before == before[..first] + before[first..end] + before[end..]
   prove total_tenths(days) == total_tenths(before) + run.hours.units
   proof charges_stay(before[first..end], days[first..end])
   prove ordinary_count(before[first..end]) <= charged_count(before[first..end])
-  prove charged_count(days) <= charged_count(before) + days_proved(before, start, run)
+  prove charged_count(days[first..end]) <= charged_count(before[first..end]) + taken
+  prove charged_count(days) <= charged_count(before) + taken
   sharing
 }
 
 // Adds each run to the days that it covers. `days` has to be consecutive from `start`, and include
 // all of those.
 pub fn add_runs(edit days: [Day], start: Date, runs: [Run], included: DailyHours) -> List<Sharing> {
+  require runs.all(run => run.hours >= 0 and run.first <= run.last)
+  require every at in 1..runs.size { runs[at - 1].last <= runs[at].first }
+
   // No hour is lost, made up or counted twice.
   claim has_only_gained(old days, days)
   claim total_tenths(days) == total_tenths(old days) + runs.sum(run => run.hours.units)
-
-  // Work that the meter proves is always charged.
-  claim every run in runs { is_explained(days, start, run) }
   claim if charge_all_work(old days) { charge_all_work(days) }
 
-  // A free day is lost only to a run over it that the other days can't explain.
-  claim every at, day in days {
-    if day.is_charged() and not (old days)[at].is_charged() {
-      any run in runs {
-        covers(run, start, at) and not is_explained(old days, start, run)
-      }
-    }
-  }
-
-  claim if (every day in old days { not day.is_worked }) { keeps_free_days(days, start, runs) }
+  // Work that the meter proves is always charged, and no other free day is lost.
+  claim if (every day in old days { not day.is_worked }) { are_charged_for(days, start, runs) }
 
   spec original = days
   later = returns.later_needs(runs)
   var needs = Needs(), sharings = List<Sharing>()
+  proof nothing_is_needed(days, start, needs)
   for at, run in runs {
-    invariant charged_count(days)
-      <= charged_count(original) + runs[..at].sum(done => days_proved(original, start, done))
+    invariant has_only_gained(original, days)
+    invariant total_tenths(days)
+      == total_tenths(original) + runs[..at].sum(done => done.hours.units)
+    invariant if charge_all_work(original) { charge_all_work(days) }
+    invariant every i in 0..at { is_explained(days, start, runs[i]) }
+    invariant are_needs_of(needs, days, start, runs[..at])
+    invariant loses_only_proved(original, days, start, runs, at)
 
     spec before = days
-    proof proves_the_same(original, before, start, run)
+    spec had = needs
     earlier = returns.need_of(needs, run.machine, run.first)
     sharings.push(add_run(edit days, start, run, earlier, later[at], included))
     others = days[time.days_between(start, run.first)..time.days_between(start, run.last)]
     needs[(run.machine, run.last)] =
       returns.left_over(earlier + run.hours.units, others.count(day => day.is_charged()))
-    proof stays_explained(original, before, start, run)
+
+    proof needs_stay(had, before, days, start, runs[..at])
+    proof needs_grow(had, needs, days, start, runs, at)
+    proof losses_grow(original, before, days, start, runs, at, earlier, later[at].tenths)
+    prove every i in 0..at { is_explained(days, start, runs[i]) } by {
+      stays_explained(before, days, start, runs[i])
+    }
   }
 
-  prove every run in runs {
-    days_proved(days, start, run) == days_proved(original, start, run)
-      and (is_explained(original, start, run) or days_proved(original, start, run) > 0)
-  } by {
-    proves_the_same(original, days, start, run)
-  }
-
-  proof sum_same(
-    runs,
-    run => days_proved(days, start, run),
-    run => days_proved(original, start, run),
-  )
-  proof waivers_stay(original, days)
-  prove if (every day in original { not day.is_worked }) {
-    charged_count(original) == ordinary_count(original)
-  }
-
+  proof losses_add_up(original, days, start, runs)
   sharings
-}
-
-// Adding a run never frees a day, so an unchanged count means that the same days are charged.
-proof fn charges_stay(before: [Day], after: [Day]) {
-  require has_only_gained(before, after)
-  claim charged_count(before) <= charged_count(after)
-  claim if charged_count(before) == charged_count(after) {
-    every at in 0..after.size { after[at].is_charged() == before[at].is_charged() }
-  }
-
-  if before.size > 0 {
-    charges_stay(before[..before.size - 1], after[..after.size - 1])
-  }
-}
-
-// A later run can't undo what an earlier one proved.
-proof fn stays_explained(before: [Day], after: [Day], start: Date, run: Run) {
-  require has_only_gained(before, after)
-  claim if is_explained(before, start, run) { is_explained(after, start, run) }
-}
-
-proof fn waivers_stay(before: [Day], after: [Day]) {
-  require has_only_gained(before, after)
-  claim ordinary_count(before) == ordinary_count(after) <= charged_count(before)
-
-  if before.size > 0 {
-    waivers_stay(before[..before.size - 1], after[..after.size - 1])
-  }
-}
-
-// What a run proves depends on the waivers alone, and not on the runs that came before it.
-proof fn proves_the_same(before: [Day], after: [Day], start: Date, run: Run) {
-  require has_only_gained(before, after)
-  claim days_proved(before, start, run) == days_proved(after, start, run)
-  claim is_explained(before, start, run) or days_proved(before, start, run) > 0
 }
