@@ -62,11 +62,13 @@ pub fn later_needs(runs: [Run]) -> List<Later> {
     later = by_day.get((run.machine, run.last)) else Later {}
     needs[at] = later
     other_days = time.days_between(run.first, run.last)
-    by_day[(run.machine, run.first)] = Later {
+    need = Later {
       tenths: left_over(run.hours.units + later.tenths, other_days),
       proves_work: left_over(run.hours.units, other_days) > 0
         or (other_days == 0 and later.proves_work),
     }
+
+    if need.tenths > 0 { by_day[(run.machine, run.first)] = need }
   }
 
   needs

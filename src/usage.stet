@@ -46,7 +46,8 @@ fn charge_free_days(edit days: [Day], count: Int) {
     invariant charged_count(days) + missing == max(charged_count(before), count)
     invariant 0 <= missing <= at - charged_count(before[..at])
 
-    if missing > 0 and not days[at].is_charged() {
+    if missing == 0 { break }
+    if not days[at].is_charged() {
       days[at].is_worked = true
       missing -= 1
     }
@@ -209,21 +210,12 @@ pub spec fn has_only_gained(before: [Day], after: [Day]) -> Bool {
   }
 }
 
-// How a run was added to the days that it covers.
-pub data Sharing {
-  run: Run,
-  shares: List<Hours?>,  // Its hours on each of them, or none if the day was left free.
-  is_crowded: Bool,      // It took a free day only because of the machine's other runs.
-}
-
 // Adds a run to the days that it covers, and charges as many of them as the plan says.
-fn cover(edit days: [Day], run: Run, plan: Plan, included: DailyHours) -> Sharing {
+fn cover(edit days: [Day], run: Run, plan: Plan, included: DailyHours) {
   claim has_only_gained(old days, days)
   claim total_tenths(days) == total_tenths(old days) + run.hours.units
   claim charged_count(days) == max(charged_count(old days), max(plan.sharers, plan.charged))
   claim if charge_all_work(old days) { charge_all_work(days) }
-
-  had = days.map(day => day.hours)
 
   // A free day that's been charged but has no hours yet is this run's to prove, so it isn't room.
   room =
@@ -238,7 +230,7 @@ fn cover(edit days: [Day], run: Run, plan: Plan, included: DailyHours) -> Sharin
 
   proof charges_stay(charged, days)
   proof charges_stay(days, charged)
-  charge_free_days(edit days, plan.charged)
+  if plan.charged > plan.sharers { charge_free_days(edit days, plan.charged) }
   spec shared = days
   for at in 0..days.size {
     invariant every i in 0..days.size { days[i] == Day { ..shared[i], runs: days[i].runs } }
@@ -249,13 +241,6 @@ fn cover(edit days: [Day], run: Run, plan: Plan, included: DailyHours) -> Sharin
 
   proof charges_stay(shared, days)
   proof charges_stay(days, shared)
-  shares = List.filled_by(days.size, at => if days[at].is_charged() {
-    some(days[at].hours - had[at])
-  } else {
-    none
-  })
-
-  Sharing { run, shares, is_crowded: plan.is_crowded }
 }
 
 // If the charged days couldn't hold a run even by working around the clock, beside what its
@@ -268,7 +253,7 @@ fn add_run(
   earlier: Need,
   later: Later,
   included: DailyHours,
-) -> Sharing {
+) -> Plan {
   spec taken = days_taken(old days, start, run, earlier + run.hours.units + later.tenths)
   claim has_only_gained(old days, days)
   claim total_tenths(days) == total_tenths(old days) + run.hours.units
@@ -283,7 +268,7 @@ fn add_run(
   (first, end) = (time.days_between(start, run.first), time.days_between(start, run.last) + 1)
   spec before = days
   plan = returns.plan(days[first..end], run, earlier, later)
-  sharing = cover(edit days[first..end], run, plan, included)
+  cover(edit days[first..end], run, plan, included)
   prove days == before[..first] + days[first..end] + before[end..]
   prove before == before[..first] + before[first..end] + before[end..]
   prove total_tenths(days) == total_tenths(before) + run.hours.units
@@ -291,11 +276,26 @@ fn add_run(
   prove ordinary_count(before[first..end]) <= charged_count(before[first..end])
   prove charged_count(days[first..end]) <= charged_count(before[first..end]) + taken
   prove charged_count(days) <= charged_count(before) + taken
-  sharing
+  plan
+}
+
+// How a run was added to the days that it covers.
+pub data Sharing {
+  run: Run,
+  shares: List<Hours?>,  // Its hours on each of them, or none if the day was left free.
+  is_crowded: Bool,      // It took a free day only because of the machine's other runs.
+}
+
+// `days` are those of a run that was just added. Earlier runs reach only the first, with `had`.
+fn shares_in(days: [Day], had: Hours) -> List<Hours?> {
+  List.filled_by(days.size, at => {
+    if not days[at].is_charged() { return none }
+    if at == 0 { days[at].hours - had } else { days[at].hours }
+  })
 }
 
 // Adds each run to the days that it covers. `days` has to be consecutive from `start`, and include
-// all of those.
+// all of those. Returns how it added the runs that have a day in common with another.
 pub fn add_runs(edit days: [Day], start: Date, runs: [Run], included: DailyHours) -> List<Sharing> {
   require runs.all(run => run.hours >= 0 and run.first <= run.last)
   require every at in 1..runs.size { runs[at - 1].last <= runs[at].first }
@@ -324,10 +324,16 @@ pub fn add_runs(edit days: [Day], start: Date, runs: [Run], included: DailyHours
     spec before = days
     spec had = needs
     earlier = returns.need_of(needs, run.machine, run.first)
-    sharings.push(add_run(edit days, start, run, earlier, later[at], included))
-    others = days[time.days_between(start, run.first)..time.days_between(start, run.last)]
-    needs[(run.machine, run.last)] =
-      returns.left_over(earlier + run.hours.units, others.count(day => day.is_charged()))
+    (first, last) = (time.days_between(start, run.first), time.days_between(start, run.last))
+    first_had = days[first].hours
+    plan = add_run(edit days, start, run, earlier, later[at], included)
+    need =
+      returns.left_over(earlier + run.hours.units, days[first..last].count(day => day.is_charged()))
+    if need > 0 { needs[(run.machine, run.last)] = need }
+    if runs.get(at - 1)?.last == run.first or runs.get(at + 1)?.first == run.last {
+      shares = shares_in(days[first..last + 1], first_had)
+      sharings.push(Sharing { run, shares, is_crowded: plan.is_crowded })
+    }
 
     proof needs_stay(had, before, days, start, runs[..at])
     proof needs_grow(had, needs, days, start, runs, at)

@@ -31,3 +31,27 @@ END
 
 "$PROGRAM" borrowing.json | tail -n 1 > out
 grep -q '^Total  *3,652,425\.00$' out
+
+# The machine is swapped for itself at the end of each of 200,000 days of 24 hours, so its runs meet
+# in one chain, and every weekend has to be charged.
+awk 'BEGIN {
+  split("31 28 31 30 31 30 31 31 30 31 30 31", length_of)
+  year = 2026; month = 6; day = 1
+  printf "{\"reference\": \"H-1\", \"customer\": \"Ann\", \"terms\": {\"day_rate\": 1, "
+  printf "\"double_shift_rate\": 2, \"included_hours\": 8, \"free_weekends\": true, "
+  printf "\"cycle_days\": 200000}, "
+  printf "\"delivery\": {\"date\": \"2026-06-01\", \"machine\": \"A\", \"meter\": 0}, \"swaps\": ["
+  for (n = 1; n <= 200000; n++) {
+    printf "%s{\"date\": \"%d-%02d-%02d\", ", (n > 1 ? ", " : ""), year, month, day
+    printf "\"old_machine\": \"A\", \"old_meter\": %d, ", 24 * n
+    printf "\"new_machine\": \"A\", \"new_meter\": %d}\n", 24 * n
+    is_leap = year % 4 == 0 && (year % 100 != 0 || year % 400 == 0)
+    if (++day > length_of[month] + (month == 2 && is_leap)) { day = 1; month++ }
+    if (month > 12) { month = 1; year++ }
+  }
+  print "]}"
+}' > returns.json
+
+"$PROGRAM" returns.json > out
+grep -q '^Total  *400,000\.00$' out
+test "$(grep -c ' ~24\.0 ' out)" -eq 200000

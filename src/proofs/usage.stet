@@ -303,8 +303,15 @@ proof fn needs_grow(had: Needs, needs: Needs, days: [Day], start: Date, runs: [R
 
   require 0 <= from and last < days.size, are_needs_of(had, days, start, done)
   require own <= 240 * charged_count(days[from..last + 1])
-  require needs.get((run.machine, run.last)) is some(need)
-    and need == max(own - 240 * charged_count(days[from..last]), 0)
+
+  spec need = own - 240 * charged_count(days[from..last])
+
+  require if need > 0 {
+    needs.get((run.machine, run.last)) is some(now) and now == need
+  } else {
+    needs.get((run.machine, run.last)) == had.get((run.machine, run.last))
+  }
+
   require every key: (Machine, Date) {
     key == (run.machine, run.last) or needs.get(key) == had.get(key)
   }
