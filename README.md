@@ -217,12 +217,14 @@ Proved of `billing.bill`, whenever it returns invoices:
 - **Free days.** A day counts as free just when the return call, a breakdown, a free weekend or a
   reported rain day makes it so, and its reason is the first of those. Every other day is charged.
 - **Work is charged.** Between any two readings from one stay of a machine, the charged days could
-  hold what its meter gained, at 24 hours each. A machine that leaves and returns begins a new stay.
-  If that's within a day, it can be allowed over 24 hours in that day, so a worked free day can go
-  uncharged (see REVIEWS.md).
+  hold what its meter gained, at 24 hours each. So could those in any range of days hold all that a
+  machine is read to have run within it, however often it left and returned. A day that shows any hours
+  is charged.
 - **Otherwise free days stay free.** One is charged only if it lies between two readings in a row
   whose hours the ordinary days couldn't hold. No more are charged in all than those pairs of readings
-  need, counting each pair by itself.
+  need, counting each pair by itself. If a machine is back within a day, each of its pairs over that day
+  is counted here with the hours of the others, which allows more days than are needed. That it's
+  charged the fewest is only tested.
 - **Guesses.** The only reading that's ever guessed is for a machine that left broken: the meter that
   it left with, dated the evening it broke. That has to be over half an hour more than the reading
   before. Hours that rest on a guess are marked as such before they're shared among the days.
@@ -268,6 +270,10 @@ Only tested, by examples and against a slow model on generated site diaries:
 - Which days get the hours between two readings: that they stay between those readings, that they're
   shared evenly among the charged days there, that the day of a swap is spared, and that the latest
   free days are taken first. The proofs about double shift and borrowing start from those shares.
+- For a machine that's back within a day: that the fewest and latest free days are charged, and that
+  the record is refused just if none will do, both against a search of every choice. Also that its
+  shares over 24 hours are moved as described, and that no charge changes where its hours fit anyway.
+- That the record's latest date leaves out just the repairs of machines that a swap took away.
 - That a builder who keeps to each day's included hours, and rests on free days, never pays double
   shift. It may not hold if a machine ran after it broke (see NOTES.md).
 - That over half an hour on a broken machine is put down to before it broke whenever it should be.
