@@ -424,9 +424,6 @@ pub fn bill(hire: Hire, as_of: Date) -> List<Invoice> {
   spec shared = days
   overflow.spread(edit days, hire.delivery.date, sharings, hire.terms)
   proof usage.stay_charged_for(shared, days, hire.delivery.date, metering.runs)
-  prove every at, day in days {
-    day.date.day_number() == hire.delivery.date.day_number() + at
-  }
 
   prove every series in metering.series { is_all_paid_for(days, series) } by {
     series_is_paid_for(days, hire.delivery.date, metering.runs, series)

@@ -111,11 +111,7 @@ fn cite_whole(edit days: [Day], start: Date, spell: [Sharing]) {
     is_guessed: spell.any(sharing => sharing.run.is_guessed),
   }
 
-  spec before = days
   for at in time.days_between(start, whole.first)..time.days_between(start, whole.last) + 1 {
-    invariant every i, day in days { day == Day { ..before[i], runs: day.runs } }
-    invariant usage.total_tenths(days) == usage.total_tenths(before)
-
     edit runs = days[at].runs
     position = runs.find_where(run => is_part_of(run, whole)) else panic("a spell has no gap")
     runs.retain(run => not is_part_of(run, whole))

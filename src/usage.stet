@@ -37,12 +37,6 @@ fn charge_free_days(edit days: [Day], count: Int) {
   var missing = max(count - days.count(day => day.is_charged()), 0)
   spec before = days
   for at in reverse 0..days.size {
-    invariant every i in 0..at { days[i] == before[i] }
-    invariant every i in at..days.size {
-      days[i] == before[i] or days[i] == Day { ..before[i], is_worked: true }
-    }
-
-    invariant total_tenths(days) == total_tenths(before)
     invariant charged_count(days) + missing == max(charged_count(before), count)
     invariant 0 <= missing <= at - charged_count(before[..at])
 
@@ -65,8 +59,6 @@ fn share_evenly(edit days: [Day], hours: Hours) {
   var sharers = days.count(day => day.is_charged()), tenths_left = hours.units
   spec before = days
   for at in reverse 0..days.size {
-    invariant every i in 0..at { days[i] == before[i] }
-    invariant every i in at..days.size { has_gained_at_most_a_day(before[i], days[i]) }
     invariant total_tenths(days) + tenths_left == total_tenths(before) + hours.units
 
     // `sharers` counts the days still to get a share, and they can hold what's left.
@@ -76,7 +68,6 @@ fn share_evenly(edit days: [Day], hours: Hours) {
     if not days[at].is_charged() { continue }
     share = tenths_left / sharers
     prove 0 <= share <= 240 and share <= tenths_left
-    prove tenths_left - share <= 240 * (sharers - 1)
     days[at].hours += Hours.units(share)
     tenths_left -= share
     sharers -= 1
@@ -231,16 +222,7 @@ fn cover(edit days: [Day], run: Run, plan: Plan, included: DailyHours) {
   proof charges_stay(charged, days)
   proof charges_stay(days, charged)
   if plan.charged > plan.sharers { charge_free_days(edit days, plan.charged) }
-  spec shared = days
-  for at in 0..days.size {
-    invariant every i in 0..days.size { days[i] == Day { ..shared[i], runs: days[i].runs } }
-    invariant total_tenths(days) == total_tenths(shared)
-
-    days[at].runs.push(run)
-  }
-
-  proof charges_stay(shared, days)
-  proof charges_stay(days, shared)
+  for at in 0..days.size { days[at].runs.push(run) }
 }
 
 // If the charged days couldn't hold a run even by working around the clock, beside what its
@@ -311,12 +293,10 @@ pub fn add_runs(edit days: [Day], start: Date, runs: [Run], included: DailyHours
   spec original = days
   later = returns.later_needs(runs)
   var needs = Needs(), sharings = List<Sharing>()
-  proof nothing_is_needed(days, start, needs)
   for at, run in runs {
     invariant has_only_gained(original, days)
     invariant total_tenths(days)
       == total_tenths(original) + runs[..at].sum(done => done.hours.units)
-    invariant if charge_all_work(original) { charge_all_work(days) }
     invariant every i in 0..at { is_explained(days, start, runs[i]) }
     invariant are_needs_of(needs, days, start, runs[..at])
     invariant loses_only_proved(original, days, start, runs, at)

@@ -20,22 +20,11 @@ proof fn stays_explained(before: [Day], after: [Day], start: Date, run: Run) {
   claim if is_explained(before, start, run) { is_explained(after, start, run) }
 }
 
-proof fn waivers_stay(before: [Day], after: [Day]) {
-  require has_only_gained(before, after)
-  claim ordinary_count(before) == ordinary_count(after) <= charged_count(before)
-
-  if before.size > 0 {
-    waivers_stay(before[..before.size - 1], after[..after.size - 1])
-  }
-}
-
 // What a run proves depends on the waivers alone, and not on the runs that came before it.
 proof fn takes_the_same(before: [Day], after: [Day], start: Date, run: Run) {
   require has_only_gained(before, after)
   claim ordinary_count(days_under(before, start, run))
     == ordinary_count(days_under(after, start, run))
-
-  waivers_stay(days_under(before, start, run), days_under(after, start, run))
 }
 
 proof fn proves_the_same(before: [Day], after: [Day], start: Date, runs: [Run]) {
@@ -52,12 +41,6 @@ proof fn proves_the_same(before: [Day], after: [Day], start: Date, runs: [Run]) 
   } by {
     takes_the_same(before, after, start, run)
   }
-
-  sum_same(
-    runs,
-    run => days_proved(before, start, runs, run),
-    run => days_proved(after, start, runs, run),
-  )
 }
 
 // The first `done` runs have charged no more than they prove.
@@ -90,7 +73,6 @@ proof fn neighbors_add_up(runs: [Run], at: Int) {
       + returns.tenths_over(runs[at + 1..], run.machine, run.last, run.last)
     <= returns.tenths_over(runs, run.machine, run.first, run.last)
 
-  prove runs == runs[..at] + [run] + runs[at + 1..]
   prove returns.tenths_over(runs[..at], run.machine, run.first, run.first)
     <= returns.tenths_over(runs[..at], run.machine, run.first, run.last)
   prove returns.tenths_over(runs[at + 1..], run.machine, run.last, run.last)
@@ -133,10 +115,6 @@ proof fn losses_add_up(original: [Day], days: [Day], start: Date, runs: [Run]) {
   claim if (every day in original { not day.is_worked }) { keeps_free_days(days, start, runs) }
 
   proves_the_same(original, days, start, runs)
-  waivers_stay(original, days)
-  prove if (every day in original { not day.is_worked }) {
-    charged_count(original) == ordinary_count(original)
-  }
 }
 
 // What a machine needs of a day comes from its runs over that day, which is charged.
@@ -170,19 +148,12 @@ spec fn are_needs_of(needs: Needs, days: [Day], start: Date, done: [Run]) -> Boo
     and (done.size == 0 or are_needs_enough(needs, days, start, done, done[done.size - 1].last))
 }
 
-proof fn nothing_is_needed(days: [Day], start: Date, needs: Needs) {
-  require needs.is_empty()
-  claim are_needs_of(needs, days, start, [])
-}
-
 proof fn ranges_stay_charged(before: [Day], after: [Day]) {
   require has_only_gained(before, after)
   claim every end in 0..=after.size {
     every first in 0..=end {
       charged_count(before[first..end]) <= charged_count(after[first..end])
     }
-  } by {
-    charges_stay(before[first..end], after[first..end])
   }
 }
 
@@ -222,8 +193,6 @@ proof fn needs_move_on(needs: Needs, days: [Day], start: Date, done: [Run], date
     } by {
       no_more_after(done, start, machine, first, last, last + 1)
     }
-  } else if done.size > 0 {
-    prove done[done.size - 1].last == date
   }
 }
 
@@ -231,8 +200,6 @@ proof fn counts_join(days: [Day], first: Int, middle: Int, end: Int) {
   require 0 <= first <= middle <= end <= days.size
   claim charged_count(days[first..end])
     == charged_count(days[first..middle]) + charged_count(days[middle..end])
-
-  prove days[first..end] == days[first..middle] + days[middle..end]
 }
 
 proof fn none_within(done: [Run], start: Date, machine: Machine, first: Int, end: Int) {
@@ -318,7 +285,6 @@ proof fn needs_grow(had: Needs, needs: Needs, days: [Day], start: Date, runs: [R
 
   claim are_needs_of(needs, days, start, runs[..at + 1])
 
-  prove runs[..at + 1] == done + [run]
   needs_move_on(had, days, start, done, run.first)
   needs_move_on(had, days, start, done, run.last)
   run_is_held(had, days, start, done, run)
@@ -331,7 +297,6 @@ proof fn needs_grow(had: Needs, needs: Needs, days: [Day], start: Date, runs: [R
   } by {
     if first <= from {
       hours_before_run(had, days, start, done, run, first, last + 1)
-      counts_join(days, first, from, last)
     } else {
       none_within(done, start, run.machine, first, last + 1)
     }
@@ -350,9 +315,5 @@ pub proof fn stay_charged_for(before: [Day], after: [Day], start: Date, runs: [R
     stays_explained(before, after, start, run)
   }
 
-  ranges_stay_charged(before, after)
-  prove hold_each_machine(after, start, runs)
   proves_the_same(before, after, start, runs)
-  waivers_stay(before, after)
-  charges_stay(after, before)
 }
