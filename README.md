@@ -273,6 +273,7 @@ Only tested, by examples and against a slow model on generated site diaries:
 - For a machine that's back within a day: that the fewest and latest free days are charged, and that
   the record is refused just if none will do, both against a search of every choice. Also that its
   shares over 24 hours are moved as described, and that no charge changes where its hours fit anyway.
+  They don't count as fitting in a free day that only another machine's meter proves (see NOTES.md).
 - That the record's latest date leaves out just the repairs of machines that a swap took away.
 - That a builder who keeps to each day's included hours, and rests on free days, never pays double
   shift. It may not hold if a machine ran after it broke (see NOTES.md).
