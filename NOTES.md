@@ -1,35 +1,24 @@
 # Notes
 
-## Open questions about the spec
-- **Should an estimate of over 24 hours move to another period, if that changes a price?** A runs 48
-  hours from Monday, June 1, is swapped for itself on the 8th, and runs 20 more that day. The hours fit
-  in the charged days, so the charges stay as they were: week 1 shows 40.0 hours at the day rate, and
-  June 8 shows `~28.0`. But the meter proves at least 44 in week 1, which would be double shift.
-
 ## Rules that must always hold
 1. Every chargeable day appears on exactly one invoice. An invoice's corrections count as part of it.
 2. A swap never bills two machines for one day.
 3. A rain day or free weekend is charged if the meter proves that the machine worked, and is free
-   if it doesn't, even when a machine leaves and returns. The one exception is under "Breakdown
-   reports" below.
+   if it doesn't. The charged days can always hold a machine's hours on site at 24 a day, however often
+   it leaves and returns. The one exception to a day staying free is under "Breakdown reports" below.
 4. No engine hour is lost, made up or billed twice, even when a machine comes back.
-5. Nobody pays the double-shift rate while they stay within the hours that they've paid for, and
-   everybody who goes over does. Between readings, that's judged by each day's share of the hours.
-   But a builder who keeps to each day's included hours, and rests on free days, never pays it.
-   Borrowed hours count as paid for.
+5. Nobody pays the double-shift rate while they stay within the hours that they've paid for or
+   borrowed, and everybody who goes over does. Between readings, that's judged by each day's share of
+   the hours. But a builder who keeps to each day's included hours, and rests on free days, never pays it.
 6. An invoice's total is the sum of the days that it shows, and so is a correction's.
-7. Once an invoice is final, nothing that happens later changes it.
-8. An invoice never passes off a guess from a breakdown report as something the meter showed, on
-   a day's line or in a subtotal. Nor does a correction.
+7. Once an invoice is final, nothing that happens later changes it. Until then, it has borrowed nothing
+   from a later one.
+8. No invoice or correction passes off a guess from a breakdown report as something the meter showed,
+   on a day's line or in a subtotal.
 9. Once what's due is sent, the documents for each ended cycle add up, day by day, to what the record
-   now says it costs, however late the entries came.
-10. Nothing is sent twice: append a billing run's output, run it again, and nothing is due.
-11. No spare hour is lent twice.
-12. Borrowing never makes a day cost more, or changes which days are charged or the hours on them.
-13. Without `borrow_hours`, nothing is borrowed, and no invoice waits for the next period.
-14. An invoice that isn't final has borrowed nothing from a later one.
-15. A machine has 24 hours a day, however often it leaves and returns: the charged days can always
-    hold its hours on site at that rate.
+   now says it costs, however late the entries came. A second run then finds nothing due.
+10. Borrowing happens only with `borrow_hours`, and lends no spare hour twice. It never makes a day cost
+    more, or changes which days are charged or the hours on them.
 
 ## Other rules
 The owner has decided these:
