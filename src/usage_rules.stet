@@ -54,10 +54,19 @@ pub spec fn days_taken(days: [Day], start: Date, run: Run, tenths: Int) -> Int {
   max(0, tenths.ceil_div(240) - ordinary_count(days_under(days, start, run)))
 }
 
+// Returns the tenths in a machine's runs that have any of the days from `first` to `last`.
+pub spec fn tenths_over(runs: [Run], machine: Machine, first: Date, last: Date) -> Int {
+  runs.sum(run => {
+    is_over =
+      run.first.day_number() <= last.day_number() and first.day_number() <= run.last.day_number()
+    if run.machine == machine and is_over { run.hours.units } else { 0 }
+  })
+}
+
 // Returns the most free days that a run can prove were worked. Its hours count together with those
 // of any other runs that its machine has on the same days, as it does if it's back within a day.
 pub spec fn days_proved(days: [Day], start: Date, runs: [Run], run: Run) -> Int {
-  days_taken(days, start, run, returns.tenths_over(runs, run.machine, run.first, run.last))
+  days_taken(days, start, run, tenths_over(runs, run.machine, run.first, run.last))
 }
 
 // A free day is lost only to a run over it that proves work, and no more are lost than were proved.
