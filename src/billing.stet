@@ -4,7 +4,6 @@ import ./borrowing { Loan }
 import ./calendar { Day }
 import ./machines
 import ./meter
-import ./overflow
 import ./pricing { Period }
 import ./record { DayCount, Hire, Hours, Money, Reading, Terms }
 import ./usage
@@ -301,10 +300,7 @@ pub fn bill(hire: Hire, as_of: Date) -> List<Invoice> {
   var days = calendar.days_of(hire, stints, last)
   metering = meter.measure(stints, hire.readings)
   proof meter.gain_of_finished_hire(stints, hire, last)
-  sharings = usage.add_runs(edit days, hire.delivery.date, metering.runs, hire.terms.included_hours)
-  spec shared = days
-  overflow.spread(edit days, hire.delivery.date, sharings, hire.terms)
-  proof usage.stay_charged_for(shared, days, hire.delivery.date, metering.runs)
+  usage.add_runs(edit days, hire.delivery.date, metering.runs, hire.terms)
 
   prove every series in metering.series { is_all_paid_for(days, series) } by {
     series_is_paid_for(days, hire.delivery.date, metering.runs, series)

@@ -19,7 +19,11 @@ pub data Day {
   waiver: Waiver?,
   is_worked: Bool = false,  // The meter proves work on it, in spite of its waiver.
   hours: Worked = 0,        // This day's share of its runs.
-  runs: List<Run> = [],     // The runs that cover it. There are none until the meter is next read.
+
+  // The runs that its line cites. They're those that cover it, so there are none until the meter is
+  // next read. But where a return cost a free day, chains.cite_whole replaces that machine's runs
+  // with one that joins them all.
+  runs: List<Run> = [],
 }
 
 // Work cancels any waiver.

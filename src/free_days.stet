@@ -9,9 +9,9 @@ import ./calendar { Day }
 import ./meter { Run, full_day }
 import ./record { Machine }
 import ./usage {
-  are_charged_for, charge_all_work, charged_count, covers, days_proved, days_taken, days_under,
-  has_only_gained, hold_each_machine, is_explained, keeps_free_days, ordinary_count, tenths_over,
-  tenths_within, total_tenths,
+  Span, are_charged_for, charge_all_work, charged_count, covers, days_proved, days_taken,
+  days_under, has_only_gained, hold_each_machine, is_explained, keeps_free_days, ordinary_count,
+  tenths_over, tenths_within, total_tenths,
 }
 
 part proofs/free_days
@@ -27,14 +27,6 @@ type Needs = Map<(Machine, Date), Need>
 data LaterNeed {
   tenths: Need = 0,           // The least, even if all the days after it are charged.
   proves_work: Bool = false,  // One of them couldn't do without that day even by itself.
-}
-
-// The days that a run's hours may go on, which are the charged ones from position `first` up to
-// `end`. That leaves out the run's last day if it's free, or is charged only for a later run.
-pub data Span {
-  first: Int,
-  end: Int,
-  has_day_for_return: Bool,  // It took a free day that none of its machine's runs would alone.
 }
 
 // Returns the tenths that are left over when so many days are worked around the clock.
@@ -69,7 +61,8 @@ fn later_needs(runs: [Run]) -> List<LaterNeed> {
         or (other_days == 0 and later.proves_work),
     }
 
-    if need.tenths > 0 { by_day[(run.machine, run.first)] = need }
+    is_day_shared = runs.get(at - 1)?.last == run.first
+    if is_day_shared and need.tenths > 0 { by_day[(run.machine, run.first)] = need }
   }
 
   needs
@@ -124,6 +117,7 @@ fn charge_for_run(
   later: LaterNeed,
 ) -> Span {
   spec taken = days_taken(old days, start, run, earlier + run.hours.units + later.tenths)
+  claim result.run == run
   claim has_only_gained(old days, days)
   claim total_tenths(days) == total_tenths(old days)
   claim if charge_all_work(old days) { charge_all_work(days) }
@@ -141,7 +135,7 @@ fn charge_for_run(
   needed_alone = days_needed(run.hours.units, 0, charged, is_last_free)
 
   spec before = days
-  charge_latest(edit days[first..end], needed)
+  if needed > charged { charge_latest(edit days[first..end], needed) }
   prove days == before[..first] + days[first..end] + before[end..]
   prove before == before[..first] + before[first..end] + before[end..]
   proof usage.charges_stay(before[first..end], days[first..end])
@@ -152,6 +146,7 @@ fn charge_for_run(
   is_last_for_later =
     is_last_free and later.proves_work and needed_alone == charged and needed == charged + 1
   Span {
+    run,
     first,
     end: if days[end - 1].is_charged() and not is_last_for_later { end } else { end - 1 },
     has_day_for_return: needed > needed_alone and not is_last_for_later,
@@ -163,6 +158,7 @@ fn charge_for_run(
 pub fn charge_worked(edit days: [Day], start: Date, runs: [Run]) -> List<Span> {
   require runs.all(run => run.hours >= 0 and run.first <= run.last)
   require every at in 1..runs.size { runs[at - 1].last <= runs[at].first }
+  claim result.map(span => span.run) == runs
   claim has_only_gained(old days, days) and total_tenths(days) == total_tenths(old days)
   claim if charge_all_work(old days) { charge_all_work(days) }
 
@@ -172,7 +168,9 @@ pub fn charge_worked(edit days: [Day], start: Date, runs: [Run]) -> List<Span> {
   spec original = days
   later = later_needs(runs)
   var needs = Needs(), spans = List<Span>()
+  spans.reserve(runs.size)
   for at, run in runs {
+    invariant spans.map(span => span.run) == runs[..at]
     invariant has_only_gained(original, days) and total_tenths(days) == total_tenths(original)
     invariant every i in 0..at { is_explained(days, start, runs[i]) }
     invariant are_needs_of(needs, days, start, runs[..at])

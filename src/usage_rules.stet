@@ -97,3 +97,24 @@ pub spec fn has_only_gained(before: [Day], after: [Day]) -> Bool {
       and (after[at].is_worked or not before[at].is_worked)
   }
 }
+
+// The same days are charged, and if no free day had any hours, none has now.
+pub spec fn keeps_charges(before: [Day], after: [Day]) -> Bool {
+  has_only_gained(before, after)
+    and has_only_gained(after, before)
+    and (charge_all_work(after) or not charge_all_work(before))
+}
+
+// The same days are charged, for the same hours in all.
+pub spec fn moves_only_hours(before: [Day], after: [Day]) -> Bool {
+  keeps_charges(before, after) and total_tenths(after) == total_tenths(before)
+}
+
+// There's a share for each day. No hour is lost or made up, and no day gets more than it can hold.
+pub spec fn are_shares_of(shares: [Hours], hours: Hours, days: [Day]) -> Bool {
+  shares.size == days.size
+    and shares.sum(share => share.units) == hours.units
+    and every at, share in shares {
+      0 <= share.units <= if days[at].is_charged() { 240 } else { 0 }
+    }
+}

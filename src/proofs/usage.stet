@@ -44,14 +44,15 @@ pub proof fn proves_the_same(before: [Day], after: [Day], start: Date, runs: [Ru
 }
 
 // Moving hours among the charged days undoes nothing that was proved of them.
-pub proof fn stay_charged_for(before: [Day], after: [Day], start: Date, runs: [Run]) {
+proof fn stay_charged_for(before: [Day], after: [Day], start: Date, runs: [Run]) {
   require has_only_gained(before, after), has_only_gained(after, before)
-  require are_charged_for(before, start, runs)
-  claim are_charged_for(after, start, runs)
+  claim if are_charged_for(before, start, runs) { are_charged_for(after, start, runs) }
 
-  prove every run in runs { is_explained(after, start, run) } by {
-    stays_explained(before, after, start, run)
+  if are_charged_for(before, start, runs) {
+    prove every run in runs { is_explained(after, start, run) } by {
+      stays_explained(before, after, start, run)
+    }
+
+    proves_the_same(before, after, start, runs)
   }
-
-  proves_the_same(before, after, start, runs)
 }
