@@ -185,12 +185,79 @@ fn invoices_for(hire: Hire, days: [Day], first_unsettled: Int) -> List<Invoice> 
 // Returns an invoice for each billing cycle that has begun by `as_of`, in order. Fails if the
 // record contradicts itself, or has an entry that's later than `as_of`.
 pub fn bill(hire: Hire, as_of: Date) -> List<Invoice> {
-  // Each date of the hire is on exactly one line of one invoice, however many machines were there.
+  spec days_shown = days_on(result)
+  spec all_stints = machines.stints_of(hire, hire.last_day(as_of))
+  spec metered = meter.measure(all_stints, hire.readings)
+
+  // The record. The claims further down speak of stints and runs, and these say that those are what
+  // the record gives.
   claim if succeeds {
-    end = if hire.collection is some(collection) { collection.date } else { as_of }
-    days_on(result).map(day => day.date) == hire.delivery.date.through(end)
+    machines.are_stints_of(all_stints, hire, hire.last_day(as_of))
+      and machines.follow_breakdowns(all_stints, hire.breakdowns)
+      and metered.follows(all_stints, hire.readings)
   }
 
+  // Hours are marked as a guess unless two readings in the record show them.
+  claim if succeeds {
+    every run in metered.runs {
+      run.is_guessed or meter.was_metered(run, all_stints, hire.readings)
+    }
+  }
+
+  // A breakdown with no repair never keeps a machine down that the record says was repaired.
+  claim if succeeds { machines.repairs_agree(all_stints, hire.breakdowns) }
+
+  // The days. Each date of the hire is on exactly one line of one invoice, however many machines
+  // were there.
+  claim if succeeds {
+    end = if hire.collection is some(collection) { collection.date } else { as_of }
+    days_shown.map(day => day.date) == hire.delivery.date.through(end)
+  }
+
+  // Each day has the waiver that the record gives it, and the machine that it ended with.
+  claim if succeeds {
+    every day in days_shown { calendar.follows_record(day, hire) }
+  }
+
+  // The charges. A day that shows any hours is charged.
+  claim if succeeds { usage.charge_all_work(days_shown) }
+
+  // The charged days could hold each run.
+  claim if succeeds {
+    every run in metered.runs { usage.is_explained(days_shown, hire.delivery.date, run) }
+  }
+
+  // No two readings of a machine's meter, however far apart, show work that isn't charged.
+  claim if succeeds { pays_for_each_stint(days_shown, all_stints, hire.readings) }
+
+  // Nor do a machine's stints together, even if it leaves and returns within a day.
+  claim if succeeds {
+    usage.hold_each_machine(days_shown, hire.delivery.date, metered.runs)
+  }
+
+  // A free day stays free unless the runs prove work.
+  claim if succeeds {
+    usage.keeps_free_days(days_shown, hire.delivery.date, metered.runs)
+  }
+
+  // The hours. The invoices show all of the runs', which are what each machine's meter gained while
+  // the builder had it.
+  claim if succeeds {
+    usage.total_tenths(days_shown) == metered.runs.sum(run => run.hours.units)
+      and usage.total_tenths(days_shown) == meter.total_gain(all_stints, hire.readings)
+  }
+
+  // For a finished hire, they're the meters as the machines left, less the meters as they came.
+  claim if succeeds and hire.collection is some(collection) {
+    left = hire.swaps.sum(swap => swap.old_meter.units) + collection.meter.units
+    came = hire.delivery.meter.units + hire.swaps.sum(swap => swap.new_meter.units)
+    usage.total_tenths(days_shown) == left - came
+  }
+
+  // None of them is billed twice, even if a machine comes back.
+  claim if succeeds { meter.share_no_hours(all_stints) }
+
+  // The prices. There's an invoice for each cycle, which is what its periods and days come to.
   claim if succeeds {
     follow_cycles(hire.terms, result) and every invoice in result { adds_up(hire.terms, invoice) }
   }
@@ -198,99 +265,25 @@ pub fn bill(hire: Hire, as_of: Date) -> List<Invoice> {
   // Each period borrows just what the terms allow, from neighbors on any invoice, and no spare hour
   // is lent twice.
   claim if succeeds {
-    metering = meter.measure(machines.stints_of(hire, hire.last_day(as_of)), hire.readings)
-    waits = waits_on(hire, result, metering.first_unsettled)
+    waits = waits_on(hire, result, metered.first_unsettled)
     pricing.borrow_as_agreed(hire.terms, periods_on(result), waits)
-  }
-
-  // An invoice that isn't final has borrowed nothing from a later one, which could want it back.
-  claim if succeeds {
-    every invoice in result { invoice.status is :final or not borrows_from_later(invoice) }
   }
 
   // No day costs more than it would if its period were judged alone.
   claim if succeeds { costs_no_more_than_alone(hire.terms, result) }
 
-  // Each day has the waiver that the record gives it, and the machine that it ended with.
+  // The status. An invoice is final just when the hire is over, or its cycle is and the meter has
+  // been read since. If it may borrow from the next period, that has to be over and read too.
   claim if succeeds {
-    every day in days_on(result) { calendar.follows_record(day, hire) }
-  }
-
-  // A day that shows any hours is charged.
-  claim if succeeds { usage.charge_all_work(days_on(result)) }
-
-  // A breakdown with no repair never keeps a machine down that the record says was repaired.
-  claim if succeeds {
-    machines.repairs_agree(machines.stints_of(hire, hire.last_day(as_of)), hire.breakdowns)
-  }
-
-  // The invoices show all of the meter's hours, and charge for enough days to hold each run.
-  claim if succeeds {
-    stints = machines.stints_of(hire, hire.last_day(as_of))
-    runs = meter.measure(stints, hire.readings).runs
-    usage.total_tenths(days_on(result)) == runs.sum(run => run.hours.units)
-      and every run in runs { usage.is_explained(days_on(result), hire.delivery.date, run) }
-  }
-
-  // Those hours are what each machine's meter gained while the builder had it.
-  claim if succeeds {
-    stints = machines.stints_of(hire, hire.last_day(as_of))
-    machines.are_stints_of(stints, hire, hire.last_day(as_of))
-      and usage.total_tenths(days_on(result)) == meter.total_gain(stints, hire.readings)
-  }
-
-  // None of them is billed twice, even if a machine comes back.
-  claim if succeeds {
-    meter.share_no_hours(machines.stints_of(hire, hire.last_day(as_of)))
-  }
-
-  // For a finished hire, they're the meters as the machines left, less the meters as they came.
-  claim if succeeds and hire.collection is some(collection) {
-    left = hire.swaps.sum(swap => swap.old_meter.units) + collection.meter.units
-    came = hire.delivery.meter.units + hire.swaps.sum(swap => swap.new_meter.units)
-    usage.total_tenths(days_on(result)) == left - came
-  }
-
-  // No two readings of a machine's meter, however far apart, show work that isn't charged.
-  claim if succeeds {
-    stints = machines.stints_of(hire, hire.last_day(as_of))
-    pays_for_each_stint(days_on(result), stints, hire.readings)
-  }
-
-  // Nor do a machine's stays together, even if it leaves and returns within a day.
-  claim if succeeds {
-    runs = meter.measure(machines.stints_of(hire, hire.last_day(as_of)), hire.readings).runs
-    usage.hold_each_machine(days_on(result), hire.delivery.date, runs)
-  }
-
-  // A free day stays free unless the readings in the record prove work.
-  claim if succeeds {
-    stints = machines.stints_of(hire, hire.last_day(as_of))
-    metering = meter.measure(stints, hire.readings)
-    machines.follow_breakdowns(stints, hire.breakdowns)
-      and metering.follows(stints, hire.readings)
-      and usage.keeps_free_days(days_on(result), hire.delivery.date, metering.runs)
-  }
-
-  // Hours are marked as a guess unless two readings in the record show them.
-  claim if succeeds {
-    stints = machines.stints_of(hire, hire.last_day(as_of))
-    every run in meter.measure(stints, hire.readings).runs {
-      run.is_guessed or meter.was_metered(run, stints, hire.readings)
-    }
-  }
-
-  // An invoice is final just when the hire is over, or its cycle is and the meter has been read
-  // since. If it may borrow from the next period, that has to be over and read too.
-  claim if succeeds {
-    stints = machines.stints_of(hire, hire.last_day(as_of))
     every invoice in result {
-      invoice.status == status_due(
-        hire,
-        invoice,
-        meter.is_settled(last_day_needed(hire.terms, invoice), stints, hire.readings),
-      )
+      is_read = meter.is_settled(last_day_needed(hire.terms, invoice), all_stints, hire.readings)
+      invoice.status == status_due(hire, invoice, is_read)
     }
+  }
+
+  // An invoice that isn't final has borrowed nothing from a later one, which could want it back.
+  claim if succeeds {
+    every invoice in result { invoice.status is :final or not borrows_from_later(invoice) }
   }
 
   hire.check_dates(as_of)
