@@ -2,10 +2,11 @@
 import time { Date }
 import ./borrowing { Loan }
 import ./calendar { Day }
+import ./cycles
 import ./machines
 import ./meter
 import ./pricing { Period }
-import ./record { DayCount, Hire, Hours, Money, Reading, Terms }
+import ./record { Hire, Hours, Money, Reading, Terms }
 import ./usage
 
 part billing_rules, proofs/billing
@@ -32,7 +33,7 @@ pub fn Invoice.days(self) -> List<Day> { @periods.flat_map(period => copy period
 // The next period's hours decide a cycle's price if its `closing` period still needs some of them.
 fn days_awaited(terms: Terms, closing: Period) -> Int {
   is_short = closing.hours > closing.included_hours + closing.loan.from_before
-  if terms.borrow_hours and is_short { next_period_days(terms) } else { 0 }
+  if terms.borrow_hours and is_short { cycles.period_days(terms) } else { 0 }
 }
 
 // A reading may yet prove work on a free day or lift a period, so an invoice isn't final without
@@ -45,15 +46,10 @@ fn status_of(hire: Hire, cycle: [Day], days_after: Int, first_unsettled: Int) ->
   if last_needed < first_unsettled { :final } else { :awaiting_reading }
 }
 
-// Returns the length of the period that follows a whole cycle.
-fn next_period_days(terms: Terms) -> DayCount { min(period_days_in(terms), terms.cycle_days) }
-
-fn period_days_in(terms: Terms) -> DayCount { terms.period_days else terms.cycle_days }
-
 fn balances_in(terms: Terms, cycle: [Day]) -> List<Hours> {
   claim borrowing.in_tenths(result) == balances_due(terms, cycle)
 
-  cycle.chunks(period_days_in(terms)).map(days => pricing.balance_of(terms, days))
+  cycles.periods_of(terms, cycle).map(days => pricing.balance_of(terms, days))
 }
 
 // An unread day looks spare, so a period lends to an earlier invoice only once its hours are
@@ -61,26 +57,27 @@ fn balances_in(terms: Terms, cycle: [Day]) -> List<Hours> {
 fn waits_in(hire: Hire, cycle: [Day], periods: Size, first_unsettled: Int) -> List<Bool> {
   claim result == waits_due(hire, cycle, periods, first_unsettled)
 
-  is_next_settled = status_of(hire, cycle, next_period_days(hire.terms), first_unsettled) is :final
+  is_next_settled =
+    status_of(hire, cycle, cycles.period_days(hire.terms), first_unsettled) is :final
   List.filled_by(periods, at => at == periods - 1 and not is_next_settled)
 }
 
 // Returns a loan for each period of the hire, since a neighbor may be on another invoice.
 fn loans_for(hire: Hire, days: [Day], first_unsettled: Int) -> List<Loan> {
-  spec cycles = days.chunks(hire.terms.cycle_days).remaining()
+  spec all_cycles = days.chunks(hire.terms.cycle_days).remaining()
   claim pricing.are_loans_agreed(
     hire.terms,
-    all_balances_due(hire.terms, cycles),
-    all_waits_due(hire, cycles, first_unsettled),
+    all_balances_due(hire.terms, all_cycles),
+    all_waits_due(hire, all_cycles, first_unsettled),
     result,
   )
 
   var balances = List<Hours>(), waits = List<Bool>()
-  for cycle in days.chunks(hire.terms.cycle_days) {
+  for cycle in cycles.of_hire(hire.terms, days) {
     invariant borrowing.in_tenths(balances) + all_balances_due(hire.terms, _rest.remaining())
-      == all_balances_due(hire.terms, cycles)
+      == all_balances_due(hire.terms, all_cycles)
     invariant waits + all_waits_due(hire, _rest.remaining(), first_unsettled)
-      == all_waits_due(hire, cycles, first_unsettled)
+      == all_waits_due(hire, all_cycles, first_unsettled)
 
     own = balances_in(hire.terms, cycle)
     waits.append(waits_in(hire, cycle, own.size, first_unsettled))
@@ -99,6 +96,7 @@ fn invoice_for(
   loans: [Loan],
   first_unsettled: Int,
 ) -> Invoice {
+  proved require cycle.size <= hire.terms.cycle_days
   claim days_in(result.periods) == cycle and adds_up(hire.terms, result) and result.number == number
   claim is_laid_out(hire.terms, result)
   claim pricing.balances_shown(result.periods) == balances_due(hire.terms, cycle)
@@ -108,11 +106,10 @@ fn invoice_for(
   claim result.status
     == status_due(hire, result, last_day_needed(hire.terms, result) < first_unsettled)
 
-  period_days = period_days_in(hire.terms)
-  pieces = cycle.chunks(period_days).list()
+  pieces = cycles.periods_of(hire.terms, cycle).list()
   periods = List.filled_by(pieces.size, at => pricing.price(hire.terms, pieces[at], loans[at]))
   proof flat_map_same(periods, period => period.days, pieces, piece => piece)
-  proof chunks_are_full(cycle, period_days)
+  proof chunks_are_full(cycle, cycles.period_days(hire.terms))
   proof chunks_give_balances(hire.terms, cycle)
   total = periods.sum(period => period.amount)
   awaited = days_awaited(hire.terms, periods[periods.size - 1])
@@ -151,7 +148,7 @@ fn invoices_for(hire: Hire, days: [Day], first_unsettled: Int) -> List<Invoice> 
   spec waits = all_waits_due(hire, days.chunks(hire.terms.cycle_days).remaining(), first_unsettled)
   loans = loans_for(hire, days, first_unsettled)
   var invoices = List<Invoice>(), periods_done = 0
-  for cycle in days.chunks(hire.terms.cycle_days) {
+  for cycle in cycles.of_hire(hire.terms, days) {
     invariant days_on(invoices) + _rest.remaining().flat_map(part => part) == days
 
     // Each period so far has the loan that was worked out from its own balance.

@@ -7,6 +7,7 @@
 // Friday. Its shares are 15, 15, 30, 15 and 15, which become 15, 15, 24, 21 and 15.
 import time { Date }
 import ./calendar { Day }
+import ./cycles
 import ./meter { Run, full_day }
 import ./record { Hours, Machine, Terms }
 import ./usage { Span, moves_only_hours, total_tenths }
@@ -138,7 +139,6 @@ fn cite_whole(edit days: [Day], chain: [Span]) {
 pub fn level_all(edit days: [Day], spans: [Span], terms: Terms) {
   claim moves_only_hours(old days, days)
 
-  period_days = terms.period_days else terms.cycle_days
   for positions in find_chains(days, spans) {
     chain = positions.map(at => spans[at])
     chain_days = days_of(chain, days)
@@ -147,9 +147,7 @@ pub fn level_all(edit days: [Day], spans: [Span], terms: Terms) {
       cite_whole(edit days, chain)
     } else {
       // These hours fit as the days were charged anyway, so no period's price may change.
-      periods = chain_days.chunks_by(
-        day => (day.at / terms.cycle_days, day.at % terms.cycle_days / period_days)
-      )
+      periods = chain_days.chunks_by(day => cycles.place_of(terms, day.at))
       for period in periods { level(edit days, period) }
     }
   }

@@ -1,6 +1,7 @@
 // Reads the documents that were sent for a hire, and works out what they billed for each day.
 import time { Date }
 import ./correction { Billed }
+import ./cycles
 import ./export { CorrectionDocument, Document, Printed }
 import ./record { Hire, Rate }
 
@@ -58,7 +59,7 @@ pub BadLine is Shown {
 // This ignores the collection, which may have been entered since a day was billed.
 fn is_in_cycle(hire: Hire, invoice: Int, date: Date) -> Bool {
   days_in = time.days_between(hire.delivery.date, date)
-  days_in >= 0 and days_in / hire.terms.cycle_days + 1 == invoice
+  days_in >= 0 and cycles.place_of(hire.terms, days_in).cycle + 1 == invoice
 }
 
 fn check_dates(hire: Hire, as_of: Date, invoice: Int, dates: [Date]) {

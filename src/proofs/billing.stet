@@ -77,22 +77,22 @@ spec fn balances_due(terms: Terms, cycle: [Day]) -> [Int] {
   decreases cycle.size
 
   if cycle.size == 0 { return [] }
-  end = min(period_days_in(terms), cycle.size)
+  end = min(cycles.period_days(terms), cycle.size)
   [pricing.balance_due(terms, cycle[..end])] + balances_due(terms, cycle[end..])
 }
 
-spec fn all_balances_due(terms: Terms, cycles: [[Day]]) -> [Int] {
-  cycles.flat_map(cycle => balances_due(terms, cycle))
+spec fn all_balances_due(terms: Terms, all_cycles: [[Day]]) -> [Int] {
+  all_cycles.flat_map(cycle => balances_due(terms, cycle))
 }
 
-spec fn all_waits_due(hire: Hire, cycles: [[Day]], first_unsettled: Int) -> [Bool] {
-  cycles.flat_map(cycle => {
+spec fn all_waits_due(hire: Hire, all_cycles: [[Day]], first_unsettled: Int) -> [Bool] {
+  all_cycles.flat_map(cycle => {
     waits_due(hire, cycle, balances_due(hire.terms, cycle).size, first_unsettled)
   })
 }
 
 proof fn chunks_give_balances(terms: Terms, cycle: [Day]) {
-  spec full = period_days_in(terms)
+  spec full = cycles.period_days(terms)
   claim cycle.chunks(full).remaining().map(days => pricing.balance_due(terms, days))
     == balances_due(terms, cycle)
 
