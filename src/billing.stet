@@ -3,6 +3,7 @@ import time { Date }
 import ./borrowing { Loan }
 import ./calendar { Day }
 import ./cycles
+import ./finality { Wait }
 import ./machines
 import ./meter
 import ./pricing { Period }
@@ -12,38 +13,24 @@ import ./usage
 part billing_rules, proofs/billing
 
 // An invoice that isn't final may change as the hire goes on.
-pub table Status   | phrase: Str {
-  final            | "final"
-  awaiting_reading | "provisional until the meter is next read"
-  in_progress      | "provisional until the cycle ends"
-}
+pub type Status = final | awaiting_reading | in_progress
 
 pub data Invoice {
   number: Int,
   first: Date,
   last: Date,
   status: Status,
-  days_awaited: Int,  // How many days after `last` have to be over and read for it to be final.
+  wait: Wait,  // The reason for its status.
   periods: List<Period>,
   total: Money,
 }
 
 pub fn Invoice.days(self) -> List<Day> { @periods.flat_map(period => copy period.days) }
 
-// The next period's hours decide a cycle's price if its `closing` period still needs some of them.
-fn days_awaited(terms: Terms, closing: Period) -> Int {
-  is_short = closing.hours > closing.included_hours + closing.loan.from_before
-  if terms.borrow_hours and is_short { cycles.period_days(terms) } else { 0 }
-}
-
-// A reading may yet prove work on a free day or lift a period, so an invoice isn't final without
-// one, for its own days and for `days_after` more. If it's sent sooner, that charge needs a
-// correction.
-fn status_of(hire: Hire, cycle: [Day], days_after: Int, first_unsettled: Int) -> Status {
-  if hire.collection is not none { return :final }
-  if cycle.size < hire.terms.cycle_days { return :in_progress }
-  last_needed = cycle[cycle.size - 1].date.day_number() + days_after
-  if last_needed < first_unsettled { :final } else { :awaiting_reading }
+table status_of(wait: Wait) -> Status {
+  :nothing                                   => :final
+  :cycle_end                                 => :in_progress
+  :reading or :next_period(_) or :collection => :awaiting_reading
 }
 
 fn balances_in(terms: Terms, cycle: [Day]) -> List<Hours> {
@@ -52,13 +39,13 @@ fn balances_in(terms: Terms, cycle: [Day]) -> List<Hours> {
   cycles.periods_of(terms, cycle).map(days => pricing.balance_of(terms, days))
 }
 
-// An unread day looks spare, so a period lends to an earlier invoice only once its hours are
-// settled. Otherwise a credit could be sent, and then taken back.
+// Says which of a cycle's periods can't yet borrow from the one after. An unread day looks spare,
+// so a period lends to an earlier invoice only once its hours are settled. Otherwise a credit could
+// be sent, and then taken back.
 fn waits_in(hire: Hire, cycle: [Day], periods: Size, first_unsettled: Int) -> List<Bool> {
   claim result == waits_due(hire, cycle, periods, first_unsettled)
 
-  is_next_settled =
-    status_of(hire, cycle, cycles.period_days(hire.terms), first_unsettled) is :final
+  is_next_settled = finality.is_next_period_settled(hire, cycle, first_unsettled)
   List.filled_by(periods, at => at == periods - 1 and not is_next_settled)
 }
 
@@ -102,7 +89,7 @@ fn invoice_for(
   claim pricing.balances_shown(result.periods) == balances_due(hire.terms, cycle)
   claim result.periods.size <= loans.size
     and pricing.loans_shown(result.periods) == loans[..result.periods.size]
-  claim result.last.day_number() + result.days_awaited == last_day_needed(hire.terms, result)
+  claim names_its_wait(hire.terms, result)
   claim result.status
     == status_due(hire, result, last_day_needed(hire.terms, result) < first_unsettled)
 
@@ -112,14 +99,14 @@ fn invoice_for(
   proof chunks_are_full(cycle, cycles.period_days(hire.terms))
   proof chunks_give_balances(hire.terms, cycle)
   total = periods.sum(period => period.amount)
-  awaited = days_awaited(hire.terms, periods[periods.size - 1])
+  wait = finality.wait_for(hire, cycle, periods[periods.size - 1], first_unsettled)
   prove days_in(periods) == cycle
   Invoice {
     number,
     first: cycle[0].date,
     last: cycle[cycle.size - 1].date,
-    status: status_of(hire, cycle, awaited, first_unsettled),
-    days_awaited: awaited,
+    status: status_of(wait),
+    wait,
     periods,
     total,
   }

@@ -119,3 +119,16 @@ pub spec fn status_due(hire: Hire, invoice: Invoice, is_read_since: Bool) -> Sta
   if hire.collection is not none or (is_over and is_read_since) { return :final }
   if is_over { :awaiting_reading } else { :in_progress }
 }
+
+// An invoice's wait agrees with its status, and with the last day that it depends on.
+pub spec fn names_its_wait(terms: Terms, invoice: Invoice) -> Bool {
+  (last, needed) = (invoice.last.day_number(), last_day_needed(terms, invoice))
+  match invoice.wait {
+    :nothing => invoice.status is :final
+    :cycle_end => invoice.status is :in_progress
+    :reading => invoice.status is :awaiting_reading and needed == last
+    :next_period(date) => invoice.status is :awaiting_reading and last < needed == date.day_number()
+    :collection => invoice.status is :awaiting_reading
+      and every date: Date { date.day_number() < needed }
+  }
+}

@@ -7,6 +7,7 @@ import ./billing { Invoice }
 import ./calendar { Day }
 import ./correction { Correction }
 import ./explain
+import ./finality { Wait }
 import ./pricing { Period }
 import ./record { Hire, Money }
 
@@ -42,26 +43,25 @@ fn invoice_text(hire: Hire, invoice: Invoice, status: Str) -> Text {
   "{printf.replace_control_chars(title)}\n{cycle}\n{lines}"
 }
 
-fn status_text(invoice: Invoice) -> Text {
-  if invoice.status is not :awaiting_reading or invoice.days_awaited == 0 {
-    return invoice.status.phrase
+fn status_text(wait: Wait) -> Text {
+  match wait {
+    :nothing => "final"
+    :cycle_end => "provisional until the cycle ends"
+    :reading => "provisional until the meter is next read"
+    :next_period(last) => "provisional until the hours to {last} are read"
+    :collection => "provisional until the machine is collected"
   }
-
-  // A period that would run past the calendar's last day is never over.
-  date = invoice.last.plus_days(invoice.days_awaited)
-    else return "provisional until the machine is collected"
-  "provisional until the hours to {date} are read"
 }
 
 // Returns the invoice as text, with a line for each day.
 pub fn text(hire: Hire, invoice: Invoice) -> Text {
-  invoice_text(hire, invoice, status_text(invoice))
+  invoice_text(hire, invoice, status_text(invoice.wait))
 }
 
 // Returns the invoice as a billing run sends it, which doesn't wait for a reading.
 pub fn text_to_send(hire: Hire, invoice: Invoice) -> Text {
-  status = if invoice.status is :awaiting_reading { "on account" } else { invoice.status.phrase }
-  invoice_text(hire, invoice, status)
+  if invoice.status is not :awaiting_reading { return text(hire, invoice) }
+  invoice_text(hire, invoice, "on account")
 }
 
 // Returns the correction as text, with a line for each day that changed.
