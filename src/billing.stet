@@ -171,7 +171,8 @@ fn invoices_for(hire: Hire, days: [Day], first_unsettled: Int) -> List<Invoice> 
 pub fn bill(hire: Hire, as_of: Date) -> List<Invoice> {
   spec days_shown = days_on(result)
   spec all_stints = machines.stints_of(hire, hire.last_day(as_of))
-  spec metered = meter.measure(all_stints, hire.readings)
+  spec logged = meter.logbook_of(all_stints, hire.readings)
+  spec metered = meter.measure(all_stints, logged)
 
   // The record. The claims further down speak of stints and runs, and these say that those are what
   // the record gives.
@@ -249,7 +250,7 @@ pub fn bill(hire: Hire, as_of: Date) -> List<Invoice> {
   // Each period borrows just what the terms allow, from neighbors on any invoice, and no spare hour
   // is lent twice.
   claim if succeeds {
-    waits = waits_on(hire, result, metered.first_unsettled)
+    waits = waits_on(hire, result, finality.first_unsettled_day(all_stints, logged))
     pricing.borrow_as_agreed(hire.terms, periods_on(result), waits)
   }
 
@@ -260,7 +261,7 @@ pub fn bill(hire: Hire, as_of: Date) -> List<Invoice> {
   // been read since. If it may borrow from the next period, that has to be over and read too.
   claim if succeeds {
     every invoice in result {
-      is_read = meter.is_settled(last_day_needed(hire.terms, invoice), all_stints, hire.readings)
+      is_read = finality.is_settled(last_day_needed(hire.terms, invoice), all_stints, hire.readings)
       invoice.status == status_due(hire, invoice, is_read)
     }
   }
@@ -275,8 +276,10 @@ pub fn bill(hire: Hire, as_of: Date) -> List<Invoice> {
   stints = machines.stints_of(hire, last)
   machines.check_repairs(stints, hire.breakdowns)
   var days = calendar.days_of(hire, stints, last)
-  metering = meter.measure(stints, hire.readings)
-  proof meter.gain_of_finished_hire(stints, hire, last)
+  meter.check_returns(stints)
+  logbook = meter.logbook_of(stints, hire.readings)
+  first_unsettled = finality.first_unsettled_day(stints, logbook)
+  metering = meter.measure(stints, logbook)
   usage.add_runs(edit days, hire.delivery.date, metering.runs, hire.terms)
 
   prove every series in metering.series { is_all_paid_for(days, series) } by {
@@ -284,6 +287,7 @@ pub fn bill(hire: Hire, as_of: Date) -> List<Invoice> {
   }
 
   proof stints_are_paid_for(days, metering, stints, hire.readings)
-  proof meter.settled_before(metering.first_unsettled, stints, hire.readings)
-  invoices_for(hire, days, metering.first_unsettled)
+  proof meter.gain_of_finished_hire(stints, hire, last)
+  proof finality.settled_before(first_unsettled, stints, hire.readings)
+  invoices_for(hire, days, first_unsettled)
 }

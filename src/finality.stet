@@ -1,11 +1,16 @@
 // Decides when an invoice is final, and what it waits for until then. A reading may yet prove work
-// on a free day or lift a period, so that turns on `first_unsettled`, which is the number of the
-// first day whose hours a later entry could change.
+// on a free day or lift a period, so the hours that it depends on have to be settled first.
 import time { Date }
 import ./calendar { Day }
 import ./cycles
+import ./machines { Stint }
+import ./meter {
+  Logbook, before_last_day, day_after, is_in_time_order, is_log_of, next_day, was_read,
+}
 import ./pricing { Period }
-import ./record { Hire, Terms }
+import ./record { Hire, Reading, Terms }
+
+part finality_rules, proofs/finality
 
 // What an invoice waits for before it's final.
 pub type Wait =
@@ -39,4 +44,64 @@ pub fn wait_for(hire: Hire, cycle: [Day], closing: Period, first_unsettled: Int)
   if is_next_period_settled(hire, cycle, first_unsettled) { return :nothing }
   next_last = last.plus_days(cycles.period_days(hire.terms)) else return :collection
   :next_period(next_last)
+}
+
+// An evening reading closes its day, unless the machine has been down since an earlier one. That
+// one may still leave after the reading, which would move its hours to before it broke.
+fn closes_last_day(reading: Reading, stint: Stint) -> Bool {
+  is_still_down = stint.broken_since is some(date) and date < stint.last
+  next_day(reading) > stint.last.day_number() and not is_still_down
+}
+
+// Returns the number of the first day after a stint's latest reading from before its last day.
+fn first_unread(stints: [Stint], logbook: Logbook, at: Int) -> Int {
+  proved require logbook.is_of(stints), 0 <= at < stints.size
+  claim is_first_unread(result, stints, at, logbook.readings)
+
+  log = logbook.by_stint[at]
+  position = before_last_day(log, stints[at])
+  reading = log[position]
+  proof latest_before_last_day(log, stints, at, logbook.readings, position)
+  next_day(reading)
+}
+
+// A machine that left and returned within a day may turn out to have filled that day afterward,
+// which would push its earlier hours off it. So until it's read again, the meters at those swaps
+// settle nothing. This goes back from the stint at a position to the one before any such returns.
+fn before_unread_returns(stints: [Stint], logbook: Logbook, from: Int) -> Int {
+  proved require machines.are_in_order(stints), logbook.is_of(stints), 0 <= from < stints.size
+  claim 0 <= result < stints.size and result == settling_stint(stints, from, logbook.readings)
+
+  var at = from
+  loop {
+    invariant 0 <= at < stints.size
+    invariant settling_stint(stints, at, logbook.readings)
+      == settling_stint(stints, from, logbook.readings)
+
+    stint = stints[at]
+    (earlier, _) = machines.range_on(stints, stint.first)
+    prove stints.find_where(other => other.last >= stint.first) == earlier
+    is_back = earlier < at and stints[earlier].machine == stint.machine
+    if not is_back or first_unread(stints, logbook, at) > stint.first.day_number() { return at }
+    at = earlier
+  }
+}
+
+// Returns the number of the first day whose hours a later entry could change.
+pub fn first_unsettled_day(stints: [Stint], logbook: Logbook) -> Int {
+  proved require machines.are_in_order(stints), logbook.is_of(stints)
+  claim if is_still_out(stints) { is_first_unsettled(result, stints, logbook.readings) }
+
+  on_site = stints[stints.size - 1]
+  log = logbook.by_stint[stints.size - 1]
+  latest = log[log.size - 1]
+  proof latest_is_last(log, stints, stints.size - 1, logbook.readings)
+  if closes_last_day(latest, on_site) { return next_day(latest) }
+
+  // The last day may get more entries. Rain, a breakdown or a repair would then move the hours of a
+  // machine that was swapped that day, so only readings from before the day count.
+  (began_today, _) = machines.range_on(stints, on_site.last)
+  prove stints.find_where(stint => stint.last >= on_site.last) == began_today
+    and stints[began_today].last == on_site.last
+  first_unread(stints, logbook, before_unread_returns(stints, logbook, began_today))
 }

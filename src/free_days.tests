@@ -7,7 +7,7 @@ import ./samples { evening, june, morning, open_hire, swapped }
 fn spans_by(hire: Hire, as_of: Int) -> List<(Int, Int, Bool)> {
   stints = machines.stints_of(hire, june(as_of))
   var days = calendar.days_of(hire, stints, june(as_of))
-  runs = meter.measure(stints, hire.readings).runs.filter(run => run.hours > 0)
+  runs = meter.runs_of(hire, last: as_of).filter(run => run.hours > 0)
   charge_worked(edit days, june(1), runs)
     .map(span => (span.first + 1, span.end, span.has_day_for_return))
 }

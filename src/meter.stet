@@ -1,4 +1,5 @@
-// Turns hour meter readings into runs, which say how long an engine ran over a range of days.
+// Turns hour meter readings into runs, which say how long an engine ran over a range of days. First
+// `logbook_of` sorts the readings by stint, and then `measure` goes from each one to the next.
 import time { Date }
 import ./machines { Stint }
 import ./record { Hire, Hours, Machine, Reading }
@@ -35,7 +36,7 @@ pub BadReadings is Shown {
 
 // Returns the number of the first day whose work comes after the reading. So one evening is the
 // same as the next morning.
-fn next_day(reading: Reading) -> Int {
+pub fn next_day(reading: Reading) -> Int {
   reading.date.day_number() + match reading.taken {
     :morning => 0
     :evening => 1
@@ -80,7 +81,7 @@ fn closing_reading(stint: Stint) -> Reading? {
 }
 
 // A machine may run elsewhere while it's away, but it can't come back with a lower meter.
-fn check_returns(stints: [Stint]) {
+pub fn check_returns(stints: [Stint]) {
   claim if fails { not share_no_hours(stints) }
   claim if succeeds and each_runs_forward(stints) { share_no_hours(stints) }
 
@@ -147,14 +148,15 @@ fn reading_at_breakdown(stint: Stint, latest: Reading, pace: Pace) -> Reading? {
   if max_loading < reading.meter - latest.meter <= room { reading } else { none }
 }
 
-// Returns the readings of each stint in order, beginning with the one taken as its machine came.
-fn readings_by_stint(stints: [Stint], readings: [Reading]) -> List<List<Reading>> {
+pub data Logbook {
+  // Each stint's readings in order, beginning with the one taken as its machine came.
+  by_stint: List<List<Reading>>,
+  readings: ProofOnly<List<Reading>>,  // As the record has them.
+}
+
+pub fn logbook_of(stints: [Stint], readings: [Reading]) -> Logbook {
   proved require machines.are_in_order(stints)
-  claim if succeeds {
-    result.size == stints.size and every at, series in result {
-      is_log_of(series, stints, at, readings) and is_in_time_order(series)
-    }
-  }
+  claim if succeeds { result.readings == readings and result.is_of(stints) }
 
   var by_stint: List<List<Reading>> = stints.map(stint => [opening_reading(stint)])
   in_order = readings.sorted_by(reading => (reading.date, Int(reading.taken)))
@@ -181,11 +183,11 @@ fn readings_by_stint(stints: [Stint], readings: [Reading]) -> List<List<Reading>
     by_stint[machines.find(stints, reading.machine, reading.date, which)].push(reading)
   }
 
-  by_stint
+  Logbook { by_stint, readings: proof_only(readings) }
 }
 
 // Returns the position of the last reading that was taken before the stint's last day of work.
-fn before_last_day(series: [Reading], stint: Stint) -> Int {
+pub fn before_last_day(series: [Reading], stint: Stint) -> Int {
   claim if is_in_time_order(series) {
     every at, reading in series {
       (at <= result) == (day_after(reading) <= stint.last.day_number())
@@ -215,55 +217,8 @@ fn close(edit series: List<Reading>, stint: Stint, pace: Pace) -> Reading? {
   guess
 }
 
-// The last day may get more entries, until an evening reading closes it. Rain, a breakdown or a
-// repair would then move the hours of a machine that was swapped that day, so they aren't settled.
-// A machine that's been down since an earlier day may still leave after its evening reading, which
-// would move its hours to before it broke. And one that left and returned within a day may turn out
-// to have filled that day afterward, which would push its earlier hours off it.
-fn first_unsettled(
-  stints: [Stint],
-  by_stint: [List<Reading>],
-  readings: ProofOnly<List<Reading>>,
-) -> Int {
-  proved require machines.are_in_order(stints) and by_stint.size == stints.size
-  proved require every at, series in by_stint {
-    is_log_of(series, stints, at, readings) and is_in_time_order(series)
-  }
-
-  claim if is_still_out(stints) { is_first_unsettled(result, stints, readings) }
-
-  today = stints[stints.size - 1].last
-  latest = by_stint.last()?.last() else panic("a hire has at least the reading at its delivery")
-  proof latest_is_last(by_stint[stints.size - 1], stints, stints.size - 1, readings)
-  is_still_down = stints[stints.size - 1].broken_since is some(date) and date < today
-  if next_day(latest) > today.day_number() and not is_still_down { return next_day(latest) }
-
-  var at = machines.range_on(stints, today).0
-  prove stints.find_where(stint => stint.last >= today) == at and stints[at].last == today
-  spec began_today = at
-  loop {
-    invariant 0 <= at < stints.size
-    invariant settling_stint(stints, at, readings) == settling_stint(stints, began_today, readings)
-
-    stint = stints[at]
-    position = before_last_day(by_stint[at], stint)
-    reading = by_stint[at][position]
-    proof latest_before_last_day(by_stint[at], stints, at, readings, position)
-    (earlier, _) = machines.range_on(stints, stint.first)
-    prove stints.find_where(other => other.last >= stint.first) == earlier
-    is_back = earlier < at and stints[earlier].machine == stint.machine
-    if not is_back or next_day(reading) > stint.first.day_number() {
-      prove settling_stint(stints, at, readings) == at
-      prove settles(reading, stints, at, readings)
-      return next_day(reading)
-    }
-
-    at = earlier
-  }
-}
-
 // Adds a run for each two readings in a row that have a day between them.
-fn add_runs(edit runs: List<Run>, series: [Reading], guess: Reading?) {
+fn cut_into_runs(edit runs: List<Run>, series: [Reading], guess: Reading?) {
   claim if succeeds { is_rising(series) and has_runs_for(runs, series) }
   claim if succeeds {
     (old runs).is_prefix_of(runs)
@@ -298,32 +253,26 @@ pub data Metering {
   // These are in order of time. Only the day of a swap is in more than one, since either machine
   // may have worked on it.
   runs: List<Run>,
-  first_unsettled: Int,  // The number of the first day whose hours a later entry could change.
   series: ProofOnly<List<List<Reading>>>,  // Each stint's readings.
 }
 
-pub fn measure(stints: [Stint], readings: [Reading]) -> Metering {
-  proved require machines.are_in_order(stints)
+pub fn measure(stints: [Stint], take logbook: Logbook) -> Metering {
+  spec readings = (old logbook).readings
+  proved require machines.are_in_order(stints) and logbook.is_of(stints)
 
   // No hour is lost, made up or counted twice.
   claim if succeeds {
     result.runs.sum(run => run.hours.units) == total_gain(stints, readings)
   }
 
-  claim if succeeds { share_no_hours(stints) }
+  claim if succeeds { each_runs_forward(stints) }
   claim if succeeds { result.follows(stints, readings) }
   claim if succeeds {
     every run in result.runs { run.is_guessed or was_metered(run, stints, readings) }
   }
 
-  claim if succeeds and is_still_out(stints) {
-    is_first_unsettled(result.first_unsettled, stints, readings)
-  }
-
-  check_returns(stints)
   var runs = List<Run>(), paces = Map<Machine, Pace>()
-  var by_stint = readings_by_stint(stints, readings)
-  unsettled = first_unsettled(stints, by_stint, proof_only(readings))
+  var by_stint = take logbook.by_stint
   for number, stint in stints {
     // The runs so far are those of the earlier stints, and add up to what their meters gained.
     invariant runs.sum(run => run.hours.units)
@@ -340,11 +289,11 @@ pub fn measure(stints: [Stint], readings: [Reading]) -> Metering {
     spec log = by_stint[number]
     edit pace = paces.get_or_insert(stint.machine, Pace(opening_reading(stint)))
     guess = close(edit by_stint[number], stint, pace)
-    add_runs(edit runs, by_stint[number], guess)
+    cut_into_runs(edit runs, by_stint[number], guess)
     pace.keep_up(by_stint[number])
     proof ends_give_gain(log, by_stint[number], stints, number, readings)
     proof closing_completes(log, by_stint[number], stints, number, readings)
   }
 
-  Metering { runs, first_unsettled: unsettled, series: proof_only(by_stint) }
+  Metering { runs, series: proof_only(by_stint) }
 }

@@ -2,8 +2,13 @@ import ./machines { NotOnHire }
 import ./record { Hire, Meter, Swap }
 import ./samples { broke, charges, collected, evening, june, morning, open_hire, swapped }
 
-fn runs_for(readings: [Reading]) -> List<Run> {
-  measure(machines.stints_of(open_hire(), june(30)), readings).runs
+pub fn runs_of(hire: Hire, last: Int) -> List<Run> {
+  stints = machines.stints_of(hire, june(last))
+  measure(stints, logbook_of(stints, hire.readings)).runs
+}
+
+fn runs_for(take readings: List<Reading>) -> List<Run> {
+  runs_of(Hire { ..open_hire(), readings }, last: 30)
 }
 
 fn run(first: Int, last: Int, hours: Hours) -> Run {
@@ -22,7 +27,7 @@ test "readings may be out of order, or repeated" {
 
 test "the collection closes the last run" {
   hire = Hire { ..open_hire(), collection: collected(3, meter: 20) }
-  expect measure(machines.stints_of(hire, june(3)), []).runs == [run(1, 3, 20)]
+  expect runs_of(hire, last: 3) == [run(1, 3, 20)]
 }
 
 test "readings that no meter could give are refused" {
@@ -113,6 +118,6 @@ test "a machine has 24 hours a day on site, however often it leaves and returns"
 test "hours aren't put down to the day of a breakdown if it's too full from before a return" {
   hire = Hire { ..open_hire(), swaps: [swapped(1, "A", 20, "A", 20)], breakdowns: [broke(1)] }
   (meter, is_guessed) = each((Hours.units(240), true), (Hours.units(241), false))
-  stints = machines.stints_of(Hire { ..hire, collection: collected(3, meter) }, june(3))
-  expect measure(stints, []).runs.any(run => run.is_guessed) == is_guessed
+  runs = runs_of(Hire { ..hire, collection: collected(3, meter) }, last: 3)
+  expect runs.any(run => run.is_guessed) == is_guessed
 }
