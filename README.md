@@ -104,7 +104,7 @@ A record is refused if an entry is dated outside the hire or names a machine tha
 a meter runs backward, gains over 24 hours a day, or moves between an evening and the next morning
 while its machine is on site. A machine gets no more hours by leaving and returning within a day. A
 record is also refused in these cases:
-- **A repair is missing.** One stay of a machine has a breakdown with no repair, and another that was
+- **A repair is missing.** One stint, or unbroken stay, of a machine has a breakdown with no repair, and another that was
   repaired by the day the machine left, or at any time if it's still out. A fresh breakdown is fine:
   one dated after the other, and no earlier than its repair. So if a machine breaks, is repaired and
   breaks again within a day, enter one breakdown.
@@ -216,7 +216,7 @@ Proved of `billing.bill`, whenever it returns invoices:
   the day, and costs one rate or nothing. So a swap can't bill two machines for a day.
 - **Free days.** A day counts as free just when the return call, a breakdown, a free weekend or a
   reported rain day makes it so, and its reason is the first of those. Every other day is charged.
-- **Work is charged.** Between any two readings from one stay of a machine, the charged days could
+- **Work is charged.** Between any two readings from one stint of a machine, the charged days could
   hold what its meter gained, at 24 hours each. So could those in any range of days hold all that a
   machine is read to have run within it, however often it left and returned. A day that shows any hours
   is charged.

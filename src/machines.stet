@@ -2,7 +2,7 @@
 import time { Date }
 import ./record { Breakdown, Delivery, Hire, Machine, Meter, Swap }
 
-// One machine's unbroken time on the hire. The day of a swap is in two stints.
+// One machine's unbroken stay on the hire. The day of a swap is in two stints.
 pub data Stint {
   machine: Machine,
   first: Date,

@@ -127,7 +127,7 @@ test "a repair only counts against another breakdown until the machine leaves" {
   expect charges(hire, as_of: 3) fails MissingRepair { .. }
 }
 
-test "a repair doesn't count against a breakdown in another stay" {
+test "a repair doesn't count against a breakdown in another stint" {
   hire = Hire { ..open_hire(), swaps: [swapped(3, "A", 8, "A", 8)] }
   expect charges(Hire { ..hire, breakdowns: [broke(2), broke(4, repaired: 5)] }, as_of: 5)
     == "$.$.$"

@@ -100,16 +100,16 @@ pub fn Hire.latest_date(self) -> Date {
     if date > latest { latest = date }
   }
 
-  // An earlier stay's repair was made by the day of a swap, or else in the workshop.
+  // A repair from before the last stint was made by the day of a swap, or else in the workshop.
   last_swap = @swaps.sorted_by(swap => swap.date).last()
   for breakdown in @breakdowns {
-    is_in_last_stay = if last_swap is some(swap) {
+    is_in_last_stint = if last_swap is some(swap) {
       breakdown.machine == swap.new_machine and breakdown.date >= swap.date
     } else {
       true
     }
 
-    if is_in_last_stay and breakdown.repaired is some(date) and date > latest { latest = date }
+    if is_in_last_stint and breakdown.repaired is some(date) and date > latest { latest = date }
   }
 
   latest

@@ -75,7 +75,7 @@ fn expect_possible_days(take hire: Hire, size: Int) {
   }
 }
 
-// Gives the machine a new name at every swap, so that each stay has its own 24 hours a day.
+// Gives the machine a new name at every swap, so that each stint has its own 24 hours a day.
 fn without_returns(take hire: Hire) -> Hire {
   var machine = hire.delivery.machine
   for at, edit swap in hire.swaps {

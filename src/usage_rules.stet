@@ -33,7 +33,7 @@ pub spec fn tenths_within(runs: [Run], start: Date, machine: Machine, first: Int
 }
 
 // In any range of days, the charged ones could hold all that each machine ran there, at 24 hours
-// each, however many runs and stays that's in.
+// each, however many runs and stints that's in.
 pub spec fn hold_each_machine(days: [Day], start: Date, runs: [Run]) -> Bool {
   every machine: Machine {
     every end in 0..=days.size {
