@@ -1,19 +1,30 @@
 // These tests run the real main on a simulated machine.
+import json
 import server/scenarios { CommandResult, read_file, run_command, start_command, write_file }
+import ./record { Delivery, Hire, Meter, Reading, Terms, record_text }
+import ./samples {
+  broke, collected, evening, june, morning, open_hire, plain_terms, swapped, weekly_terms,
+  with_borrowing,
+}
 
-const short_hire = """
-  \{"reference": "H-1", "customer": "Ann",
-  "terms": \{"day_rate": 600, "double_shift_rate": 900, "included_hours": 8, "cycle_days": 2},
-  "delivery": \{"date": "2026-06-01", "machine": "A", "meter": 0},
-  "readings": [\{"date": "2026-06-01", "machine": "A", "meter": 7.5}]}
-  """
+fn short_hire() -> Hire {
+  terms = Terms { day_rate: 600, double_shift_rate: 900, included_hours: 8, cycle_days: 2 }
+  Hire { ..open_hire(), terms, readings: [evening(1, 7.5)] }
+}
 
 const example: [u8] = embed "../examples/excavator.json"
 const example_invoices: [u8] = embed "../examples/excavator.txt"
 const example_json: [u8] = embed "../examples/excavator.jsonl"
 
+// The machine has a record in short.json, and an empty sent.jsonl.
 fn with_tool(scene: fn()) {
-  scenarios.run(main, autostart: false, files: [("short.json", short_hire)], scene)
+  short = json.encode(short_hire())
+  scenarios.run(main, autostart: false, files: [("short.json", short), ("sent.jsonl", "")], scene)
+}
+
+// Runs the command with the hire's record as its standard input.
+fn run_on(hire: Hire, arguments: Str = "") -> CommandResult {
+  run_command(arguments, input: json.encode(hire))
 }
 
 test "each cycle's invoice is printed" with scenarios {
@@ -57,24 +68,24 @@ test "--json prints a line for each invoice" with scenarios {
     + `"charge":600.00,"why":"on hire"},`
     + `{"date":"2026-06-02","machine":"A","is_estimated":false,"waiver":"rain","is_charged":false,`
     + `"charge":0.00,"why":"rain day"}]}]}`
-  rainy = short_hire.replace(`"readings"`, `"rain_days": ["2026-06-02"], "readings"`)
+  rainy = Hire { ..short_hire(), rain_days: [june(2)] }
   with_tool(() => {
-    expect run_command("--json", input: rainy) == CommandResult { stdout: "{expected}\n" }
-    expect run_command("--json --as-of 2026-06-05", input: rainy).stdout.lines().size == 3
+    expect run_on(rainy, "--json") == CommandResult { stdout: "{expected}\n" }
+    expect run_on(rainy, "--json --as-of 2026-06-05").stdout.lines().size == 3
   })
 }
 
 test "by default, standard input is billed up to its latest entry" with scenarios {
   with_tool(() => {
-    expect run_command("", input: short_hire) == run_command("short.json --as-of 2026-06-01")
+    expect run_on(short_hire()) == run_command("short.json --as-of 2026-06-01")
   })
 }
 
 test "a name can't add lines to an invoice" with scenarios {
-  forged = short_hire.replace("Ann", `Ann\nTotal 0`).replace(`"A"`, `"A\nTotal 0"`)
-  with_tool(() => {
-    expect run_command("", input: forged).stdout.count("\nTotal") == 1
-  })
+  var forged = Hire { ..short_hire(), customer: "Ann\nTotal 0" }
+  forged.delivery.machine = "A\nTotal 0"
+  forged.readings[0].machine = "A\nTotal 0"
+  with_tool(() => { expect run_on(forged).stdout.count("\nTotal") == 1 })
 }
 
 test "a bad record exits with 1, and a bad command line with 2" with scenarios {
@@ -84,9 +95,9 @@ test "a bad record exits with 1, and a bad command line with 2" with scenarios {
       stderr: "hire: the delivery on 2026-06-01 is after the date of the bill\n",
     }
 
-    expect run_command("", input: short_hire.replace(`"A"`, `""`))
+    expect run_command("", input: record_text(machine: ""))
       == CommandResult { exit_code: 1, stderr: "hire: \"delivery.machine\": can't be blank\n" }
-    expect run_command("", input: short_hire.replace("7.5", "75")) == CommandResult {
+    expect run_on(Hire { ..short_hire(), readings: [evening(1, 75)] }) == CommandResult {
       exit_code: 1,
       stderr: "hire: A read 0.0 on 2026-06-01 and then 75.0 on 2026-06-01, "
         + "but that's more than 24 hours a day\n",
@@ -106,43 +117,41 @@ test "a reader that goes away ends the tool with 141" with scenarios {
   })
 }
 
-// Returns the record of machine A, delivered on Monday, June 1, reading 1000, with these entries.
-fn hire_with(entries: [Str]) -> Text {
-  `{"reference": "H", "customer": "C", `
-    + `"terms": {"day_rate": 100, "double_shift_rate": 150, "included_hours": 8}, `
-    + `"delivery": {"date": "2026-06-01", "machine": "A", "meter": 1000}, `
-    + "{entries.join(", ")}}"
+// Returns a hire with no entries, whose machine A is delivered on Monday, June 1, reading 1000.
+fn hire_on(terms: Terms) -> Hire {
+  delivery = Delivery { date: june(1), machine: "A", meter: 1000 }
+  Hire { reference: "H", customer: "C", terms, delivery }
 }
 
 test "a breakdown that's entered twice with one repair is refused" with scenarios {
-  collected = hire_with([
-    `"breakdowns": [{"date": "2026-06-02", "machine": "A"}`,
-    `{"date": "2026-06-02", "machine": "A", "repaired": "2026-06-03"}]`,
-    `"collection": {"date": "2026-06-05", "meter": 1022}`,
-  ])
-  still_out = hire_with([
-    `"breakdowns": [{"date": "2026-06-02", "machine": "A", "repaired": "2026-06-02"}`,
-    `{"date": "2026-06-02", "machine": "A"}]`,
-    `"readings": [{"date": "2026-06-05", "machine": "A", "meter": 1022}]`,
-  ])
+  finished = Hire {
+    ..hire_on(plain_terms),
+    breakdowns: [broke(2), broke(2, repaired: 3)],
+    collection: collected(5, 1022),
+  }
+
+  still_out = Hire {
+    ..hire_on(plain_terms),
+    breakdowns: [broke(2, repaired: 2), broke(2)],
+    readings: [evening(5, 1022)],
+  }
+
   refusal = "hire: A has a breakdown on 2026-06-02 with no repair, but was repaired on"
   with_tool(() => {
-    expect run_command("", input: collected)
-      == CommandResult { exit_code: 1, stderr: "{refusal} 2026-06-03\n" }
-    expect run_command("", input: still_out)
-      == CommandResult { exit_code: 1, stderr: "{refusal} 2026-06-02\n" }
+    expect run_on(finished) == CommandResult { exit_code: 1, stderr: "{refusal} 2026-06-03\n" }
+    expect run_on(still_out) == CommandResult { exit_code: 1, stderr: "{refusal} 2026-06-02\n" }
   })
 }
 
 test "a machine may break again on the day of its repair" with scenarios {
-  input = hire_with([
-    `"readings": [{"date": "2026-06-01", "machine": "A", "meter": 1007}]`,
-    `"breakdowns": [{"date": "2026-06-02", "machine": "A", "repaired": "2026-06-04"}`,
-    `{"date": "2026-06-04", "machine": "A"}]`,
-    `"swaps": [{"date": "2026-06-05", "old_machine": "A", "old_meter": 1013`,
-    `"new_machine": "B", "new_meter": 50}]`,
-    `"collection": {"date": "2026-06-05", "meter": 57}`,
-  ])
+  hire = Hire {
+    ..hire_on(plain_terms),
+    readings: [evening(1, 1007)],
+    breakdowns: [broke(2, repaired: 4), broke(4)],
+    swaps: [swapped(5, "A", 1013, "B", 50)],
+    collection: collected(5, 57),
+  }
+
   expected = """
     Invoice H/1 for C
     2026-06-01 to 2026-06-05, final
@@ -156,21 +165,18 @@ test "a machine may break again on the day of its repair" with scenarios {
     Total                           300.00
 
     """
-  with_tool(() => {
-    expect run_command("", input: input) == CommandResult { stdout: expected }
-  })
+  with_tool(() => { expect run_on(hire) == CommandResult { stdout: expected } })
 }
 
 test "a machine that comes back with a lower meter is refused" with scenarios {
-  input = hire_with([
-    `"swaps": [{"date": "2026-06-02", "old_machine": "A", "old_meter": 1012`,
-    `"new_machine": "B", "new_meter": 5}`,
-    `{"date": "2026-06-04", "old_machine": "B", "old_meter": 15`,
-    `"new_machine": "A", "new_meter": 1000}]`,
-    `"collection": {"date": "2026-06-05", "meter": 1024}`,
-  ])
+  hire = Hire {
+    ..hire_on(plain_terms),
+    swaps: [swapped(2, "A", 1012, "B", 5), swapped(4, "B", 15, "A", 1000)],
+    collection: collected(5, 1024),
+  }
+
   with_tool(() => {
-    expect run_command("", input: input) == CommandResult {
+    expect run_on(hire) == CommandResult {
       exit_code: 1,
       stderr: "hire: A read 1012.0 on 2026-06-02 and then 1000.0 on 2026-06-04, "
         + "but a meter can't run backward\n",
@@ -179,13 +185,12 @@ test "a machine that comes back with a lower meter is refused" with scenarios {
 }
 
 test "hours that a machine ran elsewhere aren't billed" with scenarios {
-  input = hire_with([
-    `"swaps": [{"date": "2026-06-02", "old_machine": "A", "old_meter": 1012`,
-    `"new_machine": "B", "new_meter": 5}`,
-    `{"date": "2026-06-04", "old_machine": "B", "old_meter": 15`,
-    `"new_machine": "A", "new_meter": 1014}]`,
-    `"collection": {"date": "2026-06-05", "meter": 1024}`,
-  ])
+  hire = Hire {
+    ..hire_on(plain_terms),
+    swaps: [swapped(2, "A", 1012, "B", 5), swapped(4, "B", 15, "A", 1014)],
+    collection: collected(5, 1024),
+  }
+
   expected = """
     Invoice H/1 for C
     2026-06-01 to 2026-06-05, final
@@ -199,19 +204,18 @@ test "hours that a machine ran elsewhere aren't billed" with scenarios {
     Total                           500.00
 
     """
-  with_tool(() => {
-    expect run_command("", input: input) == CommandResult { stdout: expected }
-  })
+  with_tool(() => { expect run_on(hire) == CommandResult { stdout: expected } })
 }
 
 test "half an hour of loading doesn't cost the day of a breakdown" with scenarios {
-  input = hire_with([
-    `"readings": [{"date": "2026-06-01", "machine": "A", "meter": 1007}]`,
-    `"breakdowns": [{"date": "2026-06-02", "machine": "A"}]`,
-    `"swaps": [{"date": "2026-06-04", "old_machine": "A", "old_meter": 1007.5`,
-    `"new_machine": "B", "new_meter": 50}]`,
-    `"collection": {"date": "2026-06-05", "meter": 64}`,
-  ])
+  hire = Hire {
+    ..hire_on(plain_terms),
+    readings: [evening(1, 1007)],
+    breakdowns: [broke(2)],
+    swaps: [swapped(4, "A", 1007.5, "B", 50)],
+    collection: collected(5, 64),
+  }
+
   expected = """
     Invoice H/1 for C
     2026-06-01 to 2026-06-05, final
@@ -225,17 +229,17 @@ test "half an hour of loading doesn't cost the day of a breakdown" with scenario
     Total                           300.00
 
     """
-  with_tool(() => {
-    expect run_command("", input: input) == CommandResult { stdout: expected }
-  })
+  with_tool(() => { expect run_on(hire) == CommandResult { stdout: expected } })
 }
 
 test "loading still costs the latest day, if all since the last reading are free" with scenarios {
-  input = hire_with([
-    `"readings": [{"date": "2026-06-01", "machine": "A", "meter": 1007}]`,
-    `"breakdowns": [{"date": "2026-06-02", "machine": "A"}]`,
-    `"collection": {"date": "2026-06-04", "meter": 1007.2}`,
-  ])
+  hire = Hire {
+    ..hire_on(plain_terms),
+    readings: [evening(1, 1007)],
+    breakdowns: [broke(2)],
+    collection: collected(4, 1007.2),
+  }
+
   expected = """
     Invoice H/1 for C
     2026-06-01 to 2026-06-04, final
@@ -248,19 +252,18 @@ test "loading still costs the latest day, if all since the last reading are free
     Total                           200.00
 
     """
-  with_tool(() => {
-    expect run_command("", input: input) == CommandResult { stdout: expected }
-  })
+  with_tool(() => { expect run_on(hire) == CommandResult { stdout: expected } })
 }
 
 test "more than half an hour is cited as going by the breakdown report" with scenarios {
-  input = hire_with([
-    `"readings": [{"date": "2026-06-01", "machine": "A", "meter": 1007}]`,
-    `"breakdowns": [{"date": "2026-06-02", "machine": "A"}]`,
-    `"swaps": [{"date": "2026-06-04", "old_machine": "A", "old_meter": 1007.6`,
-    `"new_machine": "B", "new_meter": 50}]`,
-    `"collection": {"date": "2026-06-05", "meter": 64}`,
-  ])
+  hire = Hire {
+    ..hire_on(plain_terms),
+    readings: [evening(1, 1007)],
+    breakdowns: [broke(2)],
+    swaps: [swapped(4, "A", 1007.6, "B", 50)],
+    collection: collected(5, 64),
+  }
+
   expected = """
     Invoice H/1 for C
     2026-06-01 to 2026-06-05, final
@@ -275,37 +278,33 @@ test "more than half an hour is cited as going by the breakdown report" with sce
 
     """
   with_tool(() => {
-    expect run_command("", input: input) == CommandResult { stdout: expected }
-    expect run_command("--json", input: input).stdout
+    expect run_on(hire) == CommandResult { stdout: expected }
+    expect run_on(hire, "--json").stdout
       .contains(`"why":"broken down, but A ran 0.6 h that day (going by the breakdown report)"`)
   })
 }
 
-// The same hire, with weekly cycles and free weekends.
-fn weekly_with(entries: [Str]) -> Text {
-  hire_with(entries).replace(`: 8}`, `: 8, "free_weekends": true, "cycle_days": 7}`)
+fn first_week() -> Hire {
+  Hire { ..hire_on(weekly_terms), readings: [evening(5, 1035)] }
 }
 
-const first_week = `"readings": [{"date": "2026-06-05", "machine": "A", "meter": 1035}]`
-
-const two_weeks = `"readings": [{"date": "2026-06-05", "machine": "A", "meter": 1035}, `
-  + `{"date": "2026-06-08", "machine": "A", "meter": 1041, "taken": "morning"}, `
-  + `{"date": "2026-06-12", "machine": "A", "meter": 1076}]`
-
-fn with_nothing_sent(scene: fn()) {
-  scenarios.run(main, autostart: false, files: [("sent.jsonl", "")], scene)
+fn two_weeks() -> Hire {
+  Hire {
+    ..hire_on(weekly_terms),
+    readings: [evening(5, 1035), morning(8, 1041), evening(12, 1076)],
+  }
 }
 
 fn sent_lines() -> Text { read_file("sent.jsonl") else panic("the test made the file") }
 
-fn billing_run(hire: Str, as_of: Str) -> CommandResult {
-  run_command("--sent sent.jsonl --as-of {as_of}", input: hire)
+fn billing_run(hire: Hire, as_of: Str) -> CommandResult {
+  run_on(hire, "--sent sent.jsonl --as-of {as_of}")
 }
 
 // Appends a billing run's JSON to the sent file, as the yard does, and returns it.
-fn send(hire: Str, as_of: Str) -> Text {
+fn send(hire: Hire, as_of: Str) -> Text {
   before = sent_lines()
-  printed = run_command("--sent sent.jsonl --as-of {as_of} --json", input: hire)
+  printed = run_on(hire, "--sent sent.jsonl --as-of {as_of} --json")
   expect printed == CommandResult { stdout: printed.stdout } and sent_lines() == before
   write_file("sent.jsonl", before + printed.stdout)
   expect billing_run(hire, as_of) == CommandResult {}
@@ -313,7 +312,7 @@ fn send(hire: Str, as_of: Str) -> Text {
 }
 
 test "an invoice that awaits a reading is sent on account, with the same JSON" with scenarios {
-  hire = weekly_with([first_week])
+  hire = first_week()
   expected = """
     Invoice H/1 for C
     2026-06-01 to 2026-06-07, on account
@@ -329,14 +328,14 @@ test "an invoice that awaits a reading is sent on account, with the same JSON" w
     Total                           500.00
 
     """
-  with_nothing_sent(() => {
+  with_tool(() => {
     expect billing_run(hire, "2026-06-09") == CommandResult { stdout: expected }
-    expect send(hire, "2026-06-09") == run_command("--json --as-of 2026-06-07", input: hire).stdout
+    expect send(hire, "2026-06-09") == run_on(hire, "--json --as-of 2026-06-07").stdout
   })
 }
 
 test "a final invoice is sent just as it's printed without --sent" with scenarios {
-  with_nothing_sent(() => {
+  with_tool(() => {
     expect run_command("--sent sent.jsonl --as-of 2026-07-01", input: example)
       == CommandResult { stdout: example_invoices.utf8_lossy() }
   })
@@ -364,17 +363,15 @@ test "a correction comes before the next invoice" with scenarios {
     Total                           500.00
 
     """
-  with_nothing_sent(() => {
-    _ = send(weekly_with([first_week]), "2026-06-09")
-    expect billing_run(weekly_with([two_weeks]), "2026-06-14") == CommandResult { stdout: expected }
+  with_tool(() => {
+    _ = send(first_week(), "2026-06-09")
+    expect billing_run(two_weeks(), "2026-06-14") == CommandResult { stdout: expected }
   })
 }
 
 test "a reading that changes no charge needs nothing, but a late rain report does" with scenarios {
-  read_again = two_weeks.replace(
-    "]",
-    `, {"date": "2026-06-15", "machine": "A", "meter": 1076, "taken": "morning"}]`,
-  )
+  var read_again = two_weeks()
+  read_again.readings.push(morning(15, 1076))
   lifted = `"billed":100.00,"charge":150.00,"change":50.00`
   figures = "double shift for 41.0 h, over the 40.0 h included"
   days = [
@@ -393,16 +390,16 @@ test "a reading that changes no charge needs nothing, but a late rain report doe
     + `"total":150.00,"days":[`
     + days.join(",")
     + "]}\n"
-  with_nothing_sent(() => {
-    _ = send(weekly_with([first_week]), "2026-06-09")
-    _ = send(weekly_with([two_weeks]), "2026-06-14")
-    expect billing_run(weekly_with([read_again]), "2026-06-16") == CommandResult {}
-    expect send(weekly_with([two_weeks, `"rain_days": ["2026-06-03"]`]), "2026-06-16") == expected
+  with_tool(() => {
+    _ = send(first_week(), "2026-06-09")
+    _ = send(two_weeks(), "2026-06-14")
+    expect billing_run(read_again, "2026-06-16") == CommandResult {}
+    expect send(Hire { ..two_weeks(), rain_days: [june(3)] }, "2026-06-16") == expected
   })
 }
 
 test "a collection that's entered late credits the days after it" with scenarios {
-  collected = weekly_with([`"collection": {"date": "2026-06-04", "meter": 1028}`])
+  finished = Hire { ..hire_on(weekly_terms), collection: collected(4, 1028) }
   expected = """
     Correction 1 to invoice H/1 for C
     As of 2026-06-15
@@ -421,17 +418,14 @@ test "a collection that's entered late credits the days after it" with scenarios
     Total                         -500.00
 
     """
-  with_nothing_sent(() => {
-    _ = send(weekly_with([`"readings": []`]), "2026-06-14")
-    expect billing_run(collected, "2026-06-15") == CommandResult { stdout: expected }
+  with_tool(() => {
+    _ = send(hire_on(weekly_terms), "2026-06-14")
+    expect billing_run(finished, "2026-06-15") == CommandResult { stdout: expected }
   })
 }
 
 test "a collection that's moved later adds days, even if the changes cancel out" with scenarios {
-  moved = weekly_with([
-    `"rain_days": ["2026-06-02"]`,
-    `"collection": {"date": "2026-06-04", "meter": 1015}`,
-  ])
+  moved = Hire { ..hire_on(weekly_terms), rain_days: [june(2)], collection: collected(4, 1015) }
   expected = """
     Correction 1 to invoice H/1 for C
     As of 2026-06-05
@@ -441,28 +435,29 @@ test "a collection that's moved later adds days, even if the changes cancel out"
     Total                              0.00
 
     """
-  with_nothing_sent(() => {
-    _ = send(weekly_with([`"collection": {"date": "2026-06-03", "meter": 1015}`]), "2026-06-03")
+  with_tool(() => {
+    _ = send(Hire { ..hire_on(weekly_terms), collection: collected(3, 1015) }, "2026-06-03")
     expect billing_run(moved, "2026-06-05") == CommandResult { stdout: expected }
   })
 }
 
 test "a bad line in the sent file is named, and nothing is printed" with scenarios {
-  with_nothing_sent(() => {
-    invoice = send(weekly_with([first_week]), "2026-06-09")
-    delivered_later = weekly_with([first_week]).replace("2026-06-01", "2026-06-02")
+  with_tool(() => {
+    invoice = send(first_week(), "2026-06-09")
+    var delivered_later = first_week()
+    delivered_later.delivery.date = june(2)
     expect billing_run(delivered_later, "2026-06-09") == CommandResult {
       exit_code: 1,
       stderr: "hire: line 1 of the sent file has a day outside its invoice's cycle\n",
     }
 
-    correction = send(weekly_with([two_weeks]), "2026-06-12")
+    correction = send(two_weeks(), "2026-06-12")
     write_file("sent.jsonl", invoice + correction + correction)
-    expect billing_run(weekly_with([two_weeks]), "2026-06-14")
+    expect billing_run(two_weeks(), "2026-06-14")
       == CommandResult { exit_code: 1, stderr: "hire: line 3 of the sent file is out of turn\n" }
 
     write_file("sent.jsonl", concat([invoice, [0xff]]))
-    expect billing_run(weekly_with([two_weeks]), "2026-06-14") == CommandResult {
+    expect billing_run(two_weeks(), "2026-06-14") == CommandResult {
       exit_code: 1,
       stderr: "hire: line 2 of the sent file isn't an invoice or a correction\n",
     }
@@ -470,42 +465,33 @@ test "a bad line in the sent file is named, and nothing is printed" with scenari
 }
 
 test "--sent exits with 2 without --as-of, or if its file can't be read" with scenarios {
-  with_nothing_sent(() => {
-    undated = run_command("--sent sent.jsonl", input: short_hire)
+  with_tool(() => {
+    undated = run_on(short_hire(), "--sent sent.jsonl")
     expect undated == CommandResult { exit_code: 2, stderr: undated.stderr }
     expect undated.stderr.contains("--sent needs --as-of")
-    expect run_command("--sent x --as-of 2026-06-09", input: each(short_hire, "junk"))
-      == CommandResult { exit_code: 2, stderr: "hire: \"x\": no such file or folder\n" }
+    expect run_command(
+      "--sent x --as-of 2026-06-09",
+      input: each(json.encode(short_hire()), "junk"),
+    ) == CommandResult { exit_code: 2, stderr: "hire: \"x\": no such file or folder\n" }
   })
 }
 
-// Returns a finished hire with borrow_hours. A reading or the collection is a day of June and a
-// meter.
-fn borrowing_with(terms: Str, readings: [(Int, Str)], collection: (Int, Str)) -> Text {
-  listed = readings.map(((day, meter)) => {
-    `{"date": "2026-06-` + day.zero_pad(2) + `", "machine": "A", "meter": ` + meter + "}"
-  })
-
-  hire_with([
-    `"readings": [` + listed.join(", ") + "]",
-    `"collection": {"date": "2026-06-`
-      + collection.0.zero_pad(2)
-      + `", "meter": `
-      + collection.1
-      + "}",
-  ]).replace(`: 8}`, `: 8, "borrow_hours": true, ` + terms + "}")
+// Returns a hire whose machine is read on these evenings, each of them a day of June and a meter.
+fn read_on(terms: Terms, evenings: [(Int, Meter)]) -> Hire {
+  Hire { ..hire_on(terms), readings: evenings.map(((day, meter)) => evening(day, meter)) }
 }
 
-fn heavy_then_light() -> Text {
-  borrowing_with(`"free_weekends": true, "period_days": 7`, [(5, "1041")], (12, "1076"))
+const two_day_periods = Terms { ..plain_terms, borrow_hours: true, period_days: 2 }
+const weekly_borrowing = Terms { ..weekly_terms, borrow_hours: true }
+
+fn heavy_then_light() -> Hire {
+  terms = Terms { ..plain_terms, free_weekends: true, period_days: 7 }
+  Hire { ..read_on(terms, [(5, 1041)]), collection: collected(12, 1076) }
 }
 
-fn light_then_heavy() -> Text {
-  borrowing_with(`"cycle_days": 2`, [(2, "1012")], (4, "1031"))
-}
-
-fn without_borrowing(hire: Str) -> Text {
-  hire.replace(`"borrow_hours": true`, `"borrow_hours": false`)
+fn light_then_heavy() -> Hire {
+  terms = Terms { ..plain_terms, cycle_days: 2 }
+  Hire { ..read_on(terms, [(2, 1012)]), collection: collected(4, 1031) }
 }
 
 test "a light week covers a heavy one" with scenarios {
@@ -531,14 +517,14 @@ test "a light week covers a heavy one" with scenarios {
 
     """
   with_tool(() => {
-    expect run_command("", input: heavy_then_light()) == CommandResult { stdout: expected }
+    expect run_on(with_borrowing(heavy_then_light())) == CommandResult { stdout: expected }
   })
 }
 
 test "a period lends to both neighbors, but not a tenth more than it has spare" with scenarios {
-  readings: List<(Int, Str)> = [(2, "1015"), (4, "1034"), (6, "1046")]
-  covered = borrowing_with(`"period_days": 2`, readings, (8, "1064"))
-  short = borrowing_with(`"period_days": 2`, readings, (8, "1064.1"))
+  hire = read_on(two_day_periods, [(2, 1015), (4, 1034), (6, 1046)])
+  covered = Hire { ..hire, collection: collected(8, 1064) }
+  short = Hire { ..hire, collection: collected(8, 1064.1) }
   expected = """
     Invoice H/1 for C
     2026-06-01 to 2026-06-08, final
@@ -566,21 +552,17 @@ test "a period lends to both neighbors, but not a tenth more than it has spare" 
 
     """
   with_tool(() => {
-    expect run_command("", input: covered) == CommandResult { stdout: expected }
-    expect run_command("", input: short)
-      == CommandResult { stdout: expected.cut_text("Sun 2026-06-07").0 + lifted }
+    expect run_on(covered) == CommandResult { stdout: expected }
+    expect run_on(short) == CommandResult { stdout: expected.cut_text("Sun 2026-06-07").0 + lifted }
   })
 }
 
 test "a period that its neighbors can't cover borrows nothing" with scenarios {
-  readings: List<(Int, Str)> = [
-    (2, "1021"),
-    (4, "1033"),
-    (6, "1053"),
-    (8, "1069.2"),
-    (10, "1085.2"),
-  ]
-  hire = borrowing_with(`"period_days": 2`, readings, (12, "1087.2"))
+  hire = Hire {
+    ..read_on(two_day_periods, [(2, 1021), (4, 1033), (6, 1053), (8, 1069.2), (10, 1085.2)]),
+    collection: collected(12, 1087.2),
+  }
+
   expected = """
     Invoice H/1 for C
     2026-06-01 to 2026-06-12, final
@@ -606,9 +588,7 @@ test "a period that its neighbors can't cover borrows nothing" with scenarios {
     Total                           1,400.00
 
     """
-  with_tool(() => {
-    expect run_command("", input: hire) == CommandResult { stdout: expected }
-  })
+  with_tool(() => { expect run_on(hire) == CommandResult { stdout: expected } })
 }
 
 test "in JSON, only a period that borrows has borrowed_hours" with scenarios {
@@ -629,7 +609,7 @@ test "in JSON, only a period that borrows has borrowed_hours" with scenarios {
     + `{"date":"2026-06-04","machine":"A","hours":9.5,"is_estimated":true,"is_charged":true,`
     + `"charge":100.00,"why":"on hire"}]}]}`
   with_tool(() => {
-    expect run_command("--json", input: light_then_heavy())
+    expect run_on(with_borrowing(light_then_heavy()), "--json")
       == CommandResult { stdout: "{lender}\n{borrower}\n" }
   })
 }
@@ -647,9 +627,10 @@ test "turning borrowing on corrects a sent invoice" with scenarios {
     Total                           -250.00
 
     """
-  with_nothing_sent(() => {
-    _ = send(without_borrowing(heavy_then_light()), "2026-06-15")
-    expect billing_run(heavy_then_light(), "2026-06-15") == CommandResult { stdout: expected }
+  with_tool(() => {
+    _ = send(heavy_then_light(), "2026-06-15")
+    expect billing_run(with_borrowing(heavy_then_light()), "2026-06-15")
+      == CommandResult { stdout: expected }
   })
 }
 
@@ -663,36 +644,25 @@ test "and so does turning it off" with scenarios {
     Total                           100.00
 
     """
-  with_nothing_sent(() => {
-    _ = send(light_then_heavy(), "2026-06-15")
-    expect billing_run(without_borrowing(light_then_heavy()), "2026-06-15")
-      == CommandResult { stdout: expected }
+  with_tool(() => {
+    _ = send(with_borrowing(light_then_heavy()), "2026-06-15")
+    expect billing_run(light_then_heavy(), "2026-06-15") == CommandResult { stdout: expected }
   })
 }
 
 test "borrow_hours has to be true or false" with scenarios {
   with_tool(() => {
-    refused = run_command("", input: light_then_heavy().replace("true", `"yes"`))
+    refused = run_command("", input: record_text(terms: [`"borrow_hours": "yes"`]))
     expect refused == CommandResult { exit_code: 1, stderr: refused.stderr }
     expect refused.stderr.contains("borrow_hours")
   })
 }
 
-// Returns a weekly hire with borrow_hours that's still out, with A read on these days of June.
-fn borrowing_weekly(readings: [(Int, Str)]) -> Text {
-  listed = readings.map(((day, meter)) => {
-    `{"date": "2026-06-` + day.zero_pad(2) + `", "machine": "A", "meter": ` + meter + "}"
-  })
-
-  weekly_with([`"readings": [` + listed.join(", ") + "]"])
-    .replace(`"cycle_days": 7`, `"cycle_days": 7, "borrow_hours": true`)
-}
-
 test "a week that isn't over and read earns a sent invoice no credit" with scenarios {
-  with_nothing_sent(() => {
-    expect send(borrowing_weekly([(7, "1046")]), "2026-06-07").contains(`"total":750.00`)
-    expect billing_run(borrowing_weekly([(7, "1046")]), "2026-06-08") == CommandResult {}
-    expect billing_run(borrowing_weekly([(7, "1046"), (12, "1092")]), "2026-06-12")
+  with_tool(() => {
+    expect send(read_on(weekly_borrowing, [(7, 1046)]), "2026-06-07").contains(`"total":750.00`)
+    expect billing_run(read_on(weekly_borrowing, [(7, 1046)]), "2026-06-08") == CommandResult {}
+    expect billing_run(read_on(weekly_borrowing, [(7, 1046), (12, 1092)]), "2026-06-12")
       == CommandResult {}
   })
 }
@@ -724,19 +694,19 @@ test "the credit comes once it is" with scenarios {
     Total                           500.00
 
     """
-  with_nothing_sent(() => {
-    _ = send(borrowing_weekly([(7, "1046")]), "2026-06-07")
-    expect billing_run(borrowing_weekly([(7, "1046"), (14, "1076")]), "2026-06-14")
+  with_tool(() => {
+    _ = send(read_on(weekly_borrowing, [(7, 1046)]), "2026-06-07")
+    expect billing_run(read_on(weekly_borrowing, [(7, 1046), (14, 1076)]), "2026-06-14")
       == CommandResult { stdout: expected }
   })
 }
 
-const swapped_broken = `"breakdowns": [{"date": "2026-06-05", "machine": "A"}], `
-  + `"swaps": [{"date": "2026-06-08", "old_machine": "A", "old_meter": 1033, `
-  + `"new_machine": "B", "new_meter": 0}]`
+fn swapped_broken() -> Hire {
+  Hire { ..hire_on(weekly_terms), breakdowns: [broke(5)], swaps: [swapped(8, "A", 1033, "B", 0)] }
+}
 
 test "each subtotal between the readings around a guess names the breakdown report" with scenarios {
-  hire = weekly_with([swapped_broken, `"collection": {"date": "2026-06-15", "meter": 42}`])
+  hire = Hire { ..swapped_broken(), collection: collected(15, 42) }
   lifted = "4 days at 150.00 for double shift, over the 32.0 h included"
     + " (hours going by the breakdown report)"
   expected = """
@@ -775,8 +745,8 @@ test "each subtotal between the readings around a guess names the breakdown repo
 
     """
   with_tool(() => {
-    expect run_command("", input: hire) == CommandResult { stdout: expected }
-    expect run_command("--json", input: hire).stdout.contains(`"why":"` + lifted + `"`)
+    expect run_on(hire) == CommandResult { stdout: expected }
+    expect run_on(hire, "--json").stdout.contains(`"why":"` + lifted + `"`)
   })
 }
 
@@ -795,15 +765,14 @@ test "and so does each of their charged days on a correction" with scenarios {
     Total                            100.00
 
     """
-  with_nothing_sent(() => {
-    _ = send(weekly_with([`"readings": []`]), "2026-06-07")
-    expect billing_run(weekly_with([swapped_broken]), "2026-06-09")
-      == CommandResult { stdout: expected }
+  with_tool(() => {
+    _ = send(hire_on(weekly_terms), "2026-06-07")
+    expect billing_run(swapped_broken(), "2026-06-09") == CommandResult { stdout: expected }
   })
 }
 
 test "an invoice that waits for the next period gives that period's last day" with scenarios {
-  hire = borrowing_weekly([(7, "1046"), (9, "1055")])
+  hire = read_on(weekly_borrowing, [(7, 1046), (9, 1055)])
   expected = """
     Invoice H/1 for C
     2026-06-01 to 2026-06-07, provisional until the hours to 2026-06-14 are read
@@ -827,21 +796,21 @@ test "an invoice that waits for the next period gives that period's last day" wi
     Total                           200.00
 
     """
-  with_nothing_sent(() => {
-    expect run_command("", input: hire) == CommandResult { stdout: expected }
+  with_tool(() => {
+    expect run_on(hire) == CommandResult { stdout: expected }
     expect billing_run(hire, "2026-06-09").stdout.contains("2026-06-07, on account\n")
     expect send(hire, "2026-06-09").contains(`"status":"awaiting_reading"`)
   })
 }
 
 test "the workshop's repair of a machine that was swapped doesn't extend the bill" with scenarios {
-  hire = weekly_with([
-    `"readings": [{"date": "2026-06-01", "machine": "A", "meter": 1008}`,
-    `{"date": "2026-06-03", "machine": "B", "meter": 7}]`,
-    `"breakdowns": [{"date": "2026-06-02", "machine": "A", "repaired": "2026-07-31"}]`,
-    `"swaps": [{"date": "2026-06-03", "old_machine": "A", "old_meter": 1008`,
-    `"new_machine": "B", "new_meter": 0}]`,
-  ])
+  hire = Hire {
+    ..hire_on(weekly_terms),
+    readings: [evening(1, 1008), evening(3, 7, "B")],
+    breakdowns: [broke(2, repaired: 61)],  // That is July 31.
+    swaps: [swapped(3, "A", 1008, "B", 0)],
+  }
+
   expected = """
     Invoice H/1 for C
     2026-06-01 to 2026-06-03, provisional until the cycle ends
@@ -853,38 +822,32 @@ test "the workshop's repair of a machine that was swapped doesn't extend the bil
     Total                           200.00
 
     """
-  with_tool(() => {
-    expect run_command("", input: hire) == CommandResult { stdout: expected }
-  })
+  with_tool(() => { expect run_on(hire) == CommandResult { stdout: expected } })
 }
 
 test "a machine that's back within a day still proves a weekend's work" with scenarios {
-  readings = `"readings": [`
-    + `{"date": "2026-06-05", "machine": "A", "meter": 1032, "taken": "morning"}, `
-    + `{"date": "2026-06-08", "machine": "A", "meter": 1058, "taken": "morning"}]`
-  swapped = weekly_with([
-    readings,
-    `"swaps": [{"date": "2026-06-05", "old_machine": "A", "old_meter": 1038`,
-    `"new_machine": "B", "new_meter": 500}`,
-    `{"date": "2026-06-05", "old_machine": "B", "old_meter": 500`,
-    `"new_machine": "A", "new_meter": 1038}]`,
-  ])
+  unswapped = Hire { ..hire_on(weekly_terms), readings: [morning(5, 1032), morning(8, 1058)] }
+  hire = Hire {
+    ..unswapped,
+    swaps: [swapped(5, "A", 1038, "B", 500), swapped(5, "B", 500, "A", 1038)],
+  }
 
   // Each day costs what it does without the swaps, so there's nothing to correct.
-  with_nothing_sent(() => {
-    expect send(weekly_with([readings]), "2026-06-08").contains(`"status":"final","total":900.00`)
-    expect billing_run(swapped, "2026-06-08") == CommandResult {}
+  with_tool(() => {
+    expect send(unswapped, "2026-06-08").contains(`"status":"final","total":900.00`)
+    expect billing_run(hire, "2026-06-08") == CommandResult {}
   })
 }
 
 test "a machine that's swapped for itself can't run 48 hours in a day" with scenarios {
-  hire = weekly_with([
-    `"readings": [{"date": "2026-06-01", "machine": "A", "meter": 1048}]`,
-    `"swaps": [{"date": "2026-06-01", "old_machine": "A", "old_meter": 1024`,
-    `"new_machine": "A", "new_meter": 1024}]`,
-  ])
+  hire = Hire {
+    ..hire_on(weekly_terms),
+    readings: [evening(1, 1048)],
+    swaps: [swapped(1, "A", 1024, "A", 1024)],
+  }
+
   with_tool(() => {
-    expect run_command("", input: hire) == CommandResult {
+    expect run_on(hire) == CommandResult {
       exit_code: 1,
       stderr: "hire: A read 1000.0 on 2026-06-01 and then 1048.0 on 2026-06-01, "
         + "but that's more than 24 hours a day\n",

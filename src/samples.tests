@@ -13,15 +13,23 @@ pub fn june(day: Int) -> Date {
   Date { year: 2026, month: 6, day: 1 }.plus_days(day - 1) else panic("tests use nearby dates")
 }
 
+pub const plain_terms = Terms { day_rate: 100, double_shift_rate: 150, included_hours: 8 }
+pub const weekly_terms = Terms { ..plain_terms, free_weekends: true, cycle_days: 7 }
+
 // Returns a hire of machine A at 100.00 a day with free weekends, delivered on Monday, June 1, and
 // still out.
 pub fn open_hire() -> Hire {
   Hire {
     reference: "H-1",
     customer: "Ann",
-    terms: Terms { day_rate: 100, double_shift_rate: 150, included_hours: 8, free_weekends: true },
+    terms: Terms { ..plain_terms, free_weekends: true },
     delivery: Delivery { date: june(1), machine: "A", meter: 0 },
   }
+}
+
+pub fn with_borrowing(take hire: Hire) -> Hire {
+  hire.terms.borrow_hours = true
+  hire
 }
 
 pub fn collected(day: Int, meter: Meter = 0) -> Collection { Collection { date: june(day), meter } }
