@@ -116,7 +116,7 @@ test "a swap doesn't make an earlier cycle final until its own day is over" {
     == [:final, :in_progress]
 }
 
-test "nor does one that the machine is back from that day, until it's read or leaves for good" {
+test "after a same-day return, an earlier cycle isn't final until the machine is read or replaced" {
   stand_in = each("A", "B")
   swaps: List<Swap> = [swapped(8, "A", 48, stand_in, 48), swapped(8, stand_in, 48, "A", 48)]
   hire = Hire { ..open_hire(), swaps }
@@ -200,7 +200,7 @@ test "an invoice that needs the next period's hours waits until that's over and 
   expect first_invoice(Hire { ..hire, collection: collected(8, 48) }, as_of: 8) == (500, :final)
 }
 
-test "it waits for that period, and not for the rest of its cycle" {
+test "an invoice waits for the next period, and not for the rest of that period's cycle" {
   readings = [evening(7, 40), evening(14, 81), evening(21, 116)]
   expect first_invoice(borrowing_hire(readings, cycle_days: 14, period_days: 7), as_of: 21)
     == (1000, :final)
@@ -211,7 +211,7 @@ test "a period that's still running lends within its own invoice" {
   expect first_invoice(hire, as_of: 8) == (600, :in_progress)
 }
 
-test "it doesn't wait if its last period is within its hours, or the one before covers it" {
+test "an invoice doesn't wait if its last period is within its hours, or the one before covers it" {
   readings = [evening(7, each(39, 40, 41)), evening(14, 80)]
   expect first_invoice(borrowing_hire(readings, cycle_days: 14, period_days: 7), as_of: 14)
     == (1000, :final)

@@ -10,7 +10,7 @@ test "a period borrows just what it's over by, from the one before and then the 
   expect borrowed([-1, 5]) == [(0, 1), (0, 0)]
 }
 
-test "it borrows nothing if its neighbors can't cover it all, and their hours stay spare" {
+test "a period borrows nothing if its neighbors can't cover it all, and their hours stay spare" {
   expect borrowed([1, -3.1, 2]) == [(0, 0), (0, 0), (0, 0)]
   expect borrowed([-5, 4, -4]) == [(0, 0), (0, 0), (4, 0)]
 }

@@ -32,7 +32,7 @@ test "hours that fit without another free day stay in their period, even if a da
   expect billing.bill(hire, june(8)).map(invoice => invoice.total) == [500, 150]
 }
 
-test "so do hours that only need a free day which the machine's later hours prove anyway" {
+test "hours stay in their period if the only free day that they need is one that later hours prove" {
   swaps: List<Swap> = [swapped(5, "A", 20, "A", 20), swapped(6, "A", 40, "A", 40)]
   var hire = Hire { ..open_hire(), swaps, readings: [morning(5, 0), evening(6, 42)] }
   expect hours(hire, as_of: 6)[4..] == [24, 18]

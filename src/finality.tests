@@ -73,7 +73,7 @@ test "no later entry changes a final invoice" (steps: List<Step>, cycle_days: Sh
   for borrow_hours in [false, true] { expect_finals_stay(steps, cycle_days, borrow_hours) }
 }
 
-test "nor do any three entries on the day after a cycle" {
+test "no three entries on the day after a cycle change a final invoice" {
   set_time_limit(120s)
   borrow_hours = each(false, true)
   choices: List<Step> = [
@@ -105,7 +105,7 @@ test "nor do any three entries on the day after a cycle" {
   }
 }
 
-test "nor do any four steps after a machine is back on the day after a free one" {
+test "no four steps after a same-day return that follows a free day change a final invoice" {
   set_time_limit(120s)
   choices: List<Step> = [
     :next_day,

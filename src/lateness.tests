@@ -152,7 +152,7 @@ test "the builder's books balance, however late the entries come" (
 }
 
 // Generated changes seldom move one collection back and forth across the end of a cycle.
-test "and after any three changes around the end of a cycle" {
+test "the books balance after any three changes around the end of a cycle" {
   set_time_limit(120s)
   page = Page { work: :light, limps: false, rain: false, events: [], reads: :unread }
   diary = Diary {
@@ -180,7 +180,7 @@ test "and after any three changes around the end of a cycle" {
   expect_books_balance(diary, [[each(choices)], [each(choices)], [each(choices)]])
 }
 
-test "and when a sent invoice needs hours from a cycle that's still running" {
+test "the books balance when a sent invoice needs hours from a cycle that's still running" {
   set_time_limit(120s)
   heavy = Page { work: :heavy, limps: false, rain: false, events: [], reads: :in_evening }
   diary = Diary {

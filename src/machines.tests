@@ -69,7 +69,7 @@ test "hours on a machine that leaves broken are put down to before it broke, if 
   expect charges(Hire { ..hire, swaps: [swapped(3, "A", 24.1, "B", 0)] }, as_of: 3) == ".$$"
 }
 
-test "but not if they come to half an hour or less" {
+test "half an hour or less on a machine that leaves broken isn't put down to before it broke" {
   hire = Hire { ..open_hire(), readings: [evening(1, 7)], breakdowns: [broke(2)] }
   expect charges(Hire { ..hire, swaps: [swapped(4, "A", 7.5, "B", 0)] }, as_of: 4) == "$..$"
   expect charges(Hire { ..hire, swaps: [swapped(4, "A", 7.6, "B", 0)] }, as_of: 4) == "$$.$"

@@ -232,7 +232,7 @@ test "half an hour of loading doesn't cost the day of a breakdown" with scenario
   with_tool(() => { expect run_on(hire) == CommandResult { stdout: expected } })
 }
 
-test "loading still costs the latest day, if all since the last reading are free" with scenarios {
+test "loading costs the latest day, if all since the last reading are free" with scenarios {
   hire = Hire {
     ..hire_on(plain_terms),
     readings: [evening(1, 1007)],
@@ -255,7 +255,8 @@ test "loading still costs the latest day, if all since the last reading are free
   with_tool(() => { expect run_on(hire) == CommandResult { stdout: expected } })
 }
 
-test "more than half an hour is cited as going by the breakdown report" with scenarios {
+test "over half an hour on a broken machine is cited as going by the breakdown report"
+    with scenarios {
   hire = Hire {
     ..hire_on(plain_terms),
     readings: [evening(1, 1007)],
@@ -634,7 +635,7 @@ test "turning borrowing on corrects a sent invoice" with scenarios {
   })
 }
 
-test "and so does turning it off" with scenarios {
+test "turning borrowing off corrects a sent invoice" with scenarios {
   expected = """
     Correction 1 to invoice H/2 for C
     As of 2026-06-15
@@ -667,7 +668,7 @@ test "a week that isn't over and read earns a sent invoice no credit" with scena
   })
 }
 
-test "the credit comes once it is" with scenarios {
+test "a sent invoice is credited once the week that covers it is over and read" with scenarios {
   why = "on hire; day rate for 46.0 h, within the 40.0 h included and 6.0 h borrowed"
   expected = """
     Correction 1 to invoice H/1 for C
@@ -750,7 +751,8 @@ test "each subtotal between the readings around a guess names the breakdown repo
   })
 }
 
-test "and so does each of their charged days on a correction" with scenarios {
+test "a correction's charged days name the breakdown report if their hours rest on it"
+    with scenarios {
   why = "on hire; double shift for 33.0 h, over the 32.0 h included"
     + " (hours going by the breakdown report)"
   expected = """

@@ -336,7 +336,7 @@ test "the builder never loses more free days than they really worked" (diary: Di
 }
 
 // Generated diaries seldom have so little work between a reading and a broken machine's swap.
-test "nor when a broken machine is moved a little, on any day until it leaves" {
+test "moving a broken machine a little, on any day until it leaves, costs no unworked free day" {
   idle = Page { work: :idle, limps: true, rain: false, events: [], reads: :unread }
   little: List<Work> = [:idle, :started, :loading]
   swap: Event = :swap(Handover { work: each(little), breaks: false, replacement: :b })
@@ -398,7 +398,7 @@ test "a builder who keeps to each day's included hours never pays double shift" 
 }
 
 // Generated diaries seldom have a stretch of full days with no reading.
-test "nor on any four days of work, rain and swaps" {
+test "no four days of work, rain and swaps within the included hours are double shift" {
   set_time_limit(120s)
   full = Page { work: :included, limps: false, rain: false, events: [], reads: :unread }
   handover = Handover { work: :idle, breaks: false, replacement: :b }
@@ -470,7 +470,7 @@ test "every three days of breakdowns and swaps match the model, and keep final i
 }
 
 // Nor do they often fill a day that a machine comes back on.
-test "so do every four days of long work, rain, breakdowns and returns" {
+test "every four days of long work, rain and returns match the model, and keep final invoices" {
   set_time_limit(120s)
   heavy = Page { work: :heavy, limps: true, rain: false, events: [], reads: :unread }
   back = Handover { work: :heavy, breaks: false, replacement: :a }

@@ -129,7 +129,7 @@ test "the fewest and latest free days are charged that give no machine over 24 h
 }
 
 // Generated sheets seldom come close to filling their days without going over.
-test "and so on any four days of long work, rain and returns" {
+test "the fewest and latest free days are charged on any four days of long work, rain and returns" {
   set_time_limit(120s)
   dry = Sheet { rain: false, turns: [], work: :long, is_read: false }
   back = Turn { work: :idle, replacement: :a }
