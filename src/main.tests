@@ -3,7 +3,7 @@
 import json
 import server/scenarios { CommandResult, read_file, run_command, start_command, write_file }
 import ./record { Delivery, Hire, Terms, record_text }
-import ./samples { evening, june, open_hire }
+import ./samples { evening, june, open_hire, plain_terms }
 
 const example: [u8] = embed "../examples/excavator.json"
 const example_invoices: [u8] = embed "../examples/excavator.txt"
@@ -126,6 +126,16 @@ test "a bad record exits with 1, and a bad command line with 2" with scenarios {
     expect run_command("x")
       == CommandResult { exit_code: 2, stderr: "hire: \"x\": no such file or folder\n" }
     expect run_command("short.json --as-of soon").exit_code == 2
+  })
+}
+
+test "an entry that's later than --as-of is refused" with scenarios {
+  hire = Hire { ..hire_on(plain_terms), readings: [evening(5, 1035)] }
+  with_tool(() => {
+    expect run_on(hire, "--as-of 2026-06-04") == CommandResult {
+      exit_code: 1,
+      stderr: "hire: the reading on 2026-06-05 is after the date of the bill\n",
+    }
   })
 }
 

@@ -219,3 +219,26 @@ test "a correction's charged days name the breakdown report if their hours rest 
     expect billing_run(swapped_broken(), "2026-06-09") == CommandResult { stdout: expected }
   })
 }
+
+test "in JSON, a day that's broken down has its waiver, and an unread day has no hours"
+    with scenarios {
+  hire = Hire {
+    ..hire_on(plain_terms),
+    readings: [evening(1, 1007.5)],
+    breakdowns: [broke(2, repaired: 3)],
+  }
+
+  expected = `{"reference":"H","customer":"C","number":1,"first":"2026-06-01",`
+    + `"last":"2026-06-03","status":"in_progress","total":200.00,"periods":[`
+    + `{"shift":"single","rate":100.00,"hours":7.5,"included_hours":16.0,"amount":200.00,`
+    + `"why":"2 days at 100.00, within the 16.0 h included","days":[`
+    + `{"date":"2026-06-01","machine":"A","hours":7.5,"is_estimated":false,"is_charged":true,`
+    + `"charge":100.00,"why":"on hire"},`
+    + `{"date":"2026-06-02","machine":"A","is_estimated":false,"waiver":"breakdown","is_charged":false,`
+    + `"charge":0.00,"why":"broken down"},`
+    + `{"date":"2026-06-03","machine":"A","is_estimated":false,"is_charged":true,`
+    + `"charge":100.00,"why":"on hire"}]}]}`
+  with_tool(() => {
+    expect run_on(hire, "--json") == CommandResult { stdout: "{expected}\n" }
+  })
+}
