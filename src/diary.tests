@@ -24,7 +24,8 @@ pub table Hour | clock: Str {
   late         | "15:00"
 }
 
-pub type Plate = a | b | c  // With only three, a machine often comes back.
+pub type Plate = a | b | c            // With only three, a machine often comes back.
+pub type AOrB = Plate where it != :c  // With two, it does more often still.
 
 // The old machine may do some work first, and may then be reported broken.
 pub data Handover { work: Work, breaks: Bool, replacement: Plate }
@@ -55,6 +56,21 @@ pub data Diary {
 } where pages.size >= 1
 
 pub type ShortCount = Int where 1 <= it <= 9
+
+// Returns the diary of a finished hire that has an invoice for each day.
+pub fn daily_diary(take pages: List<Page>) -> Diary {
+  Diary {
+    pages,
+    free_weekends: false,
+    borrow_hours: false,
+    cycle_days: 1,
+    period_days: none,
+    included: :light,
+    cutoff: :nine,
+    rates: (100, 150),
+    is_collected: true,
+  }
+}
 
 pub data TrueDay { machine: Text, waiver: Waiver?, tenths: Int }
 

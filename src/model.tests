@@ -1,16 +1,10 @@
-// Checks the bills for generated diaries against a slow model, and against what really happened.
+// A slow model of the charges, which works from what a diary says really happened. It calls none of
+// the billing code, and has to stay apart from it, so that one slip can't change both.
 import time { Date }
-import ./billing { Invoice }
 import ./calendar { Waiver }
-import ./diary {
-  Diary, Event, Events, Handover, Page, Reads, ShortCount, Site, Stretch, Work, fit, play,
-}
-import ./explain
-import ./pricing { Period, Shift }
-import ./record { Breakdown, Hire, Hours, Meter }
-import ./samples {
-  billed_days, broke, called_off, collected, evening, june, morning, open_hire, swapped,
-}
+import ./diary { Diary, Site, Stretch, fit }
+import ./pricing { Shift }
+import ./samples { june }
 
 pub data Line {
   invoice: Int,
@@ -72,7 +66,7 @@ data Hand {
   stretch: Stretch,
   dealt: List<Int>,
   was_charged: List<Bool>,
-  is_crowded: Bool,  // It took a free day that no stretch of its machine would alone.
+  has_day_for_return: Bool,  // It took a free day that no stretch of its machine would alone.
 }
 
 fn modeled_hands(diary: Diary, site: Site) -> List<Hand> {
@@ -89,11 +83,15 @@ fn modeled_hands(diary: Diary, site: Site) -> List<Hand> {
     }
 
     fits = stretch.tenths <= spare
-    var is_crowded = false, charged_for_later: Int? = none
+    var has_day_for_return = false, charged_for_later: Int? = none
     for at in reverse stretch.start..stretch.end {
       if is_charged[at] or has_room(site.stretches, number, is_charged) { continue }
       if fit([stretch], is_charged) {
-        if is_proved_later(site, number, at) { charged_for_later = at } else { is_crowded = true }
+        if is_proved_later(site, number, at) {
+          charged_for_later = at
+        } else {
+          has_day_for_return = true
+        }
       }
 
       is_charged[at] = true
@@ -101,7 +99,7 @@ fn modeled_hands(diary: Diary, site: Site) -> List<Hand> {
 
     var sharers = List<Int>()
     for at in stretch.start..stretch.end {
-      if is_charged[at] and (is_crowded or charged_for_later != at) { sharers.push(at) }
+      if is_charged[at] and (has_day_for_return or charged_for_later != at) { sharers.push(at) }
     }
 
     // The hours are dealt out like cards, a tenth at a time. If they fit in the included hours, a
@@ -121,64 +119,66 @@ fn modeled_hands(diary: Diary, site: Site) -> List<Hand> {
       tenths[next] += 1
     }
 
-    hands.push(Hand { stretch, dealt, was_charged: is_charged, is_crowded })
+    hands.push(Hand { stretch, dealt, was_charged: is_charged, has_day_for_return })
   }
 
   hands
 }
 
 // Groups the hands with any work. A machine's are together if they meet on a charged day.
-fn spells_of(hands: [Hand]) -> List<List<Hand>> {
-  var spells = List<List<Hand>>()
+fn chains_of(hands: [Hand]) -> List<List<Hand>> {
+  var chains = List<List<Hand>>()
   for hand in hands.filter(hand => hand.stretch.tenths > 0) {
-    met = spells.find_where(spell => spell.any(other => {
+    met = chains.find_where(chain => chain.any(other => {
       other.stretch.machine == hand.stretch.machine
         and other.stretch.end == hand.stretch.start + 1
         and hand.was_charged[hand.stretch.start]
     }))
 
-    if met is some(at) { spells[at].push(hand) } else { spells.push([hand]) }
+    if met is some(at) { chains[at].push(hand) } else { chains.push([hand]) }
   }
 
-  spells
+  chains
 }
 
 fn tenths_on(hands: [Hand], at: Int) -> Int { hands.sum(hand => hand.dealt[at]) }
 
 // Moves a tenth at a time off a day that has over 24 hours, while a stretch over both days has one.
-fn shift(edit spell: [Hand], from: Int, to: Int) {
-  while tenths_on(spell, from) > 240
-      and spell.find_where(
+fn shift(edit chain: [Hand], from: Int, to: Int) {
+  while tenths_on(chain, from) > 240
+      and chain.find_where(
         hand => hand.dealt[from] > 0 and hand.stretch.start <= to < hand.stretch.end
       ) is some(at) {
-    spell[at].dealt[from] -= 1
-    spell[at].dealt[to] += 1
+    chain[at].dealt[from] -= 1
+    chain[at].dealt[to] += 1
   }
 }
 
-// Keeps a spell to 24 hours a day if it can. Unless it's crowded, hours stay in their periods.
-fn leveled(take spell: List<Hand>, periods: [(Int, Int)]) -> List<Hand> {
-  is_crowded = spell.any(hand => hand.is_crowded)
+// Keeps a chain to 24 hours a day if it can. Hours stay in their periods, unless a return cost it
+// a free day.
+fn leveled(take chain: List<Hand>, periods: [(Int, Int)]) -> List<Hand> {
+  has_day_for_return = chain.any(hand => hand.has_day_for_return)
   open = List.filled_by(periods.size, at => at).filter(at => {
-    spell.any(hand => hand.stretch.start <= at < hand.stretch.end and hand.was_charged[at])
+    chain.any(hand => hand.stretch.start <= at < hand.stretch.end and hand.was_charged[at])
   })
 
-  for days in open.chunks_by(at => if is_crowded { (0, 0) } else { periods[at] }) {
-    var tried = copy spell
+  for days in open.chunks_by(at => if has_day_for_return { (0, 0) } else { periods[at] }) {
+    var tried = copy chain
     for i in 1..days.size { shift(edit tried, days[i - 1], days[i]) }
     for i in reverse 1..days.size { shift(edit tried, days[i], days[i - 1]) }
-    if days.all(at => tenths_on(tried, at) <= 240) { spell = tried }
+    if days.all(at => tenths_on(tried, at) <= 240) { chain = tried }
   }
 
-  spell
+  chain
 }
 
-// Returns the work that the invoices cite, in which a crowded spell is one stretch.
-fn modeled_evidence(diary: Diary, site: Site) -> List<Stretch> {
+// Returns the work that the invoices cite, in which a chain is one stretch if a return cost it a
+// free day.
+pub fn modeled_evidence(diary: Diary, site: Site) -> List<Stretch> {
   var evidence = site.stretches.filter(stretch => stretch.tenths > 0)
-  for spell in spells_of(modeled_hands(diary, site)) {
-    if not spell.any(hand => hand.is_crowded) { continue }
-    parts = spell.map(hand => hand.stretch)
+  for chain in chains_of(modeled_hands(diary, site)) {
+    if not chain.any(hand => hand.has_day_for_return) { continue }
+    parts = chain.map(hand => hand.stretch)
     at = evidence.find(parts[0]) else panic("it has work")
     evidence.retain(stretch => not parts.has(stretch))
     evidence.insert(at, Stretch {
@@ -198,7 +198,7 @@ pub fn modeled_lines(diary: Diary, site: Site) -> List<Line> {
   included = diary.included.tenths
   period_days = diary.period_days else diary.cycle_days
   periods = List.filled_by(size, at => (at / diary.cycle_days, at % diary.cycle_days / period_days))
-  hands = spells_of(modeled_hands(diary, site)).flat_map(spell => leveled(spell, periods))
+  hands = chains_of(modeled_hands(diary, site)).flat_map(chain => leveled(chain, periods))
   tenths = List.filled_by(size, at => tenths_on(hands, at))
   is_charged = List.filled_by(size, at => site.days[at].waiver is none or tenths[at] > 0)
   var in_order = copy periods
@@ -242,384 +242,4 @@ pub fn modeled_lines(diary: Diary, site: Site) -> List<Line> {
       cents: if is_charged[at] { rate.units } else { 0 },
     }
   })
-}
-
-fn lines_of(invoice: Invoice) -> List<Line> {
-  var lines = List<Line>()
-  for at, period in invoice.periods {
-    lines.append(period.days.map(day => Line {
-      invoice: invoice.number,
-      period: at,
-      date: day.date,
-      machine: day.machine,
-      waiver: day.waiver,
-      is_read: not day.runs.is_empty(),
-      is_estimated: day.is_estimated(),
-      tenths: day.hours.units,
-      is_charged: day.is_charged(),
-      shift: period.shift,
-      borrowed: period.loan.hours().units,
-      cents: period.charge_for(day).units,
-    }))
-  }
-
-  lines
-}
-
-pub fn invoices_for(site: Site) -> List<Invoice> { billing.bill(site.hire, june(site.days.size)) }
-
-// Each piece of evidence names the breakdown report just if nobody read the meter for it.
-fn expect_honest_evidence(site: Site, evidence: [Stretch]) {
-  for at, day in billed_days(site.hire, site.days.size) {
-    if day.waiver is none or not day.is_charged() { continue }
-    cited = explain.day(day).cut(';').0.split_text(" and ").list()
-    worked = evidence.filter(stretch => stretch.start <= at < stretch.end)
-    expect cited.size == worked.size
-    for i, stretch in worked {
-      expect cited[i].contains("{stretch.machine} ran {Hours.units(stretch.tenths)} h")
-      expect cited[i].ends_with(" (going by the breakdown report)") != stretch.was_read
-    }
-  }
-}
-
-// Returns true if a date is between the two real readings around one that nobody took, or its hours
-// are cited together with those.
-fn is_beside_guess(site: Site, evidence: [Stretch], date: Date) -> Bool {
-  for at, stretch in site.stretches {
-    if not stretch.was_read
-        and june(stretch.start + 1) <= date <= june(site.stretches[at + 1].end) {
-      return true
-    }
-  }
-
-  evidence.any(
-    stretch => not stretch.was_read and june(stretch.start + 1) <= date <= june(stretch.end)
-  )
-}
-
-// Wherever a period's hours are given, they name the breakdown report just if they rest on it.
-fn expect_honest_hours(site: Site, evidence: [Stretch], period: Period) {
-  note = " (hours going by the breakdown report)"
-  is_guessed = period.days.any(day => is_beside_guess(site, evidence, day.date))
-  expect explain.period(period).ends_with(note) == is_guessed
-  for day in period.days {
-    expect explain.day_with_rate(period, day).ends_with(note) == (is_guessed and day.is_charged())
-  }
-}
-
-fn expect_model(diary: Diary) {
-  site = play(diary)
-  evidence = modeled_evidence(diary, site)
-  expect_honest_evidence(site, evidence)
-  invoices = invoices_for(site)
-  expect invoices.flat_map(lines_of) == modeled_lines(diary, site)
-  for invoice in invoices {
-    expect invoice.total.units == lines_of(invoice).sum(line => line.cents)
-    for period in invoice.periods { expect_honest_hours(site, evidence, period) }
-  }
-}
-
-test "every line and total matches the model" (diary: Diary) { expect_model(diary) }
-
-fn expect_free_days_kept(diary: Diary) {
-  site = play(diary)
-  lost =
-    billed_days(site.hire, site.days.size).count(day => day.waiver is not none and day.is_charged())
-  worked = site.days.count(day => day.waiver is not none and day.tenths > 0)
-
-  // NOTES.md gives the one exception, which needs a machine that ran after it broke.
-  expect lost <= worked or site.has_misdated_work
-}
-
-test "the builder never loses more free days than they really worked" (diary: Diary) {
-  expect_free_days_kept(diary)
-}
-
-// Generated diaries seldom have so little work between a reading and a broken machine's swap.
-test "moving a broken machine a little, on any day until it leaves, costs no unworked free day" {
-  idle = Page { work: :idle, limps: true, rain: false, events: [], reads: :unread }
-  little: List<Work> = [:idle, :started, :loading]
-  swap: Event = :swap(Handover { work: each(little), breaks: false, replacement: :b })
-  diary = daily_diary([
-    Page { ..idle, work: each(little), reads: each(Reads.all) },
-    Page { ..idle, work: each(little), events: [:breaks] },
-    Page { ..idle, work: each(little) },
-    Page { ..idle, rain: each(true, false), events: [swap] },
-  ])
-  expect_free_days_kept(diary)
-  expect_model(diary)
-}
-
-// Returns the diary of a finished hire that has an invoice for each day.
-fn daily_diary(take pages: List<Page>) -> Diary {
-  Diary {
-    pages,
-    free_weekends: false,
-    borrow_hours: false,
-    cycle_days: 1,
-    period_days: none,
-    included: :light,
-    cutoff: :nine,
-    rates: (100, 150),
-    is_collected: true,
-  }
-}
-
-fn without_work(page: Page) -> Page {
-  events = page.events.map(event => match event {
-    :swap(handover) => Event.swap(Handover { ..handover, work: :idle })
-    else => event
-  })
-
-  Page { ..page, work: :idle, events }
-}
-
-fn expect_single_shift(diary: Diary) {
-  // A free day includes no hours, and the others include just enough for the busiest.
-  var pages = diary.pages
-  for at, day in play(diary).days {
-    if day.waiver is not none { pages[at] = without_work(pages[at]) }
-  }
-
-  // Borrowing could hide a period that went over.
-  var site = play(Diary { ..diary, pages, borrow_hours: false })
-  busiest = site.days.map(day => day.tenths).max() else panic("a diary has a page")
-
-  // No terms include over 24 hours, and NOTES.md excepts a machine that ran after it broke.
-  if busiest > 240 or site.has_misdated_work { return }
-  site.hire.terms.included_hours = Hours.units(busiest)
-  for invoice in invoices_for(site) {
-    expect invoice.periods.all(period => period.shift is :single)
-  }
-}
-
-test "a builder who keeps to each day's included hours never pays double shift" (diary: Diary) {
-  expect_single_shift(diary)
-}
-
-// Generated diaries seldom have a stretch of full days with no reading.
-test "no four days of work, rain and swaps within the included hours are double shift" {
-  set_time_limit(120s)
-  full = Page { work: :included, limps: false, rain: false, events: [], reads: :unread }
-  handover = Handover { work: :idle, breaks: false, replacement: :b }
-  pages = [
-    full,
-    Page { ..full, work: :light },
-    Page { ..full, rain: true },
-    Page { ..full, reads: :in_evening },
-    Page { ..full, events: [:swap(handover)] },
-    Page { ..full, events: [:swap(Handover { ..handover, work: :light })], work: :light },
-    Page { ..full, events: [:swap(Handover { ..handover, work: :included })], work: :idle },
-  ]
-  expect_single_shift(daily_diary([each(pages), each(pages), each(pages), each(pages)]))
-}
-
-test "with a reading every evening, the bill is the exact truth" (diary: Diary) {
-  site =
-    play(Diary { ..diary, pages: diary.pages.map(page => Page { ..page, reads: :in_evening }) })
-  for at, day in billed_days(site.hire, site.days.size) {
-    truth = site.days[at]
-    expect day.hours.units == truth.tenths
-    expect day.is_charged() == (truth.tenths > 0 or truth.waiver is none)
-  }
-}
-
-test "a finished hire shows every hour that was worked" (diary: Diary) {
-  site = play(Diary { ..diary, is_collected: true })
-  shown = invoices_for(site).sum(invoice => invoice.periods.sum(period => period.hours.units))
-  expect shown == site.days.sum(day => day.tenths)
-}
-
-fn expect_finals_stay(diary: Diary) {
-  at_end = invoices_for(play(diary))
-  for size in 1..diary.pages.size {
-    earlier = play(Diary { ..diary, pages: copy diary.pages[..size], is_collected: false })
-    for at, invoice in invoices_for(earlier) {
-      if invoice.status is :final { expect invoice == at_end[at] }
-    }
-  }
-}
-
-test "an invoice that was final on any day is the same at the end" (diary: Diary) {
-  expect_finals_stay(diary)
-}
-
-// Generated diaries seldom have a breakdown, work and a swap in just the right order.
-test "every three days of breakdowns and swaps match the model, and keep final invoices" {
-  set_time_limit(120s)
-  to_b: Event = :swap(Handover { work: :light, breaks: false, replacement: :b })
-  to_a: Event = :swap(Handover { work: :light, breaks: true, replacement: :a })
-  choices: List<Events> = [[], [:breaks], [:repair], [to_b], [to_b, :breaks], [to_b, to_a], [to_a]]
-  pages = choices.flat_map(events => [Reads.unread, :in_evening].map(reads => Page {
-    work: :light,
-    limps: true,
-    rain: false,
-    events,
-    reads,
-  }))
-
-  for first in pages {
-    for second in pages {
-      for third in pages {
-        diary = daily_diary([first, second, third])
-        expect_model(diary)
-        expect_finals_stay(diary)
-      }
-    }
-  }
-}
-
-// Nor do they often fill a day that a machine comes back on.
-test "every four days of long work, rain and returns match the model, and keep final invoices" {
-  set_time_limit(120s)
-  heavy = Page { work: :heavy, limps: true, rain: false, events: [], reads: :unread }
-  back = Handover { work: :heavy, breaks: false, replacement: :a }
-  pages = [
-    heavy,
-    Page { ..heavy, rain: true },
-    Page { ..heavy, work: :nonstop, reads: :in_evening },
-    Page { ..heavy, work: :nonstop, events: [:swap(back)] },
-    Page { ..heavy, work: :nonstop, events: [:swap(back), :breaks] },
-    Page { ..heavy, rain: true, events: [:swap(Handover { ..back, replacement: :b })] },
-  ]
-  (cycle_days, borrow_hours) = each((1, false), (2, true))
-  diary = Diary {
-    ..daily_diary([each(pages), each(pages), each(pages), each(pages)]),
-    cycle_days,
-    borrow_hours,
-    included: :heavy,
-  }
-
-  expect_model(diary)
-  expect_finals_stay(diary)
-  expect_free_days_kept(diary)
-}
-
-test "borrowing never makes a day cost more, and changes nothing but its rate" (diary: Diary) {
-  alone = invoices_for(play(Diary { ..diary, borrow_hours: false })).flat_map(lines_of)
-  lines = invoices_for(play(Diary { ..diary, borrow_hours: true })).flat_map(lines_of)
-  expect lines.size == alone.size
-  for at, line in lines {
-    expect line.cents <= alone[at].cents
-    expect Line { ..line, shift: alone[at].shift, borrowed: 0, cents: alone[at].cents } == alone[at]
-  }
-}
-
-// A cycle's own days are settled when its invoice would be final without borrowing.
-fn expect_no_credit_taken_back(diary: Diary) {
-  var settled = List<Invoice>()
-  for size in 1..=diary.pages.size {
-    so_far = Diary { ..diary, pages: copy diary.pages[..size], is_collected: false }
-    invoices = invoices_for(play(Diary { ..so_far, borrow_hours: true }))
-    for at, was in settled {
-      now = invoices[at]
-      expect if now.status is :final { now.total <= was.total } else { now.total == was.total }
-    }
-
-    alone = invoices_for(play(Diary { ..so_far, borrow_hours: false }))
-    settled = copy invoices[..alone.count(invoice => invoice.status is :final)]
-  }
-}
-
-test "once a cycle is read, its price can only fall, as its invoice becomes final" (diary: Diary) {
-  expect_no_credit_taken_back(diary)
-}
-
-// Generated diaries seldom have heavy and light periods side by side, with a reading between them.
-test "every five light, heavy and unread days match the model, and keep final invoices" {
-  set_time_limit(120s)
-  light = Page { work: :light, limps: false, rain: false, events: [], reads: :in_evening }
-  pages = [light, Page { ..light, work: :heavy }, Page { ..light, work: :nonstop, reads: :unread }]
-  lengths: List<(ShortCount, ShortCount)> = [(1, 1), (2, 1), (2, 9), (3, 2)]
-  (cycle_days, period_days) = each(lengths)
-  diary = Diary {
-    ..daily_diary([each(pages), each(pages), each(pages), each(pages), each(pages)]),
-    borrow_hours: true,
-    cycle_days,
-    period_days,
-    included: :included,
-  }
-
-  expect_model(diary)
-  expect_finals_stay(diary)
-  expect_no_credit_taken_back(diary)
-}
-
-test "the order of the entries doesn't matter, apart from one day's swaps" (diary: Diary) {
-  site = play(diary)
-  backward = Hire {
-    ..site.hire,
-    readings: site.hire.readings.reversed(),
-    rain_days: site.hire.rain_days.reversed(),
-    breakdowns: site.hire.breakdowns.reversed(),
-    swaps: site.hire.swaps.sorted_by(swap => -swap.date.day_number()),
-  }
-
-  expect billing.bill(backward, june(site.days.size)) == invoices_for(site)
-}
-
-test "a second entry of a breakdown, with no repair, never changes a bill" (diary: Diary) {
-  site = play(diary)
-  expected = invoices_for(site)
-  for report in site.hire.breakdowns {
-    var twice = copy site
-    twice.hire.breakdowns.push(Breakdown { ..report, repaired: none })
-    invoices = invoices_for(twice) catch _ {
-      expect report.repaired is not none
-      continue
-    }
-
-    expect invoices == expected
-  }
-}
-
-test "a late repair is the latest date just if its machine is still down on site" (diary: Diary) {
-  site = play(Diary { ..diary, is_collected: false })
-  later = june(site.days.size + 30)
-  for at, report in site.hire.breakdowns {
-    if report.repaired is not none { continue }
-    var hire = copy site.hire
-    hire.breakdowns[at].repaired = later
-    is_on_site = site.broke_at is some(day) and report == broke(day + 1, machine: site.machine)
-    expect hire.latest_date() == if is_on_site { later } else { site.hire.latest_date() }
-  }
-}
-
-// Unlike a diary's, these entries may contradict each other.
-type NearDay = Int where 0 <= it <= 9
-type Plate = a | b
-
-type Jotting =
-  | read_morning(NearDay, Plate, Meter)
-  | read_evening(NearDay, Plate, Meter)
-  | rain(NearDay)
-  | breakdown(NearDay, Plate, NearDay?)
-  | swap(NearDay, Plate, Meter, Plate, Meter)
-  | call(NearDay)
-  | collect(NearDay, Meter)
-
-fn Hire.jot(edit self, jotting: Jotting) {
-  match jotting {
-    :read_morning(day, plate, meter) => @readings.push(morning(day, meter, plate.name))
-    :read_evening(day, plate, meter) => @readings.push(evening(day, meter, plate.name))
-    :rain(day) => @rain_days.push(june(day))
-    :breakdown(day, plate, wait) =>
-      @breakdowns.push(broke(day, wait.map(days => day + days), plate.name))
-    :swap(day, from, out, to, back) => @swaps.push(swapped(day, from.name, out, to.name, back))
-    :call(day) => @return_call = called_off(day, "08:00")
-    :collect(day, meter) => @collection = collected(day, meter)
-  }
-}
-
-test "any record is either refused or billed with each day once" (jottings: List<Jotting>) {
-  var hire = open_hire()
-  hire.delivery.machine = "a"
-  for jotting in jottings {
-    // An entry that's refused is dropped, so that the record can keep growing.
-    var tried = copy hire
-    tried.jot(jotting)
-    days = billed_days(tried, as_of: 8) catch _ { continue }
-    expect days.map(day => day.date) == june(1).through(tried.collection?.date else june(8))
-    hire = tried
-  }
 }

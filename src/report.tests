@@ -1,5 +1,6 @@
 import ./diary { Diary, Page, play }
-import ./model { Line, invoices_for, modeled_lines }
+import ./diary_bills { invoices_for }
+import ./model { Line, modeled_lines }
 import ./record { Hours, Reading }
 import ./samples { june, open_hire, sample_correction }
 
