@@ -1,8 +1,6 @@
 import ./record { Entry, Misdated, MisdatedReason, Swap }
-import ./samples { broke, called_off, collected, evening, june, morning, open_hire, swapped }
-
-fn totals(hire: Hire, as_of: Int) -> List<Money> {
-  bill(hire, june(as_of)).map(invoice => invoice.total)
+import ./samples {
+  broke, called_off, collected, evening, june, morning, open_hire, swapped, totals, weekly_hire,
 }
 
 test "the days of delivery and collection are both charged" {
@@ -77,86 +75,74 @@ test "free days add nothing to the total" {
   expect totals(Hire { ..open_hire(), rain_days: [june(2)] }, as_of: 8) == [500]
 }
 
-fn weekly_statuses(take hire: Hire, as_of: Int) -> List<Status> {
-  hire.terms.cycle_days = 7
+fn statuses(hire: Hire, as_of: Int) -> List<Status> {
   bill(hire, june(as_of)).map(invoice => invoice.status)
 }
 
 test "an invoice is final once its cycle is over and the meter has been read" {
-  hire = Hire { ..open_hire(), readings: [evening(5, 40)] }
-  expect weekly_statuses(hire, as_of: 5) == [:in_progress]
-  expect weekly_statuses(hire, as_of: 8) == [:awaiting_reading, :in_progress]
-  expect weekly_statuses(Hire { ..hire, readings: [morning(7, 40)] }, as_of: 7)
-    == [:awaiting_reading]
-  expect weekly_statuses(Hire { ..hire, readings: [morning(8, 40)] }, as_of: 8)
-    == [:final, :in_progress]
-  expect weekly_statuses(Hire { ..hire, collection: collected(8, 40) }, as_of: 8)
-    == [:final, :final]
+  hire = Hire { ..weekly_hire(), readings: [evening(5, 40)] }
+  expect statuses(hire, as_of: 5) == [:in_progress]
+  expect statuses(hire, as_of: 8) == [:awaiting_reading, :in_progress]
+  expect statuses(Hire { ..hire, readings: [morning(7, 40)] }, as_of: 7) == [:awaiting_reading]
+  expect statuses(Hire { ..hire, readings: [morning(8, 40)] }, as_of: 8) == [:final, :in_progress]
+  expect statuses(Hire { ..hire, collection: collected(8, 40) }, as_of: 8) == [:final, :final]
 }
 
 test "a swap on a cycle's last day waits for the replacement's meter" {
-  hire = Hire { ..open_hire(), swaps: [swapped(7, "A", 40, "B", 0)] }
-  expect weekly_statuses(hire, as_of: 7) == [:awaiting_reading]
-  expect weekly_statuses(Hire { ..hire, readings: [evening(7, 2, "B")] }, as_of: 7) == [:final]
+  hire = Hire { ..weekly_hire(), swaps: [swapped(7, "A", 40, "B", 0)] }
+  expect statuses(hire, as_of: 7) == [:awaiting_reading]
+  expect statuses(Hire { ..hire, readings: [evening(7, 2, "B")] }, as_of: 7) == [:final]
 }
 
 test "a swap doesn't make an earlier cycle final until its own day is over" {
-  var hire = Hire { ..open_hire(), swaps: [swapped(8, "A", 48, "B", 0)] }
-  hire.terms.cycle_days = 7
+  hire = Hire { ..weekly_hire(), swaps: [swapped(8, "A", 48, "B", 0)] }
   expect totals(hire, as_of: 8) == [500, 100]
-  expect weekly_statuses(hire, as_of: 8) == [:awaiting_reading, :in_progress]
+  expect statuses(hire, as_of: 8) == [:awaiting_reading, :in_progress]
 
   // The replacement breaks that afternoon, so Monday's share of the hours goes to the week before.
   expect totals(Hire { ..hire, breakdowns: [broke(8, machine: "B")] }, as_of: 8) == [750, 0]
 
-  expect weekly_statuses(hire, as_of: 9) == [:final, :in_progress]
-  expect weekly_statuses(Hire { ..hire, readings: [evening(8, 0, "B")] }, as_of: 8)
+  expect statuses(hire, as_of: 9) == [:final, :in_progress]
+  expect statuses(Hire { ..hire, readings: [evening(8, 0, "B")] }, as_of: 8)
     == [:final, :in_progress]
-  expect weekly_statuses(Hire { ..hire, readings: [morning(8, 48)] }, as_of: 8)
-    == [:final, :in_progress]
+  expect statuses(Hire { ..hire, readings: [morning(8, 48)] }, as_of: 8) == [:final, :in_progress]
 }
 
 test "after a same-day return, an earlier cycle isn't final until the machine is read or replaced" {
   stand_in = each("A", "B")
   swaps: List<Swap> = [swapped(8, "A", 48, stand_in, 48), swapped(8, stand_in, 48, "A", 48)]
-  hire = Hire { ..open_hire(), swaps }
-  expect weekly_statuses(hire, as_of: 10) == [:awaiting_reading, :in_progress]
-  expect weekly_statuses(Hire { ..hire, swaps: swaps + [swapped(9, "A", 50, "A", 50)] }, as_of: 10)
+  hire = Hire { ..weekly_hire(), swaps }
+  expect statuses(hire, as_of: 10) == [:awaiting_reading, :in_progress]
+  expect statuses(Hire { ..hire, swaps: swaps + [swapped(9, "A", 50, "A", 50)] }, as_of: 10)
     == [:awaiting_reading, :in_progress]
 
-  expect weekly_statuses(Hire { ..hire, readings: [morning(9, 50)] }, as_of: 9)
-    == [:final, :in_progress]
-  expect weekly_statuses(Hire { ..hire, readings: [morning(8, 48)] }, as_of: 9)
-    == [:final, :in_progress]
-  expect weekly_statuses(Hire { ..hire, swaps: swaps + [swapped(9, "A", 50, "C", 0)] }, as_of: 10)
+  expect statuses(Hire { ..hire, readings: [morning(9, 50)] }, as_of: 9) == [:final, :in_progress]
+  expect statuses(Hire { ..hire, readings: [morning(8, 48)] }, as_of: 9) == [:final, :in_progress]
+  expect statuses(Hire { ..hire, swaps: swaps + [swapped(9, "A", 50, "C", 0)] }, as_of: 10)
     == [:final, :in_progress]
 }
 
 test "reading a broken machine doesn't make an invoice final while it may yet leave that day" {
-  var hire = Hire {
-    ..open_hire(),
+  hire = Hire {
+    ..weekly_hire(),
     readings: [evening(5, 30), evening(8, 36)],
     breakdowns: [broke(6)],
   }
-
-  hire.terms.cycle_days = 7
 
   // If it leaves that evening, its last six hours are put down to Saturday, in the week before.
   expect totals(hire, as_of: 8) == [500, 100]
   expect totals(Hire { ..hire, collection: collected(8, 36) }, as_of: 8) == [600, 0]
   expect totals(Hire { ..hire, swaps: [swapped(8, "A", 36, "B", 0)] }, as_of: 8) == [600, 100]
-  expect weekly_statuses(hire, as_of: 8) == [:awaiting_reading, :in_progress]
+  expect statuses(hire, as_of: 8) == [:awaiting_reading, :in_progress]
 
-  expect weekly_statuses(hire, as_of: 9) == [:final, :in_progress]
-  expect weekly_statuses(Hire { ..hire, breakdowns: [broke(8)] }, as_of: 8)
-    == [:final, :in_progress]
-  expect weekly_statuses(Hire { ..hire, breakdowns: [broke(6, repaired: 8)] }, as_of: 8)
+  expect statuses(hire, as_of: 9) == [:final, :in_progress]
+  expect statuses(Hire { ..hire, breakdowns: [broke(8)] }, as_of: 8) == [:final, :in_progress]
+  expect statuses(Hire { ..hire, breakdowns: [broke(6, repaired: 8)] }, as_of: 8)
     == [:final, :in_progress]
 }
 
 test "sparing a Monday swap can lift the week before" {
-  var hire = Hire { ..open_hire(), readings: [evening(4, 36)] }
-  hire.terms.cycle_days = 7
+  hire = Hire { ..weekly_hire(), readings: [evening(4, 36)] }
   expect totals(Hire { ..hire, collection: collected(8, 44) }, as_of: 8) == [500, 100]
   expect totals(Hire { ..hire, swaps: [swapped(8, "A", 44, "B", 0)] }, as_of: 8) == [750, 100]
 }

@@ -1,13 +1,13 @@
 import ./billing
 import ./explain
 import ./record { Hire, Meter, Reading, Swap }
-import ./samples { billed_days, broke, collected, evening, june, morning, open_hire, swapped }
+import ./samples {
+  billed_days, broke, collected, evening, june, morning, open_hire, swapped, totals, weekly_hire,
+}
 
 // Returns a weekly hire whose machine is swapped for itself.
 fn back_on(day: Int, meter: Meter, take readings: List<Reading>) -> Hire {
-  var hire = Hire { ..open_hire(), readings, swaps: [swapped(day, "A", meter, "A", meter)] }
-  hire.terms.cycle_days = 7
-  hire
+  Hire { ..weekly_hire(), readings, swaps: [swapped(day, "A", meter, "A", meter)] }
 }
 
 fn hours(hire: Hire, as_of: Int) -> List<Hours> { billed_days(hire, as_of).map(day => day.hours) }
@@ -29,7 +29,7 @@ test "a free day that's charged for a return gets the hours that prove it, and c
 test "hours that fit without another free day stay in their period, even if a day shows over 24" {
   hire = back_on(8, 48, [evening(8, 68)])
   expect hours(hire, as_of: 8) == [8, 8, 8, 8, 8, 0, 0, 28]
-  expect billing.bill(hire, june(8)).map(invoice => invoice.total) == [500, 150]
+  expect totals(hire, as_of: 8) == [500, 150]
 }
 
 test "hours stay in their period if the only free day that they need is one that later hours prove" {
@@ -37,7 +37,7 @@ test "hours stay in their period if the only free day that they need is one that
   var hire = Hire { ..open_hire(), swaps, readings: [morning(5, 0), evening(6, 42)] }
   expect hours(hire, as_of: 6)[4..] == [24, 18]
   hire.terms.cycle_days = 1
-  expect billing.bill(hire, june(6))[4..].map(invoice => invoice.total) == [150, 100]
+  expect totals(hire, as_of: 6)[4..] == [150, 100]
 }
 
 test "a guess after a return is named in an earlier period whose free day it costs" {

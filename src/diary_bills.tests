@@ -181,7 +181,7 @@ test "a finished hire shows every hour that was worked" (diary: Diary) {
   expect shown == site.days.sum(day => day.tenths)
 }
 
-fn expect_finals_stay(diary: Diary) {
+fn expect_finals_survive_days(diary: Diary) {
   at_end = invoices_for(play(diary))
   for size in 1..diary.pages.size {
     earlier = play(Diary { ..diary, pages: copy diary.pages[..size], is_collected: false })
@@ -192,7 +192,7 @@ fn expect_finals_stay(diary: Diary) {
 }
 
 test "an invoice that was final on any day is the same at the end" (diary: Diary) {
-  expect_finals_stay(diary)
+  expect_finals_survive_days(diary)
 }
 
 // Generated diaries seldom have a breakdown, work and a swap in just the right order.
@@ -214,7 +214,7 @@ test "every three days of breakdowns and swaps match the model, and keep final i
       for third in pages {
         diary = daily_diary([first, second, third])
         expect_model(diary)
-        expect_finals_stay(diary)
+        expect_finals_survive_days(diary)
       }
     }
   }
@@ -242,7 +242,7 @@ test "every four days of long work, rain and returns match the model, and keep f
   }
 
   expect_model(diary)
-  expect_finals_stay(diary)
+  expect_finals_survive_days(diary)
   expect_free_days_kept(diary)
 }
 
@@ -292,7 +292,7 @@ test "every five light, heavy and unread days match the model, and keep final in
   }
 
   expect_model(diary)
-  expect_finals_stay(diary)
+  expect_finals_survive_days(diary)
   expect_no_credit_taken_back(diary)
 }
 

@@ -19,7 +19,7 @@ type Step =
   | collect
   | collect_after_reading
 
-data Yard {
+data OpenRecord {
   hire: Hire,
   today: Int = 1,
   machine: Machine = "a",
@@ -27,7 +27,7 @@ data Yard {
   was_just_read: Bool = false,  // The last entry, and the last bill, were yesterday evening's.
 }
 
-fn Yard.enter(edit self, step: Step) {
+fn OpenRecord.enter(edit self, step: Step) {
   match step {
     :next_day => {}
     :work(work) => @meter += Hours.units(work.tenths)
@@ -52,25 +52,27 @@ fn Yard.enter(edit self, step: Step) {
   @was_just_read = step is :read_evening
 }
 
-fn expect_finals_stay(steps: [Step], cycle_days: Int, borrow_hours: Bool) {
-  var yard = Yard { hire: open_hire() }, finals = List<Invoice>()
-  yard.hire.delivery.machine = yard.machine
-  yard.hire.terms.cycle_days = cycle_days
-  yard.hire.terms.borrow_hours = borrow_hours
+fn expect_finals_survive_entries(steps: [Step], cycle_days: Int, borrow_hours: Bool) {
+  var so_far = OpenRecord { hire: open_hire() }, finals = List<Invoice>()
+  so_far.hire.delivery.machine = so_far.machine
+  so_far.hire.terms.cycle_days = cycle_days
+  so_far.hire.terms.borrow_hours = borrow_hours
   for step in steps {
     // An entry that's refused is dropped, so that the record can keep growing.
-    var tried = copy yard
+    var tried = copy so_far
     tried.enter(step)
     invoices = billing.bill(tried.hire, june(tried.today)) catch _ { continue }
     expect invoices.first_items(finals.size) == finals
     finals = invoices.filter(invoice => invoice.status is :final)
-    yard = tried
-    if step is :next_day | :read_evening | :collect { yard.today += 1 }
+    so_far = tried
+    if step is :next_day | :read_evening | :collect { so_far.today += 1 }
   }
 }
 
 test "no later entry changes a final invoice" (steps: List<Step>, cycle_days: ShortCount) {
-  for borrow_hours in [false, true] { expect_finals_stay(steps, cycle_days, borrow_hours) }
+  for borrow_hours in [false, true] {
+    expect_finals_survive_entries(steps, cycle_days, borrow_hours)
+  }
 }
 
 test "no three entries on the day after a cycle change a final invoice" {
@@ -98,7 +100,11 @@ test "no three entries on the day after a cycle change a final invoice" {
     for first in choices {
       for second in choices {
         for third in choices {
-          expect_finals_stay(opening + [first, second, third], cycle_days: 1, borrow_hours)
+          expect_finals_survive_entries(
+            opening + [first, second, third],
+            cycle_days: 1,
+            borrow_hours,
+          )
         }
       }
     }
@@ -124,7 +130,7 @@ test "no four steps after a same-day return that follows a free day change a fin
       for third in choices {
         for fourth in choices {
           steps = opening + [first, second, third, fourth, :read_evening]
-          expect_finals_stay(steps, cycle_days: 1, borrow_hours: false)
+          expect_finals_survive_entries(steps, cycle_days: 1, borrow_hours: false)
         }
       }
     }

@@ -2,7 +2,7 @@
 // from the JSON alone. What a day should cost comes from the slow model.
 import json
 import time { Date }
-import ./diary { Diary, Page, Work, play }
+import ./diary { Diary, Page, Work, daily_diary, play }
 import ./due
 import ./model { Line, modeled_lines }
 import ./record { Money, Rate }
@@ -20,9 +20,9 @@ type Change =
   | switch_borrowing
 
 // The diary goes on after the collection, which may yet be moved or taken out.
-data Yard { diary: Diary, collected_on: Int? = none, sent: Text = "" }
+data Office { diary: Diary, collected_on: Int? = none, sent: Text = "" }
 
-fn Yard.enter(edit self, change: Change) {
+fn Office.enter(edit self, change: Change) {
   today = @diary.pages.size
   match change {
     :next_day(page) => @diary.pages.push(page)
@@ -39,7 +39,7 @@ fn Yard.enter(edit self, change: Change) {
   }
 }
 
-fn Yard.on_record(self) -> Diary {
+fn Office.on_record(self) -> Diary {
   pages = copy @diary.pages[..(@collected_on else @diary.pages.size)]
   Diary { ..@diary, pages, is_collected: @collected_on is not none }
 }
@@ -83,7 +83,7 @@ fn cost_on(lines: [Line], date: Date) -> Int {
 }
 
 // Returns the dates of each cycle that has ended, which all have once the machine is collected.
-fn Yard.ended_cycles(self) -> List<List<Date>> {
+fn Office.ended_cycles(self) -> List<List<Date>> {
   june(1)
     .through(june(@diary.pages.size))
     .chunks(@diary.cycle_days)
@@ -110,7 +110,7 @@ fn modeled_papers(cycles: [List<Date>], lines: [Line], books: [Paper]) -> List<P
   papers
 }
 
-fn Yard.run_billing(edit self, edit books: List<Paper>) {
+fn Office.run_billing(edit self, edit books: List<Paper>) {
   site = play(@on_record())
   lines = modeled_lines(@on_record(), site)
   today = june(@diary.pages.size)
@@ -134,12 +134,12 @@ fn Yard.run_billing(edit self, edit books: List<Paper>) {
 
 // Each batch of changes is followed by a billing run.
 fn expect_books_balance(diary: Diary, batches: [List<Change>]) {
-  var yard = Yard { diary }, books = List<Paper>()
-  if diary.is_collected { yard.enter(:collect(0)) }
-  yard.run_billing(edit books)
+  var office = Office { diary }, books = List<Paper>()
+  if diary.is_collected { office.enter(:collect(0)) }
+  office.run_billing(edit books)
   for changes in batches {
-    for change in changes { yard.enter(change) }
-    yard.run_billing(edit books)
+    for change in changes { office.enter(change) }
+    office.run_billing(edit books)
   }
 }
 
@@ -155,18 +155,7 @@ test "the builder's books balance, however late the entries come" (
 test "the books balance after any three changes around the end of a cycle" {
   set_time_limit(120s)
   page = Page { work: :light, limps: false, rain: false, events: [], reads: :unread }
-  diary = Diary {
-    pages: [page, page, page],
-    free_weekends: false,
-    borrow_hours: false,
-    cycle_days: 2,
-    period_days: none,
-    included: :light,
-    cutoff: :nine,
-    rates: (100, 150),
-    is_collected: false,
-  }
-
+  diary = Diary { ..daily_diary([page, page, page]), cycle_days: 2, is_collected: false }
   choices: List<Change> = [
     :next_day(page),
     :next_day(Page { ..page, work: :heavy, reads: :in_evening }),
@@ -184,14 +173,10 @@ test "the books balance when a sent invoice needs hours from a cycle that's stil
   set_time_limit(120s)
   heavy = Page { work: :heavy, limps: false, rain: false, events: [], reads: :in_evening }
   diary = Diary {
-    pages: [Page { ..heavy, work: :included }, heavy],
-    free_weekends: false,
+    ..daily_diary([Page { ..heavy, work: :included }, heavy]),
     borrow_hours: true,
     cycle_days: 2,
-    period_days: none,
     included: :included,
-    cutoff: :nine,
-    rates: (100, 150),
     is_collected: false,
   }
 

@@ -2,7 +2,7 @@ import ./diary { Diary, Page, play }
 import ./diary_bills { invoices_for }
 import ./model { Line, modeled_lines }
 import ./record { Hours, Reading }
-import ./samples { june, open_hire, sample_correction }
+import ./samples { june, open_hire, sample_correction, weekly_hire, with_borrowing }
 
 fn amount_of(lines: [Line]) -> Money { Money.units(lines.sum(line => line.cents)) }
 
@@ -69,9 +69,7 @@ test "a heading asks for just the reading that will make its invoice final" (dia
 }
 
 test "a period that would end after the year 9999 has no last day to give" {
-  var hire = open_hire()
-  hire.terms.borrow_hours = true
-  hire.terms.cycle_days = 7
+  var hire = with_borrowing(weekly_hire())
   last = Date { year: 9999, month: 12, day: 27 }
   hire.delivery.date = last.with_day(21)
   hire.readings = [Reading { date: last, machine: "A", meter: 46 }]

@@ -1,25 +1,24 @@
 // Bills hires whose machines keep leaving and coming back, and checks the charged days against a
 // search of every choice of free days. Unlike a diary's, these hours needn't be possible.
 import ./billing
-import ./diary { Stretch, fit }
+import ./diary { AOrB, Stretch, fit }
 import ./meter { BadReadings }
-import ./record { Hire, Hours, Money }
-import ./samples { billed_days, collected, enter_swap, evening, june, open_hire }
+import ./record { Hire, Hours }
+import ./samples { billed_days, collected, enter_swap, evening, june, open_hire, totals }
 
-table Work | tenths: Int {
-  idle     | 0
-  started  | 1
-  half     | 120
-  long     | 200
-  nonstop  | 240
+// A diary's amounts of work seldom fill a day between them, as these do.
+table LongWork | tenths: Int {
+  idle         | 0
+  started      | 1
+  half         | 120
+  long         | 200
+  nonstop      | 240
 }
 
-type Plate = a | b
-
 // The machine that's on site does some work, and is then swapped.
-data Turn { work: Work, replacement: Plate }
+data Turn { work: LongWork, replacement: AOrB }
 
-data Sheet { rain: Bool, turns: List<Turn>, work: Work, is_read: Bool } where turns.size <= 3
+data Sheet { rain: Bool, turns: List<Turn>, work: LongWork, is_read: Bool } where turns.size <= 3
 type Sheets = List<Sheet> where 1 <= it.size <= 7
 
 // Returns a finished hire with an invoice for each day, and the work between its readings.
@@ -89,10 +88,6 @@ fn without_returns(take hire: Hire) -> Hire {
   }
 
   hire
-}
-
-fn totals(hire: Hire, size: Int) -> List<Money> {
-  billing.bill(hire, june(size)).map(invoice => invoice.total)
 }
 
 // A free day that two machines may have worked is left out, since the old one's hours don't count

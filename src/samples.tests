@@ -4,7 +4,8 @@ import ./billing
 import ./calendar { Day }
 import ./correction { ChangedDay, Correction }
 import ./record {
-  Breakdown, Collection, Delivery, Hire, Hours, Machine, Meter, Reading, ReturnCall, Swap, Terms,
+  Breakdown, Collection, Delivery, Hire, Hours, Machine, Meter, Money, Reading, ReturnCall, Swap,
+  Terms,
 }
 
 // Returns a day of June 2026, which begins on a Monday, so 6 and 7 are a weekend. Numbers outside
@@ -26,6 +27,9 @@ pub fn open_hire() -> Hire {
     delivery: Delivery { date: june(1), machine: "A", meter: 0 },
   }
 }
+
+// Returns that hire with an invoice for each week.
+pub fn weekly_hire() -> Hire { Hire { ..open_hire(), terms: weekly_terms } }
 
 pub fn with_borrowing(take hire: Hire) -> Hire {
   hire.terms.borrow_hours = true
@@ -80,6 +84,10 @@ pub fn called_off(day: Int, at: Str) -> ReturnCall {
 
 pub fn billed_days(hire: Hire, as_of: Int) -> List<Day> {
   billing.bill(hire, june(as_of)).flat_map(invoice => invoice.days())
+}
+
+pub fn totals(hire: Hire, as_of: Int) -> List<Money> {
+  billing.bill(hire, june(as_of)).map(invoice => invoice.total)
 }
 
 // Returns a character for each day: $ if it's charged, and a dot if it's free.
