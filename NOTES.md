@@ -21,74 +21,85 @@
     more, or changes which days are charged or the hours on them.
 
 ## Other rules
-The owner has decided these:
-- **Estimates decide double shift, with no margin.** A tenth of an hour over lifts the whole period,
-  unless it's borrowed. When two readings span the end of a period, a heavy week can lift the light one
-  beside it, or hide in it. A reading at the end of each period prevents that.
-- **A free day has no included hours,** so an allowance can raise a bill. Forty hours in a week with a
-  rain day are double shift.
-- **Any meter movement is work,** even a tenth of an hour for a test run or loading.
-- **The fewest free days that explain the meter are charged.** So eight hours on each of Saturday and
-  Sunday can count as one day of 16, and lift the week.
-- **The day of a breakdown is free** unless the meter proves work on it. The day of a repair or a swap
-  is an ordinary day.
-- **Swaps have no time.** Hours that fit in the included hours are kept within them. Hours that don't
-  are shared evenly, so the day of a swap can show a whole day's share from each machine.
-- **Breakdown reports.** A machine that leaves while broken is taken to have done its last work by the
-  day it last broke, unless that's half an hour or less, the hours wouldn't fit, or it was read between
-  that day's work and the morning it left. So if it really ran after it broke, the builder can be
-  charged for a free day that they didn't work, or have a period lifted. An evening reading on the day
-  of the breakdown prevents that, but a morning one doesn't.
-- **A machine that breaks, leaves and returns within a day needs its repair entered.**
-- **A swap after an evening reading is back-dated,** and invoices aren't delayed for it.
-- **The Hours column needn't mark a guess.** Hours that are put down to the day of a breakdown alone
-  show no `~`, and `is_estimated` is false. Only the explanations name the breakdown report.
-- **Loading counts toward double shift,** like any other hours, so half an hour can lift a period.
-- **No document cancels an invoice.** If a sent one has the wrong delivery date or cycle length, the
-  yard cancels it by hand, and bills afresh under a new reference.
-- **Borrowing may keep an invoice provisional for one more period.** It's sent on account at double
-  shift, and credited if the next period, once it's over and read, can cover it.
+README.md has the everyday rules and the main limits. These are the rest.
 
-These follow from the program:
-- An entry is back-dated if it's dated before the day of the last bill, or on a day that an evening
-  reading or the collection had already closed. A collection after the evening reading isn't. The
-  library keeps no state, so such an entry can change a final invoice: the one with that date, or any
-  that shares the hours between two readings with it, or whose borrowing that upsets. If it was sent,
-  the next billing run corrects it.
-- An invoice that waits for the next period does so even if it's over by more than that could ever
-  lend, and its heading gives that period's last day even before its own days are read. If that would be
-  after the year 9999, it says "provisional until the machine is collected".
-- Hours that a period can't yet lend to an earlier invoice are still spare, so the period after it may
-  borrow them until then.
-- If a sent invoice's cycle is running again, because its collection was taken out or the cycle was
-  lengthened, its correction waits until the cycle ends.
-- A line of the sent file isn't an invoice or a correction if it's blank, has an unknown field, lists
-  no day, or charges a day less than nothing or more than any rate can be.
-- A sent line's amounts add up if its days come to their subtotals and those to its total, and each
-  `change` is `charge` less `billed`. Its customer, hours, rates and wording aren't compared with anything.
-- A sent line's days are those that it lists, in any order. Its `first`, `last` and `as_of` only have
-  to be dates, so a run may be dated before an earlier correction.
-- An unreadable file is reported before a bad record, and a bad record before a bad sent line.
-- A repair ends only its own breakdown. For a machine that's still out, one that's dated after
-  `--as-of` still shows that another breakdown's repair is missing.
-- A repair of a breakdown that a swap ended doesn't count toward the record's latest date, even if the
-  machine has since come back.
-- A period that only borrows from one whose hours are guessed doesn't name the breakdown report.
-- The half hour is all that the meter gained since it was last read, including any work before the
-  breakdown.
-- The weekend is Saturday and Sunday. Dates and times are the site's own, with no time zone.
-- A day with several reasons to be free shows the first of: called off, broken down, weekend, rain.
-- Entries may be in any order, and readings and rain days may repeat. Swaps on the same day are taken
-  in the order given.
-- On the day of a swap, each machine may have run for up to 24 hours on site in all. Hours that it ran
+### The record
+- The weekend is Saturday and Sunday. Dates and times are the site's own, with no time zone. Amounts
+  have no currency and no tax.
+- Entries may be in any order, and readings and rain days may repeat. Swaps have no time, and those on
+  the same day are taken in the order given.
+- The record's latest date leaves out the repair of a breakdown that a swap ended, even if the machine
+  has since come back.
+- A repair ends only its own breakdown. It shows that another's is missing if it was made by the day
+  that the machine left, or at any time if it's still out, even after `--as-of`. A fresh breakdown is one
+  dated after the repaired one, and no earlier than its repair. So a machine that breaks, is repaired
+  and breaks again within a day gets one entry.
+- If a machine leaves and comes back within a day, its morning reading is from before it left, and its
+  evening reading and any breakdown are from after it came back. So if it broke before it left, it needs
+  its repair entered. Being swapped for itself counts as leaving and coming back.
+
+### Days and hours
+- A day with several reasons to be free shows the first of: called off, broken down, weekend, rain. The
+  day of a repair or a swap is an ordinary day.
+- Any meter movement is work, even a tenth of an hour for a test run or loading.
+- When hours don't divide evenly, the earlier days get the odd tenths.
+- On the day of a swap, each machine may have run for up to 24 hours on site. Hours that it ran
   elsewhere that day don't count against those.
-- If a machine leaves and comes back within a day, its morning reading is from before it left, and
-  its evening reading and any breakdown are from after it came back.
+- Where the hours between two readings fit in the included hours, no day is taken over those, and the day
+  that a machine left gets only what its other days can't hold. So a Monday swap can push hours into the
+  week before, and lift it. Hours that don't fit are shared evenly, so the day of a swap can show a whole
+  day's share from each machine.
 - If only the replacement's meter proves work on a free swap day, the old machine's hours stay on its
   other days. So if they don't fit there, its own meter proves that day too, and they're shared with it.
 - Where a machine's return costs a free day, all its hours from the reading before the swaps to the one
   after are cited together. If any of those go by a breakdown report, all their periods say so.
-- An invoice waits for a machine that's back within a day even if no reading could change it.
-- When hours don't divide evenly, the earlier days get the odd tenths.
+
+### Breakdown reports
+- A machine that leaves broken is taken to have done its last work by the day it last broke, unless the
+  hours wouldn't fit, it was read between that day's work and the morning it left, or its meter gained
+  half an hour or less since it was last read, counting any work before the breakdown. So if it really
+  ran after it broke, the builder can be charged for a free day that they didn't work, or have a period
+  lifted. An evening reading on the day of the breakdown prevents that, but a morning one doesn't.
+- The report is named by a day that cites the guessed hours, and by every period with a day between the
+  real readings around them, in its subtotal and on a correction's charged days. It isn't named if the
+  machine left on the day it broke, or by a period that only borrows from a guessed one.
+- Hours that are put down to the day of a breakdown alone show no `~`, and `is_estimated` is false.
+
+### Prices
+- Estimates decide double shift, with no margin. When two readings span the end of a period, a heavy week
+  can lift the light one beside it, or hide in it. A reading at the end of each period prevents that.
+- A free day has no included hours, so 40 hours in a week with a rain day are double shift. Eight hours
+  on each of Saturday and Sunday can count as one day of 16, and lift the week.
+- A period that borrows gives the borrowed hours in its subtotal and on a correction. In JSON, it has the
+  `shift` "single", and `borrowed_hours` after its own `included_hours`. A lender is shown like any other.
+- Hours that a period can't yet lend to an earlier invoice are still spare, so the period after it may
+  borrow them until then.
 - A cycle with no chargeable day still has an invoice, for 0.00.
-- Amounts have no currency and no tax.
+
+### Final invoices
+- The meters read at a swap count from the next day, or from that evening's reading of the replacement.
+  An evening reading of a machine that's been down since an earlier day also counts from the next day.
+- If a machine leaves and is back that day, the meters at those swaps don't count until it's next read
+  or another takes its place, even if no reading could change the invoice.
+- An invoice that waits for the next period has the status `awaiting_reading`. It waits even if it's over
+  by more than that period could ever lend, and its heading gives that period's last day even before its
+  own days are read. After the year 9999, it says "provisional until the machine is collected".
+- An entry is back-dated if it's dated before the day of the last bill, or on a day that an evening
+  reading or the collection had already closed. A collection after the evening reading isn't. Such an
+  entry can change the final invoice with that date, or any that shares the hours between two readings
+  with it, or whose borrowing that upsets.
+
+### Billing runs
+- Only a change in a day's charge needs a correction, and one of hours, wording or status doesn't. A
+  charged day on a correction gives its period's hours and rate.
+- If a collection is moved later, the new days of a sent invoice's cycle go on its correction. If that
+  cycle is running again, because the collection was taken out or the cycle was lengthened, the
+  correction waits until it ends.
+- A sent line is refused if it's blank, has an unknown field or another reference, is `in_progress`, lists
+  no day or a day twice, or charges a day less than nothing or more than any rate can be.
+- Sent invoices have to run from 1, as do each one's corrections, which come after it.
+- A sent line adds up if its days come to their subtotals and those to its total, each `change` is
+  `charge` less `billed`, and each `billed` is what the earlier lines left. Its days may be in any order.
+  Its customer, hours, rates, wording, `first`, `last` and `as_of` aren't compared with anything, so a run
+  may be dated before an earlier correction.
+- An unreadable file is reported before a bad record, and a bad record before a bad sent line.

@@ -147,6 +147,23 @@ test "a reader that goes away ends the tool with 141" with scenarios {
   })
 }
 
+test "README.md's late rain day gives the correction that it shows" with scenarios {
+  expected = """
+    Correction 1 to invoice H-1042/1 for Okafor Groundworks
+    As of 2026-06-22
+    Day             Billed   Now   Change  Why
+    Thu 2026-06-11  270.00  0.00  -270.00  rain day
+    Total                         -270.00
+
+    """
+  with_tool(() => {
+    var hire = record.read(example)
+    expect send(hire, "2026-06-18") == example_json.utf8_lossy()
+    hire.rain_days.push(june(11))
+    expect billing_run(hire, "2026-06-22") == CommandResult { stdout: expected }
+  })
+}
+
 test "a final invoice is sent just as it's printed without --sent" with scenarios {
   with_tool(() => {
     expect run_command("--sent sent.jsonl --as-of 2026-07-01", input: example)
