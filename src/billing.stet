@@ -288,6 +288,8 @@ pub fn bill(hire: Hire, as_of: Date) -> List<Invoice> {
 
   proof stints_are_paid_for(days, metering, stints, hire.readings)
   proof meter.gain_of_finished_hire(stints, hire, last)
+
+  // The settled days are just those before the first unsettled one.
   proof finality.settled_before(first_unsettled, stints, hire.readings)
   invoices_for(hire, days, first_unsettled)
 }

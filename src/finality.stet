@@ -59,10 +59,7 @@ fn first_unread(stints: [Stint], logbook: Logbook, at: Int) -> Int {
   claim is_first_unread(result, stints, at, logbook.readings)
 
   log = logbook.by_stint[at]
-  position = before_last_day(log, stints[at])
-  reading = log[position]
-  proof latest_before_last_day(log, stints, at, logbook.readings, position)
-  next_day(reading)
+  next_day(log[before_last_day(log, stints[at])])
 }
 
 // A machine that left and returned within a day may turn out to have filled that day afterward,
@@ -74,7 +71,6 @@ fn before_unread_returns(stints: [Stint], logbook: Logbook, from: Int) -> Int {
 
   var at = from
   loop {
-    invariant 0 <= at < stints.size
     invariant settling_stint(stints, at, logbook.readings)
       == settling_stint(stints, from, logbook.readings)
 

@@ -14,7 +14,6 @@ fn even_shares(days: [Day], hours: Hours) -> List<Hours> {
   var sharers = days.count(day => day.is_charged()), tenths_left = hours.units
   for at in reverse 0..days.size {
     invariant shares.sum(share => share.units) + tenths_left == hours.units
-    invariant every i in 0..at { shares[i] == 0 }
 
     // `sharers` counts the days still to get a share, and they can hold what's left.
     invariant sharers == charged_count(days[..at])
@@ -63,8 +62,6 @@ fn shares_within_included(
   var tenths_left = hours.units, room_after = room_in_all(days, included)
   for at, day in days {
     invariant shares.sum(share => share.units) + tenths_left == hours.units
-    invariant every i in at..days.size { shares[i] == 0 }
-    invariant every i, share in shares { 0 <= share.units <= room_in(days[i], included) }
 
     // The days still to come have room for what's left.
     invariant room_after == room_in_all(days[at..], included)
@@ -120,12 +117,7 @@ pub fn share_out(edit days: [Day], edit spans: [Span], included: DailyHours) {
   claim keeps_charges(old days, days)
   claim total_tenths(days) == total_tenths(old days) + (old spans).sum(span => span.run.hours.units)
 
-  spec (before, given) = (days, spans)
-  for at, edit span in spans {
-    invariant keeps_charges(before, days)
-    invariant total_tenths(days)
-      == total_tenths(before) + given[..at].sum(done => done.run.hours.units)
-
+  for edit span in spans {
     span.shares = shares_of(days[span.first..span.end], span.run, included)
     add_shares(edit days, span)
   }

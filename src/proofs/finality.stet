@@ -30,27 +30,6 @@ proof fn latest_is_last(series: [Reading], stints: [Stint], at: Int, readings: [
   }
 }
 
-proof fn latest_before_last_day(
-  series: [Reading],
-  stints: [Stint],
-  at: Int,
-  readings: [Reading],
-  position: Int,
-) {
-  require is_log_of(series, stints, at, readings), is_in_time_order(series)
-  require 0 <= position < series.size
-  require every i, reading in series {
-    (i <= position) == (day_after(reading) <= stints[at].last.day_number())
-  }
-
-  claim was_read(series[position], stints, at, readings)
-  claim every other: Reading {
-    if was_read(other, stints, at, readings) and day_after(other) <= stints[at].last.day_number() {
-      day_after(other) <= day_after(series[position])
-    }
-  }
-}
-
 pub proof fn settled_before(first: Int, stints: [Stint], readings: [Reading]) {
   claim if is_first_unsettled(first, stints, readings) {
     every day: Int { is_settled(day, stints, readings) == (day < first) }

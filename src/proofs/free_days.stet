@@ -37,8 +37,6 @@ proof fn neighbors_add_up(runs: [Run], at: Int) {
       + tenths_over(runs[at + 1..], run.machine, run.last, run.last)
     <= tenths_over(runs, run.machine, run.first, run.last)
 
-  prove tenths_over(runs[..at], run.machine, run.first, run.first)
-    <= tenths_over(runs[..at], run.machine, run.first, run.last)
   prove tenths_over(runs[at + 1..], run.machine, run.last, run.last)
     <= tenths_over(runs[at + 1..], run.machine, run.first, run.last)
 }
