@@ -77,7 +77,7 @@ spec fn balances_due(terms: Terms, cycle: [Day]) -> [Int] {
   decreases cycle.size
 
   if cycle.size == 0 { return [] }
-  end = min(cycles.period_days(terms), cycle.size)
+  end = min(opening_days(terms), cycle.size)
   [pricing.balance_due(terms, cycle[..end])] + balances_due(terms, cycle[end..])
 }
 
@@ -92,7 +92,7 @@ spec fn all_waits_due(hire: Hire, all_cycles: [[Day]], first_unsettled: Int) -> 
 }
 
 proof fn chunks_give_balances(terms: Terms, cycle: [Day]) {
-  spec full = cycles.period_days(terms)
+  spec full = opening_days(terms)
   claim cycle.chunks(full).remaining().map(days => pricing.balance_due(terms, days))
     == balances_due(terms, cycle)
 
