@@ -6,12 +6,13 @@ import ./record { DailyHours, Hours }
 import ./usage { Span, are_shares_of, charged_count, keeps_charges, total_tenths }
 
 // Shares `hours` evenly among the days that are charged. The earlier ones get the odd tenths.
-fn even_shares(days: [Day], hours: Hours) -> List<Hours> {
-  require 0 <= hours <= full_day * days.count(day => day.is_charged())
+fn even_shares(days: [Day], hours: Hours, charged: Int) -> List<Hours> {
+  proved require charged == charged_count(days)
+  require 0 <= hours <= full_day * charged
   claim are_shares_of(result, hours, days)
 
   var shares: List<Hours> = List.filled(days.size, 0)
-  var sharers = days.count(day => day.is_charged()), tenths_left = hours.units
+  var sharers = charged, tenths_left = hours.units
   for at in reverse 0..days.size {
     invariant shares.sum(share => share.units) + tenths_left == hours.units
 
@@ -37,11 +38,11 @@ fn room_in(day: Day, included: DailyHours) -> Int {
 
 fn room_in_all(days: [Day], included: DailyHours) -> Int { days.sum(day => room_in(day, included)) }
 
-// A free day that's charged but has no hours yet is one that these hours prove, so they have to fit
-// without its room.
-fn fit_in_included(days: [Day], hours: Hours, included: DailyHours) -> Bool {
-  being_proved = days.count(day => day.is_worked and day.hours == 0)
-  hours.units <= room_in_all(days, included) - included.units * being_proved
+// Returns true if `hours` fit in the `room` that the days have. A free day that's charged but has
+// no hours yet is one that these hours prove, so they have to fit without its part of that.
+fn fit_in_included(days: [Day], hours: Hours, included: DailyHours, room: Int) -> Bool {
+  hours.units <= room
+    and hours.units <= room - included.units * days.count(day => day.is_worked and day.hours == 0)
 }
 
 // Shares `hours` as evenly as it can without taking a day over its included hours. That matters on
@@ -51,15 +52,17 @@ fn shares_within_included(
   days: [Day],
   hours: Hours,
   included: DailyHours,
+  total_room: Int,
   ends_in_swap: Bool,
 ) -> List<Hours> {
-  require 0 <= hours.units <= room_in_all(days, included)
+  proved require total_room == room_in_all(days, included)
+  require 0 <= hours.units <= total_room
   claim are_shares_of(result, hours, days)
   claim every at, share in result { share.units <= room_in(days[at], included) }
 
   var shares: List<Hours> = List.filled(days.size, 0)
   var sharers = days.count(day => day.is_charged()) - if ends_in_swap { 1 } else { 0 }
-  var tenths_left = hours.units, room_after = room_in_all(days, included)
+  var tenths_left = hours.units, room_after = total_room
   for at, day in days {
     invariant shares.sum(share => share.units) + tenths_left == hours.units
 
@@ -84,9 +87,13 @@ fn shares_within_included(
 fn shares_of(days: [Day], run: Run, included: DailyHours) -> List<Hours> {
   claim are_shares_of(result, run.hours, days)
 
-  if not fit_in_included(days, run.hours, included) { return even_shares(days, run.hours) }
+  room = room_in_all(days, included)
+  if not fit_in_included(days, run.hours, included, room) {
+    return even_shares(days, run.hours, days.count(day => day.is_charged()))
+  }
+
   ends_in_swap = days.last() is some(day) and day.date == run.last and day.replaced is not none
-  shares_within_included(days, run.hours, included, ends_in_swap)
+  shares_within_included(days, run.hours, included, room, ends_in_swap)
 }
 
 // Gives each of a span's days its share, and has every day that the run covers cite it.
